@@ -1,0 +1,47 @@
+// A core is one column of the bed, divided into bands wherever the slide that laid it changes.
+import ./grains { Grain }
+import ./sediment { Column, Deposit, Sediment, SlideNumber, is_oldest_first }
+
+// Grains that lie together and came with the same slide, from the bottom up.
+pub data Band { slide: SlideNumber?, deposits: List<Deposit> }
+
+// The bands are listed from the bottom up too.
+pub type Core { pub readonly column: Column, pub readonly bands: List<Band> }
+
+spec fn deposits_in(bands: [Band]) -> [Deposit] { bands.flat_map(band => band.deposits) }
+
+pub fn Core.new(sediment: Sediment, column: Column) -> Core {
+  // It has just the grains that survive in the column, in the order that they landed.
+  claim result.column == column
+  claim deposits_in(result.bands) == sediment.bed[column]
+  claim is_oldest_first(deposits_in(result.bands))
+
+  // Each band names the slide that laid all of its grains, and isn't split for no reason.
+  claim every band in result.bands {
+    not band.deposits.is_empty() and band.deposits.all(deposit => deposit.slide == band.slide)
+  }
+
+  claim every upper in 1..result.bands.size {
+    result.bands[upper - 1].slide != result.bands[upper].slide
+  }
+
+  var bands = List<Band>()
+  for level, deposit in sediment.bed[column] {
+    invariant deposits_in(bands) == sediment.bed[column][..level]
+
+    if bands.last() is some(top) and top.slide == deposit.slide {
+      bands[bands.size - 1].deposits.push(deposit)
+    } else {
+      bands.push(Band { slide: deposit.slide, deposits: [deposit] })
+    }
+  }
+
+  Core { column, bands }
+}
+
+// The size of each grain, from the bottom up.
+pub fn Core.grains(self) -> List<Grain> {
+  claim result == deposits_in(@bands).map(deposit => deposit.grain)
+
+  @bands.flat_map(band => band.deposits).map(deposit => deposit.grain)
+}
