@@ -1,0 +1,23 @@
+// The whole simulation. It runs on the CPU, and knows nothing of how it's drawn.
+import ../rules/sediment { Sediment }
+import ./dice { Dice }
+import ./terrain { Terrain }
+import ./units { step_seconds }
+
+pub type Sea {
+  pub readonly sediment: Sediment,
+  pub readonly terrain: Terrain,
+  pub readonly time: F64 = 0.0,
+  dice: Dice,
+}
+
+pub fn Sea.new(seed: u16) -> Sea {
+  var dice = Dice(seed)
+  terrain = Terrain(edit dice)
+  Sea { sediment: Sediment(), terrain, dice }
+}
+
+pub fn Sea.step(edit self) {
+  @time += step_seconds
+  @terrain.follow(@sediment)
+}
