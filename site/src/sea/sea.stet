@@ -3,10 +3,12 @@ import ../rules/sediment { Sediment }
 import ./dice { Dice }
 import ./terrain { Terrain }
 import ./units { step_seconds }
+import ./water { Water }
 
 pub type Sea {
   pub readonly sediment: Sediment,
   pub readonly terrain: Terrain,
+  pub readonly water: Water,
   pub readonly time: F64 = 0.0,
   dice: Dice,
 }
@@ -14,10 +16,11 @@ pub type Sea {
 pub fn Sea.new(seed: u16) -> Sea {
   var dice = Dice(seed)
   terrain = Terrain(edit dice)
-  Sea { sediment: Sediment(), terrain, dice }
+  Sea { sediment: Sediment(), terrain, water: Water(seed), dice }
 }
 
 pub fn Sea.step(edit self) {
   @time += step_seconds
+  @water.step(edit @sediment, @terrain)
   @terrain.follow(@sediment)
 }

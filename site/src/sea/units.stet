@@ -8,6 +8,9 @@ pub type Point = vectors.Vec2<F64>
 pub const step_seconds = 1.0 / 30.0
 pub const right_edge = F64(column_count - 1)
 
+// The rules give speeds in centimeters a second, and this is the scale for those.
+pub const centimeters_per_unit = 10.0
+
 // How much one grain raises the column that it lands on.
 pub const grain_height = 1.0 / 36.0
 

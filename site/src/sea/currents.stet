@@ -1,0 +1,32 @@
+// Which slide's current is running over each column. A grain that's lifted or laid there is
+// credited to it. Where two slides mingle, the thicker one gets the credit, since a core with a
+// band for every other grain would be unreadable.
+import ../rules/sediment { Column, SlideNumber, column_count }
+
+// `lead` is how far this slide is ahead of the others, and is 0 where the water is clear.
+pub data Current { slide: SlideNumber? = none, lead: u16 = 0 }
+
+pub type Currents { columns: List<Current> } where columns.size == column_count
+
+const longest_lead: u16 = 1000
+
+pub fn Currents.new() -> Currents { Currents { columns: List.filled(column_count, Current {}) } }
+
+// Counts a grain that's near the floor. A slide has to outnumber the leader by two to one to take
+// over, so the credit doesn't flicker between two that are evenly matched.
+pub fn Currents.count(edit self, column: Column, slide: SlideNumber?) {
+  edit current = @columns[column]
+  if current.lead == 0 { current.slide = slide }
+  current.lead = if current.slide == slide {
+    min(current.lead + 2, longest_lead)
+  } else {
+    current.lead - 1
+  }
+}
+
+// Forgets a little of what was counted, so that a current that has passed loses its lead.
+pub fn Currents.fade(edit self) {
+  for edit current in @columns { current.lead = current.lead * 7 / 8 }
+}
+
+pub fn Currents.over(self, column: Column) -> Current { @columns[column] }
