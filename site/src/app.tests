@@ -1,5 +1,8 @@
 import test_tabs { BrowserTab, TestColor, css, open_blank_tab, open_tab, wait }
 import ./picture/scene { camera_for }
+import ./rules/grains { Grain }
+import ./sea/sea { Sea }
+import ./sea/units { grain_height }
 
 with test_tabs
 
@@ -34,6 +37,14 @@ fn is_water(color: TestColor) -> Bool { color.b > color.r * 2 }
 
 fn is_rock(color: TestColor) -> Bool { color.r < color.b < min(color.r * 2, 110) }
 
+// The size of grain that a color stands for, if any.
+fn grain_of(color: TestColor) -> Grain? {
+  if color.r > 150 and color.r > color.g * 3 / 2 { return :gravel }
+  if color.r > 180 and color.g > color.b * 3 / 2 { return :sand }
+  if color.r > 85 and color.r > color.g and color.b > color.g { return :mud }
+  none
+}
+
 test "the sky is over the water, which darkens toward a floor that's deepest on the right" {
   tab = open_sea()
   (shallow, deep) = (color_at(tab, 220.0, 6.0), color_at(tab, 220.0, 66.0))
@@ -44,4 +55,12 @@ test "the sky is over the water, which darkens toward a floor that's deepest on 
 
 test "a browser with no GPU is told so" {
   expect open_tab("/").is_visible("This page needs WebGPU.")
+}
+
+test "each layer of the load on the shelf is drawn at its own height" {
+  (tab, bedrock) = (open_sea(), Sea(1).terrain.bedrock[34])
+  layers = [17.0, 67.0, 128.0, 175.0, 440.0, 520.0].map(
+    level => grain_of(color_at(tab, 34.0, bedrock - level * grain_height))
+  )
+  expect layers == [some(Grain.gravel), some(:sand), some(:mud), some(:gravel), some(:mud), none]
 }

@@ -1,6 +1,7 @@
 // The whole simulation. It runs on the CPU, and knows nothing of how it's drawn.
 import ../rules/sediment { Sediment }
 import ./dice { Dice }
+import ./history
 import ./terrain { Terrain }
 import ./units { step_seconds }
 import ./water { Water }
@@ -15,8 +16,11 @@ pub type Sea {
 
 pub fn Sea.new(seed: u16) -> Sea {
   var dice = Dice(seed)
-  terrain = Terrain(edit dice)
-  Sea { sediment: Sediment(), terrain, water: Water(seed), dice }
+  var terrain = Terrain(edit dice), sediment = Sediment()
+  history.lay_old_beds(edit sediment, terrain, edit dice)
+  history.lay_first_load(edit sediment)
+  terrain.follow(sediment)
+  Sea { sediment, terrain, water: Water(seed), dice }
 }
 
 pub fn Sea.step(edit self) {

@@ -5,6 +5,9 @@ import ./units { bell, ease, grain_height, right_edge }
 
 pub const shelf_edge = 46.0
 
+// A load that's heaped here just stays on the shelf.
+pub const loading_spot = 34.0
+
 // `bedrock` and `floor` are the depths of the bottom and the top of each column of the bed.
 pub type Terrain { pub readonly bedrock: List<F64>, pub readonly floor: List<F64> }
 
