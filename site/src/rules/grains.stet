@@ -7,9 +7,9 @@ pub type Speed = Int
 // at `fall_speed`, and it takes a current of `scour_speed` to lift it from the floor. Mud is
 // sticky, so it's harder to lift than sand, although it's finer.
 pub table Grain | title: Str | supply: Int | fall_speed: Speed | scour_speed: Speed {
-  gravel        | "Gravel"   | 80_000      | 60                | 190
-  sand          | "Sand"     | 170_000     | 26                | 110
-  mud           | "Mud"      | 150_000     | 12                | 140
+  gravel        | "Gravel"   | 80_000      | 42                | 190
+  sand          | "Sand"     | 170_000     | 17                | 110
+  mud           | "Mud"      | 150_000     | 6                 | 140
 }
 
 claim Grain.gravel.fall_speed > Grain.sand.fall_speed > Grain.mud.fall_speed > 0

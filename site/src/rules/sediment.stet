@@ -11,7 +11,13 @@ pub type Column = Int where 0 <= it < column_count
 pub type SlideNumber = Int
 
 // How a grain is traveling. `slide` is the one that carries it, or none if it was only poured.
-pub data Drift { at: Vec2<F64>, velocity: Vec2<F64> = Vec2.zero(), slide: SlideNumber? = none }
+// `churn` is the speed of the small eddies around it, which outlast the current that made them.
+pub data Drift {
+  at: Vec2<F64>,
+  velocity: Vec2<F64> = Vec2.zero(),
+  churn: F64 = 0.0,
+  slide: SlideNumber? = none,
+}
 
 // A grain in the water.
 pub data Mote { grain: Grain, drift: Drift }

@@ -19,3 +19,7 @@ pub fn Dice.between(edit self, low: F64, high: F64) -> F64 { low + (high - low) 
 
 // A number that's no farther from 0 than `reach`.
 pub fn Dice.jitter(edit self, reach: F64) -> F64 { @between(-reach, reach) }
+
+pub fn Dice.below(edit self, limit: Int) -> Int {
+  (@roll() * F64(limit)).to_int_clamped(0, limit - 1)
+}

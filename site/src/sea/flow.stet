@@ -4,14 +4,17 @@
 import vectors { vec2 }
 import ../rules/sediment { Column, column_count }
 import ./field { Field, Row, row_count }
-import ./units { Point, step_seconds }
+import ./units { Point, ease, step_seconds }
 
 // The downward pull on water that has one grain in each square unit, and the most on any water.
 const pull_per_grain = 1.3
 const most_pull = 26.0
 
 // The share of its spin that water loses each second.
-const friction = 0.2
+const friction = 0.08
+
+// How hard the floor drags on the water that runs over it.
+const roughness = 0.012
 
 // This keeps the sums stable, whatever is dropped into the sea.
 const most_spin = 22.0
@@ -41,6 +44,7 @@ pub inline fn Flow.velocity_at(self, point: Point) -> Point {
 pub fn Flow.step(edit self, floor: [F64], cloud: Field) {
   @carry_spin(floor)
   @add_spin(floor, cloud)
+  @drag_on(floor)
   @fit_to(floor)
   for _ in 0..sweeps {
     @relax(floor, 0)
@@ -55,6 +59,7 @@ pub fn Flow.step(edit self, floor: [F64], cloud: Field) {
 fn last_row(floor: F64) -> Row { (floor - 0.05).to_int_clamped(1, row_count - 2) }
 
 fn Flow.carry_spin(edit self, floor: [F64]) {
+  @spare_spin.clear()
   for column in 1..column_count - 1 {
     last = last_row(floor[column])
     for row in 1..=last {
@@ -66,8 +71,6 @@ fn Flow.carry_spin(edit self, floor: [F64]) {
         spin.clamp(-most_spin, most_spin) * (1.0 - friction * step_seconds),
       )
     }
-
-    for row in last + 1..row_count { @spare_spin.set(column, row, 0.0) }
   }
 
   swap(edit @spin, edit @spare_spin)
@@ -86,6 +89,27 @@ fn Flow.add_spin(edit self, floor: [F64], cloud: Field) {
 }
 
 inline fn pull(grains: F64) -> F64 { most_pull * grains / (grains + most_pull / pull_per_grain) }
+
+// The floor holds back the water that touches it, which spins that water against the current. It
+// peels off behind ridges, and lifts billows.
+fn Flow.drag_on(edit self, floor: [F64]) {
+  for column in 1..column_count - 1 {
+    last = last_row(floor[column])
+    speed = @rightward.at(column, last)
+    above = vec2(F64(column), floor[column] - 1.5)
+    @spin.spread(above, roughness * speed * speed.abs() * step_seconds)
+  }
+}
+
+// Sets a small eddy turning, clockwise if `spin` is positive.
+pub fn Flow.stir(edit self, center: Point, spin: F64) {
+  for across in -3..=3 {
+    for down in -3..=3 {
+      offset = vec2(F64(across), F64(down))
+      @spin.spread(center + offset, spin * ease(14.0, 0.0, offset.length_squared()))
+    }
+  }
+}
 
 // How far it is from a point to the next one in a column beside it, or to the floor if that's
 // nearer. Measuring this keeps a slope from acting as a staircase.

@@ -4,21 +4,29 @@ import vectors { vec2 }
 import ../rules/grains { Grain }
 import ../rules/sediment { Column, Drift, Sediment, SlideNumber, column_count }
 import ./dice { Dice }
+import ./slide { Slide }
 import ./terrain { Terrain, loading_spot }
 import ./units { bell, ease }
 
-pub const old_slide_count = 3
+const old_slide_count = 3
 
-pub fn lay_old_beds(edit sediment: Sediment, terrain: Terrain, edit dice: Dice) {
-  for slide in 1..=old_slide_count {
+pub fn lay_old_beds(edit sediment: Sediment, terrain: Terrain, edit dice: Dice) -> List<Slide> {
+  var slides = List<Slide>()
+  for number in 1..=old_slide_count {
     (size, shift) = (dice.between(0.8, 1.3), dice.jitter(9.0))
-    for column in 0..column_count {
-      share = size * ponding(terrain, F64(column))
-      for grain in Grain.all {
-        lay(edit sediment, column, grain, slide, share * old_bed(grain, F64(column) + shift))
+    var slide = Slide { number, x: loading_spot + shift, began: none }
+    for grain in Grain.all {
+      for column in 0..column_count {
+        count = whole(size * ponding(terrain, F64(column)) * old_bed(grain, F64(column) + shift))
+        lay(edit sediment, column, grain, number, count)
+        slide.released.add(grain, count)
       }
     }
+
+    slides.push(slide)
   }
+
+  slides
 }
 
 // How many grains a slide leaves in a column. The finer they are, the farther they get.
@@ -40,17 +48,19 @@ pub fn lay_first_load(edit sediment: Sediment) {
   for column in 0..column_count {
     heap = ease(25.0, -2.0, (F64(column) - loading_spot).abs())
     for _ in 0..3 {
-      lay(edit sediment, column, :gravel, none, heap * 34.0)
-      lay(edit sediment, column, :sand, none, heap * 66.0)
-      lay(edit sediment, column, :mud, none, heap * 60.0)
+      lay(edit sediment, column, :gravel, none, whole(heap * 34.0))
+      lay(edit sediment, column, :sand, none, whole(heap * 66.0))
+      lay(edit sediment, column, :mud, none, whole(heap * 60.0))
     }
   }
 }
 
-fn lay(edit sediment: Sediment, column: Column, grain: Grain, slide: SlideNumber?, count: F64) {
-  for _ in 0..count.round().to_int_clamped() {
+fn lay(edit sediment: Sediment, column: Column, grain: Grain, slide: SlideNumber?, count: Int) {
+  for _ in 0..count {
     if sediment.pour(grain, Drift { at: vec2(F64(column), 0.0), slide }) {
       sediment.settle(sediment.motes.size - 1, column)
     }
   }
 }
+
+fn whole(count: F64) -> Int { count.round().to_int_clamped() }

@@ -1,30 +1,49 @@
 // The whole simulation. It runs on the CPU, and knows nothing of how it's drawn.
-import ../rules/sediment { Sediment }
+import ../rules/sediment { Sediment, SlideNumber }
 import ./dice { Dice }
 import ./history
+import ./slide { Collapse, Slide }
 import ./terrain { Terrain }
 import ./units { step_seconds }
 import ./water { Water }
 
+// `slides` is in order of their numbers.
 pub type Sea {
   pub readonly sediment: Sediment,
   pub readonly terrain: Terrain,
   pub readonly water: Water,
+  pub readonly slides: List<Slide>,
   pub readonly time: F64 = 0.0,
+  collapse: Collapse? = none,
   dice: Dice,
 }
 
 pub fn Sea.new(seed: u16) -> Sea {
   var dice = Dice(seed)
   var terrain = Terrain(edit dice), sediment = Sediment()
-  history.lay_old_beds(edit sediment, terrain, edit dice)
+  slides = history.lay_old_beds(edit sediment, terrain, edit dice)
   history.lay_first_load(edit sediment)
   terrain.follow(sediment)
-  Sea { sediment, terrain, water: Water(seed), dice }
+  Sea { sediment, terrain, water: Water(seed), slides, dice }
+}
+
+pub fn Sea.slide(self, number: SlideNumber) -> read Slide { @slides[number - 1] }
+
+// Starts a slide, unless the floor there is bare or the last one is still breaking loose.
+pub fn Sea.poke(edit self, x: F64) {
+  if @collapse is not none { return }
+  slide = Slide { number: @slides.size + 1, x, began: @time }
+  @collapse = Collapse.of(@sediment, slide)
+  if @collapse is not none { @slides.push(slide) }
 }
 
 pub fn Sea.step(edit self) {
   @time += step_seconds
+  if edit @collapse is some(collapse) {
+    collapse.step(edit @slides[collapse.slide - 1], edit @sediment, @terrain, edit @dice)
+  }
+
+  if @collapse is some(collapse) and collapse.is_over() { @collapse = none }
   @water.step(edit @sediment, @terrain)
   @terrain.follow(@sediment)
 }

@@ -16,15 +16,15 @@ pub fn Terrain.new(edit dice: Dice) -> Terrain {
   (far_x, far_height) = (dice.between(182.0, 198.0), dice.between(8.0, 13.0))
   bedrock = List.filled_by(column_count, column => {
     x = F64(column)
-    margin_depth(x) - near_height * bell(near_x, 10.0, x) - far_height * bell(far_x, 10.0, x)
+    margin_depth(x) - near_height * bell(near_x, 11.0, x) - far_height * bell(far_x, 10.0, x)
   })
 
   Terrain { bedrock, floor: bedrock }
 }
 
 fn margin_depth(x: F64) -> F64 {
-  shelf = 13.0 + 11.0 * ease(-16.0, 22.0, x) + x * 0.085
-  shelf + 44.0 * ease(shelf_edge - 8.0, 120.0, x)
+  shelf = 7.0 + 19.0 * ease(-40.0, 50.0, x) + x * 0.1
+  shelf + 39.0 * ease(shelf_edge - 14.0, 108.0, x) - 12.0 * ease(216.0, 256.0, x)
 }
 
 // Brings the floor up to date with the grains that have come and gone.

@@ -15,8 +15,8 @@ pub const most_motes = 36_000
 // A grain within this height of the floor is part of the current that runs over it.
 const current_height = 4.0
 
-// A grain bounces on until the current falls to this share of the speed that would lift it.
-const resting_share = 0.7
+// The share of their speed that eddies lose each second.
+const calming = 0.4
 
 // `cloud` is the number of grains around each point.
 pub type Water {
@@ -30,6 +30,7 @@ pub fn Water.new(seed: u16) -> Water { Water { dice: Dice(seed) } }
 
 pub fn Water.step(edit self, edit sediment: Sediment, terrain: Terrain) {
   @weigh(sediment.motes, terrain)
+  @shed_eddies(sediment.motes)
   @flow.step(terrain.floor, @cloud)
 
   // Settling moves the last mote into the gap, so going backward visits each one once.
@@ -44,55 +45,66 @@ fn Water.weigh(edit self, motes: [Mote], terrain: Terrain) {
     (at, column) = (mote.drift.at, column_at(mote.drift.at.x))
 
     // Poured grains drag little water with them, or no load would stay on the shelf.
-    @cloud.spread(at, if mote.drift.slide is none { 0.03 } else { 1.0 })
+    @cloud.spread(at, if mote.drift.slide is none { 0.03 } else { weight(mote.grain) })
     if at.y > terrain.floor[column] - current_height { @currents.count(column, mote.drift.slide) }
+  }
+}
+
+// A real current is always tripping over itself. Without that, a slide rolls up into one tidy ball.
+fn Water.shed_eddies(edit self, motes: [Mote]) {
+  for _ in 0..min(motes.size / 1500, 6) {
+    drift = motes[@dice.below(motes.size)].drift
+    @flow.stir(drift.at, @dice.jitter(min(drift.churn, 14.0) * 0.22))
   }
 }
 
 fn Water.carry(edit self, edit sediment: Sediment, index: Size, terrain: Terrain) {
   grain = sediment.motes[index].grain
-  var drift = @drifted(sediment.motes[index])
-  (column, floor) = (column_at(drift.at.x), terrain.floor_at(drift.at.x))
-  if drift.at.y >= floor {
-    speed = F64(@speed_over(column, terrain))
-    if speed > F64(grain.scour_speed) * resting_share {
-      drift.at.y = floor - @dice.roll() * speed * 0.015
-    } else if way_to_roll(grain, column, terrain) is some(way) {
-      drift.at.x += way * @dice.between(0.2, 0.6)
-      drift.at.y = terrain.floor_at(drift.at.x)
-    } else {
-      return @land(edit sediment, index, column)
-    }
+  var drift = @drifted(sediment.motes[index], terrain)
+  column = column_at(drift.at.x)
+  if drift.at.y >= terrain.floor_at(drift.at.x) and @lets_rest(grain, drift) {
+    way = way_to_roll(grain, column, terrain) else return @land(edit sediment, index, column)
+    drift.at.x += way * @dice.between(0.2, 0.6)
+    drift.at.y = terrain.floor_at(drift.at.x)
   }
 
   sediment.steer(index, drift)
 }
 
-// Where a mote is after one step. Eddies that are too small for the grid scatter it, and hold it up
-// while the water is fast.
-fn Water.drifted(edit self, mote: Mote) -> Drift {
-  water = @flow.velocity_at(mote.drift.at + mote.drift.velocity * (step_seconds / 2.0))
-  speed = water.length_squared().sqrt()
-  fall = F64(mote.grain.fall_speed) / centimeters_per_unit * (1.0 - 0.6 * ease(4.0, 14.0, speed))
-  velocity = vec2(water.x, water.y + fall)
-  scatter = 0.05 + speed * 0.01
-  x = mote.drift.at.x + velocity.x * step_seconds + @dice.jitter(scatter)
-  y = mote.drift.at.y + velocity.y * step_seconds + @dice.jitter(scatter)
-  Drift { ..mote.drift, at: vec2(x.clamp(0.0, right_edge), max(y, 0.5)), velocity }
+// The slower a grain sinks, the gentler the eddies that can keep it off the floor.
+fn Water.lets_rest(edit self, grain: Grain, drift: Drift) -> Bool {
+  drift.churn < @dice.roll() * (4.0 + 3.8 * sinking_speed(grain))
 }
 
+fn sinking_speed(grain: Grain) -> F64 { F64(grain.fall_speed) / centimeters_per_unit }
+
+// Where a mote is after one step. Eddies that are too small for the grid scatter it. Those only
+// bounce it off the floor, so it has to sink to get there, and each size settles at its own rate.
+fn Water.drifted(edit self, mote: Mote, terrain: Terrain) -> Drift {
+  Drift { at, velocity, churn, slide } = mote.drift
+  water = @flow.velocity_at(at + velocity * (step_seconds / 2.0))
+  scatter = 0.07 + churn * (if mote.grain == :mud { 0.036 } else { 0.02 })
+  x = off_walls(at.x + water.x * step_seconds + @dice.jitter(scatter))
+  y = at.y + water.y * step_seconds + @dice.jitter(scatter)
+  (floor, fall) = (terrain.floor_at(x), sinking_speed(mote.grain))
+  Drift {
+    at: vec2(x, max(floor - (floor - y).abs(), 0.5) + fall * step_seconds),
+    velocity: vec2(water.x, water.y + fall),
+    churn: max(water.length_squared().sqrt(), churn * (1.0 - calming * step_seconds)),
+    slide,
+  }
+}
+
+// A grain skids a little way under its current and stops in a hollow, which keeps the beds smooth.
 fn Water.land(edit self, edit sediment: Sediment, index: Size, column: Column) {
   drift = sediment.motes[index].drift
   @currents.count(column, drift.slide)
-  sediment.steer(index, Drift { ..drift, slide: @currents.over(column).slide })
+  slide = @currents.over(column).slide
+  skidded = column_at(off_walls(drift.at.x + @dice.jitter(5.0) + @dice.jitter(5.0)))
+  stop = if @currents.over(skidded).slide == slide { skidded } else { column }
 
-  // It comes to rest in the nearest hollow, which keeps the beds smooth.
-  var lowest = column
-  for nearby in max(column - 1, 0)..=min(column + 1, column_count - 1) {
-    if prominence(sediment, nearby) < prominence(sediment, lowest) { lowest = nearby }
-  }
-
-  sediment.settle(index, lowest)
+  sediment.steer(index, Drift { ..drift, slide })
+  sediment.settle(index, hollow_near(sediment, stop))
 }
 
 // Each column is tried now and then, but a hollow is sheltered. Whether the current is fast enough
@@ -100,7 +112,7 @@ fn Water.land(edit self, edit sediment: Sediment, index: Size, column: Column) {
 fn Water.scour(edit self, edit sediment: Sediment, column: Column, terrain: Terrain) {
   current = @currents.over(column)
   if current.lead == 0 or sediment.motes.size >= most_motes { return }
-  if @dice.roll() > 0.6 or prominence(sediment, column) < -2 { return }
+  if @dice.roll() > 0.35 or prominence(sediment, column) < -2 { return }
 
   at = vec2(F64(column), terrain.floor[column] - @dice.between(0.2, 2.0))
   _ = sediment.scour(column, @speed_over(column, terrain), Drift { at, slide: current.slide })
@@ -111,10 +123,29 @@ pub fn Water.speed_over(self, column: Column, terrain: Terrain) -> Speed {
   (velocity.length_squared().sqrt() * centimeters_per_unit).to_int_clamped(0, 10_000)
 }
 
+// Bounces a place that's just beyond either end of the sea back into it.
+fn off_walls(x: F64) -> F64 { right_edge - (right_edge - x.abs()).abs() }
+
+fn hollow_near(sediment: Sediment, column: Column) -> Column {
+  var lowest = column
+  for nearby in max(column - 1, 0)..=min(column + 1, column_count - 1) {
+    if prominence(sediment, nearby) < prominence(sediment, lowest) { lowest = nearby }
+  }
+
+  lowest
+}
+
 // How many grains a column stands above its two neighbors, counting both.
 fn prominence(sediment: Sediment, column: Column) -> Int {
   (left, right) = (max(column - 1, 0), min(column + 1, column_count - 1))
   2 * sediment.bed[column].size - sediment.bed[left].size - sediment.bed[right].size
+}
+
+// Mud weighs little, so once the sand has dropped out, it's left hanging over the whole basin.
+table weight(grain: Grain) -> F64 {
+  :gravel => 1.5
+  :sand   => 1.4
+  :mud    => 0.5
 }
 
 table steepest_rest(grain: Grain) -> F64 {

@@ -1,0 +1,56 @@
+// A slide: the collapse that starts it, and the record that's kept of it afterward.
+import vectors { vec2 }
+import ../rules/grains { Tally }
+import ../rules/sediment { Drift, Sediment, SlideNumber, column_count }
+import ./dice { Dice }
+import ./terrain { Terrain }
+import ./units { ease, step_seconds }
+import ./water { most_motes }
+
+// `x` is where it broke loose. `began` is the time, or none if that was before the student came.
+pub data Slide { number: SlideNumber, x: F64, began: F64?, released: Tally = Tally {} }
+
+// A poke takes a bite of this depth, in grains, out of the bed. It tapers to nothing at the reach.
+const deepest_bite = 720.0
+const bite_reach = 44.0
+
+// The crack runs outward at this speed, and each column that it has passed crumbles from the top.
+const crack_speed = 34.0
+const crumbs_per_step = 5
+
+// `owed` is how many grains each column has yet to give up.
+pub type Collapse { pub readonly slide: SlideNumber, owed: List<Int>, cracked: F64 = 0.0 }
+
+// It's none if there's too little within reach to make a slide.
+pub fn Collapse.of(sediment: Sediment, slide: Slide) -> Collapse? {
+  owed = List.filled_by(column_count, column => {
+    bite = deepest_bite * ease(bite_reach, 6.0, (F64(column) - slide.x).abs())
+    min(sediment.bed[column].size, bite.to_int_clamped())
+  })
+
+  if owed.sum() < 100 { none } else { Collapse { slide: slide.number, owed } }
+}
+
+pub fn Collapse.is_over(self) -> Bool { @owed.all(count => count == 0) }
+
+pub fn Collapse.step(
+  edit self,
+  edit slide: Slide,
+  edit sediment: Sediment,
+  terrain: Terrain,
+  edit dice: Dice,
+) {
+  @cracked += crack_speed * step_seconds
+  for column in 0..column_count {
+    if (F64(column) - slide.x).abs() > @cracked { continue }
+
+    crumbs = min(@owed[column], crumbs_per_step)
+    @owed[column] -= crumbs
+    for _ in 0..min(crumbs, most_motes - sediment.motes.size) {
+      at = vec2(F64(column) + dice.jitter(0.5), terrain.floor[column] - dice.between(0.5, 6.0))
+      if sediment.loosen(column, Drift { at, churn: 26.0, slide: slide.number }) is some(grain) {
+        slide.released.add(grain, 1)
+      }
+    }
+  }
+}
