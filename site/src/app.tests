@@ -37,6 +37,29 @@ fn is_water(color: TestColor) -> Bool { color.b > color.r * 2 }
 
 fn is_rock(color: TestColor) -> Bool { color.r < color.b < min(color.r * 2, 110) }
 
+fn click_at(tab: BrowserTab, x: F64, y: F64) {
+  (across, down) = on_canvas(tab, x, y)
+  tab.point_at(sea_canvas, across, down)
+  tab.pointer_down()
+  tab.pointer_up()
+}
+
+// Drawing is slow in a test, so only the last few frames are drawn.
+fn run_for(tab: BrowserTab, time: Duration) {
+  tab.set_gpu_drawing(false)
+  wait(time - 500ms)
+  tab.set_gpu_drawing(true)
+  wait(500ms)
+}
+
+// How many of some points that are a little above the slope have something other than water.
+fn cloudy_points(tab: BrowserTab) -> Int {
+  terrain = Sea(1).terrain
+  [64.0, 70.0, 76.0, 82.0, 88.0].count(
+    x => not is_water(color_at(tab, x, terrain.floor_at(x) - 3.0))
+  )
+}
+
 // The size of grain that a color stands for, if any.
 fn grain_of(color: TestColor) -> Grain? {
   if color.r > 150 and color.r > color.g * 3 / 2 { return :gravel }
@@ -46,6 +69,7 @@ fn grain_of(color: TestColor) -> Grain? {
 }
 
 test "the sky is over the water, which darkens toward a floor that's deepest on the right" {
+  set_time_limit(2m)
   tab = open_sea()
   (shallow, deep) = (color_at(tab, 220.0, 6.0), color_at(tab, 220.0, 66.0))
   expect color_at(tab, 120.0, -3.0).r > 200
@@ -58,9 +82,20 @@ test "a browser with no GPU is told so" {
 }
 
 test "each layer of the load on the shelf is drawn at its own height" {
+  set_time_limit(2m)
   (tab, bedrock) = (open_sea(), Sea(1).terrain.bedrock[34])
   layers = [17.0, 67.0, 128.0, 175.0, 440.0, 520.0].map(
     level => grain_of(color_at(tab, 34.0, bedrock - level * grain_height))
   )
   expect layers == [some(Grain.gravel), some(:sand), some(:mud), some(:gravel), some(:mud), none]
+}
+
+test "a poke turns the load into a cloud that runs down the slope" {
+  set_time_limit(4m)
+  tab = open_sea()
+  expect cloudy_points(tab) == 0
+  click_at(tab, 34.0, 20.0)
+  run_for(tab, 6s)
+  expect cloudy_points(tab) >= 4
+  expect is_water(color_at(tab, 215.0, 76.0))
 }

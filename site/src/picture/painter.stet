@@ -4,20 +4,31 @@ import graphics { Frame }
 import shading { black }
 import ../sea/sea { Sea }
 import ./backdrop
+import ./cloud { Velocities }
 import ./ground { Ground }
 import ./scene { Scene }
 
-pub type Painter { ground: Ground }
+// `time` is the sea's time in the last picture.
+pub type Painter { ground: Ground, velocities: Velocities, time: F64 = 0.0 }
 
-pub fn Painter.new() -> Painter { Painter { ground: Ground() } }
+pub fn Painter.new() -> Painter { Painter { ground: Ground(), velocities: Velocities() } }
 
-pub fn Painter.draw(edit self, canvas: HTMLCanvasElement, sea: Sea) {
+// `lead` is how many seconds have passed since the sea's last step.
+pub fn Painter.draw(edit self, canvas: HTMLCanvasElement, sea: Sea, lead: F64) {
+  seconds = F32((sea.time + lead - @time).clamp(0.0, 0.25))
+  @time = sea.time + lead
   @ground.follow(sea)
-  frame = Frame.new(canvas)
-  scene = Scene(frame.width, frame.height, sea.time)
+  @velocities.follow(sea)
+
+  var frame = Frame.new(canvas)
+  scene = Scene(frame.width, frame.height, @time)
+  specks = cloud.specks_of(sea, lead)
+  billows = cloud.billow(edit frame, scene, specks, @velocities, seconds)
   frame.render_to_screen(black, (edit pass) => {
     pass.camera = scene.camera
     pass.fill(pixel => backdrop.color_at(scene, pixel.position_2d()))
+    pass.fill_with_alpha(:alpha, pixel => cloud.color_at(billows, pixel.position_2d()))
+    pass.draw_quads(specks, :alpha, speck => speck.quad(), (pixel, speck) => speck.color_at(pixel))
     pass.fill_with_alpha(:alpha, pixel => @ground.color_at(scene, pixel.position_2d()))
   })
 }
