@@ -11,7 +11,7 @@ const sea_canvas = css("canvas.sea")
 fn open_sea() -> BrowserTab {
   tab = open_blank_tab()
   tab.add_gpu()
-  tab.resize(960, 540)
+  tab.resize(1100, 640)
   tab.set_frame_rate(10)
   tab.visit("/")
   wait(300ms)
@@ -98,4 +98,24 @@ test "a poke turns the load into a cloud that runs down the slope" {
   run_for(tab, 6s)
   expect cloudy_points(tab) >= 4
   expect is_water(color_at(tab, 215.0, 76.0))
+}
+
+test "a load of sand alone leaves the ship, and every grain is still counted" {
+  set_time_limit(4m)
+  tab = open_sea()
+  before = tab.texts(css(".sum"))
+  aboard = Sea(1).sediment.hold.sand
+  expect before[1]
+    == "{aboard.with_commas()} aboard + 0 adrift + {(170_000 - aboard).with_commas()} settled = 170,000 grains"
+
+  tab.type(css(".grain-gravel input"), "0")
+  tab.type(css(".grain-mud input"), "0")
+  expect tab.is_visible("Sand 100% of a load")
+  tab.click("Load the shelf")
+  tab.click("Fast")
+  run_for(tab, 3s)
+  after = tab.texts(css(".sum"))
+  expect after[0] == before[0] and after[2] == before[2]
+  expect after[1].starts_with("{(aboard - 10_000).with_commas()} aboard")
+  expect after[1].ends_with("= 170,000 grains")
 }

@@ -2,7 +2,7 @@
 import browser
 import graphics { Frame }
 import shading { black }
-import ../sea/sea { Sea }
+import ../sea/survey { Survey }
 import ./backdrop
 import ./cloud { Velocities }
 import ./ground { Ground }
@@ -13,8 +13,9 @@ pub type Painter { ground: Ground, velocities: Velocities, time: F64 = 0.0 }
 
 pub fn Painter.new() -> Painter { Painter { ground: Ground(), velocities: Velocities() } }
 
-// `lead` is how many seconds have passed since the sea's last step.
-pub fn Painter.draw(edit self, canvas: HTMLCanvasElement, sea: Sea, lead: F64) {
+pub fn Painter.draw(edit self, canvas: HTMLCanvasElement, survey: Survey) {
+  sea = survey.sea
+  lead = survey.unspent
   seconds = F32((sea.time + lead - @time).clamp(0.0, 0.25))
   @time = sea.time + lead
   @ground.follow(sea)

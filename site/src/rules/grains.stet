@@ -17,6 +17,10 @@ claim Grain.gravel.fall_speed > Grain.sand.fall_speed > Grain.mud.fall_speed > 0
 // A number of grains of each size.
 pub data Tally { gravel: Int = 0, sand: Int = 0, mud: Int = 0 }
 
+pub fn Tally.by(count: fn(Grain) -> Int) -> Tally {
+  Tally { gravel: count(:gravel), sand: count(:sand), mud: count(:mud) }
+}
+
 pub fn Tally.of(self, grain: Grain) -> Int {
   match grain {
     :gravel => @gravel

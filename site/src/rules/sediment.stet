@@ -58,7 +58,7 @@ pub spec fn is_oldest_first(stack: [Deposit]) -> Bool {
 }
 
 pub fn Sediment.new() -> Sediment {
-  hold = Tally { gravel: Grain.gravel.supply, sand: Grain.sand.supply, mud: Grain.mud.supply }
+  hold = Tally.by(grain => grain.supply)
   Sediment { hold, motes: [], bed: List.filled(column_count, List<Deposit>()), landings: 0 }
 }
 
@@ -138,4 +138,17 @@ pub fn Sediment.loosen(edit self, column: Column, drift: Drift) -> Grain? {
   exposed = try @bed[column].pop()
   @motes.push(Mote { grain: exposed.grain, drift })
   exposed.grain
+}
+
+pub data Census { aboard: Tally, adrift: Tally, buried: Tally }
+
+// The bed is too large to count ten times a second, but it's proved to have all the rest.
+pub fn Sediment.census(self) -> Census {
+  claim result.aboard == @hold
+  claim every grain: Grain { result.adrift.of(grain) == count_adrift(@motes, grain) }
+  claim every grain: Grain { result.buried.of(grain) == count_buried(@bed, grain) }
+
+  adrift = Tally.by(grain => @motes.count(mote => mote.grain == grain))
+  buried = Tally.by(grain => grain.supply - @hold.of(grain) - adrift.of(grain))
+  Census { aboard: @hold, adrift, buried }
 }

@@ -13,7 +13,7 @@ const most_pull = 26.0
 // The share of its spin that water loses each second.
 const friction = 0.08
 
-// How hard the floor drags on the water that runs over it.
+// How hard the deep floor drags on the water that runs over it. The shelf is smooth.
 const roughness = 0.012
 
 // This keeps the sums stable, whatever is dropped into the sea.
@@ -97,7 +97,7 @@ fn Flow.drag_on(edit self, floor: [F64]) {
     last = last_row(floor[column])
     speed = @rightward.at(column, last)
     above = vec2(F64(column), floor[column] - 1.5)
-    @spin.spread(above, roughness * speed * speed.abs() * step_seconds)
+    @shear(above, -roughness * ease(26.0, 60.0, floor[column]) * speed * speed.abs() * step_seconds)
   }
 }
 
@@ -110,6 +110,9 @@ pub fn Flow.stir(edit self, center: Point, spin: F64) {
     }
   }
 }
+
+// Sets the water below a point moving to the right, `speed` faster than the water above it.
+pub fn Flow.shear(edit self, point: Point, speed: F64) { @spin.spread(point, -speed) }
 
 // How far it is from a point to the next one in a column beside it, or to the floor if that's
 // nearer. Measuring this keeps a slope from acting as a staircase.

@@ -1,17 +1,24 @@
 // The whole simulation. It runs on the CPU, and knows nothing of how it's drawn.
+import vectors { vec2 }
+import ../rules/grains { Tally }
 import ../rules/sediment { Sediment, SlideNumber }
 import ./dice { Dice }
 import ./history
+import ./ship { Order, Ship, full_load }
 import ./slide { Collapse, Slide }
-import ./terrain { Terrain }
+import ./terrain { Terrain, loading_spot }
 import ./units { step_seconds }
 import ./water { Water }
+
+// About how long the crust takes to sink under a new bed.
+const subsiding_seconds = 20.0
 
 // `slides` is in order of their numbers.
 pub type Sea {
   pub readonly sediment: Sediment,
   pub readonly terrain: Terrain,
   pub readonly water: Water,
+  pub ship: Ship = Ship(),
   pub readonly slides: List<Slide>,
   pub readonly time: F64 = 0.0,
   collapse: Collapse? = none,
@@ -23,11 +30,21 @@ pub fn Sea.new(seed: u16) -> Sea {
   var terrain = Terrain(edit dice), sediment = Sediment()
   slides = history.lay_old_beds(edit sediment, terrain, edit dice)
   history.lay_first_load(edit sediment)
-  terrain.follow(sediment)
+  terrain.subside(sediment, 1.0)
   Sea { sediment, terrain, water: Water(seed), slides, dice }
 }
 
 pub fn Sea.slide(self, number: SlideNumber) -> read Slide { @slides[number - 1] }
+
+// The ship keeps a little inshore, since the heap spreads seaward as it grows.
+pub fn Sea.load_shelf(edit self, mix: Tally, amount: Int = full_load) {
+  @ship.pour(Order {
+    at: vec2(loading_spot - 9.0, @terrain.floor_at(loading_spot)),
+    mix,
+    amount,
+    sweep: 12.0,
+  })
+}
 
 // Starts a slide, unless the floor there is bare or the last one is still breaking loose.
 pub fn Sea.poke(edit self, x: F64) {
@@ -41,9 +58,11 @@ pub fn Sea.step(edit self) {
   @time += step_seconds
   if edit @collapse is some(collapse) {
     collapse.step(edit @slides[collapse.slide - 1], edit @sediment, @terrain, edit @dice)
+    collapse.drag_water(@slides[collapse.slide - 1], edit @water.flow, @terrain)
   }
 
   if @collapse is some(collapse) and collapse.is_over() { @collapse = none }
+  @ship.step(edit @sediment, @terrain, edit @dice)
   @water.step(edit @sediment, @terrain)
-  @terrain.follow(@sediment)
+  @terrain.subside(@sediment, step_seconds / subsiding_seconds)
 }

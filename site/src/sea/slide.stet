@@ -3,6 +3,7 @@ import vectors { vec2 }
 import ../rules/grains { Tally }
 import ../rules/sediment { Drift, Sediment, SlideNumber, column_count }
 import ./dice { Dice }
+import ./flow { Flow }
 import ./terrain { Terrain }
 import ./units { ease, step_seconds }
 import ./water { most_motes }
@@ -17,6 +18,9 @@ const bite_reach = 44.0
 // The crack runs outward at this speed, and each column that it has passed crumbles from the top.
 const crack_speed = 34.0
 const crumbs_per_step = 5
+
+// The slumping heap speeds up the water over it at this rate.
+const shove = 7.0
 
 // `owed` is how many grains each column has yet to give up.
 pub type Collapse { pub readonly slide: SlideNumber, owed: List<Int>, cracked: F64 = 0.0 }
@@ -52,5 +56,22 @@ pub fn Collapse.step(
         slide.released.add(grain, 1)
       }
     }
+  }
+}
+
+// A heap that gives way slumps downhill, and drags the water over it along.
+pub fn Collapse.drag_water(self, slide: Slide, edit flow: Flow, terrain: Terrain) {
+  downhill = if terrain.floor_at(slide.x + bite_reach) < terrain.floor_at(slide.x - bite_reach) {
+    -1.0
+  } else {
+    1.0
+  }
+
+  for column, floor in terrain.floor {
+    share = ease(bite_reach, 10.0, (F64(column) - slide.x).abs())
+    flow.shear(
+      vec2(F64(column), max(floor - 13.0, floor / 3.0)),
+      downhill * shove * share * step_seconds,
+    )
   }
 }

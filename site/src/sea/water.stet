@@ -20,7 +20,7 @@ const calming = 0.4
 
 // `cloud` is the number of grains around each point.
 pub type Water {
-  pub readonly flow: Flow = Flow(),
+  pub flow: Flow = Flow(),
   pub readonly cloud: Field = Field(),
   currents: Currents = Currents(),
   dice: Dice,
@@ -45,7 +45,7 @@ fn Water.weigh(edit self, motes: [Mote], terrain: Terrain) {
     (at, column) = (mote.drift.at, column_at(mote.drift.at.x))
 
     // Poured grains drag little water with them, or no load would stay on the shelf.
-    @cloud.spread(at, if mote.drift.slide is none { 0.03 } else { weight(mote.grain) })
+    @cloud.spread(at, if mote.drift.slide is none { 0.006 } else { weight(mote.grain) })
     if at.y > terrain.floor[column] - current_height { @currents.count(column, mote.drift.slide) }
   }
 }
@@ -54,7 +54,10 @@ fn Water.weigh(edit self, motes: [Mote], terrain: Terrain) {
 fn Water.shed_eddies(edit self, motes: [Mote]) {
   for _ in 0..min(motes.size / 1500, 6) {
     drift = motes[@dice.below(motes.size)].drift
-    @flow.stir(drift.at, @dice.jitter(min(drift.churn, 14.0) * 0.22))
+
+    // In the shallows, eddies would scatter a slide before it had left the shelf.
+    strength = min(drift.churn, 14.0) * 0.24 * ease(26.0, 44.0, drift.at.y)
+    @flow.stir(drift.at, @dice.jitter(strength))
   }
 }
 
@@ -73,7 +76,7 @@ fn Water.carry(edit self, edit sediment: Sediment, index: Size, terrain: Terrain
 
 // The slower a grain sinks, the gentler the eddies that can keep it off the floor.
 fn Water.lets_rest(edit self, grain: Grain, drift: Drift) -> Bool {
-  drift.churn < @dice.roll() * (4.0 + 3.8 * sinking_speed(grain))
+  drift.churn < @dice.roll() * (2.6 + 4.6 * sinking_speed(grain))
 }
 
 fn sinking_speed(grain: Grain) -> F64 { F64(grain.fall_speed) / centimeters_per_unit }
@@ -149,8 +152,8 @@ table weight(grain: Grain) -> F64 {
 }
 
 table steepest_rest(grain: Grain) -> F64 {
-  :gravel => 0.55
-  :sand   => 0.65
+  :gravel => 0.62
+  :sand   => 0.72
   :mud    => 1.0
 }
 

@@ -1,0 +1,10 @@
+.stage { position: relative; overflow: hidden; }
+canvas { position: absolute; inset: 0; width: 100%; height: 100%; touch-action: none; cursor: crosshair; }
+.alert { position: absolute; inset: 16px 16px auto; }
+
+.hint { position: absolute; margin: 0; padding: 2px 9px; translate: 12px 14px; border-radius: 12px; background: #0e121cc0; font-size: 12px; white-space: nowrap; pointer-events: none; }
+.hint.flipped { translate: calc(-100% - 12px) 14px; }
+
+@media (max-width: 860px) {
+  .stage { height: min(68vw, 100dvh); }
+}

@@ -1,0 +1,49 @@
+// The picture of the sea, which takes the pointer.
+import browser
+import vectors { vec2 }
+import ../picture/scene { camera_for }
+import ../sea/units { Point }
+import ./station
+
+// Where an event is on the canvas, from (0, 0) to (1, 1).
+fn place_of(event: PointerEvent) -> Point {
+  (across, down) = (event.x / max(event.width, 1.0), event.y / max(event.height, 1.0))
+  vec2(across.clamp(0.0, 1.0), down.clamp(0.0, 1.0))
+}
+
+fn in_the_sea(event: PointerEvent) -> Point {
+  camera = camera_for(F32(max(event.width, 1.0) / max(event.height, 1.0)))
+  camera.top_left.to_f64() + place_of(event) * camera.size.to_f64()
+}
+
+pub view Stage() {
+  var hovered: Point? = none
+
+  <div class="stage">
+    <canvas
+      class="sea"
+      role="img"
+      aria-label="A slice through the sea, from a shelf down to a deep basin"
+      on.mount={station.draw_on(element)}
+      on.pointerdown={if event.button == 0 { station.send(:press(in_the_sea(event))) }}
+      on.pointermove={
+        @hovered = place_of(event)
+        station.send(:move(in_the_sea(event)))
+      }
+      on.pointerup={station.send(:release)}
+      on.pointercancel={station.send(:release)}
+      on.pointerleave={@hovered = none}
+    ></canvas>
+    if @hovered is some(place) and station.report is some(report) {
+      <p
+        class="hint"
+        class.flipped={place.x > 0.8}
+        style.left="{place.x * 100.0}%"
+        style.top="{place.y * 100.0}%"
+      >
+        {report.touch.hint}
+      </p>
+    }
+    if station.has_gpu == false { <p class="alert" role="alert">"This page needs WebGPU."</p> }
+  </div>
+}

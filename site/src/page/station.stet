@@ -1,0 +1,83 @@
+// The page's state, and the loop that runs the sea and draws it. The Survey is large and changes on
+// every frame, so it's kept in that loop. Views send it commands, and read its reports.
+import browser
+import gpu
+import graphics
+import ../picture/painter { Painter }
+import ../rules/grains { Grain, Tally }
+import ../sea/survey { Command, Survey }
+import ./report { Report }
+
+pub table Pace | label: Str | rate: F64 {
+  paused       | "Pause"    | 0.0
+  slow         | "Slow"     | 0.35
+  normal       | "Play"     | 1.0
+  fast         | "Fast"     | 3.0
+}
+
+// A slow machine runs the sea slowly, and a hidden tab doesn't try to catch up.
+const longest_frame_seconds = 0.1
+const report_every_ms = 90.0
+
+pub var has_gpu: Bool? = none
+pub var pace = Pace.normal
+pub var mix = Tally { gravel: 3, sand: 6, mud: 6 }
+pub var report: Report? = none
+var screen: HTMLCanvasElement? = none
+var commands = List<Command>()
+var gpus_lost = 0
+var seed: u16 = 1
+
+pub fn draw_on(canvas: HTMLCanvasElement) { @screen = canvas }
+pub fn send(command: Command) { @commands.push(command) }
+pub fn set_pace(chosen: Pace) { @pace = chosen }
+pub fn set_share(grain: Grain, share: Int) { @mix.add(grain, share - @mix.of(grain)) }
+pub fn start_new_sea() { @seed = @seed +% 1 }
+
+// A browser may take its GPU away, as after a long sleep, and then have none for a while.
+task find_gpu {
+  loop {
+    @has_gpu = await gpu.start()
+    if @has_gpu == true {
+      await gpu.lost()
+      @has_gpu = none
+      @gpus_lost += 1
+    }
+
+    await sleep(2s)
+  }
+}
+
+task play {
+  restart on @seed
+
+  var survey = Survey(@seed)
+  loop {
+    _ = await Window.next_frame()
+    @commands.clear()
+    if @has_gpu == true and @screen is some(canvas) {
+      await play_until_gpu_is_lost(edit survey, canvas)
+    }
+  }
+}
+
+fn play_until_gpu_is_lost(edit survey: Survey, canvas: HTMLCanvasElement) {
+  lost_before = @gpus_lost
+  var painter = Painter()
+  var last_frame = await Window.next_frame(), next_report = 0.0
+  loop {
+    now = await Window.next_frame()
+    if @gpus_lost != lost_before { return }
+
+    survey.mix = @mix
+    for command in replace(edit @commands, []) { survey.obey(command) }
+    survey.advance(min((now - last_frame) / 1000.0, longest_frame_seconds) * @pace.rate)
+    last_frame = now
+    if now >= next_report {
+      (@report, next_report) = (Report(survey), now + report_every_ms)
+    }
+
+    graphics.resize_to_display(canvas)
+    painter.draw(canvas, survey)
+  }
+}
