@@ -119,3 +119,19 @@ test "a load of sand alone leaves the ship, and every grain is still counted" {
   expect after[1].starts_with("{(aboard - 10_000).with_commas()} aboard")
   expect after[1].ends_with("= 170,000 grains")
 }
+
+fn is_hull(color: TestColor) -> Bool { color.r > 180 and color.g < 90 }
+
+test "the ship sails to a press in the water, and pours there" {
+  set_time_limit(4m)
+  tab = open_sea()
+  expect is_hull(color_at(tab, 92.0, -0.8))
+  (across, down) = on_canvas(tab, 160.0, 40.0)
+  tab.point_at(sea_canvas, across, down)
+  tab.pointer_down()
+  run_for(tab, 2500ms)
+  expect tab.is_visible("Hold to pour")
+  expect is_hull(color_at(tab, 160.0, -0.8)) and not is_hull(color_at(tab, 92.0, -0.8))
+  expect color_at(tab, 160.0, 30.0).r > color_at(tab, 163.0, 30.0).r + 20
+  expect color_at(tab, 160.0, 43.0).r > 100
+}

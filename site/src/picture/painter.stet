@@ -7,6 +7,7 @@ import ./backdrop
 import ./cloud { Velocities }
 import ./ground { Ground }
 import ./scene { Scene }
+import ./vessel
 
 // `time` is the sea's time in the last picture.
 pub type Painter { ground: Ground, velocities: Velocities, time: F64 = 0.0 }
@@ -31,5 +32,6 @@ pub fn Painter.draw(edit self, canvas: HTMLCanvasElement, survey: Survey) {
     pass.fill_with_alpha(:alpha, pixel => cloud.color_at(billows, pixel.position_2d()))
     pass.draw_quads(specks, :alpha, speck => speck.quad(), (pixel, speck) => speck.color_at(pixel))
     pass.fill_with_alpha(:alpha, pixel => @ground.color_at(scene, pixel.position_2d()))
+    vessel.draw(edit pass, scene, sea.ship)
   })
 }

@@ -19,7 +19,7 @@ pub fn Scene.new(width: Int, height: Int, time: F64) -> Scene {
 pub fn camera_for(aspect: F32) -> Camera2d {
   height = max(F32(right_edge) / aspect, least_height)
   Camera2d {
-    top_left: vec2(0, highest - (height - least_height) * 0.5),
+    top_left: vec2(0, highest - (height - least_height) * 0.25),
     size: vec2(F32(right_edge), height),
   }
 }
