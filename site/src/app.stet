@@ -1,7 +1,9 @@
 // Avalanches under the sea. README.md says how the folders beside this file fit together.
 import widgets/dialog
 import ./page/controls { Controls }
+import ./page/core_panel { CorePanel }
 import ./page/stage { Stage }
+import ./page/station
 
 view Page() {
   <main class="dark">
@@ -9,6 +11,9 @@ view Page() {
     <Controls/>
     <aside>
       <h1>"Avalanches Under the Sea"</h1>
+      if station.report is some(report) {
+        <CorePanel core={report.core} is_rising={report.is_hauling}/>
+      }
     </aside>
     <dialog.ConfirmDialog/>
   </main>

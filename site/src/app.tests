@@ -7,11 +7,13 @@ import ./sea/units { grain_height }
 with test_tabs
 
 const sea_canvas = css("canvas.sea")
+const core_canvas = css("canvas.core")
 
 fn open_sea() -> BrowserTab {
   tab = open_blank_tab()
   tab.add_gpu()
   tab.resize(1100, 640)
+  tab.set_reduced_motion(true)
   tab.set_frame_rate(10)
   tab.visit("/")
   wait(300ms)
@@ -134,4 +136,41 @@ test "the ship sails to a press in the water, and pours there" {
   expect is_hull(color_at(tab, 160.0, -0.8)) and not is_hull(color_at(tab, 92.0, -0.8))
   expect color_at(tab, 160.0, 30.0).r > color_at(tab, 163.0, 30.0).r + 20
   expect color_at(tab, 160.0, 43.0).r > 100
+}
+
+fn is_white(color: TestColor) -> Bool { min(color.r, color.b) > 230 }
+
+test "a click on the floor marks it, and pulls up its layers in order" {
+  set_time_limit(3m)
+  (tab, sea) = (open_sea(), Sea(1))
+  (stack, floor) = (sea.sediment.bed[110], sea.terrain.floor[110])
+  expect not is_white(color_at(tab, 110.0, floor - 3.0))
+  click_at(tab, 110.0, floor + 1.0)
+  wait(1s)
+  expect is_white(color_at(tab, 110.0, floor - 3.0))
+  expect List
+    .filled_by(8, k => 26.0 + F64(k) * 4.0)
+    .any(y => grain_of(color_at(tab, 110.6, y)) is not none)
+
+  length = (F64(stack.size) / 100.0).to_fixed(2)
+  expect tab.texts(css("aside h2")) == ["Core from 5.50 km out {length} m long"]
+  expect tab.texts(css(".band strong")) == ["Slide 3", "Slide 2", "Slide 1"]
+
+  // The middle of each of the nine layers is drawn as the size that's there.
+  height = tab.bounding_box(core_canvas).height
+  for slide in 1..=3 {
+    for grain in Grain.all {
+      layer = List
+        .filled_by(stack.size, k => k)
+        .filter(k => stack[k].slide == slide and stack[k].grain == grain)
+      down = height * (1.0 - F64(layer[layer.size / 2]) / 300.0)
+      expect [20.0, 26.0, 32.0].any(
+        across => grain_of(tab.color_at(core_canvas, across, down)) == grain
+      )
+    }
+  }
+
+  tab.type("Where to core", "2")
+  wait(200ms)
+  expect tab.is_visible("Bare rock. Nothing has stayed here.")
 }

@@ -3,6 +3,7 @@
 import browser
 import gpu
 import graphics
+import ../picture/core_log
 import ../picture/painter { Painter }
 import ../rules/grains { Grain, Tally }
 import ../sea/survey { Command, Survey }
@@ -24,11 +25,13 @@ pub var pace = Pace.normal
 pub var mix = Tally { gravel: 3, sand: 6, mud: 6 }
 pub var report: Report? = none
 var screen: HTMLCanvasElement? = none
+var core_screen: HTMLCanvasElement? = none
 var commands = List<Command>()
 var gpus_lost = 0
 var seed: u16 = 1
 
 pub fn draw_on(canvas: HTMLCanvasElement) { @screen = canvas }
+pub fn draw_core_on(canvas: HTMLCanvasElement) { @core_screen = canvas }
 pub fn send(command: Command) { @commands.push(command) }
 pub fn set_pace(chosen: Pace) { @pace = chosen }
 pub fn set_share(grain: Grain, share: Int) { @mix.add(grain, share - @mix.of(grain)) }
@@ -71,13 +74,24 @@ fn play_until_gpu_is_lost(edit survey: Survey, canvas: HTMLCanvasElement) {
 
     survey.mix = @mix
     for command in replace(edit @commands, []) { survey.obey(command) }
-    survey.advance(min((now - last_frame) / 1000.0, longest_frame_seconds) * @pace.rate)
+    survey.advance(min((now - last_frame) / 1000.0, longest_frame_seconds), rate: @pace.rate)
     last_frame = now
     if now >= next_report {
-      (@report, next_report) = (Report(survey), now + report_every_ms)
+      publish(Report(survey))
+      next_report = now + report_every_ms
     }
 
     graphics.resize_to_display(canvas)
     painter.draw(canvas, survey)
   }
+}
+
+// The core's picture and its labels come from the same report, so they always agree.
+fn publish(latest: Report) {
+  if @core_screen is some(canvas) {
+    graphics.resize_to_display(canvas)
+    core_log.draw(canvas, latest.core)
+  }
+
+  @report = latest
 }

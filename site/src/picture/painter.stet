@@ -5,6 +5,7 @@ import shading { black }
 import ../sea/survey { Survey }
 import ./backdrop
 import ./cloud { Velocities }
+import ./corer
 import ./ground { Ground }
 import ./scene { Scene }
 import ./vessel
@@ -32,6 +33,7 @@ pub fn Painter.draw(edit self, canvas: HTMLCanvasElement, survey: Survey) {
     pass.fill_with_alpha(:alpha, pixel => cloud.color_at(billows, pixel.position_2d()))
     pass.draw_quads(specks, :alpha, speck => speck.quad(), (pixel, speck) => speck.color_at(pixel))
     pass.fill_with_alpha(:alpha, pixel => @ground.color_at(scene, pixel.position_2d()))
+    corer.draw(edit pass, scene, @ground, survey)
     vessel.draw(edit pass, scene, sea.ship)
   })
 }

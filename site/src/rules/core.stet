@@ -39,6 +39,8 @@ pub fn Core.new(sediment: Sediment, column: Column) -> Core {
   Core { column, bands }
 }
 
+pub fn Core.length(self) -> Int { @bands.sum(band => band.deposits.size) }
+
 // The size of each grain, from the bottom up.
 pub fn Core.grains(self) -> List<Grain> {
   claim result == deposits_in(@bands).map(deposit => deposit.grain)

@@ -1,7 +1,7 @@
 // The whole simulation. It runs on the CPU, and knows nothing of how it's drawn.
 import vectors { vec2 }
 import ../rules/grains { Tally }
-import ../rules/sediment { Sediment, SlideNumber }
+import ../rules/sediment { Column, Sediment, SlideNumber }
 import ./dice { Dice }
 import ./history
 import ./ship { Order, Ship, full_load }
@@ -44,6 +44,12 @@ pub fn Sea.load_shelf(edit self, mix: Tally, amount: Int = full_load) {
     amount,
     sweep: 12.0,
   })
+}
+
+// Whether a heap of poured grains lies here. It still counts under a thin drape of mud.
+pub fn Sea.has_load_at(self, column: Column) -> Bool {
+  stack = @sediment.bed[column]
+  stack[max(stack.size - 80, 0)..].count(deposit => deposit.slide is none) >= 40
 }
 
 // Starts a slide, unless the floor there is bare or the last one is still breaking loose.

@@ -28,7 +28,10 @@ pub type Ship {
 
 pub fn Ship.new() -> Ship { Ship {} }
 
-pub fn Ship.pour(edit self, order: Order?) { @order = order }
+pub fn Ship.pour(edit self, order: Order) { @order = order }
+
+// An order to pour comes first.
+pub fn Ship.sail_to(edit self, x: F64) { @bound_for = x }
 
 pub fn Ship.step(edit self, edit sediment: Sediment, terrain: Terrain, edit dice: Dice) {
   if @order is some(order) {

@@ -1,20 +1,24 @@
 // A sea, and what a person is doing to it.
 import ../rules/grains { Tally }
+import ../rules/sediment { Column }
 import ./sea { Sea }
 import ./ship { Order }
 import ./terrain { loading_spot }
-import ./units { Point, step_seconds }
+import ./units { Point, column_at, step_seconds }
 
-pub type Command = press(Point) | move(Point) | release | load_shelf | poke_shelf
+pub type Command = press(Point) | move(Point) | release | load_shelf | poke_shelf | core(Column)
 
 // What a press does depends on where it is, so there are no tools to choose between.
 pub table Touch | hint: Str {
   pour          | "Hold to pour"
   poke          | "Click to poke it loose"
+  core          | "Click or drag to core"
 }
 
 // Even the briefest press in the water pours this many grains.
 const scoop = 600
+
+pub const hauling_seconds = 1.8
 
 // `mix` gives the proportions of each load, and `held` is what a press that's still down is doing.
 pub type Survey {
@@ -22,13 +26,16 @@ pub type Survey {
   pub mix: Tally = Tally {},
   pub readonly pointer: Point = Point.zero(),
   pub readonly held: Touch? = none,
+  pub readonly core_site: Column = 160,
+  pub readonly since_coring: F64 = hauling_seconds,
   pub readonly unspent: F64 = 0.0,
 }
 
 pub fn Survey.new(seed: u16) -> Survey { Survey { sea: Sea(seed) } }
 
 pub fn Survey.touch_at(self, point: Point) -> Touch {
-  if point.y < @sea.terrain.floor_at(point.x) - 3.0 { :pour } else { :poke }
+  if point.y < @sea.terrain.floor_at(point.x) - 3.0 { return :pour }
+  if @sea.has_load_at(column_at(point.x)) { :poke } else { :core }
 }
 
 pub fn Survey.obey(edit self, command: Command) {
@@ -38,6 +45,7 @@ pub fn Survey.obey(edit self, command: Command) {
     :release => @held = none
     :load_shelf => @sea.load_shelf(@mix)
     :poke_shelf => @sea.poke(loading_spot)
+    :core(column) => @take_core(column)
   }
 
   @follow_pointer()
@@ -46,17 +54,29 @@ pub fn Survey.obey(edit self, command: Command) {
 fn Survey.press(edit self, point: Point) {
   (@pointer, @held) = (point, @touch_at(point))
   if @held == Touch.poke { @sea.poke(point.x) }
+  if @held == Touch.core { @take_core(column_at(point.x)) }
+}
+
+fn Survey.take_core(edit self, column: Column) {
+  (@core_site, @since_coring) = (column, 0.0)
+  @sea.ship.sail_to(F64(column))
 }
 
 fn Survey.follow_pointer(edit self) {
   if @held == Touch.pour {
     @sea.ship.pour(Order { at: @pointer, mix: @mix, amount: scoop })
   }
+
+  if @held == Touch.core and column_at(@pointer.x) != @core_site {
+    @take_core(column_at(@pointer.x))
+  }
 }
 
 // The sea's steps are all the same length, so time that's left over is kept for the next call.
-pub fn Survey.advance(edit self, seconds: F64) {
-  @unspent += seconds
+// Only the sea goes at `rate`, so a core still comes up while it's paused.
+pub fn Survey.advance(edit self, seconds: F64, rate: F64 = 1.0) {
+  @since_coring += seconds
+  @unspent += seconds * rate
   while @unspent >= step_seconds {
     @unspent -= step_seconds
     @follow_pointer()

@@ -1,0 +1,44 @@
+// The core, with a label for each band. It follows its column as the sea changes.
+import browser
+import ../rules/core { Core }
+import ../rules/sediment { column_count }
+import ./reading { Label, distance, labels_for, thickness }
+import ./station
+
+pub view CorePanel(core: Core, is_rising: Bool) {
+  <section aria-label="Core">
+    <h2>
+      "Core from {distance(F64(core.column))} out " <small>"{thickness(core.length())} long"</small>
+    </h2>
+    <input
+      type="range"
+      aria-label="Where to core"
+      min="0"
+      max={column_count - 1}
+      value={core.column}
+      on.input={station.send(:core(value))}
+    />
+    <p class="end-note">"Sea floor, youngest"</p>
+    <div class="rack">
+      <div class="tube" class.rising={is_rising}>
+        <canvas
+          class="core"
+          role="img"
+          aria-label="The core's layers"
+          on.mount={station.draw_core_on(element)}
+        ></canvas>
+        for place, label in labels_for(core) key core.bands.size - place {
+          <BandLabel label={label}/>
+        }
+        if core.bands.is_empty() { <p class="bare">"Bare rock. Nothing has stayed here."</p> }
+      </div>
+    </div>
+    <p class="end-note">"Bedrock, oldest"</p>
+  </section>
+}
+
+view BandLabel(label: Label) {
+  <div class="band" style.bottom="{label.bottom}%" style.height="{label.height}%">
+    <span><strong>{label.title}</strong>" "<small>{label.detail}</small></span>
+  </div>
+}
