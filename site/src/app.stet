@@ -2,12 +2,14 @@
 import widgets/dialog
 import ./page/controls { Controls }
 import ./page/core_panel { CorePanel }
+import ./page/notebook { Notebook }
 import ./page/stage { Stage }
 import ./page/station
 
 view Page() {
-  <main class="dark">
+  <main class="dark" on.keydown.escape={station.clear_spotlight()}>
     <Stage/>
+    if station.report is some(report) { <Notebook report={report}/> }
     <Controls/>
     <aside>
       <h1>"Avalanches Under the Sea"</h1>

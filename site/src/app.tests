@@ -138,6 +138,14 @@ test "the ship sails to a press in the water, and pours there" {
   expect color_at(tab, 160.0, 43.0).r > 100
 }
 
+// How many grains above the bedrock the middle of a layer in one of the old beds is.
+fn middle_of(sea: Sea, column: Int, slide: Int, grain: Grain) -> F64 {
+  is_in_layer =
+    sea.sediment.bed[column].map(deposit => deposit.slide == slide and deposit.grain == grain)
+  F64(is_in_layer.find(true) else panic("no such layer"))
+    + F64(is_in_layer.count(is_in => is_in)) / 2.0
+}
+
 fn is_white(color: TestColor) -> Bool { min(color.r, color.b) > 230 }
 
 test "a click on the floor marks it, and pulls up its layers in order" {
@@ -173,4 +181,23 @@ test "a click on the floor marks it, and pulls up its layers in order" {
   tab.type("Where to core", "2")
   wait(200ms)
   expect tab.is_visible("Bare rock. Nothing has stayed here.")
+}
+
+test "choosing a band lights up its slide's bed far from the core, and dims the others" {
+  set_time_limit(3m)
+  (tab, sea) = (open_sea(), Sea(1))
+  sand_depths =
+    [1, 2].map(slide => sea.terrain.bedrock[170] - middle_of(sea, 170, slide, :sand) * grain_height)
+  tab.click(css(".band:nth-of-type(2)"))
+  tab.hover("Play")
+  wait(500ms)
+  expect sand_depths.map(y => grain_of(color_at(tab, 170.0, y))) == [none, some(Grain.sand)]
+  left = sea.sediment.bed[160].count(deposit => deposit.slide == 2)
+  expect tab.texts(css(".notebook h2")) == ["Slide 2"]
+  expect tab.has_text(css(".notebook"), "{sea.slides[1].released.sand.with_commas()} of sand")
+  expect tab.has_text(css(".notebook"), "In this core: {left} cm")
+
+  tab.press("escape")
+  wait(500ms)
+  expect sand_depths.all(y => grain_of(color_at(tab, 170.0, y)) == Grain.sand)
 }

@@ -1,5 +1,6 @@
 // The core, with a label for each band. It follows its column as the sea changes.
 import browser
+import ../picture/strata { Spotlight }
 import ../rules/core { Core }
 import ../rules/sediment { column_count }
 import ./reading { Label, distance, labels_for, thickness }
@@ -18,8 +19,9 @@ pub view CorePanel(core: Core, is_rising: Bool) {
       value={core.column}
       on.input={station.send(:core(value))}
     />
-    <p class="end-note">"Sea floor, youngest"</p>
-    <div class="rack">
+    <p class="end-note">"Youngest · choose a band to trace it"</p>
+    // A band may be scoured away under the pointer, and then it never hears the pointer leave.
+    <div class="rack" on.pointerleave={station.preview(none)}>
       <div class="tube" class.rising={is_rising}>
         <canvas
           class="core"
@@ -33,12 +35,24 @@ pub view CorePanel(core: Core, is_rising: Bool) {
         if core.bands.is_empty() { <p class="bare">"Bare rock. Nothing has stayed here."</p> }
       </div>
     </div>
-    <p class="end-note">"Bedrock, oldest"</p>
+    <p class="end-note">"Oldest"</p>
   </section>
 }
 
 view BandLabel(label: Label) {
-  <div class="band" style.bottom="{label.bottom}%" style.height="{label.height}%">
+  live spotlight = Spotlight { slide: label.slide }
+
+  <button
+    class="band plain"
+    class.dimmed={station.spotlight is some(lit) and lit != @spotlight}
+    aria-label="{label.title}: {label.detail}"
+    aria-pressed={station.pinned == @spotlight}
+    style.bottom="{label.bottom}%"
+    style.height="{label.height}%"
+    on.pointerenter={station.preview(@spotlight)}
+    on.pointerleave={station.preview(none)}
+    on.click={station.toggle_pin(@spotlight)}
+  >
     <span><strong>{label.title}</strong>" "<small>{label.detail}</small></span>
-  </div>
+  </button>
 }

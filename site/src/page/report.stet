@@ -1,10 +1,11 @@
 // What the page says about the sea, which is brought up to date several times a second.
 import ../rules/core { Core }
 import ../rules/sediment { Census }
+import ../sea/slide { Slide }
 import ../sea/survey { Survey, Touch, hauling_seconds }
 
 // `touch` is what a press would do where the pointer is.
-pub data Report { census: Census, touch: Touch, core: Core, is_hauling: Bool }
+pub data Report { census: Census, touch: Touch, core: Core, is_hauling: Bool, slides: List<Slide> }
 
 pub fn Report.new(survey: Survey) -> Report {
   Report {
@@ -12,5 +13,6 @@ pub fn Report.new(survey: Survey) -> Report {
     touch: survey.held else survey.touch_at(survey.pointer),
     core: Core(survey.sea.sediment, survey.core_site),
     is_hauling: survey.since_coring < hauling_seconds,
+    slides: survey.sea.slides,
   }
 }

@@ -1,4 +1,4 @@
-.stage { position: relative; overflow: hidden; }
+.stage { grid-area: 1 / 1; position: relative; overflow: hidden; }
 canvas { position: absolute; inset: 0; width: 100%; height: 100%; touch-action: none; cursor: crosshair; }
 .alert { position: absolute; inset: 16px 16px auto; }
 

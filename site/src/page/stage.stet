@@ -25,7 +25,11 @@ pub view Stage() {
       role="img"
       aria-label="A slice through the sea, from a shelf down to a deep basin"
       on.mount={station.draw_on(element)}
-      on.pointerdown={if event.button == 0 { station.send(:press(in_the_sea(event))) }}
+      on.pointerdown={
+        if event.button != 0 { return }
+        station.clear_spotlight()
+        station.send(:press(in_the_sea(event)))
+      }
       on.pointermove={
         @hovered = place_of(event)
         station.send(:move(in_the_sea(event)))

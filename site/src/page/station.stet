@@ -5,6 +5,7 @@ import gpu
 import graphics
 import ../picture/core_log
 import ../picture/painter { Painter }
+import ../picture/strata { Spotlight }
 import ../rules/grains { Grain, Tally }
 import ../sea/survey { Command, Survey }
 import ./report { Report }
@@ -24,18 +25,35 @@ pub var has_gpu: Bool? = none
 pub var pace = Pace.normal
 pub var mix = Tally { gravel: 3, sand: 6, mud: 6 }
 pub var report: Report? = none
+pub var pinned: Spotlight? = none
+var previewed: Spotlight? = none
 var screen: HTMLCanvasElement? = none
 var core_screen: HTMLCanvasElement? = none
 var commands = List<Command>()
 var gpus_lost = 0
 var seed: u16 = 1
 
+// Pointing at a band lights up its slide for a moment, and clicking it keeps the light on.
+pub live spotlight = if @previewed is none { @pinned } else { @previewed }
+
+pub fn preview(chosen: Spotlight?) { @previewed = chosen }
+
+pub fn toggle_pin(chosen: Spotlight) {
+  (@pinned, @previewed) = (if @pinned == chosen { none } else { some(chosen) }, none)
+}
+
+pub fn clear_spotlight() { (@pinned, @previewed) = (none, none) }
+
 pub fn draw_on(canvas: HTMLCanvasElement) { @screen = canvas }
 pub fn draw_core_on(canvas: HTMLCanvasElement) { @core_screen = canvas }
 pub fn send(command: Command) { @commands.push(command) }
 pub fn set_pace(chosen: Pace) { @pace = chosen }
 pub fn set_share(grain: Grain, share: Int) { @mix.add(grain, share - @mix.of(grain)) }
-pub fn start_new_sea() { @seed = @seed +% 1 }
+
+pub fn start_new_sea() {
+  clear_spotlight()
+  @seed = @seed +% 1
+}
 
 // A browser may take its GPU away, as after a long sleep, and then have none for a while.
 task find_gpu {
@@ -82,7 +100,7 @@ fn play_until_gpu_is_lost(edit survey: Survey, canvas: HTMLCanvasElement) {
     }
 
     graphics.resize_to_display(canvas)
-    painter.draw(canvas, survey)
+    painter.draw(canvas, survey, @spotlight)
   }
 }
 

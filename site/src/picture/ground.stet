@@ -2,14 +2,15 @@
 import gpu
 import graphics { Grid }
 import shading {
-  Rgb, Rgba, Vec2, clamp, exp, floor, noise, saturate, smoothstep, srgb, transparent, vec2,
+  Rgb, Rgba, Vec2, abs, black, exp, floor, mix, noise, saturate, smoothstep, srgb, transparent,
+  vec2,
 }
 import ../rules/sediment { column_count }
 import ../sea/sea { Sea }
 import ../sea/units { grain_height }
 import ./palette { Blend }
 import ./scene { Scene }
-import ./strata { Strata, most_levels }
+import ./strata { Spotlight, Strata, mark_of, most_levels }
 
 const weathered_rock = srgb(0x39415a)
 const deep_rock = srgb(0x12151f)
@@ -18,7 +19,8 @@ const deep_rock = srgb(0x12151f)
 pub data Sounding { floor: F32, bedrock: F32 }
 pub Sounding is vector
 
-pub type Ground { soundings: Grid<Sounding>, strata: Strata }
+// Beds that don't have the mark `lit` are darkened, as `dimming` goes from 0 to 1.
+pub type Ground { soundings: Grid<Sounding>, strata: Strata, lit: F32 = 0, dimming: F32 = 0 }
 
 pub fn Ground.new() -> Ground {
   soundings = Grid.filled(column_count, 1, Sounding { floor: 0, bedrock: 0 })
@@ -31,6 +33,11 @@ pub fn Ground.follow(edit self, sea: Sea) {
     floor: F32(sea.terrain.floor[column]),
     bedrock: F32(sea.terrain.bedrock[column]),
   }))
+}
+
+pub fn Ground.light(edit self, spotlight: Spotlight?) {
+  if spotlight is some(chosen) { @lit = mark_of(chosen.slide) }
+  @dimming = saturate(@dimming + (if spotlight is none { -0.25 } else { 0.25 }))
 }
 
 pub fn Ground.sounding_at(self, x: F32) -> Sounding {
@@ -55,16 +62,18 @@ pub fn Ground.color_at(self, scene: Scene, at: Vec2) -> Rgba {
 // the columns on both sides at the same height joins their layers up.
 fn Ground.beds(self, at: Vec2, height: F32, span: F32) -> Rgb {
   left = floor(at.x)
-  var blend: Blend = Rgb { r: 0, g: 0, b: 0 }
+  var blend: Blend = black, lit_share: F32 = 0
   for tap in 0..4 {
     tap_height = height + (F32(tap) - 1.5) * span * 0.3
     (near, far) = (@grain_at(left, tap_height), @grain_at(left + 1, tap_height))
     blend += near.rgb().mix(far.rgb(), at.x - left) / 4
+    lit_share += (saturate(1 - abs(near.a - @lit)) + saturate(1 - abs(far.a - @lit))) / 8
   }
 
   // Coarse beds are speckled, and packed mud is darker than it is in the water.
   speckle = (noise(at * 3.1) - 0.5) * (blend.r * 0.9 + blend.g * 0.25)
   palette.color_of(blend) * (0.9 + speckle - blend.b * 0.5)
+    * mix(1, mix(0.11, 1.15 + blend.b * 1.5, lit_share), @dimming)
 }
 
 fn Ground.grain_at(self, column: F32, height: F32) -> Rgba {

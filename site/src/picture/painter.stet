@@ -8,6 +8,7 @@ import ./cloud { Velocities }
 import ./corer
 import ./ground { Ground }
 import ./scene { Scene }
+import ./strata { Spotlight }
 import ./vessel
 
 // `time` is the sea's time in the last picture.
@@ -15,12 +16,13 @@ pub type Painter { ground: Ground, velocities: Velocities, time: F64 = 0.0 }
 
 pub fn Painter.new() -> Painter { Painter { ground: Ground(), velocities: Velocities() } }
 
-pub fn Painter.draw(edit self, canvas: HTMLCanvasElement, survey: Survey) {
+pub fn Painter.draw(edit self, canvas: HTMLCanvasElement, survey: Survey, spotlight: Spotlight?) {
   sea = survey.sea
   lead = survey.unspent
   seconds = F32((sea.time + lead - @time).clamp(0.0, 0.25))
   @time = sea.time + lead
   @ground.follow(sea)
+  @ground.light(spotlight)
   @velocities.follow(sea)
 
   var frame = Frame.new(canvas)

@@ -3,7 +3,7 @@
 import gpu
 import graphics { Texture }
 import shading { Rgba }
-import ../rules/sediment { Sediment, column_count }
+import ../rules/sediment { Sediment, SlideNumber, column_count }
 import ./palette
 
 // This many grains would reach from the deepest bedrock to well above the waves.
@@ -13,6 +13,11 @@ pub type Strata { pub readonly texture: Texture, landings_seen: Int = 0 }
 
 // A column's levels from `lowest` up to `top` are new, and start at `first` in the list of pixels.
 data Patch { lowest: i32, top: i32, first: i32 }
+
+// Picks out the beds of one slide, or with none, all that was poured.
+pub data Spotlight { slide: SlideNumber? }
+
+pub fn mark_of(slide: SlideNumber?) -> F32 { F32(slide else 0) }
 
 pub fn Strata.new() -> Strata {
   Strata { texture: graphics.create_writable_texture(column_count, most_levels) }
@@ -26,7 +31,7 @@ pub fn Strata.follow(edit self, sediment: Sediment) {
     lowest = stack.partition_point(deposit => deposit.landing < @landings_seen)
     patches.push(Patch { lowest: i32(lowest), top: i32(stack.size), first: i32(pixels.size) })
     for deposit in stack[lowest..] {
-      pixels.push(palette.blend_of(deposit.grain).with_alpha(F32(deposit.slide else 0)))
+      pixels.push(palette.blend_of(deposit.grain).with_alpha(mark_of(deposit.slide)))
     }
   }
 

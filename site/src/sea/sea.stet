@@ -1,7 +1,7 @@
 // The whole simulation. It runs on the CPU, and knows nothing of how it's drawn.
 import vectors { vec2 }
 import ../rules/grains { Tally }
-import ../rules/sediment { Column, Sediment, SlideNumber }
+import ../rules/sediment { Column, Sediment, column_count }
 import ./dice { Dice }
 import ./history
 import ./ship { Order, Ship, full_load }
@@ -33,8 +33,6 @@ pub fn Sea.new(seed: u16) -> Sea {
   terrain.subside(sediment, 1.0)
   Sea { sediment, terrain, water: Water(seed), slides, dice }
 }
-
-pub fn Sea.slide(self, number: SlideNumber) -> read Slide { @slides[number - 1] }
 
 // The ship keeps a little inshore, since the heap spreads seaward as it grows.
 pub fn Sea.load_shelf(edit self, mix: Tally, amount: Int = full_load) {
@@ -70,5 +68,13 @@ pub fn Sea.step(edit self) {
   if @collapse is some(collapse) and collapse.is_over() { @collapse = none }
   @ship.step(edit @sediment, @terrain, edit @dice)
   @water.step(edit @sediment, @terrain)
+  @scour_floor()
   @terrain.subside(@sediment, step_seconds / subsiding_seconds)
+}
+
+fn Sea.scour_floor(edit self) {
+  for column in 0..column_count {
+    current = @water.scour(edit @sediment, column, @terrain) else continue
+    if current.slide is some(number) { @slides[number - 1].scoured += 1 }
+  }
 }

@@ -37,6 +37,7 @@ test "a slide runs over the ridges, scours the old mud, and lays a bed that's co
   expect 70 < columns[0] < min(columns[1], columns[2])
   expect landings[0] < landings[1] < landings[2]
   expect sea.sediment.bed.sum(stack => stack.count(deposit => deposit.slide == 3)) < old_top - 200
+  expect sea.slides[3].scoured > 200 and sea.slides[3].released.total() > 9000
 
   beds = sea.sediment.bed[100..].map(stack => stack.filter(deposit => deposit.slide == 4))
   expect beds.count(bed => bed.size > 5) > 110

@@ -9,7 +9,13 @@ import ./units { ease, step_seconds }
 import ./water { most_motes }
 
 // `x` is where it broke loose. `began` is the time, or none if that was before the student came.
-pub data Slide { number: SlideNumber, x: F64, began: F64?, released: Tally = Tally {} }
+pub data Slide {
+  number: SlideNumber,
+  x: F64,
+  began: F64?,
+  released: Tally = Tally {},
+  scoured: Int = 0,
+}
 
 // A poke takes a bite of this depth, in grains, out of the bed. It tapers to nothing at the reach.
 const deepest_bite = 720.0

@@ -2,7 +2,7 @@
 import vectors { vec2 }
 import ../rules/grains { Grain, Speed }
 import ../rules/sediment { Column, Drift, Mote, Sediment, column_count }
-import ./currents { Currents }
+import ./currents { Current, Currents }
 import ./dice { Dice }
 import ./field { Field }
 import ./flow { Flow }
@@ -35,7 +35,6 @@ pub fn Water.step(edit self, edit sediment: Sediment, terrain: Terrain) {
 
   // Settling moves the last mote into the gap, so going backward visits each one once.
   for index in reverse 0..sediment.motes.size { @carry(edit sediment, index, terrain) }
-  for column in 0..column_count { @scour(edit sediment, column, terrain) }
 }
 
 fn Water.weigh(edit self, motes: [Mote], terrain: Terrain) {
@@ -110,15 +109,21 @@ fn Water.land(edit self, edit sediment: Sediment, index: Size, column: Column) {
   sediment.settle(index, hollow_near(sediment, stop))
 }
 
-// Each column is tried now and then, but a hollow is sheltered. Whether the current is fast enough
-// is for the Sediment to say.
-fn Water.scour(edit self, edit sediment: Sediment, column: Column, terrain: Terrain) {
+// Tries to lift a grain now and then, except from a hollow, which is sheltered. Whether the current
+// is fast enough is for the Sediment to say. It returns the current if that lifted one.
+pub fn Water.scour(
+  edit self,
+  edit sediment: Sediment,
+  column: Column,
+  terrain: Terrain,
+) -> Current? {
   current = @currents.over(column)
-  if current.lead == 0 or sediment.motes.size >= most_motes { return }
-  if @dice.roll() > 0.35 or prominence(sediment, column) < -2 { return }
+  if current.lead == 0 or sediment.motes.size >= most_motes { return none }
+  if @dice.roll() > 0.35 or prominence(sediment, column) < -2 { return none }
 
   at = vec2(F64(column), terrain.floor[column] - @dice.between(0.2, 2.0))
-  _ = sediment.scour(column, @speed_over(column, terrain), Drift { at, slide: current.slide })
+  lifted = sediment.scour(column, @speed_over(column, terrain), Drift { at, slide: current.slide })
+  if lifted is none { none } else { current }
 }
 
 pub fn Water.speed_over(self, column: Column, terrain: Terrain) -> Speed {
