@@ -201,3 +201,27 @@ test "choosing a band lights up its slide's bed far from the core, and dims the 
   wait(500ms)
   expect sand_depths.all(y => grain_of(color_at(tab, 170.0, y)) == Grain.sand)
 }
+
+fn red_over_slope(tab: BrowserTab) -> Int {
+  floor = Sea(1).terrain.floor[62]
+  List.filled_by(8, k => color_at(tab, 62.0, floor - 1.5 - F64(k) * 0.5).r).sum()
+}
+
+test "a new slide's band tops the core, and choosing it shows the paths that its grains took" {
+  set_time_limit(5m)
+  tab = open_sea()
+  tab.set_gpu_drawing(false)
+  tab.click("Poke it loose")
+  tab.click("Fast")
+  wait(9s)
+  tab.click("Pause")
+  run_for(tab, 500ms)
+  expect tab.texts(css(".band strong"))[..2] == ["Slide 4", "Slide 3"]
+
+  (before, counts) = (red_over_slope(tab), tab.texts(css(".sum")))
+  tab.hover(css(".band:nth-of-type(1)"))
+  wait(200ms)
+  expect red_over_slope(tab) > before + 200
+  expect tab.has_text(css(".notebook"), "It broke loose at 0:00, 1.70 km out")
+  expect tab.texts(css(".sum")) == counts
+}

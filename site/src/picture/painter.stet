@@ -7,6 +7,7 @@ import ./backdrop
 import ./cloud { Velocities }
 import ./corer
 import ./ground { Ground }
+import ./replay
 import ./scene { Scene }
 import ./strata { Spotlight }
 import ./vessel
@@ -34,6 +35,7 @@ pub fn Painter.draw(edit self, canvas: HTMLCanvasElement, survey: Survey, spotli
     pass.fill(pixel => backdrop.color_at(scene, pixel.position_2d()))
     pass.fill_with_alpha(:alpha, pixel => cloud.color_at(billows, pixel.position_2d()))
     pass.draw_quads(specks, :alpha, speck => speck.quad(), (pixel, speck) => speck.color_at(pixel))
+    if spotlight is some(chosen) { replay.draw(edit pass, scene, sea.tracks, chosen) }
     pass.fill_with_alpha(:alpha, pixel => @ground.color_at(scene, pixel.position_2d()))
     corer.draw(edit pass, scene, @ground, survey)
     vessel.draw(edit pass, scene, sea.ship)

@@ -12,11 +12,13 @@ pub type SlideNumber = Int
 
 // How a grain is traveling. `slide` is the one that carries it, or none if it was only poured.
 // `churn` is the speed of the small eddies around it, which outlast the current that made them.
+// A grain whose path is being recorded has a `tag`.
 pub data Drift {
   at: Vec2<F64>,
   velocity: Vec2<F64> = Vec2.zero(),
   churn: F64 = 0.0,
   slide: SlideNumber? = none,
+  tag: Size? = none,
 }
 
 // A grain in the water.

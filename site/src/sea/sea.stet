@@ -7,11 +7,15 @@ import ./history
 import ./ship { Order, Ship, full_load }
 import ./slide { Collapse, Slide }
 import ./terrain { Terrain, loading_spot }
+import ./tracks { Tracks }
 import ./units { step_seconds }
 import ./water { Water }
 
 // About how long the crust takes to sink under a new bed.
 const subsiding_seconds = 20.0
+
+// The share of a slide's grains whose paths are recorded.
+const tagged_share = 0.005
 
 // `slides` is in order of their numbers.
 pub type Sea {
@@ -20,6 +24,7 @@ pub type Sea {
   pub readonly water: Water,
   pub ship: Ship = Ship(),
   pub readonly slides: List<Slide>,
+  pub readonly tracks: Tracks = Tracks(),
   pub readonly time: F64 = 0.0,
   collapse: Collapse? = none,
   dice: Dice,
@@ -60,16 +65,24 @@ pub fn Sea.poke(edit self, x: F64) {
 
 pub fn Sea.step(edit self) {
   @time += step_seconds
-  if edit @collapse is some(collapse) {
-    collapse.step(edit @slides[collapse.slide - 1], edit @sediment, @terrain, edit @dice)
-    collapse.drag_water(@slides[collapse.slide - 1], edit @water.flow, @terrain)
-  }
-
-  if @collapse is some(collapse) and collapse.is_over() { @collapse = none }
+  if @collapse.take() is some(collapse) { @crumble(collapse) }
   @ship.step(edit @sediment, @terrain, edit @dice)
   @water.step(edit @sediment, @terrain)
   @scour_floor()
   @terrain.subside(@sediment, step_seconds / subsiding_seconds)
+  @tracks.follow(@sediment.motes, @time)
+}
+
+fn Sea.crumble(edit self, take collapse: Collapse) {
+  first_crumb = @sediment.motes.size
+  edit slide = @slides[collapse.slide - 1]
+  collapse.step(edit slide, edit @sediment, @terrain, edit @dice)
+  collapse.drag_water(slide, edit @water.flow, @terrain)
+  for crumb in first_crumb..@sediment.motes.size {
+    if @dice.roll() < tagged_share { @tracks.tag(edit @sediment, crumb, collapse.age) }
+  }
+
+  if not collapse.is_over() { @collapse = collapse }
 }
 
 fn Sea.scour_floor(edit self) {

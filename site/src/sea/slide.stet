@@ -29,7 +29,7 @@ const crumbs_per_step = 5
 const shove = 7.0
 
 // `owed` is how many grains each column has yet to give up.
-pub type Collapse { pub readonly slide: SlideNumber, owed: List<Int>, cracked: F64 = 0.0 }
+pub type Collapse { pub readonly slide: SlideNumber, owed: List<Int>, pub readonly age: F64 = 0.0 }
 
 // It's none if there's too little within reach to make a slide.
 pub fn Collapse.of(sediment: Sediment, slide: Slide) -> Collapse? {
@@ -50,9 +50,9 @@ pub fn Collapse.step(
   terrain: Terrain,
   edit dice: Dice,
 ) {
-  @cracked += crack_speed * step_seconds
+  @age += step_seconds
   for column in 0..column_count {
-    if (F64(column) - slide.x).abs() > @cracked { continue }
+    if (F64(column) - slide.x).abs() > @age * crack_speed { continue }
 
     crumbs = min(@owed[column], crumbs_per_step)
     @owed[column] -= crumbs

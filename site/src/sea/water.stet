@@ -83,7 +83,7 @@ fn sinking_speed(grain: Grain) -> F64 { F64(grain.fall_speed) / centimeters_per_
 // Where a mote is after one step. Eddies that are too small for the grid scatter it. Those only
 // bounce it off the floor, so it has to sink to get there, and each size settles at its own rate.
 fn Water.drifted(edit self, mote: Mote, terrain: Terrain) -> Drift {
-  Drift { at, velocity, churn, slide } = mote.drift
+  Drift { at, velocity, churn, slide, tag } = mote.drift
   water = @flow.velocity_at(at + velocity * (step_seconds / 2.0))
   scatter = 0.07 + churn * (if mote.grain == :mud { 0.036 } else { 0.02 })
   x = off_walls(at.x + water.x * step_seconds + @dice.jitter(scatter))
@@ -94,6 +94,7 @@ fn Water.drifted(edit self, mote: Mote, terrain: Terrain) -> Drift {
     velocity: vec2(water.x, water.y + fall),
     churn: max(water.length_squared().sqrt(), churn * (1.0 - calming * step_seconds)),
     slide,
+    tag,
   }
 }
 
