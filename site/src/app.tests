@@ -96,9 +96,16 @@ test "a poke turns the load into a cloud that runs down the slope" {
   set_time_limit(4m)
   tab = open_sea()
   expect cloudy_points(tab) == 0
+  expect tab.is_visible("The shelf is loaded")
+
+  // A ring of light invites the poke.
+  peak = Sea(1).terrain.floor[34]
+  expect List.filled_by(12, k => peak - 2.0 - F64(k) * 0.5).any(y => color_at(tab, 34.0, y).r > 110)
+
   click_at(tab, 34.0, 20.0)
   run_for(tab, 6s)
   expect cloudy_points(tab) >= 4
+  expect tab.is_visible("Slide 4 is running")
   expect is_water(color_at(tab, 215.0, 76.0))
 }
 

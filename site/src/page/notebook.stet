@@ -1,13 +1,16 @@
-// The note in the corner of the sea, which tells the story of the band that's chosen.
+// The note in the corner of the sea. It tells the story of the band that's chosen, or else says
+// what's going on.
 import ../rules/core { Core }
+import ../rules/grains { Grain, Speed }
 import ../rules/sediment { SlideNumber }
+import ../sea/phase { Phase }
 import ../sea/slide { Slide }
 import ./reading { distance, labels_for }
 import ./report { Report }
 import ./station
 
 pub view Notebook(report: Report) {
-  <div class="notebook" role="status">
+  <div class="notebook">
     if station.spotlight is some(spotlight) {
       if report.slides.first_where(slide => slide.number == spotlight.slide) is some(slide) {
         <SlideStory slide={slide}/>
@@ -16,6 +19,9 @@ pub view Notebook(report: Report) {
         <p>"These grains weren't laid by any slide."</p>
       }
       <p>"In this core: {remains(report.core, spotlight.slide)}."</p>
+    } else {
+      <h2 aria-live="polite">{headline(report.phase, report.slides.size)}</h2>
+      <p>{commentary(report.phase)}</p>
     }
   </div>
 }
@@ -33,6 +39,43 @@ view SlideStory(slide: Slide) {
     <p>"It ran before the ship came, and left {load}."</p>
   }
 }
+
+fn headline(phase: Phase, latest: SlideNumber) -> Text {
+  match phase {
+    :loaded => "The shelf is loaded"
+    :rushing(_) => "Slide {latest} is running"
+    :settling => "Slide {latest} is settling"
+    :quiet => "The water has cleared"
+    :pouring => "The ship is pouring"
+    :spent => "The hold is empty"
+  }
+}
+
+fn commentary(phase: Phase) -> Text {
+  match phase {
+    :loaded => "Click the heap to poke it loose. Cloudy water is heavier than the sea, so it will run downhill."
+    :rushing(speed) => "It's doing {(F64(speed / 10) / 10.0).to_fixed(1)} m/s along the floor, which is {strength(speed)}."
+    :settling =>
+      "Gravel sinks fastest and mud slowest, so a bed is coarse at its base and fine on top."
+    :quiet => "Click the floor to pull up a core, or hold in the water to pour another load."
+    :pouring =>
+      "Sand and gravel give a slide its weight. Mud hangs in the water, and drapes everything."
+    :spent => "Every grain is in the sea now. Read the beds that they made, or start on a new sea."
+  }
+}
+
+fn strength(speed: Speed) -> Text {
+  match Grain.all.filter(grain => speed >= grain.scour_speed) {
+    [] => "too slow to scour anything"
+    [only] => "fast enough to scour {only.name}"
+    [first, second] => "fast enough to scour {first.name} and {second.name}"
+    else => "fast enough to scour even gravel"
+  }
+}
+
+expect strength(109) == "too slow to scour anything"
+expect strength(110) == "fast enough to scour sand"
+expect strength(189) == "fast enough to scour sand and mud"
 
 fn remains(core: Core, slide: SlideNumber?) -> Text {
   details = labels_for(core).filter(label => label.slide == slide).map(label => label.detail)

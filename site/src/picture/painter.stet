@@ -8,6 +8,7 @@ import ./cloud { Velocities }
 import ./corer
 import ./ground { Ground }
 import ./replay
+import ./ripple
 import ./scene { Scene }
 import ./strata { Spotlight }
 import ./vessel
@@ -37,6 +38,7 @@ pub fn Painter.draw(edit self, canvas: HTMLCanvasElement, survey: Survey, spotli
     pass.draw_quads(specks, :alpha, speck => speck.quad(), (pixel, speck) => speck.color_at(pixel))
     if spotlight is some(chosen) { replay.draw(edit pass, scene, sea.tracks, chosen) }
     pass.fill_with_alpha(:alpha, pixel => @ground.color_at(scene, pixel.position_2d()))
+    ripple.draw(edit pass, scene, sea)
     corer.draw(edit pass, scene, @ground, survey)
     vessel.draw(edit pass, scene, sea.ship)
   })

@@ -35,11 +35,22 @@ fn legs_of(tracks: Tracks, spotlight: Spotlight) -> List<Leg> {
     if track.slide != spotlight.slide { continue }
     for fix in 1..track.path.size {
       time = F32(track.delay + F64(fix) * track_interval)
-      legs.push(Leg { from: track.path[fix - 1], to: track.path[fix], grain: track.grain, time })
+      (from, to) = (smoothed(track.path, fix - 1), smoothed(track.path, fix))
+      legs.push(Leg { from, to, grain: track.grain, time })
     }
   }
 
   legs
+}
+
+// Averages away the jitter of the small eddies, which leaves the sweep of the billows.
+fn smoothed(path: [Vec2], fix: Size) -> Vec2 {
+  var sum = Vec2.zero()
+  for offset in -3..=3 {
+    sum += path[(fix + offset).clamp(0, path.size - 1)] * F32(4 - offset.abs())
+  }
+
+  sum / 16
 }
 
 // Its ends are square, since round ones would overlap and make the line beaded.

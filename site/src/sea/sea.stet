@@ -8,7 +8,7 @@ import ./ship { Order, Ship, full_load }
 import ./slide { Collapse, Slide }
 import ./terrain { Terrain, loading_spot }
 import ./tracks { Tracks }
-import ./units { step_seconds }
+import ./units { column_at, step_seconds }
 import ./water { Water }
 
 // About how long the crust takes to sink under a new bed.
@@ -55,12 +55,16 @@ pub fn Sea.has_load_at(self, column: Column) -> Bool {
   stack[max(stack.size - 80, 0)..].count(deposit => deposit.slide is none) >= 40
 }
 
+pub fn Sea.is_shelf_loaded(self) -> Bool { @has_load_at(column_at(loading_spot)) }
+
+pub fn Sea.is_collapsing(self) -> Bool { @collapse is not none }
+
 // Starts a slide, unless the floor there is bare or the last one is still breaking loose.
 pub fn Sea.poke(edit self, x: F64) {
-  if @collapse is not none { return }
+  if @is_collapsing() { return }
   slide = Slide { number: @slides.size + 1, x, began: @time }
   @collapse = Collapse.of(@sediment, slide)
-  if @collapse is not none { @slides.push(slide) }
+  if @is_collapsing() { @slides.push(slide) }
 }
 
 pub fn Sea.step(edit self) {
