@@ -9,13 +9,14 @@ with test_tabs
 const sea_canvas = css("canvas.sea")
 const core_canvas = css("canvas.core")
 
-fn open_sea() -> BrowserTab {
+fn open_sea(has_autopilot: Bool = false) -> BrowserTab {
   tab = open_blank_tab()
   tab.add_gpu()
   tab.resize(1100, 640)
   tab.set_reduced_motion(true)
   tab.set_frame_rate(10)
   tab.visit("/")
+  if not has_autopilot { tab.click("Autopilot") }
   wait(300ms)
   tab
 }
@@ -231,4 +232,14 @@ test "a new slide's band tops the core, and choosing it shows the paths that its
   expect red_over_slope(tab) > before + 200
   expect tab.has_text(css(".notebook"), "It broke loose at 0:00, 1.70 km out")
   expect tab.texts(css(".sum")) == counts
+}
+
+test "the load is poked after a few seconds, unless the autopilot is off" {
+  set_time_limit(4m)
+  has_autopilot = each(true, false)
+  tab = open_sea(has_autopilot: has_autopilot)
+  tab.set_gpu_drawing(false)
+  tab.click("Fast")
+  wait(2s)
+  expect tab.is_visible("Slide 4 is running") == has_autopilot
 }

@@ -14,7 +14,16 @@ pub view Controls() {
       <button class="primary" on.click={station.send(:poke_shelf)}>
         <Icon name={icons.pointer}/>"Poke it loose"
       </button>
-      <div class="segmented end" role="group" aria-label="Pace">
+      <label class="end">
+        <input
+          type="checkbox"
+          role="switch"
+          checked={station.is_on_autopilot}
+          on.change={station.set_autopilot(checked)}
+        />
+        "Autopilot"
+      </label>
+      <div class="segmented" role="group" aria-label="Pace">
         for pace in Pace.all {
           <button aria-pressed={station.pace == pace} on.click={station.set_pace(pace)}>
             {pace.label}

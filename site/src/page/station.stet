@@ -24,6 +24,7 @@ const report_every_ms = 90.0
 pub var has_gpu: Bool? = none
 pub var pace = Pace.normal
 pub var mix = Tally { gravel: 3, sand: 6, mud: 6 }
+pub var is_on_autopilot = true
 pub var report: Report? = none
 pub var pinned: Spotlight? = none
 var previewed: Spotlight? = none
@@ -48,6 +49,7 @@ pub fn draw_on(canvas: HTMLCanvasElement) { @screen = canvas }
 pub fn draw_core_on(canvas: HTMLCanvasElement) { @core_screen = canvas }
 pub fn send(command: Command) { @commands.push(command) }
 pub fn set_pace(chosen: Pace) { @pace = chosen }
+pub fn set_autopilot(is_on: Bool) { @is_on_autopilot = is_on }
 pub fn set_share(grain: Grain, share: Int) { @mix.add(grain, share - @mix.of(grain)) }
 
 pub fn start_new_sea() {
@@ -91,6 +93,7 @@ fn play_until_gpu_is_lost(edit survey: Survey, canvas: HTMLCanvasElement) {
     if @gpus_lost != lost_before { return }
 
     survey.mix = @mix
+    survey.is_student_free = @is_on_autopilot and @spotlight is none
     for command in replace(edit @commands, []) { survey.obey(command) }
     survey.advance(min((now - last_frame) / 1000.0, longest_frame_seconds), rate: @pace.rate)
     last_frame = now

@@ -3,6 +3,7 @@ import ../rules/grains { Tally }
 import ../rules/sediment { Column }
 import ./sea { Sea }
 import ./ship { Order }
+import ./student { Student }
 import ./terrain { loading_spot }
 import ./units { Point, column_at, step_seconds }
 
@@ -29,9 +30,11 @@ pub type Survey {
   pub readonly core_site: Column = 160,
   pub readonly since_coring: F64 = hauling_seconds,
   pub readonly unspent: F64 = 0.0,
+  pub is_student_free: Bool = false,
+  student: Student,
 }
 
-pub fn Survey.new(seed: u16) -> Survey { Survey { sea: Sea(seed) } }
+pub fn Survey.new(seed: u16) -> Survey { Survey { sea: Sea(seed), student: Student(seed) } }
 
 pub fn Survey.touch_at(self, point: Point) -> Touch {
   if point.y < @sea.terrain.floor_at(point.x) - 3.0 { return :pour }
@@ -39,6 +42,7 @@ pub fn Survey.touch_at(self, point: Point) -> Touch {
 }
 
 pub fn Survey.obey(edit self, command: Command) {
+  if command is not :move(_) { @student.stand_back() }
   match command {
     :press(point) => @press(point)
     :move(point) => @pointer = point
@@ -80,6 +84,12 @@ pub fn Survey.advance(edit self, seconds: F64, rate: F64 = 1.0) {
   while @unspent >= step_seconds {
     @unspent -= step_seconds
     @follow_pointer()
+    @let_student_work()
     @sea.step()
   }
+}
+
+fn Survey.let_student_work(edit self) {
+  if not @is_student_free or @held is not none { return }
+  if @student.work(edit @sea) is some(column) { @take_core(column) }
 }

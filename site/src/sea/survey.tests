@@ -25,3 +25,20 @@ test "a press pokes a load, and cores any other floor" {
   survey.obey(:press(vec2(30.0, 25.0)))
   expect survey.core_site == 34 and survey.sea.slides.size == 4
 }
+
+test "left alone, the student pokes, cores, loads and pokes again" {
+  set_time_limit(3m)
+  var survey = Survey(1)
+  survey.is_student_free = true
+  survey.advance(75.0)
+  expect survey.sea.slides.size == 5 and survey.sea.slides[4].released.total() > 5000
+  expect survey.core_site != Survey(1).core_site
+}
+
+test "the student stands back when a person takes a core" {
+  var survey = Survey(1)
+  survey.is_student_free = true
+  survey.obey(:core(120))
+  survey.advance(7.0)
+  expect survey.sea.slides.size == 3
+}
