@@ -1,4 +1,5 @@
 import test_tabs { BrowserTab, TestColor, css, open_blank_tab, open_tab, wait }
+import ./picture/plankton
 import ./picture/scene { camera_for }
 import ./rules/grains { Grain }
 import ./sea/sea { Sea }
@@ -40,9 +41,13 @@ fn is_water(color: TestColor) -> Bool { color.b > color.r * 2 }
 
 fn is_rock(color: TestColor) -> Bool { color.r < color.b < min(color.r * 2, 110) }
 
-fn click_at(tab: BrowserTab, x: F64, y: F64) {
+fn point_at(tab: BrowserTab, x: F64, y: F64) {
   (across, down) = on_canvas(tab, x, y)
   tab.point_at(sea_canvas, across, down)
+}
+
+fn click_at(tab: BrowserTab, x: F64, y: F64) {
+  point_at(tab, x, y)
   tab.pointer_down()
   tab.pointer_up()
 }
@@ -136,8 +141,7 @@ test "the ship sails to a press in the water, and pours there" {
   set_time_limit(4m)
   tab = open_sea()
   expect is_hull(color_at(tab, 92.0, -0.8))
-  (across, down) = on_canvas(tab, 160.0, 40.0)
-  tab.point_at(sea_canvas, across, down)
+  point_at(tab, 160.0, 40.0)
   tab.pointer_down()
   run_for(tab, 2500ms)
   expect tab.is_visible("Hold to pour")
@@ -242,4 +246,25 @@ test "the load is poked after a few seconds, unless the autopilot is off" {
   tab.click("Fast")
   wait(2s)
   expect tab.is_visible("Slide 4 is running") == has_autopilot
+}
+
+test "plankton glow where the pointer stirs the water" {
+  set_time_limit(3m)
+  tab = open_sea()
+  before = green_along_stroke(tab)
+  for _ in 0..3 {
+    for x in 0..12 { point_at(tab, 140.0 + F64(x) * 3.0, 44.0) }
+  }
+
+  wait(100ms)
+  after = green_along_stroke(tab)
+  expect List.filled_by(after.size, k => after[k] - before[k]).any(gain => gain > 50)
+}
+
+// Plankton are tiny, so this looks just where they are.
+fn green_along_stroke(tab: BrowserTab) -> List<Int> {
+  places = List.filled_by(plankton.drifter_count, k => plankton.birthplace(k).to_f64())
+  places
+    .filter(at => 148.0 < at.x < 168.0 and 42.0 < at.y < 46.0)
+    .map(at => color_at(tab, at.x + 0.3, at.y).g)
 }

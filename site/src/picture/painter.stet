@@ -7,6 +7,7 @@ import ./backdrop
 import ./cloud { Velocities }
 import ./corer
 import ./ground { Ground }
+import ./plankton { Plankton }
 import ./replay
 import ./ripple
 import ./scene { Scene }
@@ -14,9 +15,11 @@ import ./strata { Spotlight }
 import ./vessel
 
 // `time` is the sea's time in the last picture.
-pub type Painter { ground: Ground, velocities: Velocities, time: F64 = 0.0 }
+pub type Painter { ground: Ground, velocities: Velocities, plankton: Plankton, time: F64 = 0.0 }
 
-pub fn Painter.new() -> Painter { Painter { ground: Ground(), velocities: Velocities() } }
+pub fn Painter.new() -> Painter {
+  Painter { ground: Ground(), velocities: Velocities(), plankton: Plankton() }
+}
 
 pub fn Painter.draw(edit self, canvas: HTMLCanvasElement, survey: Survey, spotlight: Spotlight?) {
   sea = survey.sea
@@ -26,6 +29,7 @@ pub fn Painter.draw(edit self, canvas: HTMLCanvasElement, survey: Survey, spotli
   @ground.follow(sea)
   @ground.light(spotlight)
   @velocities.follow(sea)
+  @plankton.drift(@velocities, seconds)
 
   var frame = Frame.new(canvas)
   scene = Scene(frame.width, frame.height, @time)
@@ -34,6 +38,7 @@ pub fn Painter.draw(edit self, canvas: HTMLCanvasElement, survey: Survey, spotli
   frame.render_to_screen(black, (edit pass) => {
     pass.camera = scene.camera
     pass.fill(pixel => backdrop.color_at(scene, pixel.position_2d()))
+    @plankton.draw(edit pass)
     pass.fill_with_alpha(:alpha, pixel => cloud.color_at(billows, pixel.position_2d()))
     pass.draw_quads(specks, :alpha, speck => speck.quad(), (pixel, speck) => speck.color_at(pixel))
     if spotlight is some(chosen) { replay.draw(edit pass, scene, sea.tracks, chosen) }

@@ -8,7 +8,7 @@ import ./ship { Order, Ship, full_load }
 import ./slide { Collapse, Slide }
 import ./terrain { Terrain, loading_spot }
 import ./tracks { Tracks }
-import ./units { column_at, step_seconds }
+import ./units { Point, column_at, step_seconds }
 import ./water { Water }
 
 // About how long the crust takes to sink under a new bed.
@@ -65,6 +65,17 @@ pub fn Sea.poke(edit self, x: F64) {
   slide = Slide { number: @slides.size + 1, x, began: @time }
   @collapse = Collapse.of(@sediment, slide)
   if @is_collapsing() { @slides.push(slide) }
+}
+
+// Drags the water along, as a paddle does, which leaves an eddy on each side. A long jump is a
+// pointer that has come back from elsewhere, and hasn't been through the water.
+pub fn Sea.sweep(edit self, from: Point, to: Point) {
+  length = (to - from).length()
+  if length > 12.0 { return }
+
+  side = (to - from).normalize_or_zero().perpendicular() * 3.0
+  @water.flow.stir(to + side, min(length, 3.0) * 0.4)
+  @water.flow.stir(to - side, min(length, 3.0) * -0.4)
 }
 
 pub fn Sea.step(edit self) {

@@ -45,7 +45,7 @@ pub fn Survey.obey(edit self, command: Command) {
   if command is not :move(_) { @student.stand_back() }
   match command {
     :press(point) => @press(point)
-    :move(point) => @pointer = point
+    :move(point) => @sea.sweep(replace(edit @pointer, point), point)
     :release => @held = none
     :load_shelf => @sea.load_shelf(@mix)
     :poke_shelf => @sea.poke(loading_spot)

@@ -42,3 +42,10 @@ test "the student stands back when a person takes a core" {
   survey.advance(7.0)
   expect survey.sea.slides.size == 3
 }
+
+test "moving the pointer drags the water along" {
+  var survey = Survey(1)
+  for x in 140..160 { survey.obey(:move(vec2(F64(x), 30.0))) }
+  survey.advance(0.2)
+  expect survey.sea.water.flow.velocity_at(vec2(150.0, 30.0)).x > 2.0
+}
