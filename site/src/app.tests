@@ -1,6 +1,8 @@
 import test_tabs { BrowserTab, TestColor, css, open_blank_tab, open_tab, wait }
+import ./picture/fish
 import ./picture/plankton
 import ./picture/scene { camera_for }
+import ./picture/whale
 import ./rules/grains { Grain }
 import ./sea/sea { Sea }
 import ./sea/units { grain_height }
@@ -267,4 +269,15 @@ fn green_along_stroke(tab: BrowserTab) -> List<Int> {
   places
     .filter(at => 148.0 < at.x < 168.0 and 42.0 < at.y < 46.0)
     .map(at => color_at(tab, at.x + 0.3, at.y).g)
+}
+
+test "there are fish over the floor, and a whale in the distance" {
+  set_time_limit(2m)
+  tab = open_sea()
+  expect fish.hatch(Sea(1))[..6]
+      .count(one => color_at(tab, F64(one.at.x) + 0.3, F64(one.at.y)).r > 100)
+    >= 4
+
+  at = whale.place_at(0).to_f64()
+  expect color_at(tab, at.x, at.y).g < color_at(tab, at.x, at.y + 6.0).g - 15
 }

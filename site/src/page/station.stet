@@ -86,7 +86,7 @@ task play {
 
 fn play_until_gpu_is_lost(edit survey: Survey, canvas: HTMLCanvasElement) {
   lost_before = @gpus_lost
-  var painter = Painter()
+  var painter = Painter(survey.sea)
   var last_frame = await Window.next_frame(), next_report = 0.0
   loop {
     now = await Window.next_frame()
