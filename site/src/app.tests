@@ -281,3 +281,12 @@ test "there are fish over the floor, and a whale in the distance" {
   at = whale.place_at(0).to_f64()
   expect color_at(tab, at.x, at.y).g < color_at(tab, at.x, at.y + 6.0).g - 15
 }
+
+test "the page fits a phone" {
+  set_time_limit(2m)
+  tab = open_sea()
+  tab.resize(390, 800)
+  wait(200ms)
+  expect not tab.overflows_horizontally(css("html"))
+  expect is_water(color_at(tab, 230.0, 60.0)) and is_rock(color_at(tab, 20.0, 66.0))
+}

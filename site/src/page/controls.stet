@@ -14,6 +14,7 @@ pub view Controls() {
       <button class="primary" on.click={station.send(:poke_shelf)}>
         <Icon name={icons.pointer}/>"Poke it loose"
       </button>
+      <button class="ghost" on.click={start_over()}>"New sea"</button>
       <label class="end">
         <input
           type="checkbox"
@@ -30,7 +31,6 @@ pub view Controls() {
           </button>
         }
       </div>
-      <button class="ghost" on.click={start_over()}>"New sea"</button>
     </div>
     <div class="grains">
       for grain in Grain.all { <GrainControl grain={grain}/> }

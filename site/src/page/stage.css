@@ -6,5 +6,10 @@ canvas { position: absolute; inset: 0; width: 100%; height: 100%; touch-action: 
 .hint.flipped { translate: calc(-100% - 12px) 14px; }
 
 @media (max-width: 860px) {
-  .stage { height: min(68vw, 100dvh); }
+  .stage { height: min(60vw, 85dvh); }
+}
+
+/* The sea stays in view while the core is read. */
+@media (max-width: 860px) and (orientation: portrait) {
+  .stage { position: sticky; top: 0; z-index: 2; }
 }

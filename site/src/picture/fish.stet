@@ -31,7 +31,7 @@ pub fn Fish.swim(edit self, sea: Sea, seconds: F32) {
   water = sea.water.flow.velocity_at(@at.to_f64()).to_f32()
   murk = F32(sea.water.cloud.sample((@at + vec2(-2, 5)).to_f64()))
   fright = saturate(murk * 3 + smoothstep(3, 8, water.length()))
-  wander = direction(F32(sea.time) * 0.7 + @place.x * 9)
+  wander = direction(F32(sea.time) * 0.7 + @place.x * 9) * 0.3
   homeward = pasture(@shoal, sea) + @place + wander - @at
   wanted = (homeward * (7 / (homeward.length() + 7))).mix(vec2(@place.x, -14), fright)
 

@@ -25,7 +25,7 @@ pub fn Plankton.new() -> Plankton {
 pub fn Plankton.drift(edit self, velocities: Velocities, seconds: F32) {
   @drifters.each((k, edit drifter) => {
     drifter.velocity = velocities.at(drifter.at + drifter.velocity * (seconds / 2))
-    drifter.glow = max(drifter.glow - seconds * 0.5, smoothstep(1.5, 10, drifter.velocity.length()))
+    drifter.glow = max(drifter.glow - seconds * 0.5, smoothstep(1, 6.5, drifter.velocity.length()))
     moved = drifter.at + (drifter.velocity + direction(F32(k)) * 0.35) * seconds
     drifter.at = vec2(modulo(moved.x, extent.x), modulo(moved.y, extent.y))
   })
@@ -35,7 +35,7 @@ pub fn Plankton.draw(self, edit pass: RenderPass) {
   pass.draw_quads(
     @drifters,
     :add,
-    drifter => Quad.stroke(drifter.at - drifter.velocity * 0.13 - 0.01, drifter.at, drifter.size),
+    drifter => Quad.stroke(drifter.at - drifter.velocity * 0.18 - 0.01, drifter.at, drifter.size),
     (pixel, drifter) => {
       light = rgb(0.3, 0.45, 0.55).mix(rgb(0.4, 3.2, 3.6), drifter.glow) * drifter.size
       streak = smoothstep(0.6, 0.1, abs(pixel.uv.y - 0.5)) * (0.3 + pixel.uv.x)
