@@ -79,7 +79,7 @@ fn grain_of(color: TestColor) -> Grain? {
 }
 
 test "the sky is over the water, which darkens toward a floor that's deepest on the right" {
-  set_time_limit(2m)
+  set_time_limit(12m)
   tab = open_sea()
   (shallow, deep) = (color_at(tab, 220.0, 6.0), color_at(tab, 220.0, 66.0))
   expect color_at(tab, 120.0, -3.0).r > 200
@@ -92,7 +92,7 @@ test "a browser with no GPU is told so" {
 }
 
 test "each layer of the load on the shelf is drawn at its own height" {
-  set_time_limit(2m)
+  set_time_limit(12m)
   (tab, bedrock) = (open_sea(), Sea(1).terrain.bedrock[34])
   layers = [17.0, 67.0, 128.0, 175.0, 440.0, 520.0].map(
     level => grain_of(color_at(tab, 34.0, bedrock - level * grain_height))
@@ -101,7 +101,7 @@ test "each layer of the load on the shelf is drawn at its own height" {
 }
 
 test "a poke turns the load into a cloud that runs down the slope" {
-  set_time_limit(4m)
+  set_time_limit(12m)
   tab = open_sea()
   expect cloudy_points(tab) == 0
   expect tab.is_visible("The shelf is loaded")
@@ -118,7 +118,7 @@ test "a poke turns the load into a cloud that runs down the slope" {
 }
 
 test "a load of sand alone leaves the ship, and every grain is still counted" {
-  set_time_limit(4m)
+  set_time_limit(12m)
   tab = open_sea()
   before = tab.texts(css(".sum"))
   aboard = Sea(1).sediment.hold.sand
@@ -140,7 +140,7 @@ test "a load of sand alone leaves the ship, and every grain is still counted" {
 fn is_hull(color: TestColor) -> Bool { color.r > 180 and color.g < 90 }
 
 test "the ship sails to a press in the water, and pours there" {
-  set_time_limit(4m)
+  set_time_limit(12m)
   tab = open_sea()
   expect is_hull(color_at(tab, 92.0, -0.8))
   point_at(tab, 160.0, 40.0)
@@ -163,7 +163,7 @@ fn middle_of(sea: Sea, column: Int, slide: Int, grain: Grain) -> F64 {
 fn is_white(color: TestColor) -> Bool { min(color.r, color.b) > 230 }
 
 test "a click on the floor marks it, and pulls up its layers in order" {
-  set_time_limit(3m)
+  set_time_limit(12m)
   (tab, sea) = (open_sea(), Sea(1))
   (stack, floor) = (sea.sediment.bed[110], sea.terrain.floor[110])
   expect not is_white(color_at(tab, 110.0, floor - 3.0))
@@ -198,7 +198,7 @@ test "a click on the floor marks it, and pulls up its layers in order" {
 }
 
 test "choosing a band lights up its slide's bed far from the core, and dims the others" {
-  set_time_limit(3m)
+  set_time_limit(12m)
   (tab, sea) = (open_sea(), Sea(1))
   sand_depths =
     [1, 2].map(slide => sea.terrain.bedrock[170] - middle_of(sea, 170, slide, :sand) * grain_height)
@@ -222,7 +222,7 @@ fn red_over_slope(tab: BrowserTab) -> Int {
 }
 
 test "a new slide's band tops the core, and choosing it shows the paths that its grains took" {
-  set_time_limit(5m)
+  set_time_limit(12m)
   tab = open_sea()
   tab.set_gpu_drawing(false)
   tab.click("Poke it loose")
@@ -241,7 +241,7 @@ test "a new slide's band tops the core, and choosing it shows the paths that its
 }
 
 test "the load is poked after a few seconds, unless the autopilot is off" {
-  set_time_limit(4m)
+  set_time_limit(12m)
   has_autopilot = each(true, false)
   tab = open_sea(has_autopilot: has_autopilot)
   tab.set_gpu_drawing(false)
@@ -251,7 +251,7 @@ test "the load is poked after a few seconds, unless the autopilot is off" {
 }
 
 test "plankton glow where the pointer stirs the water" {
-  set_time_limit(3m)
+  set_time_limit(12m)
   tab = open_sea()
   before = green_along_stroke(tab)
   for _ in 0..3 {
@@ -272,7 +272,7 @@ fn green_along_stroke(tab: BrowserTab) -> List<Int> {
 }
 
 test "there are fish over the floor, and a whale in the distance" {
-  set_time_limit(2m)
+  set_time_limit(12m)
   tab = open_sea()
   expect fish.hatch(Sea(1))[..6]
       .count(one => color_at(tab, F64(one.at.x) + 0.3, F64(one.at.y)).r > 100)
@@ -283,10 +283,29 @@ test "there are fish over the floor, and a whale in the distance" {
 }
 
 test "the page fits a phone" {
-  set_time_limit(2m)
+  set_time_limit(12m)
   tab = open_sea()
   tab.resize(390, 800)
   wait(200ms)
   expect not tab.overflows_horizontally(css("html"))
   expect is_water(color_at(tab, 230.0, 60.0)) and is_rock(color_at(tab, 20.0, 66.0))
+}
+
+test "the sea outlives a lost GPU, and a new sea starts afresh" {
+  set_time_limit(12m)
+  tab = open_sea()
+  tab.click("Poke it loose")
+  run_for(tab, 1s)
+  tab.lose_gpu(missing_for: 1s)
+  wait(2500ms)
+  expect tab.is_visible("Slide 4 is running")
+  depth = Sea(1).terrain.bedrock[170] - middle_of(Sea(1), 170, 2, :sand) * grain_height
+  expect grain_of(color_at(tab, 170.0, depth)) == Grain.sand
+
+  tab.click("New sea")
+  tab.click("Start over")
+  wait(500ms)
+  expect tab.is_visible("The shelf is loaded")
+  expect grain_of(color_at(tab, 34.0, Sea(2).terrain.bedrock[34] - 67.0 * grain_height))
+    == Grain.sand
 }

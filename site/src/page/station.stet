@@ -92,10 +92,10 @@ fn play_until_gpu_is_lost(edit survey: Survey, canvas: HTMLCanvasElement) {
     now = await Window.next_frame()
     if @gpus_lost != lost_before { return }
 
-    survey.mix = @mix
+    (survey.rate, survey.mix) = (@pace.rate, @mix)
     survey.is_student_free = @is_on_autopilot and @spotlight is none
     for command in replace(edit @commands, []) { survey.obey(command) }
-    survey.advance(min((now - last_frame) / 1000.0, longest_frame_seconds), rate: @pace.rate)
+    survey.advance(min((now - last_frame) / 1000.0, longest_frame_seconds))
     last_frame = now
     if now >= next_report {
       publish(Report(survey))

@@ -5,7 +5,7 @@ import ./units { Point, right_edge }
 pub const row_count = 100
 pub type Row = Int where 0 <= it < row_count
 
-const bottom_edge = F64(row_count - 1)
+pub const bottom_edge = F64(row_count - 1)
 
 // The values go down the first column, and then down the next.
 pub type Field { values: List<F64> } where values.size == column_count * row_count

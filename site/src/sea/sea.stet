@@ -63,7 +63,7 @@ pub fn Sea.is_collapsing(self) -> Bool { @collapse is not none }
 pub fn Sea.poke(edit self, x: F64) {
   if @is_collapsing() { return }
   slide = Slide { number: @slides.size + 1, x, began: @time }
-  @collapse = Collapse.of(@sediment, slide)
+  @collapse = Collapse.of(@sediment, @terrain, slide)
   if @is_collapsing() { @slides.push(slide) }
 }
 

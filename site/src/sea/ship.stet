@@ -10,8 +10,8 @@ import ./water { most_motes }
 pub const full_load = 10_000
 const grains_per_step = 70
 
-// The ship won't pour where the water is shallower than this, so no heap breaks the surface.
-const least_depth = 9.0
+// The ship won't pour where the water is shallower than this.
+const least_depth = 7.0
 
 // `mix` gives the proportions of the three sizes, and `amount` is how many grains are left to pour.
 // The ship sails `sweep` units to each side as it pours, to spread the load.

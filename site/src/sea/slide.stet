@@ -3,9 +3,10 @@ import vectors { vec2 }
 import ../rules/grains { Tally }
 import ../rules/sediment { Drift, Sediment, SlideNumber, column_count }
 import ./dice { Dice }
+import ./field { bottom_edge }
 import ./flow { Flow }
 import ./terrain { Terrain }
-import ./units { ease, step_seconds }
+import ./units { ease, grain_height, step_seconds }
 import ./water { most_motes }
 
 // `x` is where it broke loose. `began` is the time, or none if that was before the student came.
@@ -31,11 +32,13 @@ const shove = 7.0
 // `owed` is how many grains each column has yet to give up.
 pub type Collapse { pub readonly slide: SlideNumber, owed: List<Int>, pub readonly age: F64 = 0.0 }
 
-// It's none if there's too little within reach to make a slide.
-pub fn Collapse.of(sediment: Sediment, slide: Slide) -> Collapse? {
+// The bite stops at the bottom of the water's grid. It's none if there's too little within reach to
+// make a slide.
+pub fn Collapse.of(sediment: Sediment, terrain: Terrain, slide: Slide) -> Collapse? {
   owed = List.filled_by(column_count, column => {
     bite = deepest_bite * ease(bite_reach, 6.0, (F64(column) - slide.x).abs())
-    min(sediment.bed[column].size, bite.to_int_clamped())
+    room = max(bottom_edge - terrain.floor[column], 0.0) / grain_height
+    min(sediment.bed[column].size, min(bite, room).to_int_clamped())
   })
 
   if owed.sum() < 100 { none } else { Collapse { slide: slide.number, owed } }

@@ -21,9 +21,11 @@ const scoop = 600
 
 pub const hauling_seconds = 1.8
 
-// `mix` gives the proportions of each load, and `held` is what a press that's still down is doing.
+// `rate` is how fast the sea's time runs, and `mix` gives the proportions of each load. `held` is
+// what a press that's still down is doing.
 pub type Survey {
   pub readonly sea: Sea,
+  pub rate: F64 = 1.0,
   pub mix: Tally = Tally {},
   pub readonly pointer: Point = Point.zero(),
   pub readonly held: Touch? = none,
@@ -45,7 +47,7 @@ pub fn Survey.obey(edit self, command: Command) {
   if command is not :move(_) { @student.stand_back() }
   match command {
     :press(point) => @press(point)
-    :move(point) => @sea.sweep(replace(edit @pointer, point), point)
+    :move(point) => @move_pointer(point)
     :release => @held = none
     :load_shelf => @sea.load_shelf(@mix)
     :poke_shelf => @sea.poke(loading_spot)
@@ -59,6 +61,12 @@ fn Survey.press(edit self, point: Point) {
   (@pointer, @held) = (point, @touch_at(point))
   if @held == Touch.poke { @sea.poke(point.x) }
   if @held == Touch.core { @take_core(column_at(point.x)) }
+}
+
+// Stirring a paused sea would store up a whirlpool for when it goes on.
+fn Survey.move_pointer(edit self, point: Point) {
+  if @rate > 0.0 { @sea.sweep(@pointer, point) }
+  @pointer = point
 }
 
 fn Survey.take_core(edit self, column: Column) {
@@ -78,9 +86,9 @@ fn Survey.follow_pointer(edit self) {
 
 // The sea's steps are all the same length, so time that's left over is kept for the next call.
 // Only the sea goes at `rate`, so a core still comes up while it's paused.
-pub fn Survey.advance(edit self, seconds: F64, rate: F64 = 1.0) {
+pub fn Survey.advance(edit self, seconds: F64) {
   @since_coring += seconds
-  @unspent += seconds * rate
+  @unspent += seconds * @rate
   while @unspent >= step_seconds {
     @unspent -= step_seconds
     @follow_pointer()

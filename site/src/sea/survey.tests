@@ -1,4 +1,7 @@
 import vectors { vec2 }
+import ./dice { Dice }
+import ./units { right_edge }
+import ./water { most_motes }
 
 test "a click in the water pours one scoop there, and holding pours more" {
   var survey = Survey(1)
@@ -48,4 +51,45 @@ test "moving the pointer drags the water along" {
   for x in 140..160 { survey.obey(:move(vec2(F64(x), 30.0))) }
   survey.advance(0.2)
   expect survey.sea.water.flow.velocity_at(vec2(150.0, 30.0)).x > 2.0
+}
+
+test "a paused sea can't be stirred" {
+  var survey = Survey(1)
+  survey.rate = 0.0
+  for x in 140..160 { survey.obey(:move(vec2(F64(x), 30.0))) }
+  survey.rate = 1.0
+  survey.advance(0.2)
+  expect survey.sea.water.flow.velocity_at(vec2(150.0, 30.0)).x == 0.0
+}
+
+test "pouring on and on in the shallows builds no island" {
+  set_time_limit(3m)
+  var survey = Survey(1)
+  survey.mix = Tally { gravel: 1, sand: 2, mud: 2 }
+  survey.obey(:press(vec2(20.0, -5.0)))
+  survey.advance(40.0)
+  expect survey.sea.terrain.floor.all(depth => depth > 4.0) and survey.sea.terrain.floor[20] < 9.0
+}
+
+// A pointer can be anywhere on the canvas, and is often at its very edge.
+fn random_command(edit dice: Dice) -> Command {
+  point = vec2(dice.between(-30.0, 270.0).clamp(0.0, right_edge), dice.between(-30.0, 130.0))
+  commands: [Command; 5] = [:press(point), :move(point), :release, :load_shelf, :poke_shelf]
+  commands[dice.below(5)]
+}
+
+test "whatever a person does, the grains stay in the sea and their speeds stay sane" {
+  set_time_limit(3m)
+  seed: u16 = each(1, 2, 3, 4)
+  var survey = Survey(seed), dice = Dice(seed)
+  for _ in 0..40 {
+    survey.mix = Tally.by(_ => dice.below(3))
+    survey.obey(random_command(edit dice))
+    survey.advance(dice.roll())
+    expect survey.sea.sediment.motes.size <= most_motes
+    expect survey.sea.sediment.motes.all(mote => {
+      at = mote.drift.at
+      -1.0 < at.x < right_edge + 1.0 and 0.0 < at.y < 105.0 and mote.drift.velocity.length() < 90.0
+    })
+  }
 }

@@ -45,11 +45,14 @@ pub fn Terrain.subside(edit self, sediment: Sediment, share: F64) {
   for column in 0..column_count {
     sag = 0.9 * load_around(sediment, column)
       * ease(shelf_edge - 6.0, shelf_edge + 24.0, F64(column))
-    @bedrock[column] += (@unloaded[column] + sag - @bedrock[column]) * share
+    @bedrock[column] += (@unloaded[column] + min(sag, deepest_sag) - @bedrock[column]) * share
   }
 
   @follow(sediment)
 }
+
+// However much is piled on it, the crust sinks no farther than this.
+const deepest_sag = 120.0
 
 // The crust is stiff, so it feels the average thickness of the beds for this far to each side.
 const stiffness = 26

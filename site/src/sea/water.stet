@@ -18,6 +18,9 @@ const current_height = 4.0
 // The share of their speed that eddies lose each second.
 const calming = 0.4
 
+// Waves sweep grains off any floor that's shallower than this, so no heap breaks the surface.
+const wave_depth = 6.0
+
 // `cloud` is the number of grains around each point.
 pub type Water {
   pub flow: Flow = Flow(),
@@ -64,8 +67,15 @@ fn Water.carry(edit self, edit sediment: Sediment, index: Size, terrain: Terrain
   grain = sediment.motes[index].grain
   var drift = @drifted(sediment.motes[index], terrain)
   column = column_at(drift.at.x)
+
+  // A poured grain that's caught up in a slide becomes part of it.
+  if drift.slide is none and drift.churn > 6.0 and @currents.over(column).lead > 0 {
+    drift.slide = @currents.over(column).slide
+  }
+
   if drift.at.y >= terrain.floor_at(drift.at.x) and @lets_rest(grain, drift) {
-    way = way_to_roll(grain, column, terrain) else return @land(edit sediment, index, column)
+    way = way_to_roll(grain, column, terrain)
+      else return @land(edit sediment, index, column, terrain)
     drift.at.x += way * @dice.between(0.2, 0.6)
     drift.at.y = terrain.floor_at(drift.at.x)
   }
@@ -99,12 +109,13 @@ fn Water.drifted(edit self, mote: Mote, terrain: Terrain) -> Drift {
 }
 
 // A grain skids a little way under its current and stops in a hollow, which keeps the beds smooth.
-fn Water.land(edit self, edit sediment: Sediment, index: Size, column: Column) {
-  drift = sediment.motes[index].drift
+fn Water.land(edit self, edit sediment: Sediment, index: Size, column: Column, terrain: Terrain) {
+  Mote { grain, drift } = sediment.motes[index]
   @currents.count(column, drift.slide)
   slide = @currents.over(column).slide
   skidded = column_at(off_walls(drift.at.x + @dice.jitter(5.0) + @dice.jitter(5.0)))
-  stop = if @currents.over(skidded).slide == slide { skidded } else { column }
+  can_stop = @currents.over(skidded).slide == slide and way_to_roll(grain, skidded, terrain) is none
+  stop = if can_stop { skidded } else { column }
 
   sediment.steer(index, Drift { ..drift, slide })
   sediment.settle(index, hollow_near(sediment, stop))
@@ -163,8 +174,13 @@ table steepest_rest(grain: Grain) -> F64 {
   :mud    => 1.0
 }
 
-// It's -1 for left or 1 for right, if the floor is too steep for the grain to rest on.
+// It's -1 for left or 1 for right, if the floor is too steep or too shallow for the grain to rest
+// on.
 fn way_to_roll(grain: Grain, column: Column, terrain: Terrain) -> F64? {
+  if terrain.floor[column] < wave_depth {
+    return if column < column_count / 2 { 1.0 } else { -1.0 }
+  }
+
   left = terrain.floor[max(column - 1, 0)]
   right = terrain.floor[min(column + 1, column_count - 1)]
   if max(left, right) - terrain.floor[column] <= steepest_rest(grain) { return none }
