@@ -33,7 +33,8 @@ view SlideStory(slide: Slide) {
   <h2>"Slide {slide.number}"</h2>
   if slide.began is some(time) {
     <p>
-      "It broke loose at {clock(time)}, {distance(slide.x)} out, with {load}. " "On its way it scoured up {slide.scoured.with_commas()}."
+      "It broke loose at {clock(time)}, {distance(slide.x)} out, with {load}. "
+      "On its way it scoured up {slide.scoured.with_commas()}."
     </p>
   } else {
     <p>"It ran before the ship came, and left {load}."</p>

@@ -40,7 +40,7 @@ pub inline fn Flow.velocity_at(self, point: Point) -> Point {
   vec2(@rightward.sample(point), @downward.sample(point))
 }
 
-// `cloud` is the number of grains around each point.
+// `cloud` is the weight of the grains around each point.
 pub fn Flow.step(edit self, floor: [F64], cloud: Field) {
   @carry_spin(floor)
   @add_spin(floor, cloud)

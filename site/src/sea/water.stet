@@ -6,6 +6,7 @@ import ./currents { Current, Currents }
 import ./dice { Dice }
 import ./field { Field }
 import ./flow { Flow }
+import ./resting { hollow_near, prominence, way_to_roll }
 import ./terrain { Terrain }
 import ./units { Point, centimeters_per_unit, column_at, ease, right_edge, step_seconds }
 
@@ -18,10 +19,12 @@ const current_height = 4.0
 // The share of their speed that eddies lose each second.
 const calming = 0.4
 
-// Waves sweep grains off any floor that's shallower than this, so no heap breaks the surface.
-const wave_depth = 6.0
+// Poured grains drag little water with them, or no load would stay on the shelf. But one becomes
+// part of a slide once that has churned it this fast.
+const poured_weight = 0.006
+const joining_churn = 6.0
 
-// `cloud` is the number of grains around each point.
+// `cloud` is the weight of the grains around each point.
 pub type Water {
   pub flow: Flow = Flow(),
   pub readonly cloud: Field = Field(),
@@ -45,9 +48,7 @@ fn Water.weigh(edit self, motes: [Mote], terrain: Terrain) {
   @currents.fade()
   for mote in motes {
     (at, column) = (mote.drift.at, column_at(mote.drift.at.x))
-
-    // Poured grains drag little water with them, or no load would stay on the shelf.
-    @cloud.spread(at, if mote.drift.slide is none { 0.006 } else { weight(mote.grain) })
+    @cloud.spread(at, if mote.drift.slide is none { poured_weight } else { weight(mote.grain) })
     if at.y > terrain.floor[column] - current_height { @currents.count(column, mote.drift.slide) }
   }
 }
@@ -67,9 +68,7 @@ fn Water.carry(edit self, edit sediment: Sediment, index: Size, terrain: Terrain
   grain = sediment.motes[index].grain
   var drift = @drifted(sediment.motes[index], terrain)
   column = column_at(drift.at.x)
-
-  // A poured grain that's caught up in a slide becomes part of it.
-  if drift.slide is none and drift.churn > 6.0 and @currents.over(column).lead > 0 {
+  if drift.slide is none and drift.churn > joining_churn and @currents.over(column).lead > 0 {
     drift.slide = @currents.over(column).slide
   }
 
@@ -95,7 +94,7 @@ fn sinking_speed(grain: Grain) -> F64 { F64(grain.fall_speed) / centimeters_per_
 fn Water.drifted(edit self, mote: Mote, terrain: Terrain) -> Drift {
   Drift { at, velocity, churn, slide, tag } = mote.drift
   water = @flow.velocity_at(at + velocity * (step_seconds / 2.0))
-  scatter = 0.07 + churn * (if mote.grain == :mud { 0.036 } else { 0.02 })
+  scatter = 0.07 + churn * scattering(mote.grain)
   x = off_walls(at.x + water.x * step_seconds + @dice.jitter(scatter))
   y = at.y + water.y * step_seconds + @dice.jitter(scatter)
   (floor, fall) = (terrain.floor_at(x), sinking_speed(mote.grain))
@@ -146,21 +145,6 @@ pub fn Water.speed_over(self, column: Column, terrain: Terrain) -> Speed {
 // Bounces a place that's just beyond either end of the sea back into it.
 fn off_walls(x: F64) -> F64 { right_edge - (right_edge - x.abs()).abs() }
 
-fn hollow_near(sediment: Sediment, column: Column) -> Column {
-  var lowest = column
-  for nearby in max(column - 1, 0)..=min(column + 1, column_count - 1) {
-    if prominence(sediment, nearby) < prominence(sediment, lowest) { lowest = nearby }
-  }
-
-  lowest
-}
-
-// How many grains a column stands above its two neighbors, counting both.
-fn prominence(sediment: Sediment, column: Column) -> Int {
-  (left, right) = (max(column - 1, 0), min(column + 1, column_count - 1))
-  2 * sediment.bed[column].size - sediment.bed[left].size - sediment.bed[right].size
-}
-
 // Mud weighs little, so once the sand has dropped out, it's left hanging over the whole basin.
 table weight(grain: Grain) -> F64 {
   :gravel => 1.5
@@ -168,21 +152,8 @@ table weight(grain: Grain) -> F64 {
   :mud    => 0.5
 }
 
-table steepest_rest(grain: Grain) -> F64 {
-  :gravel => 0.62
-  :sand   => 0.72
-  :mud    => 1.0
-}
-
-// It's -1 for left or 1 for right, if the floor is too steep or too shallow for the grain to rest
-// on.
-fn way_to_roll(grain: Grain, column: Column, terrain: Terrain) -> F64? {
-  if terrain.floor[column] < wave_depth {
-    return if column < column_count / 2 { 1.0 } else { -1.0 }
-  }
-
-  left = terrain.floor[max(column - 1, 0)]
-  right = terrain.floor[min(column + 1, column_count - 1)]
-  if max(left, right) - terrain.floor[column] <= steepest_rest(grain) { return none }
-  if left > right { -1.0 } else { 1.0 }
+// How far an eddy throws a grain in one step, for each unit of its speed.
+table scattering(grain: Grain) -> F64 {
+  :mud => 0.036
+  else => 0.02
 }
