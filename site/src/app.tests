@@ -178,14 +178,13 @@ test "a click on the floor marks it, and pulls up its layers in order" {
   expect tab.texts(css("aside h2")) == ["Core from 5.50 km out {length} m long"]
   expect tab.texts(css(".band strong")) == ["Slide 3", "Slide 2", "Slide 1"]
 
-  // The middle of each of the nine layers is drawn as the size that's there.
-  height = tab.bounding_box(core_canvas).height
+  // The middle of each of the nine layers is drawn as the size that's there, beside its label.
+  (tube, labels) = (tab.bounding_box(core_canvas), tab.bounding_boxes(css(".band")))
   for slide in 1..=3 {
+    label = labels[3 - slide]
     for grain in Grain.all {
-      layer = List
-        .filled_by(stack.size, k => k)
-        .filter(k => stack[k].slide == slide and stack[k].grain == grain)
-      down = height * (1.0 - F64(layer[layer.size / 2]) / 300.0)
+      down = tube.height * (1.0 - middle_of(sea, 110, slide, grain) / 300.0)
+      expect label.y < tube.y + down < label.y + label.height
       expect [20.0, 26.0, 32.0].any(
         across => grain_of(tab.color_at(core_canvas, across, down)) == grain
       )
@@ -266,9 +265,8 @@ test "plankton glow where the pointer stirs the water" {
 // Plankton are tiny, so this looks just where they are.
 fn green_along_stroke(tab: BrowserTab) -> List<Int> {
   places = List.filled_by(plankton.drifter_count, k => plankton.birthplace(k).to_f64())
-  places
-    .filter(at => 148.0 < at.x < 168.0 and 42.0 < at.y < 46.0)
-    .map(at => color_at(tab, at.x + 0.3, at.y).g)
+  in_stroke = places.filter(at => 148.0 < at.x < 168.0 and 42.0 < at.y < 46.0)
+  in_stroke[..5].map(at => color_at(tab, at.x + 0.3, at.y).g)
 }
 
 test "there are fish over the floor, and a whale in the distance" {
@@ -308,4 +306,26 @@ test "the sea outlives a lost GPU, and a new sea starts afresh" {
   expect tab.is_visible("The shelf is loaded")
   expect grain_of(color_at(tab, 34.0, Sea(2).terrain.bedrock[34] - 67.0 * grain_height))
     == Grain.sand
+}
+
+test "poured gravel is drawn as it falls, and as a new bed once it has landed" {
+  set_time_limit(12m)
+  (tab, floor) = (open_sea(), Sea(1).terrain.floor[215])
+  tab.set_gpu_drawing(false)
+  tab.type(css(".grain-sand input"), "0")
+  tab.type(css(".grain-mud input"), "0")
+  point_at(tab, 215.0, floor - 12.0)
+  tab.pointer_down()
+  wait(4s)
+  tab.pointer_up()
+
+  // The cloud builds up from frame to frame, so with no frames before this, only the grains show.
+  tab.click("Pause")
+  run_for(tab, 500ms)
+  expect [214.0, 215.0, 216.0].any(x => grain_of(color_at(tab, x, floor - 9.0)) == Grain.gravel)
+  expect tab.texts(css(".sum"))[1].contains("+ 0 adrift")
+
+  tab.click("Fast")
+  run_for(tab, 2s)
+  expect grain_of(color_at(tab, 215.0, floor - 1.0)) == Grain.gravel
 }

@@ -19,3 +19,24 @@ test "gravel rolls down a slope that mud sticks to" {
   expect way_to_roll(:gravel, 80, new_terrain()) == 1.0
   expect way_to_roll(:mud, 80, new_terrain()) is none
 }
+
+test "the speed that the water has over a column decides whether it scours there" {
+  (grain, threshold) = each((Grain.sand, 11.0), (Grain.mud, 14.0), (Grain.gravel, 19.0))
+  var water = Water(1), sediment = Sediment()
+  terrain = new_terrain()
+  expect sediment.pour(grain, Drift { at: vec2(0.0, 0.0) })
+  sediment.settle(0, 160)
+
+  // A current along the floor speeds up, until it has taken the grain.
+  while not sediment.bed[160].is_empty() {
+    for column, floor in terrain.floor { water.flow.shear(vec2(F64(column), floor - 4.0), 0.7) }
+    water.step(edit sediment, terrain)
+    water.currents.count(160, 4)
+    for _ in 0..50 { _ = water.scour(edit sediment, 160, terrain) }
+
+    speed = water.flow.velocity_at(vec2(160.0, terrain.floor[160] - 0.5)).length()
+    expect sediment.bed[160].is_empty() == (speed >= threshold)
+  }
+
+  expect sediment.motes.map(mote => mote.drift.slide) == [some(4)]
+}
