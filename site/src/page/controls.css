@@ -9,7 +9,7 @@
 .grain label { display: flex; flex-wrap: wrap; align-items: center; gap: 0 8px; font-size: 13px; font-weight: 400; color: var(--muted-foreground); }
 .grain label span { min-width: 11.5em; }
 .grain strong { color: var(--grain); }
-.grain input { appearance: auto; flex: 1 1 80px; width: 80px; min-height: 0; height: 20px; accent-color: var(--grain); }
+.grain input { flex: 1 1 80px; width: 80px; min-height: 0; height: 20px; }
 
 .sum { display: flex; margin: 4px 0 0; font-size: 12px; line-height: 1.25; font-variant-numeric: tabular-nums; color: var(--muted-foreground); }
 .sum span { flex: 1; text-align: center; color: var(--foreground); }
