@@ -14,6 +14,10 @@ pub table Grain | title: Str | supply: Int | fall_speed: Speed | scour_speed: Sp
 
 claim Grain.gravel.fall_speed > Grain.sand.fall_speed > Grain.mud.fall_speed > 0
 
+// The other claims read their figures from the table, so these hold it to the ones in README.md.
+claim (Grain.gravel.supply, Grain.sand.supply, Grain.mud.supply) == (80_000, 170_000, 150_000)
+claim (Grain.sand.scour_speed, Grain.mud.scour_speed, Grain.gravel.scour_speed) == (110, 140, 190)
+
 // A number of grains of each size.
 pub data Tally { gravel: Int = 0, sand: Int = 0, mud: Int = 0 }
 

@@ -84,7 +84,12 @@ pub fn Sediment.pour(edit self, grain: Grain, drift: Drift) -> Bool {
 // Changes how a mote is traveling, which can't change its size.
 pub fn Sediment.steer(edit self, index: Size, drift: Drift) {
   require index < @motes.size
-  claim @bed == old @bed
+  claim @hold == old @hold and @bed == old @bed
+  claim @motes.size == old @motes.size
+  claim identical(@motes[index], Mote { grain: old @motes[index].grain, drift })
+  claim every other in 0..@motes.size {
+    other == index or identical(@motes[other], (old @motes)[other])
+  }
 
   @motes[index].drift = drift
 }
@@ -99,6 +104,11 @@ pub fn Sediment.settle(edit self, index: Size, column: Column) {
       + [Deposit { grain: landed.grain, slide: landed.drift.slide, landing: old @landings }]
   claim every other in 0..column_count { other == column or @bed[other] == (old @bed)[other] }
   claim @landings == old @landings + 1
+  claim @hold == old @hold
+  claim @motes.size == old @motes.size - 1
+  claim every other in 0..@motes.size {
+    identical(@motes[other], (old @motes)[if other == index { @motes.size } else { other }])
+  }
 
   mote = @motes.swap_remove(index)
   @bed[column].push(Deposit { grain: mote.grain, slide: mote.drift.slide, landing: @landings })
@@ -114,6 +124,8 @@ pub fn Sediment.scour(edit self, column: Column, speed: Speed, drift: Drift) -> 
     grain == before[before.size - 1].grain and @bed[column] == before[..before.size - 1]
   }
 
+  claim if result is some(grain) { identical(@motes, old @motes + [Mote { grain, drift }]) }
+  claim @hold == old @hold
   claim every other in 0..column_count { other == column or @bed[other] == (old @bed)[other] }
 
   // Whatever the thresholds are, still water takes nothing, and no current reaches a buried grain.
@@ -135,6 +147,7 @@ pub fn Sediment.loosen(edit self, column: Column, drift: Drift) -> Grain? {
       and identical(@motes, old @motes + [Mote { grain, drift }])
   }
 
+  claim @hold == old @hold
   claim every other in 0..column_count { other == column or @bed[other] == (old @bed)[other] }
 
   exposed = try @bed[column].pop()
