@@ -5,6 +5,13 @@ import ./page/core_panel { CorePanel }
 import ./page/notebook { Notebook }
 import ./page/stage { Stage }
 import ./page/station
+import ./rules/sediment { Sediment }
+import ./sea/sea { Sea }
+import ./sea/slide { Collapse }
+
+// Nothing on the page can get around what Sea.step claims about lifting grains.
+claim never uses Sediment.lift except [Sea.step]
+claim never uses Collapse.of except [Sea.poke]
 
 view Page() {
   <main class="dark" on.keydown.escape={station.clear_spotlight()}>

@@ -134,7 +134,7 @@ pub fn Sediment.scour(edit self, column: Column, speed: Speed, drift: Drift) -> 
 
   exposed = try @bed[column].last()
   if speed < exposed.grain.scour_speed { return none }
-  @loosen(column, drift)
+  @lift(column, drift)
 }
 
 // A poke shakes the exposed grain of a column into the water, whatever its size.
@@ -150,6 +150,10 @@ pub fn Sediment.loosen(edit self, column: Column, drift: Drift) -> Grain? {
   claim @hold == old @hold
   claim every other in 0..column_count { other == column or @bed[other] == (old @bed)[other] }
 
+  @lift(column, drift)
+}
+
+fn Sediment.lift(edit self, column: Column, drift: Drift) -> Grain? {
   exposed = try @bed[column].pop()
   @motes.push(Mote { grain: exposed.grain, drift })
   exposed.grain

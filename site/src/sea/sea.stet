@@ -1,7 +1,7 @@
 // The whole simulation. It runs on the CPU, and knows nothing of how it's drawn.
 import vectors { vec2 }
-import ../rules/grains { Tally }
-import ../rules/sediment { Column, Sediment, column_count }
+import ../rules/grains { Speed, Tally }
+import ../rules/sediment { Column, Deposit, Sediment, column_count }
 import ./dice { Dice }
 import ./history
 import ./ship { Order, Ship, full_load }
@@ -78,7 +78,30 @@ pub fn Sea.sweep(edit self, from: Point, to: Point) {
   @water.flow.stir(to - side, min(length, 3.0) * -0.4)
 }
 
+// A stack still has all that it had, or all but an exposed grain that this speed is enough to lift.
+spec fn is_only_scoured(before: [Deposit], after: [Deposit], speed: Speed) -> Bool {
+  after.starts_with(before)
+    or (before.last() is some(top)
+      and speed >= top.grain.scour_speed
+      and after == before[..before.size - 1])
+}
+
 pub fn Sea.step(edit self) {
+  // With no poke under way, it lifts grains only by scouring.
+  claim never uses Sediment.lift except [Sediment.scour, Sediment.loosen]
+  claim before Sediment.loosen { old @is_collapsing() }
+
+  // So whatever it calls, no column loses a grain that's buried, or that its water is too slow for.
+  claim if not old @is_collapsing() {
+    every column in 0..column_count {
+      speed = @water.speed_over(column, old @terrain)
+      is_only_scoured((old @sediment).bed[column], @sediment.bed[column], speed)
+    }
+  }
+
+  // Nor does a poke start by itself.
+  claim if @is_collapsing() { old @is_collapsing() }
+
   @time += step_seconds
   if @collapse.take() is some(collapse) { @crumble(collapse) }
   @ship.step(edit @sediment, @terrain, edit @dice)
@@ -101,7 +124,22 @@ fn Sea.crumble(edit self, take collapse: Collapse) {
 }
 
 fn Sea.scour_floor(edit self) {
+  claim every column in 0..column_count {
+    speed = @water.speed_over(column, @terrain)
+    is_only_scoured((old @sediment).bed[column], @sediment.bed[column], speed)
+  }
+
   for column in 0..column_count {
+    invariant identical(@water.flow, old @water.flow)
+    invariant every ahead in column..column_count {
+      @sediment.bed[ahead] == (old @sediment).bed[ahead]
+    }
+
+    invariant every done in 0..column {
+      speed = @water.speed_over(done, @terrain)
+      is_only_scoured((old @sediment).bed[done], @sediment.bed[done], speed)
+    }
+
     current = @water.scour(edit @sediment, column, @terrain) else continue
     if current.slide is some(number) { @slides[number - 1].scoured += 1 }
   }

@@ -44,6 +44,14 @@ pub fn Survey.touch_at(self, point: Point) -> Touch {
 }
 
 pub fn Survey.obey(edit self, command: Command) {
+  // No command moves a grain by itself, so a core takes none away.
+  claim identical(@sea.sediment, old @sea.sediment)
+
+  // Only a poke starts a slide.
+  claim before Sea.poke {
+    command is :poke_shelf or (command is :press(point) and (old self).touch_at(point) == :poke)
+  }
+
   if command is not :move(_) { @student.stand_back() }
   match command {
     :press(point) => @press(point)

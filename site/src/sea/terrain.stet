@@ -15,6 +15,7 @@ pub type Terrain {
   pub readonly floor: List<F64>,
   unloaded: List<F64>,
 }
+  claim @floor.size == column_count
 
 pub fn Terrain.new(edit dice: Dice) -> Terrain {
   (near_x, near_height) = (dice.between(128.0, 142.0), dice.between(9.0, 13.0))

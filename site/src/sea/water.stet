@@ -34,13 +34,23 @@ pub type Water {
 
 pub fn Water.new(seed: u16) -> Water { Water { dice: Dice(seed) } }
 
+spec fn lifts_nothing(before: Sediment, after: Sediment) -> Bool {
+  every column in 0..column_count { after.bed[column].starts_with(before.bed[column]) }
+}
+
 pub fn Water.step(edit self, edit sediment: Sediment, terrain: Terrain) {
+  claim lifts_nothing(old sediment, sediment)
+
   @weigh(sediment.motes, terrain)
   @shed_eddies(sediment.motes)
   @flow.step(terrain.floor, @cloud)
 
   // Settling moves the last mote into the gap, so going backward visits each one once.
-  for index in reverse 0..sediment.motes.size { @carry(edit sediment, index, terrain) }
+  for index in reverse 0..sediment.motes.size {
+    invariant lifts_nothing(old sediment, sediment)
+
+    @carry(edit sediment, index, terrain)
+  }
 }
 
 fn Water.weigh(edit self, motes: [Mote], terrain: Terrain) {
@@ -65,6 +75,8 @@ fn Water.shed_eddies(edit self, motes: [Mote]) {
 }
 
 fn Water.carry(edit self, edit sediment: Sediment, index: Size, terrain: Terrain) {
+  claim lifts_nothing(old sediment, sediment)
+
   grain = sediment.motes[index].grain
   var drift = @drifted(sediment.motes[index], terrain)
   column = column_at(drift.at.x)
@@ -128,6 +140,20 @@ pub fn Water.scour(
   column: Column,
   terrain: Terrain,
 ) -> Current? {
+  spec before = old sediment.bed[column]
+  claim if result is none { identical(sediment, old sediment) }
+  claim if result is not none {
+    before.last() is some(top)
+      and @speed_over(column, terrain) >= top.grain.scour_speed
+      and sediment.bed[column] == before[..before.size - 1]
+  }
+
+  claim every other in 0..column_count {
+    other == column or sediment.bed[other] == (old sediment).bed[other]
+  }
+
+  claim identical(@flow, old @flow)
+
   current = @currents.over(column)
   if current.lead == 0 or sediment.motes.size >= most_motes { return none }
   if @dice.roll() > 0.35 or prominence(sediment, column) < -2 { return none }
@@ -138,6 +164,8 @@ pub fn Water.scour(
 }
 
 pub fn Water.speed_over(self, column: Column, terrain: Terrain) -> Speed {
+  claim never panics
+
   velocity = @flow.velocity_at(vec2(F64(column), terrain.floor[column] - 0.5))
   (velocity.length_squared().sqrt() * centimeters_per_unit).to_int_clamped(0, 10_000)
 }
