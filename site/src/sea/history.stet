@@ -11,6 +11,8 @@ import ./units { bell, ease }
 const old_slide_count = 3
 
 pub fn lay_old_beds(edit sediment: Sediment, terrain: Terrain, edit dice: Dice) -> List<Slide> {
+  claim every index, slide in result { slide.number == index + 1 }
+
   var slides = List<Slide>()
   for number in 1..=old_slide_count {
     (size, shift) = (dice.between(0.8, 1.3), dice.jitter(9.0))

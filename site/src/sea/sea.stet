@@ -1,11 +1,11 @@
 // The whole simulation. It runs on the CPU, and knows nothing of how it's drawn.
 import vectors { vec2 }
-import ../rules/grains { Speed, Tally }
-import ../rules/sediment { Column, Deposit, Sediment, column_count }
+import ../rules/grains { Grain, Speed, Tally }
+import ../rules/sediment { Column, Deposit, Sediment, SlideNumber, column_count }
 import ./dice { Dice }
 import ./history
 import ./ship { Order, Ship, full_load }
-import ./slide { Collapse, Slide }
+import ./slide { Collapse, Slide, loosened }
 import ./terrain { Terrain, loading_spot }
 import ./tracks { Tracks }
 import ./units { Point, column_at, step_seconds }
@@ -17,7 +17,6 @@ const subsiding_seconds = 20.0
 // The share of a slide's grains whose paths are recorded.
 const tagged_share = 0.005
 
-// `slides` is in order of their numbers.
 pub type Sea {
   pub readonly sediment: Sediment,
   pub readonly terrain: Terrain,
@@ -29,6 +28,8 @@ pub type Sea {
   collapse: Collapse? = none,
   dice: Dice,
 }
+  // No two slides share a number, so a band can only be linked to one story.
+  claim every index, slide in @slides { slide.number == index + 1 }
 
 pub fn Sea.new(seed: u16) -> Sea {
   var dice = Dice(seed)
@@ -59,8 +60,17 @@ pub fn Sea.is_shelf_loaded(self) -> Bool { @has_load_at(column_at(loading_spot))
 
 pub fn Sea.is_collapsing(self) -> Bool { @collapse is not none }
 
+pub spec fn Sea.is_breaking_loose(self, number: SlideNumber) -> Bool { @collapse?.slide == number }
+
 // Starts a slide, unless the floor there is bare or the last one is still breaking loose.
 pub fn Sea.poke(edit self, x: F64) {
+  claim if @is_collapsing() and not old @is_collapsing() {
+    @is_breaking_loose(@slides.size)
+      and identical(@slides, old @slides + [Slide { number: @slides.size, x, began: @time }])
+  } else {
+    identical(self, old self)
+  }
+
   if @is_collapsing() { return }
   slide = Slide { number: @slides.size + 1, x, began: @time }
   @collapse = Collapse.of(@sediment, @terrain, slide)
@@ -86,6 +96,10 @@ spec fn is_only_scoured(before: [Deposit], after: [Deposit], speed: Speed) -> Bo
       and after == before[..before.size - 1])
 }
 
+spec fn scoured_by(number: SlideNumber) -> Int {
+  Water.scour.calls.count(call => call.result is some(some(current)) and current.slide == number)
+}
+
 pub fn Sea.step(edit self) {
   // With no poke under way, it lifts grains only by scouring.
   claim never uses Sediment.lift except [Sediment.scour, Sediment.loosen]
@@ -101,6 +115,20 @@ pub fn Sea.step(edit self) {
 
   // Nor does a poke start by itself.
   claim if @is_collapsing() { old @is_collapsing() }
+
+  // Each grain that's scoured is booked once, to the slide that lifted it.
+  claim @slides.size == old @slides.size
+  claim every index, slide in @slides {
+    slide.scoured == (old @slides)[index].scoured + scoured_by(slide.number)
+  }
+
+  // So is each that the poke shakes loose.
+  claim every index, slide in @slides {
+    every grain: Grain {
+      slide.released.of(grain) - (old @slides)[index].released.of(grain)
+        == if old @is_breaking_loose(slide.number) { loosened(grain) } else { 0 }
+    }
+  }
 
   @time += step_seconds
   if @collapse.take() is some(collapse) { @crumble(collapse) }
@@ -124,12 +152,22 @@ fn Sea.crumble(edit self, take collapse: Collapse) {
 }
 
 fn Sea.scour_floor(edit self) {
+  claim @slides.size == old @slides.size
+  claim every index, slide in @slides {
+    slide.scoured == (old @slides)[index].scoured + scoured_by(slide.number)
+  }
+
   claim every column in 0..column_count {
     speed = @water.speed_over(column, @terrain)
     is_only_scoured((old @sediment).bed[column], @sediment.bed[column], speed)
   }
 
   for column in 0..column_count {
+    invariant @slides.size == old @slides.size
+    invariant every index, slide in @slides {
+      slide.scoured == (old @slides)[index].scoured + scoured_by(slide.number)
+    }
+
     invariant identical(@water.flow, old @water.flow)
     invariant every ahead in column..column_count {
       @sediment.bed[ahead] == (old @sediment).bed[ahead]

@@ -83,3 +83,13 @@ test "a mix with nothing in it pours nothing" {
   run_for(edit sea, 3.0)
   expect sea.sediment.hold == Sea(1).sediment.hold
 }
+
+test "each old slide's record has just the grains that are marked with it" {
+  sea = Sea(each(1, 2))
+  deposits = sea.sediment.bed.flat_map(stack => stack)
+  expect sea.slides.size == 3
+  for slide in sea.slides {
+    own = deposits.filter(deposit => deposit.slide == slide.number)
+    expect slide.released == Tally.by(grain => own.count(deposit => deposit.grain == grain))
+  }
+}

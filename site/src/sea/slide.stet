@@ -1,6 +1,6 @@
 // A slide: the collapse that starts it, and the record that's kept of it afterward.
 import vectors { vec2 }
-import ../rules/grains { Tally }
+import ../rules/grains { Grain, Tally }
 import ../rules/sediment { Drift, Sediment, SlideNumber, column_count }
 import ./dice { Dice }
 import ./field { bottom_edge }
@@ -46,6 +46,17 @@ pub fn Collapse.of(sediment: Sediment, terrain: Terrain, slide: Slide) -> Collap
 
 pub fn Collapse.is_over(self) -> Bool { @owed.all(count => count == 0) }
 
+// How many grains of a size have been shaken loose during the call that a claim is about.
+pub spec fn loosened(grain: Grain) -> Int {
+  Sediment.loosen.calls.count(call => call.result == some(some(grain)))
+}
+
+spec fn is_release_booked(before: Slide, after: Slide) -> Bool {
+  identical(after, Slide { ..before, released: after.released }) and every grain: Grain {
+    after.released.of(grain) == before.released.of(grain) + loosened(grain)
+  }
+}
+
 pub fn Collapse.step(
   edit self,
   edit slide: Slide,
@@ -53,13 +64,21 @@ pub fn Collapse.step(
   terrain: Terrain,
   edit dice: Dice,
 ) {
+  // The grains that break loose travel with the slide, and each is added to its record once.
+  claim before Sediment.loosen(_, _, drift) { drift.slide == old slide.number }
+  claim is_release_booked(old slide, slide)
+
   @age += step_seconds
   for column in 0..column_count {
+    invariant is_release_booked(old slide, slide)
+
     if (F64(column) - slide.x).abs() > @age * crack_speed { continue }
 
     crumbs = min(@owed[column], crumbs_per_step)
     @owed[column] -= crumbs
     for _ in 0..min(crumbs, most_motes - sediment.motes.size) {
+      invariant is_release_booked(old slide, slide)
+
       at = vec2(F64(column) + dice.jitter(0.5), terrain.floor[column] - dice.between(0.5, 6.0))
       if sediment.loosen(column, Drift { at, churn: 26.0, slide: slide.number }) is some(grain) {
         slide.released.add(grain, 1)

@@ -148,6 +148,15 @@ pub fn Water.scour(
       and sediment.bed[column] == before[..before.size - 1]
   }
 
+  // The grain joins the slide whose current is over the column, which is the one that's returned.
+  claim if result is some(lifter) {
+    lifter == @currents.over(column)
+      and lifter.lead > 0
+      and sediment.motes.last() is some(mote)
+      and mote.drift.slide == lifter.slide
+      and identical(sediment.motes, old sediment.motes + [mote])
+  }
+
   claim every other in 0..column_count {
     other == column or sediment.bed[other] == (old sediment).bed[other]
   }
