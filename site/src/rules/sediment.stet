@@ -59,6 +59,26 @@ pub spec fn is_oldest_first(stack: [Deposit]) -> Bool {
   }
 }
 
+pub spec fn count_laid(stack: [Deposit], number: SlideNumber) -> Int {
+  stack.count(deposit => deposit.slide == number)
+}
+
+// The grains that were adrift keep their slides, and any new ones travel with this one.
+pub spec fn adds_motes_of(slide: SlideNumber?, before: Sediment, after: Sediment) -> Bool {
+  after.motes.size >= before.motes.size and every index, mote in after.motes {
+    mote.drift.slide
+      == if index < before.motes.size { before.motes[index].drift.slide } else { slide }
+  }
+}
+
+pub spec fn lays_nothing(before: Sediment, after: Sediment) -> Bool {
+  every column: Column {
+    every number: SlideNumber {
+      count_laid(after.bed[column], number) <= count_laid(before.bed[column], number)
+    }
+  }
+}
+
 pub fn Sediment.new() -> Sediment {
   hold = Tally.by(grain => grain.supply)
   Sediment { hold, motes: [], bed: List.filled(column_count, List<Deposit>()), landings: 0 }

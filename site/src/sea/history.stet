@@ -2,7 +2,7 @@
 // shelf. Their shapes come from formulas, but their grains come out of the hold like any others.
 import vectors { vec2 }
 import ../rules/grains { Grain }
-import ../rules/sediment { Column, Drift, Sediment, SlideNumber, column_count }
+import ../rules/sediment { Column, Drift, Sediment, SlideNumber, column_count, count_laid }
 import ./dice { Dice }
 import ./slide { Slide }
 import ./terrain { Terrain, loading_spot }
@@ -10,8 +10,18 @@ import ./units { bell, ease }
 
 const old_slide_count = 3
 
+// The water is clear, and the bed has no marks but those of the old slides.
+spec fn is_all_history(sediment: Sediment) -> Bool {
+  sediment.motes.is_empty() and every number: SlideNumber {
+    1 <= number <= old_slide_count
+      or every column: Column { count_laid(sediment.bed[column], number) == 0 }
+  }
+}
+
 pub fn lay_old_beds(edit sediment: Sediment, terrain: Terrain, edit dice: Dice) -> List<Slide> {
   claim every index, slide in result { slide.number == index + 1 }
+  claim result.size == old_slide_count
+  claim if is_all_history(old sediment) { is_all_history(sediment) }
 
   var slides = List<Slide>()
   for number in 1..=old_slide_count {
@@ -47,6 +57,8 @@ fn ponding(terrain: Terrain, x: F64) -> F64 {
 }
 
 pub fn lay_first_load(edit sediment: Sediment) {
+  claim if is_all_history(old sediment) { is_all_history(sediment) }
+
   for column in 0..column_count {
     heap = ease(25.0, -2.0, (F64(column) - loading_spot).abs())
     for _ in 0..3 {
@@ -58,6 +70,9 @@ pub fn lay_first_load(edit sediment: Sediment) {
 }
 
 fn lay(edit sediment: Sediment, column: Column, grain: Grain, slide: SlideNumber?, count: Int) {
+  proved require if slide is some(number) { 1 <= number <= old_slide_count }
+  claim if is_all_history(old sediment) { is_all_history(sediment) }
+
   for _ in 0..count {
     if sediment.pour(grain, Drift { at: vec2(F64(column), 0.0), slide }) {
       sediment.settle(sediment.motes.size - 1, column)

@@ -1,7 +1,9 @@
 // The whole simulation. It runs on the CPU, and knows nothing of how it's drawn.
 import vectors { vec2 }
 import ../rules/grains { Grain, Speed, Tally }
-import ../rules/sediment { Column, Deposit, Sediment, SlideNumber, column_count }
+import ../rules/sediment {
+  Column, Deposit, Sediment, SlideNumber, column_count, count_laid, adds_motes_of, lays_nothing,
+}
 import ./dice { Dice }
 import ./history
 import ./ship { Order, Ship, full_load }
@@ -9,7 +11,7 @@ import ./slide { Collapse, Slide, loosened }
 import ./terrain { Terrain, loading_spot }
 import ./tracks { Tracks }
 import ./units { Point, column_at, step_seconds }
-import ./water { Water }
+import ./water { Water, credits_no_stranger }
 
 // About how long the crust takes to sink under a new bed.
 const subsiding_seconds = 20.0
@@ -30,6 +32,13 @@ pub type Sea {
 }
   // No two slides share a number, so a band can only be linked to one story.
   claim every index, slide in @slides { slide.number == index + 1 }
+  // No grain is marked with a slide that has no story.
+  claim if @collapse is some(collapse) { 1 <= collapse.slide <= @slides.size }
+  claim every number: SlideNumber {
+    1 <= number <= @slides.size
+      or (@water.is_clear_of(@sediment, number)
+        and every column: Column { count_laid(@sediment.bed[column], number) == 0 })
+  }
 
 pub fn Sea.new(seed: u16) -> Sea {
   var dice = Dice(seed)
@@ -62,6 +71,10 @@ pub fn Sea.is_collapsing(self) -> Bool { @collapse is not none }
 
 pub spec fn Sea.is_breaking_loose(self, number: SlideNumber) -> Bool { @collapse?.slide == number }
 
+pub spec fn Sea.is_running(self, number: SlideNumber) -> Bool {
+  @is_breaking_loose(number) or not @water.is_clear_of(@sediment, number)
+}
+
 // Starts a slide, unless the floor there is bare or the last one is still breaking loose.
 pub fn Sea.poke(edit self, x: F64) {
   claim if @is_collapsing() and not old @is_collapsing() {
@@ -74,7 +87,7 @@ pub fn Sea.poke(edit self, x: F64) {
   if @is_collapsing() { return }
   slide = Slide { number: @slides.size + 1, x, began: @time }
   @collapse = Collapse.of(@sediment, @terrain, slide)
-  if @is_collapsing() { @slides.push(slide) }
+  if @collapse is not none { @slides.push(slide) }
 }
 
 // Drags the water along, as a paddle does, which leaves an eddy on each side. A long jump is a
@@ -130,6 +143,18 @@ pub fn Sea.step(edit self) {
     }
   }
 
+  // Every grain that lands is marked by the rule that Water.land claims.
+  claim never uses Sediment.settle except [Water.land]
+
+  // A slide that's over, or hasn't begun, is never credited with a grain.
+  claim every number: SlideNumber {
+    if not old @is_running(number) {
+      not @is_running(number) and every column: Column {
+        count_laid(@sediment.bed[column], number) <= count_laid((old @sediment).bed[column], number)
+      }
+    }
+  }
+
   @time += step_seconds
   if @collapse.take() is some(collapse) { @crumble(collapse) }
   @ship.step(edit @sediment, @terrain, edit @dice)
@@ -140,11 +165,17 @@ pub fn Sea.step(edit self) {
 }
 
 fn Sea.crumble(edit self, take collapse: Collapse) {
+  proved require 1 <= collapse.slide <= @slides.size
+  claim adds_motes_of(old collapse.slide, old @sediment, @sediment)
+  claim lays_nothing(old @sediment, @sediment)
+
   first_crumb = @sediment.motes.size
   edit slide = @slides[collapse.slide - 1]
   collapse.step(edit slide, edit @sediment, @terrain, edit @dice)
   collapse.drag_water(slide, edit @water.flow, @terrain)
   for crumb in first_crumb..@sediment.motes.size {
+    invariant adds_motes_of(collapse.slide, old @sediment, @sediment)
+
     if @dice.roll() < tagged_share { @tracks.tag(edit @sediment, crumb, collapse.age) }
   }
 
@@ -152,6 +183,7 @@ fn Sea.crumble(edit self, take collapse: Collapse) {
 }
 
 fn Sea.scour_floor(edit self) {
+  claim credits_no_stranger(old @water, old @sediment, @water, @sediment)
   claim @slides.size == old @slides.size
   claim every index, slide in @slides {
     slide.scoured == (old @slides)[index].scoured + scoured_by(slide.number)
@@ -168,6 +200,7 @@ fn Sea.scour_floor(edit self) {
       slide.scoured == (old @slides)[index].scoured + scoured_by(slide.number)
     }
 
+    invariant credits_no_stranger(old @water, old @sediment, @water, @sediment)
     invariant identical(@water.flow, old @water.flow)
     invariant every ahead in column..column_count {
       @sediment.bed[ahead] == (old @sediment).bed[ahead]

@@ -1,7 +1,7 @@
 // The research ship, which pours grains from its hold down a pipe.
 import vectors { vec2 }
 import ../rules/grains { Grain, Tally }
-import ../rules/sediment { Drift, Sediment }
+import ../rules/sediment { Drift, Sediment, adds_motes_of }
 import ./dice { Dice }
 import ./terrain { Terrain }
 import ./units { Point, right_edge, step_seconds }
@@ -34,6 +34,8 @@ pub fn Ship.pour(edit self, order: Order) { @order = order }
 pub fn Ship.sail_to(edit self, x: F64) { @bound_for = x }
 
 pub fn Ship.step(edit self, edit sediment: Sediment, terrain: Terrain, edit dice: Dice) {
+  claim adds_motes_of(none, old sediment, sediment) and sediment.bed == old sediment.bed
+
   if @order is some(order) {
     @bound_for = order.at.x + order.sweep * (F64(order.amount) / 900.0).sin()
   }
@@ -54,6 +56,8 @@ fn Ship.pour_some(edit self, edit sediment: Sediment, terrain: Terrain, edit dic
   count = min(order.amount, grains_per_step)
   @order = if count < order.amount { Order { ..order, amount: order.amount - count } } else { none }
   for _ in 0..min(count, most_motes - sediment.motes.size) {
+    invariant adds_motes_of(none, old sediment, sediment)
+
     grain = pick(order.mix, edit dice) else return
 
     // The grains leave the pipe in a fan.

@@ -1,7 +1,7 @@
 // A slide: the collapse that starts it, and the record that's kept of it afterward.
 import vectors { vec2 }
 import ../rules/grains { Grain, Tally }
-import ../rules/sediment { Drift, Sediment, SlideNumber, column_count }
+import ../rules/sediment { Drift, Sediment, SlideNumber, adds_motes_of, column_count, lays_nothing }
 import ./dice { Dice }
 import ./field { bottom_edge }
 import ./flow { Flow }
@@ -65,12 +65,15 @@ pub fn Collapse.step(
   edit dice: Dice,
 ) {
   // The grains that break loose travel with the slide, and each is added to its record once.
-  claim before Sediment.loosen(_, _, drift) { drift.slide == old slide.number }
   claim is_release_booked(old slide, slide)
+  claim adds_motes_of(slide.number, old sediment, sediment)
+  claim lays_nothing(old sediment, sediment)
 
   @age += step_seconds
   for column in 0..column_count {
     invariant is_release_booked(old slide, slide)
+    invariant adds_motes_of(slide.number, old sediment, sediment)
+    invariant lays_nothing(old sediment, sediment)
 
     if (F64(column) - slide.x).abs() > @age * crack_speed { continue }
 
@@ -78,6 +81,8 @@ pub fn Collapse.step(
     @owed[column] -= crumbs
     for _ in 0..min(crumbs, most_motes - sediment.motes.size) {
       invariant is_release_booked(old slide, slide)
+      invariant adds_motes_of(slide.number, old sediment, sediment)
+      invariant lays_nothing(old sediment, sediment)
 
       at = vec2(F64(column) + dice.jitter(0.5), terrain.floor[column] - dice.between(0.5, 6.0))
       if sediment.loosen(column, Drift { at, churn: 26.0, slide: slide.number }) is some(grain) {

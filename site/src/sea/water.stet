@@ -1,7 +1,7 @@
 // How the water carries grains, drops them and picks them up again.
 import vectors { vec2 }
 import ../rules/grains { Grain, Speed }
-import ../rules/sediment { Column, Drift, Mote, Sediment, column_count }
+import ../rules/sediment { Column, Drift, Mote, Sediment, SlideNumber, column_count, count_laid }
 import ./currents { Current, Currents }
 import ./dice { Dice }
 import ./field { Field }
@@ -38,8 +38,30 @@ spec fn lifts_nothing(before: Sediment, after: Sediment) -> Bool {
   every column in 0..column_count { after.bed[column].starts_with(before.bed[column]) }
 }
 
+// The slide has no grain adrift, and its current has faded everywhere.
+pub spec fn Water.is_clear_of(self, sediment: Sediment, number: SlideNumber) -> Bool {
+  sediment.motes.all(mote => mote.drift.slide != number) and @currents.is_clear_of(number)
+}
+
+// A slide that isn't in the water doesn't get into it, and no column gains a grain with its mark.
+pub spec fn credits_no_stranger(
+  was: Water,
+  before: Sediment,
+  water: Water,
+  after: Sediment,
+) -> Bool {
+  every number: SlideNumber {
+    if was.is_clear_of(before, number) {
+      water.is_clear_of(after, number) and every column: Column {
+        count_laid(after.bed[column], number) <= count_laid(before.bed[column], number)
+      }
+    }
+  }
+}
+
 pub fn Water.step(edit self, edit sediment: Sediment, terrain: Terrain) {
   claim lifts_nothing(old sediment, sediment)
+  claim credits_no_stranger(old self, old sediment, self, sediment)
 
   @weigh(sediment.motes, terrain)
   @shed_eddies(sediment.motes)
@@ -48,12 +70,19 @@ pub fn Water.step(edit self, edit sediment: Sediment, terrain: Terrain) {
   // Settling moves the last mote into the gap, so going backward visits each one once.
   for index in reverse 0..sediment.motes.size {
     invariant lifts_nothing(old sediment, sediment)
+    invariant credits_no_stranger(old self, old sediment, self, sediment)
 
     @carry(edit sediment, index, terrain)
   }
 }
 
 fn Water.weigh(edit self, motes: [Mote], terrain: Terrain) {
+  claim every number: SlideNumber {
+    if motes.all(mote => mote.drift.slide != number) and old @currents.is_clear_of(number) {
+      @currents.is_clear_of(number)
+    }
+  }
+
   @cloud.clear()
   @currents.fade()
   for mote in motes {
@@ -75,7 +104,14 @@ fn Water.shed_eddies(edit self, motes: [Mote]) {
 }
 
 fn Water.carry(edit self, edit sediment: Sediment, index: Size, terrain: Terrain) {
+  claim credits_no_stranger(old self, old sediment, self, sediment)
   claim lifts_nothing(old sediment, sediment)
+
+  // Once a slide has a grain, it keeps it for as long as it's adrift.
+  claim if sediment.motes.size == old sediment.motes.size
+      and (old sediment).motes[index].drift.slide is some(number) {
+    sediment.motes[index].drift.slide == number
+  }
 
   grain = sediment.motes[index].grain
   var drift = @drifted(sediment.motes[index], terrain)
@@ -121,6 +157,18 @@ fn Water.drifted(edit self, mote: Mote, terrain: Terrain) -> Drift {
 
 // A grain skids a little way under its current and stops in a hollow, which keeps the beds smooth.
 fn Water.land(edit self, edit sediment: Sediment, index: Size, column: Column, terrain: Terrain) {
+  // It's marked with the slide whose current is over the column, or in clear water with its own.
+  spec current = old @currents.over(column)
+  spec credited = if current.lead > 0 {
+    current.slide
+  } else {
+    old sediment.motes[index].drift.slide
+  }
+
+  claim before Sediment.settle(steered, settling, _) {
+    settling == index and steered.motes[index].drift.slide == credited
+  }
+
   Mote { grain, drift } = sediment.motes[index]
   @currents.count(column, drift.slide)
   slide = @currents.over(column).slide
