@@ -1,6 +1,7 @@
 // What the page says about the sea, which is brought up to date several times a second.
-import ../rules/core { Core }
-import ../rules/sediment { Census }
+import ../rules/core { Core, deposits_in }
+import ../rules/grains { Grain }
+import ../rules/sediment { Census, count_adrift, count_buried }
 import ../sea/phase { Phase, phase_of }
 import ../sea/slide { Slide }
 import ../sea/survey { Survey, Touch, hauling_seconds }
@@ -16,6 +17,23 @@ pub data Report {
 }
 
 pub fn Report.new(survey: Survey) -> Report {
+  spec sediment = survey.sea.sediment
+  claim result.census.aboard == sediment.hold
+  claim every grain: Grain {
+    result.census.adrift.of(grain) == count_adrift(sediment.motes, grain)
+      and result.census.buried.of(grain) == count_buried(sediment.bed, grain)
+  }
+
+  // The core is the whole of the column that was chosen, as it is now.
+  claim result.core.column == survey.core_site
+  claim deposits_in(result.core.bands) == sediment.bed[survey.core_site]
+
+  // Every band that names a slide has that slide's story to go with it.
+  claim identical(result.slides, survey.sea.slides)
+  claim every band in result.core.bands {
+    if band.slide is some(number) { result.slides.get(number - 1)?.number == number }
+  }
+
   Report {
     census: survey.sea.sediment.census(),
     touch: survey.held else survey.touch_at(survey.pointer),

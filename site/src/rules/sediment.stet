@@ -45,11 +45,11 @@ pub type Sediment {
     every deposit in stack { deposit.landing < @landings }
   }
 
-spec fn count_adrift(motes: [Mote], grain: Grain) -> Int {
+pub spec fn count_adrift(motes: [Mote], grain: Grain) -> Int {
   motes.count(mote => mote.grain == grain)
 }
 
-spec fn count_buried(bed: [List<Deposit>], grain: Grain) -> Int {
+pub spec fn count_buried(bed: [List<Deposit>], grain: Grain) -> Int {
   bed.sum(stack => stack.count(deposit => deposit.grain == grain))
 }
 

@@ -1,5 +1,4 @@
-import ../rules/grains { Grain }
-import ../rules/sediment { Deposit }
+import ../rules/core { Core }
 
 fn run_for(edit sea: Sea, seconds: F64) {
   end = sea.time + seconds
@@ -92,4 +91,90 @@ test "each old slide's record has just the grains that are marked with it" {
     own = deposits.filter(deposit => deposit.slide == slide.number)
     expect slide.released == Tally.by(grain => own.count(deposit => deposit.grain == grain))
   }
+}
+
+// Every grain that has ever landed is either still in the bed or has been lifted since.
+fn count_lifted(sea: Sea) -> Int {
+  sea.sediment.landings - sea.sediment.bed.sum(stack => stack.size)
+}
+
+test "slide after slide tops the core with its own band, and has its own story and paths" {
+  set_time_limit(5m)
+  var sea = Sea(1)
+  for number in 4..=6 {
+    (x, began) = (loading_spot + F64(number - 5), sea.time)
+    (lifted_before, first_track) = (count_lifted(sea), sea.tracks.all.size)
+    sea.poke(x)
+    run_for(edit sea, 35.0)
+
+    expect Core(sea.sediment, 160).bands.map(band => band.slide)
+      == List.filled_by(number, below => some(below + 1))
+
+    slide = sea.slides[number - 1]
+    expect slide.x == x and slide.began == began and slide.scoured > 200
+    expect slide.released.total() + slide.scoured == count_lifted(sea) - lifted_before
+
+    tracks = sea.tracks.all[first_track..]
+    expect tracks.all(track => track.slide == number)
+    expect tracks.count(
+      track => track.path is [first, .., last] and first.x < 80.0 and last.x > 100.0
+    ) > 10
+
+    sea.load_shelf(Tally { gravel: 1, sand: 2, mud: 2 })
+    run_for(edit sea, 15.0)
+  }
+}
+
+// A grain that has just landed, and how many of slide 4's and slide 5's were in the water by it.
+data Arrival { slide: SlideNumber?, earlier: Int, later: Int }
+
+// Lists the top grain of each column that the step lays any on.
+fn step_and_watch(edit sea: Sea) -> List<Arrival> {
+  low = sea.sediment.motes
+    .map(mote => mote.drift)
+    .filter(drift => drift.at.y > sea.terrain.floor_at(drift.at.x) - 4.0)
+  var earlier = List.filled(column_count, 0), later = List.filled(column_count, 0)
+  for drift in low {
+    if drift.slide == 4 { earlier[column_at(drift.at.x)] += 1 }
+    if drift.slide == 5 { later[column_at(drift.at.x)] += 1 }
+  }
+
+  first_landing = sea.sediment.landings
+  sea.step()
+
+  var arrivals = List<Arrival>()
+  for column, stack in sea.sediment.bed {
+    top = stack.last() else continue
+    if top.landing < first_landing { continue }
+    (from, to) = (max(column - 5, 0), min(column + 6, column_count))
+    arrivals.push(Arrival {
+      slide: top.slide,
+      earlier: earlier[from..to].sum(),
+      later: later[from..to].sum(),
+    })
+  }
+
+  arrivals
+}
+
+test "where two slides mingle, the much thicker one gets the credit, and cores stay readable" {
+  set_time_limit(5m)
+  var sea = Sea(each(1, 2)), arrivals = List<Arrival>()
+  sea.poke(loading_spot)
+  run_for(edit sea, 8.0)
+  sea.load_shelf(Tally { gravel: 1, sand: 2 })
+  run_for(edit sea, 8.0)
+  sea.poke(loading_spot)
+  for _ in 0..750 { arrivals.append(step_and_watch(edit sea)) }
+
+  under_earlier = arrivals.filter(arrival => 0 < arrival.later * 5 < arrival.earlier)
+  under_later = arrivals.filter(arrival => 0 < arrival.earlier * 5 < arrival.later)
+  expect under_earlier.size > 300 and under_later.size > 300
+  expect under_earlier.count(arrival => arrival.slide == 4) > under_earlier.size * 9 / 10
+  expect under_later.count(arrival => arrival.slide == 5) > under_later.size * 9 / 10
+
+  // Slide 4's late mud drapes slide 5's bed, so the average core has up to six bands. If each grain
+  // kept its own slide's mark, it would have ten or more.
+  expect List.filled_by(column_count, column => Core(sea.sediment, column).bands.size).sum()
+    < 8 * column_count
 }

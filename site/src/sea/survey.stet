@@ -47,6 +47,11 @@ pub fn Survey.obey(edit self, command: Command) {
   // No command moves a grain by itself, so a core takes none away.
   claim identical(@sea.sediment, old @sea.sediment)
 
+  claim if command is :core(column) and old @held != Touch.core { @core_site == column }
+  claim if command is :press(point) and (old self).touch_at(point) == :core {
+    @core_site == column_at(point.x)
+  }
+
   // Only a poke starts a slide.
   claim before Sea.poke {
     command is :poke_shelf or (command is :press(point) and (old self).touch_at(point) == :poke)

@@ -40,3 +40,27 @@ test "the speed that the water has over a column decides whether it scours there
 
   expect sediment.motes.map(mote => mote.drift.slide) == [some(4)]
 }
+
+test "a poured grain joins the slide that churns it, and stays as it was in gentler water" {
+  (churn, slide) = each((9.0, some(5)), (3.0, none))
+  var water = Water(1), sediment = Sediment()
+  terrain = new_terrain()
+  at = vec2(225.0, terrain.floor[225] - 2.0)
+  expect sediment.pour(:mud, Drift { at, slide: 5 })
+  expect sediment.pour(:mud, Drift { at: at - vec2(0.0, 10.0), churn })
+  water.step(edit sediment, terrain)
+  expect sediment.motes[1].drift.slide == slide
+}
+
+test "a cloud that passes high overhead takes no credit for what lands under it" {
+  var water = Water(1), sediment = Sediment()
+  terrain = new_terrain()
+  floor = terrain.floor[225]
+  for _ in 0..20 {
+    expect sediment.pour(:mud, Drift { at: vec2(225.0, floor - 8.0), slide: 4 })
+  }
+
+  expect sediment.pour(:gravel, Drift { at: vec2(225.0, floor), slide: 5 })
+  water.step(edit sediment, terrain)
+  expect sediment.bed.flat_map(stack => stack).map(deposit => deposit.slide) == [some(5)]
+}
