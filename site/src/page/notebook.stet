@@ -1,11 +1,10 @@
 // The note in the corner of the sea. It tells the story of the band that's chosen, or else says
 // what's going on.
-import ../rules/core { Core }
 import ../rules/grains { Grain, Speed }
 import ../rules/sediment { SlideNumber }
 import ../sea/phase { Phase }
 import ../sea/slide { Slide }
-import ./reading { distance, labels_for }
+import ./reading { distance, remains }
 import ./report { Report }
 import ./station
 
@@ -77,11 +76,6 @@ fn strength(speed: Speed) -> Text {
 expect strength(109) == "too slow to scour anything"
 expect strength(110) == "fast enough to scour sand"
 expect strength(189) == "fast enough to scour sand and mud"
-
-fn remains(core: Core, slide: SlideNumber?) -> Text {
-  details = labels_for(core).filter(label => label.slide == slide).map(label => label.detail)
-  if details.is_empty() { "nothing" } else { details.join(", over ") }
-}
 
 fn clock(time: F64) -> Text {
   seconds = time.to_int_clamped()

@@ -7,15 +7,40 @@ import ../rules/sediment { Deposit, SlideNumber }
 // `bottom` and `height` are percentages of the tube.
 pub data Label { slide: SlideNumber?, title: Text, detail: Text, bottom: F64, height: F64 }
 
+// How many grains lie under a band.
+spec fn level_of(bands: [Band], index: Int) -> Int {
+  bands[..index].sum(band => band.deposits.size)
+}
+
+spec fn is_label_for(label: Label, core: Core, index: Int) -> Bool {
+  band = core.bands[index]
+  percent_per_grain = 100.0 / F64(capacity(core.length()))
+  label.slide == band.slide
+    and (if band.slide is some(number) {
+      label.title == "Slide {number}"
+    } else {
+      label.title == "Poured"
+    })
+    and label.detail == describe(band)
+    and identical(label.bottom, F64(level_of(core.bands, index)) * percent_per_grain)
+    and identical(label.height, F64(band.deposits.size) * percent_per_grain)
+}
+
 // The labels run from the top of the core down, as it's read.
 pub fn labels_for(core: Core) -> List<Label> {
+  claim result.size == core.bands.size
+  claim every place, label in result { is_label_for(label, core, core.bands.size - 1 - place) }
+
   percent_per_grain = 100.0 / F64(capacity(core.length()))
   var labels = List<Label>(), level = 0
-  for band in core.bands {
+  for index, band in core.bands {
+    invariant level == level_of(core.bands, index) and labels.size == index
+    invariant every below, label in labels { is_label_for(label, core, below) }
+
     labels.push(Label {
       slide: band.slide,
       title: if band.slide is some(number) { "Slide {number}" } else { "Poured" },
-      detail: "{thickness(band.deposits.size)}, {grading(band)}",
+      detail: describe(band),
       bottom: F64(level) * percent_per_grain,
       height: F64(band.deposits.size) * percent_per_grain,
     })
@@ -26,9 +51,34 @@ pub fn labels_for(core: Core) -> List<Label> {
   labels.reversed()
 }
 
+// All that one slide has left in a core, in the labels' order.
+pub fn remains(core: Core, slide: SlideNumber?) -> Text {
+  spec own = labels_for(core).filter(label => label.slide == slide)
+  claim if own.is_empty() {
+    result == "nothing"
+  } else {
+    result == own.map(label => label.detail).join(", over ")
+  }
+
+  details = labels_for(core).filter(label => label.slide == slide).map(label => label.detail)
+  if details.is_empty() { "nothing" } else { details.join(", over ") }
+}
+
+fn describe(band: Band) -> Text {
+  claim result.starts_with("{thickness(band.deposits.size)}, ")
+
+  "{thickness(band.deposits.size)}, {grading(band)}"
+}
+
 // Each grain stands for a centimeter of bed.
 pub fn thickness(grains: Int) -> Text {
-  if grains < 100 { "{grains} cm" } else { "{(F64(grains) / 100.0).to_fixed(2)} m" }
+  claim if grains < 100 {
+    result == "{grains} cm"
+  } else {
+    result == "{grains / 100}.{grains / 10 % 10}{grains % 10} m"
+  }
+
+  if grains < 100 { "{grains} cm" } else { "{grains / 100}.{(grains % 100).zero_pad(2)} m" }
 }
 
 // Each column stands for fifty meters of floor.

@@ -24,3 +24,43 @@ test "labels run from the top down, and each is beside its own band" {
     },
   ]
 }
+
+test "a slide's remains are listed from the top down, without the bands between them" {
+  var sediment = Sediment()
+  lay(edit sediment, 4, :gravel, 105)
+  lay(edit sediment, 5, :sand, 30)
+  lay(edit sediment, none, :gravel, 2)
+  lay(edit sediment, 4, :mud, 8)
+  core = Core(sediment, 5)
+  expect remains(core, 4) == "8 cm, mud, over 1.05 m, gravel"
+  expect remains(core, 5) == "30 cm, sand"
+  expect remains(core, none) == "2 cm, gravel"
+  expect remains(core, 6) == "nothing"
+}
+
+test "a short core leaves the top of its tube empty" {
+  var sediment = Sediment()
+  lay(edit sediment, 1, :sand, 30)
+  lay(edit sediment, 2, :sand, 60)
+  lay(edit sediment, 3, :sand, 15)
+  expect labels_for(Core(sediment, 5)).map(label => (label.bottom, label.height))
+    == [(30.0, 5.0), (10.0, 20.0), (0.0, 10.0)]
+}
+
+test "a band is graded by its ends, whatever is in its middle, and despite a stray grain" {
+  var sediment = Sediment()
+  lay(edit sediment, 4, :mud, 1)
+  lay(edit sediment, 4, :gravel, 3)
+  lay(edit sediment, 4, :sand, 12)
+  lay(edit sediment, 4, :mud, 3)
+  lay(edit sediment, 4, :gravel, 1)
+  lay(edit sediment, 5, :mud, 1)
+  expect labels_for(Core(sediment, 5)).map(label => label.detail)
+    == ["1 cm, mud", "20 cm, gravel up to mud"]
+}
+
+test thickness {
+  99   => "99 cm"
+  100  => "1.00 m"
+  3461 => "34.61 m"
+}
