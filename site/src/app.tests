@@ -329,3 +329,25 @@ test "poured gravel is drawn as it falls, and as a new bed once it has landed" {
   run_for(tab, 2s)
   expect grain_of(color_at(tab, 215.0, floor - 1.0)) == Grain.gravel
 }
+
+test "once every grain has been poured, the page says that the hold is empty" {
+  set_time_limit(20m)
+  tab = open_sea()
+  tab.set_gpu_drawing(false)
+  tab.click("Poke it loose")
+  tab.click("Fast")
+
+  // The pipe moves along the basin, since one heap of all the grains would reach the waves.
+  point_at(tab, 100.0, 30.0)
+  tab.pointer_down()
+  for second in 0..90 {
+    if tab.texts(css(".sum")).all(sum => sum.starts_with("0 aboard")) { break }
+    expect not tab.is_visible("The hold is empty")
+    point_at(tab, 100.0 + F64(second % 14) * 10.0, 90.0)
+    wait(1s)
+  }
+
+  tab.pointer_up()
+  expect tab.texts(css(".notebook h2")) == ["The hold is empty"]
+  expect tab.has_text(css(".notebook"), "Every grain is in the sea now.")
+}

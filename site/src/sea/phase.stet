@@ -1,5 +1,5 @@
 // What's going on in the sea, in a word.
-import ../rules/grains { Speed }
+import ../rules/grains { Grain, Speed }
 import ../rules/sediment { column_count }
 import ./sea { Sea }
 
@@ -11,6 +11,13 @@ const last_wisps = 700
 const least_rush: Speed = 90
 
 pub fn phase_of(sea: Sea) -> Phase {
+  // An empty hold is announced as soon as there's no slide to watch or load to poke, and no sooner.
+  spec is_hold_empty = every grain: Grain { sea.sediment.hold.of(grain) == 0 }
+  claim (result is :spent)
+    == (is_hold_empty and not sea.is_shelf_loaded() and result is not :rushing(_))
+  claim if sea.is_collapsing() { result is :rushing(_) }
+  claim if result is :rushing(_) { sea.is_collapsing() or not sea.sediment.motes.is_empty() }
+
   is_cloudy = sea.sediment.motes.count(mote => mote.drift.slide is not none) > last_wisps
   speed = top_speed(sea)
   if sea.is_collapsing() or (is_cloudy and speed >= least_rush) { return :rushing(speed) }
