@@ -351,3 +351,40 @@ test "once every grain has been poured, the page says that the hold is empty" {
   expect tab.texts(css(".notebook h2")) == ["The hold is empty"]
   expect tab.has_text(css(".notebook"), "Every grain is in the sea now.")
 }
+
+test "after two slides have mingled, each band leads to its own slide, and lists all that it left" {
+  set_time_limit(12m)
+  tab = open_sea()
+  tab.set_gpu_drawing(false)
+  tab.click("Fast")
+  for button in ["Poke it loose", "Load the shelf", "Poke it loose"] {
+    tab.click(button)
+    wait(3s)
+  }
+
+  wait(4s)
+  tab.click("Pause")
+
+  // Somewhere in the first basin, slide 4's late mud has landed on slide 5's bed.
+  for column in 100..140 {
+    tab.type("Where to core", "{column}")
+    wait(200ms)
+    if tab.count(css(`.band[aria-label^="Slide 4"]`)) > 1 { break }
+  }
+
+  labels = List.filled_by(tab.count(css(".band")), place => tab.name_of(band_at(place)))
+  expect labels.count(label => label.starts_with("Slide 4: ")) > 1
+  for number in 1..=5 {
+    prefix = "Slide {number}: "
+    details = labels.filter_map(label => label.strip_prefix(prefix))
+    tab.press_in(
+      band_at(labels.find_where(label => label.starts_with(prefix)) else panic("no band")),
+      "enter",
+    )
+    expect tab.texts(css(".notebook h2")) == ["Slide {number}"]
+    expect tab.texts(css(".notebook p"))[1] == "In this core: {details.join(", over ")}."
+  }
+}
+
+// Places count from 0 at the top of the core.
+fn band_at(place: Int) -> Text { css(".band:nth-of-type({place + 1})") }

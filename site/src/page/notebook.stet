@@ -12,7 +12,8 @@ pub view Notebook(report: Report) {
   <div class="notebook">
     if station.spotlight is some(spotlight) {
       if report.slides.first_where(slide => slide.number == spotlight.slide) is some(slide) {
-        <SlideStory slide={slide}/>
+        <h2>"Slide {slide.number}"</h2>
+        <p>{story(slide)}</p>
       } else {
         <h2>"Poured from the ship"</h2>
         <p>"These grains weren't laid by any slide."</p>
@@ -25,19 +26,13 @@ pub view Notebook(report: Report) {
   </div>
 }
 
-view SlideStory(slide: Slide) {
+fn story(slide: Slide) -> Text {
   (gravel, sand, mud) = (slide.released.gravel, slide.released.sand, slide.released.mud)
   load = "{gravel.with_commas()} grains of gravel, {sand.with_commas()} of sand and {mud.with_commas()} of mud"
 
-  <h2>"Slide {slide.number}"</h2>
-  if slide.began is some(time) {
-    <p>
-      "It broke loose at {clock(time)}, {distance(slide.x)} out, with {load}. "
-      "On its way it scoured up {slide.scoured.with_commas()}."
-    </p>
-  } else {
-    <p>"It ran before the ship came, and left {load}."</p>
-  }
+  time = slide.began else return "It ran before the ship came, and left {load}."
+  "It broke loose at {clock(time)}, {distance(slide.x)} out, with {load}. "
+    + "On its way it scoured up {slide.scoured.with_commas()}."
 }
 
 fn headline(phase: Phase, latest: SlideNumber) -> Text {
