@@ -11,7 +11,7 @@ import ./slide { Collapse, Slide, loosened }
 import ./terrain { Terrain, loading_spot }
 import ./tracks { Tracks }
 import ./units { Point, column_at, step_seconds }
-import ./water { Water, credits_no_stranger }
+import ./water { Water, credits_no_stranger, most_motes }
 
 // About how long the crust takes to sink under a new bed.
 const subsiding_seconds = 20.0
@@ -30,6 +30,7 @@ pub type Sea {
   collapse: Collapse? = none,
   dice: Dice,
 }
+  claim @sediment.motes.size <= most_motes
   // No two slides share a number, so a band can only be linked to one story.
   claim every index, slide in @slides { slide.number == index + 1 }
   // No grain is marked with a slide that has no story.
@@ -116,6 +117,7 @@ spec fn scoured_by(number: SlideNumber) -> Int {
 pub fn Sea.step(edit self) {
   // With no poke under way, it lifts grains only by scouring.
   claim never uses Sediment.lift except [Sediment.scour, Sediment.loosen]
+  claim never uses Sediment.scour except [Water.scour]
   claim before Sediment.loosen { old @is_collapsing() }
 
   // So whatever it calls, no column loses a grain that's buried, or that its water is too slow for.

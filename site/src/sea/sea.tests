@@ -1,4 +1,5 @@
 import ../rules/core { Core }
+import ../rules/sediment { Drift }
 
 fn run_for(edit sea: Sea, seconds: F64) {
   end = sea.time + seconds
@@ -177,4 +178,42 @@ test "where two slides mingle, the much thicker one gets the credit, and cores s
   // kept its own slide's mark, it would have ten or more.
   expect List.filled_by(column_count, column => Core(sea.sediment, column).bands.size).sum()
     < 8 * column_count
+}
+
+// A poke is the one way to lift grains without a current, so it has to be local and brief.
+test "a poke loosens only the grains near it, and is over within five seconds" {
+  var sea = Sea(1)
+  before = sea.sediment.bed
+  sea.poke(160.0)
+
+  // The water isn't stepped, so nothing is scoured or lands.
+  for _ in 0..150 {
+    if sea.collapse.take() is some(collapse) { sea.crumble(collapse) }
+  }
+
+  expect not sea.is_collapsing() and sea.sediment.bed[160].is_empty()
+  expect sea.sediment.bed[..116] == before[..116] and sea.sediment.bed[205..] == before[205..]
+}
+
+test "a poke at a shelf that's bare starts no slide" {
+  var sea = Sea(1)
+  for column in 0..80 {
+    while sea.sediment.loosen(column, Drift { at: vec2(0.0, 0.0) }) is not none {
+      sea.sediment.settle(0, 200)
+    }
+  }
+
+  sea.poke(loading_spot)
+  expect sea.slides.size == 3 and not sea.is_collapsing()
+}
+
+test "a load can be poked through a thin drape of mud, but not once it's buried" {
+  (drape, is_load) = each((40, true), (41, false))
+  var sea = Sea(1)
+  for _ in 0..drape {
+    expect sea.sediment.pour(:mud, Drift { at: vec2(0.0, 0.0), slide: 3 })
+    sea.sediment.settle(0, column_at(loading_spot))
+  }
+
+  expect sea.is_shelf_loaded() == is_load
 }

@@ -35,6 +35,7 @@ pub fn Ship.sail_to(edit self, x: F64) { @bound_for = x }
 
 pub fn Ship.step(edit self, edit sediment: Sediment, terrain: Terrain, edit dice: Dice) {
   claim adds_motes_of(none, old sediment, sediment) and sediment.bed == old sediment.bed
+  claim sediment.motes.size <= max(old sediment.motes.size, most_motes)
 
   if @order is some(order) {
     @bound_for = order.at.x + order.sweep * (F64(order.amount) / 900.0).sin()

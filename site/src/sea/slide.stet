@@ -68,6 +68,7 @@ pub fn Collapse.step(
   claim is_release_booked(old slide, slide)
   claim adds_motes_of(slide.number, old sediment, sediment)
   claim lays_nothing(old sediment, sediment)
+  claim sediment.motes.size <= max(old sediment.motes.size, most_motes)
 
   @age += step_seconds
   for column in 0..column_count {

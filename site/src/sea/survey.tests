@@ -46,6 +46,15 @@ test "the student stands back when a person takes a core" {
   expect survey.sea.slides.size == 3
 }
 
+test "the student waits for as long as a press is held" {
+  set_time_limit(3m)
+  var survey = Survey(1)
+  survey.is_student_free = true
+  survey.obey(:press(vec2(120.0, 95.0)))
+  survey.advance(32.0)
+  expect survey.sea.slides.size == 3
+}
+
 test "moving the pointer drags the water along" {
   var survey = Survey(1)
   for x in 140..160 { survey.obey(:move(vec2(F64(x), 30.0))) }

@@ -62,6 +62,7 @@ pub spec fn credits_no_stranger(
 pub fn Water.step(edit self, edit sediment: Sediment, terrain: Terrain) {
   claim lifts_nothing(old sediment, sediment)
   claim credits_no_stranger(old self, old sediment, self, sediment)
+  claim sediment.motes.size <= old sediment.motes.size
 
   @weigh(sediment.motes, terrain)
   @shed_eddies(sediment.motes)

@@ -64,3 +64,14 @@ test "a cloud that passes high overhead takes no credit for what lands under it"
   water.step(edit sediment, terrain)
   expect sediment.bed.flat_map(stack => stack).map(deposit => deposit.slide) == [some(5)]
 }
+
+test "a grain comes to rest near where it touched down" {
+  var water = Water(1), sediment = Sediment()
+  terrain = new_terrain()
+  for _ in 0..200 {
+    expect sediment.pour(:sand, Drift { at: vec2(160.0, terrain.floor[160]) })
+    water.land(edit sediment, 0, 160, terrain)
+  }
+
+  expect sediment.bed[149..172].sum(stack => stack.size) == 200
+}
