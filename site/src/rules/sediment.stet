@@ -71,6 +71,7 @@ pub spec fn adds_motes_of(slide: SlideNumber?, before: Sediment, after: Sediment
   }
 }
 
+// No slide's bed is any thicker, in any column.
 pub spec fn lays_nothing(before: Sediment, after: Sediment) -> Bool {
   every column: Column {
     every number: SlideNumber {
@@ -173,6 +174,7 @@ pub fn Sediment.loosen(edit self, column: Column, drift: Drift) -> Grain? {
   @lift(column, drift)
 }
 
+// A current doesn't call `loosen`, so that the sea's claims can tell it from a poke.
 fn Sediment.lift(edit self, column: Column, drift: Drift) -> Grain? {
   exposed = try @bed[column].pop()
   @motes.push(Mote { grain: exposed.grain, drift })

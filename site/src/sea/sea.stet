@@ -2,7 +2,7 @@
 import vectors { vec2 }
 import ../rules/grains { Grain, Speed, Tally }
 import ../rules/sediment {
-  Column, Deposit, Sediment, SlideNumber, column_count, count_laid, adds_motes_of, lays_nothing,
+  Column, Deposit, Sediment, SlideNumber, adds_motes_of, column_count, count_laid, lays_nothing,
 }
 import ./dice { Dice }
 import ./history
@@ -110,6 +110,7 @@ spec fn is_only_scoured(before: [Deposit], after: [Deposit], speed: Speed) -> Bo
       and after == before[..before.size - 1])
 }
 
+// How many grains a slide's current has lifted during the call that a claim is about.
 spec fn scoured_by(number: SlideNumber) -> Int {
   Water.scour.calls.count(call => call.result is some(some(current)) and current.slide == number)
 }
@@ -160,6 +161,10 @@ pub fn Sea.step(edit self) {
   @time += step_seconds
   if @collapse.take() is some(collapse) { @crumble(collapse) }
   @ship.step(edit @sediment, @terrain, edit @dice)
+
+  // Saying this halfway keeps the proof quick.
+  prove every number: SlideNumber { old @is_running(number) or not @is_running(number) }
+
   @water.step(edit @sediment, @terrain)
   @scour_floor()
   @terrain.subside(@sediment, step_seconds / subsiding_seconds)

@@ -57,6 +57,7 @@ fn Ship.pour_some(edit self, edit sediment: Sediment, terrain: Terrain, edit dic
   count = min(order.amount, grains_per_step)
   @order = if count < order.amount { Order { ..order, amount: order.amount - count } } else { none }
   for _ in 0..min(count, most_motes - sediment.motes.size) {
+    // What the ship pours belongs to no slide.
     invariant adds_motes_of(none, old sediment, sediment)
 
     grain = pick(order.mix, edit dice) else return
