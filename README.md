@@ -4,7 +4,7 @@ A slice through the sea, from a shelf down to a deep basin, written in Stet and 
 
     stet run     # serves it at http://127.0.0.1:8080
     stet prove   # proves the rules
-    stet test    # takes a few minutes, since the page's tests draw in software
+    stet test    # takes five to ten minutes, since the page's tests draw in software
 
 ## What you can do
 
@@ -19,14 +19,42 @@ The buttons and sliders load, poke and core from the keyboard too. Nothing is ke
 
 ## Its rules
 
-These are proved, in site/src/rules. No other code can add, remove or resize a grain except through those files.
+These are proved. Grains can only be moved through site/src/rules/sediment.stet, and on the page, only a step of the sea can lift one.
 
-- **The count of each size never changes.** The hold, the water and the bed always have 80,000 grains of gravel, 170,000 of sand and 150,000 of mud between them. The census that the page is given has the true count for each place.
-- **A current scours only the exposed grain of a column,** and does so exactly when the speed that it's given is enough for that size: 1.1 m/s for sand, 1.4 for mud, which is sticky, and 1.9 for gravel. Nothing under it or beside it changes. Working out that speed is only tested. A poke also takes grains from the top, but needs no speed.
-- **A core has just the grains that survive in its column, in the order that they landed.** A grain always lands on top, and never lies under one that landed before it.
-- **Each band's grains are all marked with the slide that the band names,** and neighboring bands name different ones. Choosing which slide to mark a grain with is only tested.
+**The count of each size never changes** (rules/sediment.stet, page/report.stet).
 
-These are only tested:
+- The hold, the water and the bed always have 80,000 grains of gravel, 170,000 of sand and 150,000 of mud between them. At most 36,000 are in the water.
+- Only pouring changes the hold. A grain that's lifted goes into the water, and one that lands goes on top of a column.
+- The report that's made for the page has the true count for each place.
+
+**A current scours only the exposed grain, and only when it's fast enough** (rules/sediment.stet, `Sea.step`).
+
+- That takes 1.1 m/s for sand, 1.4 for mud, which is sticky, and 1.9 for gravel. Nothing under the grain or beside it changes.
+- With no poke under way, a step lifts grains only by scouring. Each column keeps all that it had, or all but a top grain that the water over it is fast enough for.
+- A poke also takes grains from the top, but needs no speed. A step never starts one by itself.
+- *Where it stops:* working out the water's speed is only tested, as are a poke's reach and its coming to an end. So is that a fast current does scour, since the water only tries now and then, and spares hollows.
+
+**A core has just the grains that survive in its column, in the order that they landed** (rules/core.stet, page/report.stet, page/reading.stet).
+
+- No grain lies under one that landed before it, and taking a core moves none.
+- The report's core is the whole of the chosen column, as it is then.
+- Each band has one label, and they run from the top down. A label names its band's slide, gives a centimeter for each of its grains, and is placed by how many grains lie under it.
+- "In this core" lists all of the chosen slide's bands and no others, from the top down.
+- *Where it stops:* the sizes that a label names, as in "gravel up to mud", are only tested. So are the tube's scale, finding the column under the pointer, and getting each report onto the screen.
+
+**Each band is linked to the slide that laid it** (rules/core.stet, sea/water.stet, sea/sea.stet).
+
+- A band's grains are all marked with the slide that it names, or all as poured, and neighboring bands differ.
+- A grain that's shaken loose travels with the poke's slide, and one that's scoured with the current over its column. As it lands, it's marked by the current where it touches down, or in clear water with its own slide.
+- A slide's bed never grows once it has finished breaking loose, its grains have all landed and its current has faded.
+- Every slide that a band names has one story in the report. Each grain that a new slide shakes loose or scours is counted once, in that slide's record.
+- *Where it stops:* which of two mingling slides has the current over a column is only tested, both alone and in a running sea. So are when a poured grain joins a slide, how far a grain skids as it lands, the figures for slides 1 to 3, a story's wording, and the paths that are replayed.
+
+**The hold counts as empty** exactly when it has no grains, no slide is rushing and no load is on the shelf (sea/phase.stet). That the page then says so is tested, by pouring every grain.
+
+The proofs say nothing of a call that panics. Any index or sum that the compiler can't show to be safe is checked at run time.
+
+These are only tested too:
 
 - Cloudy water sinks and runs downhill, and a slide crosses the ridges. Gravel lands before sand, and sand before mud, so most of a mixed bed is finer on top.
 - What the ship, the student and the pointer do, and that rough play leaves the grains in the sea.
@@ -36,7 +64,7 @@ These are only tested:
 
 - Sizes and speeds are chosen to be watched, and aren't to one scale. The plankton, fish and whale are scenery, and so are the cloud's finest wisps.
 - Slides 1 to 3 and the first heap are laid by formula when a sea is made, from grains in the hold. They have no paths to replay.
-- Where two slides mingle, a grain is credited to the one that's thicker over its column.
+- Where two slides mingle, a grain is credited to the one whose current is over its column. The first to arrive keeps that until the other has about twice as many grains near the floor. Poured grains compete in the same way. Where the lead keeps changing, a core can still have many thin bands.
 - Poured grains weigh almost nothing until a slide takes them, so that a load stays where it's put.
 - The deep floor sinks under its beds, as real basins do, but within a minute. So the oldest beds go off the bottom of the picture in time, though a core still has them.
 
@@ -46,7 +74,7 @@ It's in site/src, and each folder uses only those above it.
 
 | Folder | What it has | Start with |
 |-|-|-|
-| rules/ | Where every grain is, and how a core is read, with the claims | sediment.stet |
+| rules/ | Where every grain is, and how a core is read | sediment.stet |
 | sea/ | The simulation, on the CPU: the flow, the grains in it, the ship and the student | sea.stet, then flow.stet |
 | picture/ | The shaders | painter.stet |
 | page/ | The page's state and views | station.stet |
