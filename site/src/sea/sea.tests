@@ -217,3 +217,29 @@ test "a load can be poked through a thin drape of mud, but not once it's buried"
 
   expect sea.is_shelf_loaded() == is_load
 }
+
+// Hangs gravel over the far basins, where it takes eight seconds or more to sink.
+fn crowd_water(edit sea: Sea, count: Int) {
+  for k in 0..count {
+    at = vec2(F64(150 + k % 80), F64(5 + k % 27))
+    expect sea.sediment.pour(:gravel, Drift { at })
+  }
+}
+
+test "a poke still brings the heap down if the water is full at the time" {
+  set_time_limit(3m)
+  var sea = Sea(1)
+  crowd_water(edit sea, 36_000)
+  sea.poke(loading_spot)
+  run_for(edit sea, 25.0)
+  expect sea.slides[3].released.total() > 9000 and not sea.is_shelf_loaded()
+}
+
+test "a load is still poured if the water is full when it's asked for" {
+  set_time_limit(3m)
+  var sea = Sea(1)
+  crowd_water(edit sea, 36_000)
+  sea.load_shelf(Tally { sand: 1 }, amount: 2000)
+  run_for(edit sea, 25.0)
+  expect sea.sediment.hold.sand == Sea(1).sediment.hold.sand - 2000
+}
