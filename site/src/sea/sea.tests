@@ -243,3 +243,15 @@ test "a load is still poured if the water is full when it's asked for" {
   run_for(edit sea, 25.0)
   expect sea.sediment.hold.sand == Sea(1).sediment.hold.sand - 2000
 }
+
+test "however crowded the water is, a poke and a load that compete for it both come out whole" {
+  set_time_limit(3m)
+  var sea = Sea(1)
+  heap = sea.sediment.bed[..50].sum(stack => stack.size)
+  crowd_water(edit sea, each(0, 26_000, 33_000, 35_990))
+  sea.ship.pour(Order { at: vec2(200.0, 60.0), mix: Tally { sand: 1 }, amount: 8000 })
+  sea.poke(loading_spot)
+  run_for(edit sea, 20.0)
+  expect sea.slides[3].released.total() >= heap and not sea.is_collapsing()
+  expect sea.sediment.hold.sand == Sea(1).sediment.hold.sand - 8000
+}

@@ -30,7 +30,7 @@ const crumbs_per_step = 5
 const shove = 7.0
 
 // `owed` is how many grains each column has yet to give up.
-pub type Collapse { pub readonly slide: SlideNumber, owed: List<Int>, pub readonly age: F64 = 0.0 }
+pub type Collapse { pub readonly slide: SlideNumber, owed: List<Int>, pub readonly age: F64 = 0.0 } where owed.size == column_count
 
 // The bite stops at the bottom of the water's grid. It's none if there's too little within reach to
 // make a slide.
@@ -57,6 +57,14 @@ spec fn is_release_booked(before: Slide, after: Slide) -> Bool {
   }
 }
 
+// Each column has given up a grain for each that it no longer owes, or else is bare.
+spec fn is_paid_in_grains(was_owed: [Int], before: Sediment, owed: [Int], after: Sediment) -> Bool {
+  every column in 0..column_count {
+    after.bed[column].is_empty()
+      or was_owed[column] - owed[column] == before.bed[column].size - after.bed[column].size
+  }
+}
+
 pub fn Collapse.step(
   edit self,
   edit slide: Slide,
@@ -70,8 +78,12 @@ pub fn Collapse.step(
   claim lays_nothing(old sediment, sediment)
   claim sediment.motes.size <= max(old sediment.motes.size, most_motes)
 
+  // None of the bite is written off, unless a current has already taken those grains.
+  claim is_paid_in_grains(old @owed, old sediment, @owed, sediment)
+
   @age += step_seconds
   for column in 0..column_count {
+    invariant is_paid_in_grains(old @owed, old sediment, @owed, sediment)
     invariant is_release_booked(old slide, slide)
     invariant adds_motes_of(slide.number, old sediment, sediment)
     invariant lays_nothing(old sediment, sediment)
