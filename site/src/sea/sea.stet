@@ -11,7 +11,7 @@ import ./slide { Collapse, Slide, loosened }
 import ./terrain { Terrain, loading_spot }
 import ./tracks { Tracks }
 import ./units { Point, column_at, step_seconds }
-import ./water { Water, credits_no_stranger, most_motes }
+import ./water { Water, credits_no_stranger, has_room, most_motes }
 
 // About how long the crust takes to sink under a new bed.
 const subsiding_seconds = 20.0
@@ -159,7 +159,7 @@ pub fn Sea.step(edit self) {
   }
 
   @time += step_seconds
-  if @collapse.take() is some(collapse) { @crumble(collapse) }
+  if has_room(@sediment) and @collapse.take() is some(collapse) { @crumble(collapse) }
   @ship.step(edit @sediment, @terrain, edit @dice)
 
   // Saying this halfway keeps the proof quick.
@@ -172,7 +172,7 @@ pub fn Sea.step(edit self) {
 }
 
 fn Sea.crumble(edit self, take collapse: Collapse) {
-  proved require 1 <= collapse.slide <= @slides.size
+  proved require 1 <= collapse.slide <= @slides.size and has_room(@sediment)
   claim adds_motes_of(old collapse.slide, old @sediment, @sediment)
   claim lays_nothing(old @sediment, @sediment)
 

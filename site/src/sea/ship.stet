@@ -5,7 +5,7 @@ import ../rules/sediment { Drift, Sediment, adds_motes_of }
 import ./dice { Dice }
 import ./terrain { Terrain }
 import ./units { Point, right_edge, step_seconds }
-import ./water { most_motes }
+import ./water { has_room, most_motes }
 
 pub const full_load = 10_000
 const grains_per_step = 70
@@ -48,7 +48,7 @@ pub fn Ship.step(edit self, edit sediment: Sediment, terrain: Terrain, edit dice
   wanted_pipe = if @order is some(order) and is_there { max(order.at.y, 3.0) } else { 0.0 }
   clearance = max(terrain.floor_at(@x) - 5.0, 0.0)
   @pipe += (min(wanted_pipe, clearance) - @pipe) * 8.0 * step_seconds
-  if is_there { @pour_some(edit sediment, terrain, edit dice) }
+  if is_there and has_room(sediment) { @pour_some(edit sediment, terrain, edit dice) }
 }
 
 // A size that has run out is left out of the load, and isn't made up for.
@@ -56,7 +56,7 @@ fn Ship.pour_some(edit self, edit sediment: Sediment, terrain: Terrain, edit dic
   order = @order else return
   count = min(order.amount, grains_per_step)
   @order = if count < order.amount { Order { ..order, amount: order.amount - count } } else { none }
-  for _ in 0..min(count, most_motes - sediment.motes.size) {
+  for _ in 0..count {
     // What the ship pours belongs to no slide.
     invariant adds_motes_of(none, old sediment, sediment)
 

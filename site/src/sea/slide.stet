@@ -7,7 +7,7 @@ import ./field { bottom_edge }
 import ./flow { Flow }
 import ./terrain { Terrain }
 import ./units { ease, grain_height, step_seconds }
-import ./water { most_motes }
+import ./water { has_room, most_motes }
 
 // `x` is where it broke loose. `began` is the time, or none if that was before the student came.
 pub data Slide {
@@ -30,7 +30,8 @@ const crumbs_per_step = 5
 const shove = 7.0
 
 // `owed` is how many grains each column has yet to give up.
-pub type Collapse { pub readonly slide: SlideNumber, owed: List<Int>, pub readonly age: F64 = 0.0 } where owed.size == column_count
+pub type Collapse { pub readonly slide: SlideNumber, owed: List<Int>, pub readonly age: F64 = 0.0 }
+  where owed.size == column_count
 
 // The bite stops at the bottom of the water's grid. It's none if there's too little within reach to
 // make a slide.
@@ -72,17 +73,20 @@ pub fn Collapse.step(
   terrain: Terrain,
   edit dice: Dice,
 ) {
+  proved require has_room(sediment)
+
   // The grains that break loose travel with the slide, and each is added to its record once.
   claim is_release_booked(old slide, slide)
   claim adds_motes_of(slide.number, old sediment, sediment)
   claim lays_nothing(old sediment, sediment)
-  claim sediment.motes.size <= max(old sediment.motes.size, most_motes)
+  claim sediment.motes.size <= most_motes
 
   // None of the bite is written off, unless a current has already taken those grains.
   claim is_paid_in_grains(old @owed, old sediment, @owed, sediment)
 
   @age += step_seconds
   for column in 0..column_count {
+    invariant sediment.motes.size <= old sediment.motes.size + column * crumbs_per_step
     invariant is_paid_in_grains(old @owed, old sediment, @owed, sediment)
     invariant is_release_booked(old slide, slide)
     invariant adds_motes_of(slide.number, old sediment, sediment)
@@ -90,13 +94,14 @@ pub fn Collapse.step(
 
     if (F64(column) - slide.x).abs() > @age * crack_speed { continue }
 
-    crumbs = min(@owed[column], crumbs_per_step)
-    @owed[column] -= crumbs
-    for _ in 0..min(crumbs, most_motes - sediment.motes.size) {
+    for crumb in 0..min(@owed[column], crumbs_per_step) {
+      invariant sediment.motes.size <= old sediment.motes.size + column * crumbs_per_step + crumb
+      invariant is_paid_in_grains(old @owed, old sediment, @owed, sediment)
       invariant is_release_booked(old slide, slide)
       invariant adds_motes_of(slide.number, old sediment, sediment)
       invariant lays_nothing(old sediment, sediment)
 
+      @owed[column] -= 1
       at = vec2(F64(column) + dice.jitter(0.5), terrain.floor[column] - dice.between(0.5, 6.0))
       if sediment.loosen(column, Drift { at, churn: 26.0, slide: slide.number }) is some(grain) {
         slide.released.add(grain, 1)
