@@ -1,4 +1,5 @@
 import vectors { vec2 }
+import ../rules/grains { Grain }
 import ./dice { Dice }
 import ./units { right_edge }
 import ./water { most_motes }
@@ -101,4 +102,39 @@ test "whatever a person does, the grains stay in the sea and their speeds stay s
       -1.0 < at.x < right_edge + 1.0 and 0.0 < at.y < 105.0 and mote.drift.velocity.length() < 90.0
     })
   }
+}
+
+// How many grains of a size a core could show as poured, beyond the foot of the first heap.
+fn poured_in_the_deep(survey: Survey, grain: Grain) -> Int {
+  survey.sea.sediment.bed[80..].sum(
+    stack => stack.count(deposit => deposit.slide is none and deposit.grain == grain)
+  )
+}
+
+test "the gravel that a slide drops in poured mud isn't shown as poured" {
+  set_time_limit(3m)
+  var survey = Survey(1)
+  survey.mix = Tally { mud: 1 }
+  survey.obey(:poke_shelf)
+  survey.obey(:press(vec2(112.0, 70.0)))
+  survey.advance(12.0)
+  expect poured_in_the_deep(survey, :mud) > 0
+  expect poured_in_the_deep(survey, :gravel) == 0
+}
+
+test "stirring poured mud doesn't turn an old bed's sand into poured sand" {
+  set_time_limit(3m)
+  var survey = Survey(1)
+  survey.mix = Tally { mud: 1 }
+  survey.obey(:press(vec2(160.0, 74.0)))
+  survey.obey(:release)
+  survey.advance(2.0)
+  for move in 0..180 {
+    survey.obey(:move(vec2(F64(140 + move % 15 * 3), 78.0)))
+    survey.advance(1.0 / 60.0)
+  }
+
+  survey.advance(30.0)
+  expect poured_in_the_deep(survey, :mud) > 0
+  expect poured_in_the_deep(survey, :sand) == 0
 }
