@@ -138,3 +138,19 @@ test "stirring poured mud doesn't turn an old bed's sand into poured sand" {
   expect poured_in_the_deep(survey, :mud) > 0
   expect poured_in_the_deep(survey, :sand) == 0
 }
+
+test "wherever and whenever one size is poured into a slide, no other is ever marked as poured" {
+  set_time_limit(5m)
+  poured = each(Grain.all)
+  var survey = Survey(1), dice = Dice(u16(Int(poured)))
+  survey.mix.add(poured, 1)
+  survey.obey(:poke_shelf)
+  for _ in 0..10 {
+    x = dice.between(90.0, 180.0)
+    survey.obey(:press(vec2(x, survey.sea.terrain.floor_at(x) - dice.between(4.0, 10.0))))
+    survey.advance(2.0)
+    expect Grain.all.all(grain => grain == poured or poured_in_the_deep(survey, grain) == 0)
+  }
+
+  expect poured_in_the_deep(survey, poured) > 0
+}

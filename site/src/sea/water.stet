@@ -174,6 +174,11 @@ fn Water.land(edit self, edit sediment: Sediment, index: Size, column: Column, t
     settling == index and steered.motes[index].drift.slide == credited
   }
 
+  // However the credit is shared out, a grain that a slide brought is never marked as poured.
+  claim before Sediment.settle(steered, _, _) {
+    (old sediment).motes[index].drift.slide is none or steered.motes[index].drift.slide is not none
+  }
+
   Mote { grain, drift } = sediment.motes[index]
   @currents.count(column, drift.slide)
   slide = @currents.over(column).slide
@@ -209,6 +214,9 @@ pub fn Water.scour(
       and mote.drift.slide == lifter.slide
       and identical(sediment.motes, old sediment.motes + [mote])
   }
+
+  // Nothing that's torn out of a bed can pass for a grain from the ship.
+  claim if result is not none { sediment.motes.last()?.drift.slide is some(_) }
 
   claim every other in 0..column_count {
     other == column or sediment.bed[other] == (old sediment).bed[other]
