@@ -3,7 +3,9 @@
 // band for every other grain would be unreadable.
 import ../rules/sediment { Column, SlideNumber, column_count }
 
-// `lead` is how far this slide is ahead of the others, and is 0 where the water is clear.
+// `lead` is how far this slide is ahead of the others, and is 0 where the water is clear. Poured
+// grains can lead too, as none. That keeps a slide's last wisps from claiming a new load, but it
+// earns them no credit.
 pub data Current { slide: SlideNumber? = none, lead: u16 = 0 }
 
 pub type Currents { columns: List<Current> } where columns.size == column_count

@@ -112,7 +112,7 @@ spec fn is_only_scoured(before: [Deposit], after: [Deposit], speed: Speed) -> Bo
 
 // How many grains a slide's current has lifted during the call that a claim is about.
 spec fn scoured_by(number: SlideNumber) -> Int {
-  Water.scour.calls.count(call => call.result is some(some(current)) and current.slide == number)
+  Water.scour.calls.count(call => call.result == some(some(number)))
 }
 
 pub fn Sea.step(edit self) {
@@ -218,7 +218,7 @@ fn Sea.scour_floor(edit self) {
       is_only_scoured((old @sediment).bed[done], @sediment.bed[done], speed)
     }
 
-    current = @water.scour(edit @sediment, column, @terrain) else continue
-    if current.slide is some(number) { @slides[number - 1].scoured += 1 }
+    number = @water.scour(edit @sediment, column, @terrain) else continue
+    @slides[number - 1].scoured += 1
   }
 }

@@ -2,7 +2,7 @@
 import vectors { vec2 }
 import ../rules/grains { Grain, Speed }
 import ../rules/sediment { Column, Drift, Mote, Sediment, SlideNumber, column_count, count_laid }
-import ./currents { Current, Currents }
+import ./currents { Currents }
 import ./dice { Dice }
 import ./field { Field }
 import ./flow { Flow }
@@ -162,9 +162,9 @@ fn Water.drifted(edit self, mote: Mote, terrain: Terrain) -> Drift {
 
 // A grain skids a little way under its current and stops in a hollow, which keeps the beds smooth.
 fn Water.land(edit self, edit sediment: Sediment, index: Size, column: Column, terrain: Terrain) {
-  // It's marked with the slide whose current is over the column, or in clear water with its own.
+  // It's marked with the slide whose current is over the column, or if none is, with its own.
   spec current = old @currents.over(column)
-  spec credited = if current.lead > 0 {
+  spec credited = if current.lead > 0 and current.slide is not none {
     current.slide
   } else {
     old sediment.motes[index].drift.slide
@@ -181,23 +181,24 @@ fn Water.land(edit self, edit sediment: Sediment, index: Size, column: Column, t
 
   Mote { grain, drift } = sediment.motes[index]
   @currents.count(column, drift.slide)
-  slide = @currents.over(column).slide
+  leader = @currents.over(column).slide
   skidded = column_at(off_walls(drift.at.x + @dice.jitter(5.0) + @dice.jitter(5.0)))
-  can_stop = @currents.over(skidded).slide == slide and way_to_roll(grain, skidded, terrain) is none
+  can_stop =
+    @currents.over(skidded).slide == leader and way_to_roll(grain, skidded, terrain) is none
   stop = if can_stop { skidded } else { column }
 
-  sediment.steer(index, Drift { ..drift, slide })
+  if leader is not none { sediment.steer(index, Drift { ..drift, slide: leader }) }
   sediment.settle(index, hollow_near(sediment, stop))
 }
 
-// Tries to lift a grain now and then, except from a hollow, which is sheltered. Whether the current
-// is fast enough is for the Sediment to say. It returns the current if that lifted one.
+// A slide's current tries to lift a grain now and then, except from a hollow, which is sheltered.
+// Whether it's fast enough is for the Sediment to say. This returns the slide if it lifted one.
 pub fn Water.scour(
   edit self,
   edit sediment: Sediment,
   column: Column,
   terrain: Terrain,
-) -> Current? {
+) -> SlideNumber? {
   spec before = old sediment.bed[column]
   claim if result is none { identical(sediment, old sediment) }
   claim if result is not none {
@@ -208,15 +209,15 @@ pub fn Water.scour(
 
   // The grain joins the slide whose current is over the column, which is the one that's returned.
   claim if result is some(lifter) {
-    lifter == @currents.over(column)
-      and lifter.lead > 0
+    @currents.over(column).slide == lifter
+      and @currents.over(column).lead > 0
       and sediment.motes.last() is some(mote)
-      and mote.drift.slide == lifter.slide
+      and mote.drift.slide == lifter
       and identical(sediment.motes, old sediment.motes + [mote])
   }
 
   // Nothing that's torn out of a bed can pass for a grain from the ship.
-  claim if result is not none { sediment.motes.last()?.drift.slide is some(_) }
+  claim if result is not none { sediment.motes.last()?.drift.slide is not none }
 
   claim every other in 0..column_count {
     other == column or sediment.bed[other] == (old sediment).bed[other]
@@ -225,12 +226,13 @@ pub fn Water.scour(
   claim identical(@flow, old @flow)
 
   current = @currents.over(column)
+  slide = try current.slide
   if current.lead == 0 or sediment.motes.size >= most_motes { return none }
   if @dice.roll() > 0.35 or prominence(sediment, column) < -2 { return none }
 
   at = vec2(F64(column), terrain.floor[column] - @dice.between(0.2, 2.0))
-  lifted = sediment.scour(column, @speed_over(column, terrain), Drift { at, slide: current.slide })
-  if lifted is none { none } else { current }
+  lifted = sediment.scour(column, @speed_over(column, terrain), Drift { at, slide })
+  if lifted is none { none } else { slide }
 }
 
 pub fn Water.speed_over(self, column: Column, terrain: Terrain) -> Speed {
