@@ -2,6 +2,7 @@
 import ../rules/grains { Grain, Speed }
 import ../rules/sediment { column_count }
 import ./sea { Sea }
+import ./water { has_room }
 
 // A slide that's rushing has the speed of its fastest water at the floor.
 pub type Phase = rushing(Speed) | pouring | loaded | settling | quiet | spent
@@ -17,6 +18,18 @@ pub fn phase_of(sea: Sea) -> Phase {
     == (is_hold_empty and not sea.is_shelf_loaded() and result is not :rushing(_))
   claim if sea.is_collapsing() { result is :rushing(_) }
   claim if result is :rushing(_) { sea.is_collapsing() or not sea.sediment.motes.is_empty() }
+
+  // Nobody is told of clear water that's cloudy, or of a ship or a slide that can't be moving.
+  claim if result is :quiet { sea.sediment.motes.size <= 1400 }
+  claim if result is :pouring {
+    has_room(sea.sediment)
+      and sea.ship.order is some(order)
+      and any grain: Grain { order.mix.of(grain) > 0 and sea.sediment.hold.of(grain) > 0 }
+  }
+
+  claim if result is :rushing(speed) {
+    speed >= 90 or (sea.is_collapsing() and has_room(sea.sediment))
+  }
 
   is_cloudy = sea.sediment.motes.count(mote => mote.drift.slide is not none) > last_wisps
   speed = top_speed(sea)
