@@ -42,6 +42,8 @@ fn headline(phase: Phase, latest: SlideNumber) -> Text {
     :settling => "Slide {latest} is settling"
     :quiet => "The water has cleared"
     :pouring => "The ship is pouring"
+    :sinking => "The load is sinking"
+    :full => "The water is full"
     :spent => "The hold is empty"
   }
 }
@@ -55,6 +57,8 @@ fn commentary(phase: Phase) -> Text {
     :quiet => "Click the floor to pull up a core, or hold in the water to pour another load."
     :pouring =>
       "Sand and gravel give a slide its weight. Mud hangs in the water, and drapes everything."
+    :sinking => "Each size falls at its own rate, so the gravel lands first and the mud last."
+    :full => "It can carry no more grains, so a poke or a load has to wait for some to land."
     :spent => "Every grain is in the sea now. Read the beds that they made, or start on a new sea."
   }
 }

@@ -25,6 +25,8 @@ test "each phase has its own headline and commentary" {
     (Phase.settling, "Slide 7 is settling", "Gravel sinks fastest"),
     (Phase.quiet, "The water has cleared", "Click the floor"),
     (Phase.pouring, "The ship is pouring", "Sand and gravel give"),
+    (Phase.sinking, "The load is sinking", "Each size falls"),
+    (Phase.full, "The water is full", "It can carry no more"),
     (Phase.spent, "The hold is empty", "Every grain is in the sea"),
   )
   expect headline(phase, 7) == title

@@ -2,24 +2,33 @@
 import ../rules/grains { Grain, Speed }
 import ../rules/sediment { column_count }
 import ./sea { Sea }
-import ./water { has_room }
+import ./water { has_room, most_motes }
 
-// A slide that's rushing has the speed of its fastest water at the floor.
-pub type Phase = rushing(Speed) | pouring | loaded | settling | quiet | spent
+// A slide that's rushing has the speed of its fastest water at the floor. In water that's `full`, a
+// poke or the ship is waiting for room. A slide's grains settle, and poured ones sink.
+pub type Phase = rushing(Speed) | full | pouring | loaded | settling | sinking | quiet | spent
 
 // A slide is over once it has fewer grains adrift than this.
 const last_wisps = 700
 const least_rush: Speed = 90
 
+// This is a little short of where the waiting starts, so that the phase doesn't flicker each time
+// that a few grains land.
+const nearly_full = most_motes - 2000
+
 pub fn phase_of(sea: Sea) -> Phase {
   // An empty hold is announced as soon as there's no slide to watch or load to poke, and no sooner.
   spec is_hold_empty = every grain: Grain { sea.sediment.hold.of(grain) == 0 }
   claim (result is :spent)
-    == (is_hold_empty and not sea.is_shelf_loaded() and result is not :rushing(_))
-  claim if sea.is_collapsing() { result is :rushing(_) }
+    == (is_hold_empty
+      and not sea.is_shelf_loaded()
+      and result is not :rushing(_)
+      and not sea.is_collapsing())
+  claim if sea.is_collapsing() { result is :rushing(_) | :full }
   claim if result is :rushing(_) { sea.is_collapsing() or not sea.sediment.motes.is_empty() }
 
   // Nobody is told of clear water that's cloudy, or of a ship or a slide that can't be moving.
+  claim if result is :full { sea.sediment.motes.size > 34_000 }
   claim if result is :quiet { sea.sediment.motes.size <= 1400 }
   claim if result is :pouring {
     has_room(sea.sediment)
@@ -33,11 +42,21 @@ pub fn phase_of(sea: Sea) -> Phase {
 
   is_cloudy = sea.sediment.motes.count(mote => mote.drift.slide is not none) > last_wisps
   speed = top_speed(sea)
-  if sea.is_collapsing() or (is_cloudy and speed >= least_rush) { return :rushing(speed) }
+  if is_cloudy and speed >= least_rush { return :rushing(speed) }
+
+  adrift = sea.sediment.motes.size
+  if adrift > nearly_full and (sea.is_collapsing() or has_grains_to_pour(sea)) { return :full }
+  if sea.is_collapsing() { return :rushing(speed) }
   if sea.sediment.hold.total() == 0 and not sea.is_shelf_loaded() { return :spent }
-  if sea.ship.order is not none { return :pouring }
+  if has_grains_to_pour(sea) { return :pouring }
   if sea.is_shelf_loaded() { return :loaded }
-  if is_cloudy { :settling } else { :quiet }
+  if is_cloudy { return :settling }
+  if adrift > 2 * last_wisps { :sinking } else { :quiet }
+}
+
+fn has_grains_to_pour(sea: Sea) -> Bool {
+  order = sea.ship.order else return false
+  Grain.all.any(grain => order.mix.of(grain) > 0 and sea.sediment.hold.of(grain) > 0)
 }
 
 fn top_speed(sea: Sea) -> Speed {

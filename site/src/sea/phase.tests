@@ -8,6 +8,8 @@ fn name_of(phase: Phase) -> Text {
     :pouring => "pouring"
     :loaded => "loaded"
     :settling => "settling"
+    :sinking => "sinking"
+    :full => "full"
     :quiet => "quiet"
     :spent => "spent"
   }
@@ -47,7 +49,7 @@ test "the water hasn't cleared while a load of mud hangs in it" {
   set_time_limit(3m)
   var survey = after_a_slide()
   pour_mud(edit survey, 5.0)
-  expect phase_of(survey.sea) != :quiet
+  expect phase_of(survey.sea) == :sinking
 }
 
 test "the ship isn't pouring if its mix has nothing in it" {
@@ -64,5 +66,5 @@ test "a slide that's waiting for room in the water isn't running" {
   survey.obey(:poke_shelf)
   survey.advance(1.0)
   expect survey.sea.slides[3].released.total() == 0
-  expect phase_of(survey.sea) is not :rushing(_)
+  expect phase_of(survey.sea) == :full
 }
