@@ -388,3 +388,24 @@ test "after two slides have mingled, each band leads to its own slide, and lists
 
 // Places count from 0 at the top of the core.
 fn band_at(place: Int) -> Text { css(".band:nth-of-type({place + 1})") }
+
+// What's aboard of each size.
+fn holds(tab: BrowserTab) -> List<Text> { tab.texts(css(".sum > span:first-child")) }
+
+test "the ship stops pouring if the pointer is let go while the GPU is away" {
+  set_time_limit(12m)
+  tab = open_sea()
+  tab.set_gpu_drawing(false)
+  full = holds(tab)
+  point_at(tab, 160.0, 40.0)
+  tab.pointer_down()
+  wait(1s)
+  tab.lose_gpu(missing_for: 1s)
+  wait(500ms)
+  tab.pointer_up()
+  wait(4s)
+
+  left = holds(tab)
+  wait(1s)
+  expect left != full and holds(tab) == left
+}
