@@ -409,3 +409,19 @@ test "the ship stops pouring if the pointer is let go while the GPU is away" {
   wait(1s)
   expect left != full and holds(tab) == left
 }
+
+test "whatever is asked for while the GPU is away is done once it's back" {
+  set_time_limit(12m)
+  tab = open_sea()
+  tab.set_gpu_drawing(false)
+  full = holds(tab)
+  tab.lose_gpu(missing_for: 1s)
+  wait(500ms)
+  tab.click("Poke it loose")
+  tab.click("Load the shelf")
+  click_at(tab, 110.0, 95.0)
+  wait(4s)
+  expect tab.is_visible("Slide 4 is running")
+  expect holds(tab) != full
+  expect tab.has_text(css("aside h2"), "Core from 5.50 km out")
+}
