@@ -77,7 +77,9 @@ task play {
   var survey = Survey(@seed)
   loop {
     _ = await Window.next_frame()
-    @commands.clear()
+
+    // With no GPU the sea is paused, but it still has to hear that a press has ended.
+    pass_on_commands(edit survey, :paused)
     if @has_gpu == true and @screen is some(canvas) {
       await play_until_gpu_is_lost(edit survey, canvas)
     }
@@ -92,9 +94,7 @@ fn play_until_gpu_is_lost(edit survey: Survey, canvas: HTMLCanvasElement) {
     now = await Window.next_frame()
     if @gpus_lost != lost_before { return }
 
-    (survey.rate, survey.mix) = (@pace.rate, @mix)
-    survey.is_student_free = @is_on_autopilot and @spotlight is none
-    for command in replace(edit @commands, []) { survey.obey(command) }
+    pass_on_commands(edit survey, @pace)
     survey.advance(min((now - last_frame) / 1000.0, longest_frame_seconds))
     last_frame = now
     if now >= next_report {
@@ -105,6 +105,12 @@ fn play_until_gpu_is_lost(edit survey: Survey, canvas: HTMLCanvasElement) {
     graphics.resize_to_display(canvas)
     painter.draw(canvas, survey, @spotlight)
   }
+}
+
+fn pass_on_commands(edit survey: Survey, chosen: Pace) {
+  (survey.rate, survey.mix) = (chosen.rate, @mix)
+  survey.is_student_free = @is_on_autopilot and @spotlight is none
+  for command in replace(edit @commands, []) { survey.obey(command) }
 }
 
 // The core's picture and its labels come from the same report, so they always agree.
