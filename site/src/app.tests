@@ -425,3 +425,20 @@ test "whatever is asked for while the GPU is away is done once it's back" {
   expect holds(tab) != full
   expect tab.has_text(css("aside h2"), "Core from 5.50 km out")
 }
+
+fn pause_on_a_slide(tab: BrowserTab) {
+  tab.click("Poke it loose")
+  run_for(tab, 6s)
+  tab.click("Pause")
+}
+
+test "a new sea doesn't show the last one's cloud" {
+  set_time_limit(12m)
+  tab = open_sea()
+  pause_on_a_slide(tab)
+  expect cloudy_points(tab) >= 4
+  tab.click("New sea")
+  tab.click("Start over")
+  wait(500ms)
+  expect cloudy_points(tab) == 0
+}
