@@ -442,3 +442,31 @@ test "a new sea doesn't show the last one's cloud" {
   wait(500ms)
   expect cloudy_points(tab) == 0
 }
+
+// Mud isn't drawn grain by grain, so only the cloud can show it.
+test "however a paused picture is started afresh, it's cloudy just if there's mud adrift" {
+  set_time_limit(12m)
+  tab = open_sea()
+  tab.type(css(".grain-gravel input"), "0")
+  tab.type(css(".grain-sand input"), "0")
+  point_at(tab, 107.0, 29.0)
+  tab.pointer_down()
+  run_for(tab, 2s)
+  tab.pointer_up()
+  tab.click("Pause")
+  expect not is_water(color_at(tab, 107.0, 31.0))
+
+  tab.set_gpu_drawing(false)
+  if each(true, false) {
+    tab.lose_gpu(missing_for: 1s)
+    wait(1900ms)
+    tab.set_gpu_drawing(true)
+  } else {
+    tab.click("New sea")
+    tab.set_gpu_drawing(true)
+    tab.click("Start over")
+  }
+
+  wait(700ms)
+  expect is_water(color_at(tab, 107.0, 31.0)) == tab.texts(css(".sum"))[2].contains("+ 0 adrift")
+}
