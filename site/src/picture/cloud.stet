@@ -46,13 +46,15 @@ pub fn Velocities.at(self, point: Vec2) -> Vec2 {
 }
 
 // Returns a texture whose color is the blend of grains in the water. Its alpha is a pattern that
-// the flow has stretched, as in marbled paper. `seconds` have passed since the last frame.
+// the flow has stretched, as in marbled paper. `seconds` have passed since the last frame. That
+// frame may be another sea's, or lost with its GPU, so a first one is made from the puffs alone.
 pub fn billow(
   edit frame: Frame,
   scene: Scene,
   specks: gpu.Buffer<Speck>,
   velocities: Velocities,
   seconds: F32,
+  is_first: Bool,
 ) -> Texture {
   puffs = frame.render_to_texture(column_count * 2, row_count * 2, transparent, (edit pass) => {
     pass.camera = Camera2d { top_left: Vec2.zero(), size: extent }
@@ -72,9 +74,11 @@ pub fn billow(
       at = pixel.uv * extent
       velocity = velocities.at(at)
       swirled = velocity + swirl(at, scene.time) * (1.5 + velocity.length() * 0.7)
-      carried = pixel.sample(before, (at - swirled * seconds) / extent)
+      upstream = pixel.sample(before, (at - swirled * seconds) / extent)
+      puffed = pixel.sample(puffs, pixel.uv).rgb()
+      carried = if is_first { puffed.with_alpha(0) } else { upstream }
       pattern = noise(at * 0.55 + vec2(0, scene.time * 0.2)) + noise(at * 1.4) * 0.6 - 0.8
-      blend = pixel.sample(puffs, pixel.uv).rgb().mix(carried.rgb(), exp(-seconds * 2.6))
+      blend = puffed.mix(carried.rgb(), exp(-seconds * 2.6))
       blend.with_alpha(
         carried.a * exp(-seconds * 1.2) + pattern * seconds * (1 + velocity.length() * 0.6)
       )

@@ -24,6 +24,7 @@ pub type Painter {
   plankton: Plankton,
   shoals: List<Fish>,
   time: F64,
+  is_first_picture: Bool = true,
 }
 
 pub fn Painter.new(sea: Sea) -> Painter {
@@ -54,7 +55,8 @@ pub fn Painter.draw(edit self, canvas: HTMLCanvasElement, survey: Survey, spotli
   var frame = Frame.new(canvas)
   scene = Scene(frame.width, frame.height, @time)
   specks = cloud.specks_of(sea, survey.unspent)
-  billows = cloud.billow(edit frame, scene, specks, @velocities, seconds)
+  billows = cloud.billow(edit frame, scene, specks, @velocities, seconds, @is_first_picture)
+  @is_first_picture = false
   frame.render_to_screen(black, (edit pass) => {
     pass.camera = scene.camera
     pass.fill(pixel => backdrop.color_at(scene, pixel.position_2d()))
