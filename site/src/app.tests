@@ -470,3 +470,18 @@ test "however a paused picture is started afresh, it's cloudy just if there's mu
   wait(700ms)
   expect is_water(color_at(tab, 107.0, 31.0)) == tab.texts(css(".sum"))[2].contains("+ 0 adrift")
 }
+
+test "holding an arrow key moves the core one column for each repeat" {
+  set_time_limit(12m)
+  tab = open_sea()
+  tab.set_gpu_drawing(false)
+  tab.set_frame_rate(60)
+  for _ in 0..20 {
+    tab.press_in("Where to core", "right")
+    wait(33ms)
+  }
+
+  wait(200ms)
+  expect tab.value("Where to core") == "180"
+  expect tab.has_text(css("aside h2"), "Core from 9.00 km out")
+}
