@@ -485,3 +485,20 @@ test "holding an arrow key moves the core one column for each repeat" {
   expect tab.value("Where to core") == "180"
   expect tab.has_text(css("aside h2"), "Core from 9.00 km out")
 }
+
+test "every slider takes each key press at once, without waiting for a frame" {
+  set_time_limit(12m)
+  tab = open_sea()
+  tab.set_gpu_drawing(false)
+  click_at(tab, 110.0, 95.0)
+  wait(200ms)
+
+  sliders = [("Gravel", 3), ("Sand", 6), ("Mud", 6), ("Where to core", 110)]
+  expect tab.count(css("input[type=range]")) == sliders.size
+  for (name, start) in sliders {
+    for presses in 1..=3 {
+      tab.press_in(name, "left")
+      expect tab.value(name) == "{start - presses}"
+    }
+  }
+}
