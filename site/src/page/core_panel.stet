@@ -16,8 +16,8 @@ pub view CorePanel(core: Core, is_rising: Bool) {
       aria-label="Where to core"
       min="0"
       max={column_count - 1}
-      value={core.column}
-      on.input={station.send(:core(value))}
+      value={station.core_site}
+      on.input={station.take_core(value)}
     />
     <p class="end-note">"Youngest · choose a band to trace it"</p>
     // A band may be scoured away under the pointer, and then it never hears the pointer leave.

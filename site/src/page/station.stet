@@ -7,6 +7,7 @@ import ../picture/core_log
 import ../picture/painter { Painter }
 import ../picture/strata { Spotlight }
 import ../rules/grains { Grain, Tally }
+import ../rules/sediment { Column }
 import ../sea/survey { Command, Survey }
 import ./report { Report }
 
@@ -34,6 +35,9 @@ var commands = List<Command>()
 var gpus_lost = 0
 var seed: u16 = 1
 
+// The core's slider can't wait for a report, or it would jump back after each key press.
+pub var core_site: Column = 0
+
 // Pointing at a band lights up its slide for a moment, and clicking it keeps the light on.
 pub live spotlight = if @previewed is none { @pinned } else { @previewed }
 
@@ -51,6 +55,11 @@ pub fn send(command: Command) { @commands.push(command) }
 pub fn set_pace(chosen: Pace) { @pace = chosen }
 pub fn set_autopilot(is_on: Bool) { @is_on_autopilot = is_on }
 pub fn set_share(grain: Grain, share: Int) { @mix.add(grain, share - @mix.of(grain)) }
+
+pub fn take_core(column: Column) {
+  @core_site = column
+  send(:core(column))
+}
 
 pub fn start_new_sea() {
   clear_spotlight()
@@ -96,6 +105,7 @@ fn play_until_gpu_is_lost(edit survey: Survey, canvas: HTMLCanvasElement) {
 
     pass_on_commands(edit survey, @pace)
     survey.advance(min((now - last_frame) / 1000.0, longest_frame_seconds))
+    @core_site = survey.core_site
     last_frame = now
     if now >= next_report {
       publish(Report(survey))
