@@ -13,6 +13,9 @@ import ./units { Point, centimeters_per_unit, column_at, ease, right_edge, step_
 // No more grains are put into water that has this many, so that a step stays quick.
 pub const most_motes = 36_000
 
+// The other claims read the limit from here, so this holds it to the one in README.md.
+claim most_motes == 36_000
+
 // Whether the water can take all that a poke or the ship might add in one step, which is at most
 // five grains for each column. They wait until it can.
 pub fn has_room(sediment: Sediment) -> Bool { sediment.motes.size <= most_motes - 1200 }

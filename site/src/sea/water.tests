@@ -15,6 +15,21 @@ test "grains that are let go together land coarsest first" {
   expect landed.all(deposit => deposit.slide == 4)
 }
 
+test "each size sinks through still water at its own rate" {
+  (grain, centimeters) = each((Grain.gravel, 42.0), (Grain.sand, 17.0), (Grain.mud, 6.0))
+  var water = Water(1), sediment = Sediment()
+  terrain = new_terrain()
+  for x in 120..220 {
+    expect sediment.pour(grain, Drift { at: vec2(F64(x), 20.0) })
+  }
+
+  for _ in 0..30 { water.step(edit sediment, terrain) }
+
+  var fallen = 0.0
+  for mote in sediment.motes { fallen += (mote.drift.at.y - 20.0) * centimeters_per_unit }
+  expect (fallen / 100.0 - centimeters).abs() < 1.0
+}
+
 test "gravel rolls down a slope that mud sticks to" {
   expect way_to_roll(:gravel, 80, new_terrain()) == 1.0
   expect way_to_roll(:mud, 80, new_terrain()) is none
