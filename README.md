@@ -6,6 +6,15 @@ A slice through the sea, from a shelf down to a deep basin, written in Stet and 
     stet prove   # proves the rules
     stet test    # takes five to ten minutes, since the page's tests draw in software
 
+## Questions for the owner
+
+SPEC.md doesn't settle these. Each says what the world does now.
+
+1. **Should a poke bite into old beds?** It takes up to 7.2 m of whatever lies within 2.2 km, with no current needed. A second's pouring in the basin makes a heap 45 cm high, and a click there then pokes and doesn't core, which destroys nearly half of the three old beds. It could stop at the foot of the poured grains, but then what slides leave on the shelf would build up.
+2. **Which slide laid a grain, where two mingle?** The one whose current is over its column. The first to arrive keeps that until the other has about twice as many grains near the floor. With pokes 9 to 16 seconds apart, up to a fifth of the grains are credited to the slide that didn't lift them, and one band in eight is mostly such grains. On autopilot it's under one grain in a thousand. Each grain could keep its own slide, which gives mingled cores up to four times as many bands.
+3. **Should grains that are poured into a running slide count as its own?** They do, though its story leaves them out. So a slide that broke loose with 11,000 grains can lay 44,000, and a load that's poured too soon after a poke isn't a heap to click. They could stay marked as poured, or the story could count them.
+4. **Should the keyboard pour and poke away from the shelf, and stir?** Only a pointer can.
+
 ## What you can do
 
 - **Click a heap** that was poured, to poke it loose.
@@ -26,13 +35,14 @@ These are proved. Grains can only be moved through site/src/rules/sediment.stet,
 - The hold, the water and the bed always have 80,000 grains of gravel, 170,000 of sand and 150,000 of mud between them. At most 36,000 are in the water.
 - Only pouring changes the hold. A grain that's lifted goes into the water, and one that lands goes on top of a column.
 - The report that's made for the page has the true count for each place.
+- A step of a poke loosens every grain that it strikes off its bite, unless the column is bare. That a poke and a load both come out whole after waiting for room is only tested.
 
 **A current scours only the exposed grain, and only when it's fast enough** (rules/sediment.stet, `Sea.step`).
 
 - That takes 1.1 m/s for sand, 1.4 for mud, which is sticky, and 1.9 for gravel. Nothing under the grain or beside it changes.
 - With no poke under way, a step lifts grains only by scouring. Each column keeps all that it had, or all but a top grain that the water over it is fast enough for.
 - A poke also takes grains from the top, but needs no speed. A step never starts one by itself.
-- *Where it stops:* working out the water's speed is only tested, as are a poke's reach and its coming to an end. So is that a fast current does scour, since the water only tries now and then, and spares hollows.
+- *Where it stops:* working out the water's speed is only tested, as are a poke's reach and its coming to an end. So is that a fast current does scour, since only a slide's water tries, and only now and then, and it spares hollows.
 
 **A core has just the grains that survive in its column, in the order that they landed** (rules/core.stet, page/report.stet, page/reading.stet).
 
@@ -45,18 +55,23 @@ These are proved. Grains can only be moved through site/src/rules/sediment.stet,
 **Each band is linked to the slide that laid it** (rules/core.stet, sea/water.stet, sea/sea.stet).
 
 - A band's grains are all marked with the slide that it names, or all as poured, and neighboring bands differ.
-- A grain that's shaken loose travels with the poke's slide, and one that's scoured with the current over its column. As it lands, it's marked by the current where it touches down, or in clear water with its own slide.
+- A grain that's shaken loose travels with the poke's slide, and one that's scoured with the slide whose current is over its column. As it lands, it's marked with the slide whose current is there, or if there's none, with its own.
+- Scouring never marks a grain as poured, and nor does landing, if a slide brought it.
 - A slide's bed never grows once it has finished breaking loose, its grains have all landed and its current has faded.
 - Every slide that a band names has one story in the report. Each grain that a new slide shakes loose or scours is counted once, in that slide's record.
 - *Where it stops:* which of two mingling slides has the current over a column is only tested, both alone and in a running sea. So are when a poured grain joins a slide, how far a grain skids as it lands, the figures for slides 1 to 3, a story's wording, and the paths that are replayed.
 
-**The hold counts as empty** exactly when it has no grains, no slide is rushing and no load is on the shelf (sea/phase.stet). That the page then says so is tested, by pouring every grain.
+**The hold counts as empty** exactly when it has no grains, no slide is breaking loose or rushing, and no load is on the shelf (sea/phase.stet).
+
+- The water only counts as clear with at most 1,400 grains adrift, and as full with over 34,000.
+- The ship only counts as pouring if the water has room, and its mix has a size that's aboard.
+- *Where it stops:* that each of those does get announced is only tested, as is just when a slide counts as rushing. So is that the page says the hold is empty, by pouring every grain.
 
 The proofs say nothing of a call that panics. Any index or sum that the compiler can't show to be safe is checked at run time.
 
 These are only tested too:
 
-- Cloudy water sinks and runs downhill, and a slide crosses the ridges. Gravel lands before sand, and sand before mud, so most of a mixed bed is finer on top.
+- Cloudy water sinks and runs downhill, and a slide crosses the ridges. Each size sinks at its own rate. Gravel lands before sand, and sand before mud, so most of a mixed bed is finer on top.
 - What the ship, the student and the pointer do, and that rough play leaves the grains in the sea.
 - All that the page draws and says. site/src/app.tests opens it with a GPU, and looks in the picture for the water, rock, beds, cloud, grains, ship, core, replay and wildlife. That GPU is in software, so the frame rate on a real one hasn't been measured.
 
@@ -64,7 +79,8 @@ These are only tested too:
 
 - Sizes and speeds are chosen to be watched, and aren't to one scale. The plankton, fish and whale are scenery, and so are the cloud's finest wisps.
 - Slides 1 to 3 and the first heap are laid by formula when a sea is made, from grains in the hold. They have no paths to replay.
-- Where two slides mingle, a grain is credited to the one whose current is over its column. The first to arrive keeps that until the other has about twice as many grains near the floor. Poured grains compete in the same way. Where the lead keeps changing, a core can still have many thin bands.
+- A core can have dozens of thin bands where two slides keep trading the lead, and over a hundred where a heap is poured under a settling slide.
+- With over 34,800 grains adrift, a poke and the ship wait for some to land. The ship won't pour over the shallowest floor, so a load for a shelf that's heaped to the waves is cut short, and the rest stays aboard.
 - Poured grains weigh almost nothing until a slide takes them, so that a load stays where it's put.
 - The deep floor sinks under its beds, as real basins do, but within a minute. So the oldest beds go off the bottom of the picture in time, though a core still has them.
 
