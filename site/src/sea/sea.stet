@@ -202,6 +202,7 @@ fn Sea.scour_floor(edit self) {
   }
 
   for column in 0..column_count {
+    // The claims hold of the columns that are done, and the flow and the others are untouched.
     invariant @slides.size == old @slides.size
     invariant every index, slide in @slides {
       slide.scoured == (old @slides)[index].scoured + scoured_by(slide.number)

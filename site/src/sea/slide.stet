@@ -87,19 +87,13 @@ pub fn Collapse.step(
   @age += step_seconds
   for column in 0..column_count {
     invariant sediment.motes.size <= old sediment.motes.size + column * crumbs_per_step
-    invariant is_paid_in_grains(old @owed, old sediment, @owed, sediment)
-    invariant is_release_booked(old slide, slide)
     invariant adds_motes_of(slide.number, old sediment, sediment)
-    invariant lays_nothing(old sediment, sediment)
 
     if (F64(column) - slide.x).abs() > @age * crack_speed { continue }
 
     for crumb in 0..min(@owed[column], crumbs_per_step) {
       invariant sediment.motes.size <= old sediment.motes.size + column * crumbs_per_step + crumb
       invariant is_paid_in_grains(old @owed, old sediment, @owed, sediment)
-      invariant is_release_booked(old slide, slide)
-      invariant adds_motes_of(slide.number, old sediment, sediment)
-      invariant lays_nothing(old sediment, sediment)
 
       @owed[column] -= 1
       at = vec2(F64(column) + dice.jitter(0.5), terrain.floor[column] - dice.between(0.5, 6.0))

@@ -77,7 +77,6 @@ pub fn Water.step(edit self, edit sediment: Sediment, terrain: Terrain) {
 
   // Settling moves the last mote into the gap, so going backward visits each one once.
   for index in reverse 0..sediment.motes.size {
-    invariant lifts_nothing(old sediment, sediment)
     invariant credits_no_stranger(old self, old sediment, self, sediment)
 
     @carry(edit sediment, index, terrain)
