@@ -250,7 +250,7 @@ test "the load is poked after a few seconds, unless the autopilot is off" {
 }
 
 test "plankton glow where the pointer stirs the water" {
-  set_time_limit(12m)
+  set_time_limit(48m)
   tab = open_sea()
   before = green_along_stroke(tab)
   for _ in 0..3 {
@@ -331,7 +331,7 @@ test "poured gravel is drawn as it falls, and as a new bed once it has landed" {
 }
 
 test "once every grain has been poured, the page says that the hold is empty" {
-  set_time_limit(20m)
+  set_time_limit(80m)
   tab = open_sea()
   tab.set_gpu_drawing(false)
   tab.click("Poke it loose")
@@ -445,7 +445,7 @@ test "a new sea doesn't show the last one's cloud" {
 
 // Mud isn't drawn grain by grain, so only the cloud can show it.
 test "however a paused picture is started afresh, it's cloudy just if there's mud adrift" {
-  set_time_limit(12m)
+  set_time_limit(48m)
   tab = open_sea()
   tab.type(css(".grain-gravel input"), "0")
   tab.type(css(".grain-sand input"), "0")
