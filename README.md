@@ -4,7 +4,7 @@ A slice through the sea, from a shelf down to a deep basin, written in Stet and 
 
     stet run     # serves it at http://127.0.0.1:8080
     stet prove   # proves the rules
-    stet test    # takes five to ten minutes, since the page's tests draw in software
+    stet test    # takes five to fifteen minutes, since the page's tests draw in software
 
 ## Questions for the owner
 
