@@ -1,5 +1,6 @@
 import ../rules/core { Core }
 import ../rules/sediment { Drift }
+import ./survey { Survey, survey_of }
 
 fn run_for(edit sea: Sea, seconds: F64) {
   end = sea.time + seconds
@@ -254,4 +255,87 @@ test "however crowded the water is, a poke and a load that compete for it both c
   run_for(edit sea, 20.0)
   expect sea.slides[3].released.total() >= heap and not sea.is_collapsing()
   expect sea.sediment.hold.sand == Sea(1).sediment.hold.sand - 8000
+}
+
+// The first sea, with the page's starting mix.
+pub fn first_survey() -> Survey {
+  var survey = Survey(1)
+  survey.mix = Tally { gravel: 3, sand: 6, mud: 6 }
+  survey
+}
+
+pub fn pour_over_floor(edit survey: Survey, x: F64, seconds: F64) {
+  survey.obey(:press(vec2(x, survey.sea.terrain.floor_at(x) - 4.0)))
+  survey.advance(seconds)
+  survey.obey(:release)
+}
+
+fn click_floor(edit survey: Survey, x: F64) {
+  survey.obey(:press(vec2(x, survey.sea.terrain.floor_at(x))))
+  survey.obey(:release)
+}
+
+// Lays sand on a column, with a slide's mark or as poured.
+fn lay_on(edit sea: Sea, column: Column, slide: SlideNumber?, count: Int) {
+  for _ in 0..count {
+    expect sea.sediment.pour(:sand, Drift { at: vec2(0.0, 0.0), slide })
+    sea.sediment.settle(sea.sediment.motes.size - 1, column)
+  }
+
+  sea.terrain.subside(sea.sediment, 1.0)
+}
+
+// The water isn't stepped, so nothing is scoured or lands.
+fn crumble_for(edit sea: Sea, steps: Int) {
+  for _ in 0..steps {
+    if sea.collapse.take() is some(collapse) { sea.crumble(collapse) }
+  }
+}
+
+fn count_old_grains(sea: Sea) -> Int {
+  sea.sediment.bed.sum(stack => stack.count(deposit => deposit.slide is some(1..=3)))
+}
+
+test "a click on a small heap in the basin spares the old beds" {
+  set_time_limit(3m)
+  var survey = first_survey()
+  pour_over_floor(edit survey, 160.0, 1.0)
+  survey.advance(30.0)
+  click_floor(edit survey, 160.0)
+
+  var sea = survey.sea
+  crumble_for(edit sea, 150)
+  poured = Sea(1).sediment.hold.total() - sea.sediment.hold.total()
+  expect not sea.is_collapsing() and poured / 2 < sea.slides[3].released.total() <= poured
+  expect count_old_grains(sea) == count_old_grains(Sea(1))
+}
+
+test "a poke in the basin takes a load with 40 cm over it, and leaves one with 41" {
+  (drape, taken) = each((40, 100), (41, 0))
+  var sea = Sea(1)
+  lay_on(edit sea, 160, none, 60)
+  lay_on(edit sea, 160, 3, drape)
+
+  // This heap makes sure that there's a slide.
+  lay_on(edit sea, 165, none, 100)
+  before = sea.sediment.bed[160]
+  sea.poke(160.0)
+  crumble_for(edit sea, 150)
+  expect sea.slides[3].released.total() == 100 + taken
+  expect sea.sediment.bed[160] == before[..before.size - taken]
+}
+
+test "a click cores a heap that's too small to make a slide" {
+  (poured, hint, slides, site) = each(
+    (45, "Click or drag to core", 3, 160),
+    (99, "Click or drag to core", 3, 160),
+    (100, "Click to poke it loose", 4, 120),
+  )
+  var sea = Sea(1)
+  lay_on(edit sea, 160, none, poured)
+  var survey = survey_of(sea)
+  survey.obey(:core(120))
+  expect survey.touch_at(vec2(160.0, sea.terrain.floor[160])).hint == hint
+  click_floor(edit survey, 160.0)
+  expect survey.sea.slides.size == slides and survey.core_site == site
 }

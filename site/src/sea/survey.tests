@@ -4,6 +4,8 @@ import ./dice { Dice }
 import ./units { right_edge }
 import ./water { most_motes }
 
+pub fn survey_of(sea: Sea) -> Survey { Survey { ..Survey(1), sea } }
+
 test "a click in the water pours one scoop there, and holding pours more" {
   var survey = Survey(1)
   survey.mix = Tally { gravel: 1 }
