@@ -1,7 +1,9 @@
 // A slide: the collapse that starts it, and the record that's kept of it afterward.
 import vectors { vec2 }
 import ../rules/grains { Grain, Tally }
-import ../rules/sediment { Drift, Sediment, SlideNumber, adds_motes_of, column_count, lays_nothing }
+import ../rules/sediment {
+  Deposit, Drift, Sediment, SlideNumber, adds_motes_of, column_count, lays_nothing,
+}
 import ./dice { Dice }
 import ./field { bottom_edge }
 import ./flow { Flow }
@@ -33,9 +35,23 @@ const shove = 7.0
 pub type Collapse { pub readonly slide: SlideNumber, owed: List<Int>, pub readonly age: F64 = 0.0 }
   where owed.size == column_count
 
+// A poured grain with at most 40 cm of slides' grains over it, in all.
+spec fn is_load(stack: [Deposit], level: Int) -> Bool {
+  stack[level].slide is none and stack[level..].count(deposit => deposit.slide is not none) <= 40
+}
+
 // The bite stops at the bottom of the water's grid. It's none if there's too little within reach to
 // make a slide.
 pub fn Collapse.of(sediment: Sediment, terrain: Terrain, slide: Slide) -> Collapse? {
+  // Beyond 3 km, every grain in the bite is part of the load or lies over it.
+  claim if result is some(collapse) {
+    every column in 61..column_count {
+      (stack, owed) = (sediment.bed[column], collapse.owed[column])
+      owed == 0
+        or any level in 0..stack.size { is_load(stack, level) and owed <= stack.size - level }
+    }
+  }
+
   owed = List.filled_by(column_count, column => {
     bite = deepest_bite * ease(bite_reach, 6.0, (F64(column) - slide.x).abs())
     room = max(bottom_edge - terrain.floor[column], 0.0) / grain_height
