@@ -10,14 +10,13 @@ A slice through the sea, from a shelf down to a deep basin, written in Stet and 
 
 SPEC.md doesn't settle these. Each says what the world does now.
 
-1. **Should a poke bite into old beds?** It takes up to 7.2 m of whatever lies within 2.2 km, with no current needed. A second's pouring in the basin makes a heap 45 cm high, and a click there then pokes and doesn't core, which destroys nearly half of the three old beds. It could stop at the foot of the poured grains, but then what slides leave on the shelf would build up.
-2. **Which slide laid a grain, where two mingle?** The one whose current is over its column. The first to arrive keeps that until the other has about twice as many grains near the floor. With pokes 9 to 16 seconds apart, up to a fifth of the grains are credited to the slide that didn't lift them, and one band in eight is mostly such grains. On autopilot it's under one grain in a thousand. Each grain could keep its own slide, which gives mingled cores up to four times as many bands.
-3. **Should grains that are poured into a running slide count as its own?** They do, though its story leaves them out. So a slide that broke loose with 11,000 grains can lay 44,000, and a load that's poured too soon after a poke isn't a heap to click. They could stay marked as poured, or the story could count them.
-4. **Should the keyboard pour and poke away from the shelf, and stir?** Only a pointer can.
+1. **Which slide laid a grain, where two mingle?** The one whose current is over its column. The first to arrive keeps that until the other has about twice as many grains near the floor. With pokes 9 to 16 seconds apart, up to a fifth of the grains are credited to the slide that didn't lift them, and one band in eight is mostly such grains. On autopilot it's under one grain in a thousand. Each grain could keep its own slide, which gives mingled cores up to four times as many bands.
+2. **Should grains that are poured into a running slide count as its own?** They do, though its story leaves them out. So a slide that broke loose with 11,000 grains can lay 44,000, and a load that's poured too soon after a poke isn't a heap to click. They could stay marked as poured, or the story could count them.
+3. **Should the keyboard pour and poke away from the shelf, and stir?** Only a pointer can.
 
 ## What you can do
 
-- **Click a heap** that was poured, to poke it loose.
+- **Click a heap** that was poured, to poke it loose. Where fewer than 100 grains could come loose, the hint offers a core, and a click cores.
 - **Hold in the water** to have the ship pour there. The three sliders set the mix.
 - **Click the floor** to pull up a core, or drag along it to watch the beds thicken and thin. The core follows its column, so you can see a passing slide strip its top and lay a new band. It takes no grains away.
 - **Point at a band,** or click it, to light up that slide's whole bed, read its story and replay the paths of some of its grains. Escape lets go.
@@ -35,7 +34,7 @@ These are proved. Grains can only be moved through site/src/rules/sediment.stet,
 - The hold, the water and the bed always have 80,000 grains of gravel, 170,000 of sand and 150,000 of mud between them. At most 36,000 are in the water.
 - Only pouring changes the hold. A grain that's lifted goes into the water, and one that lands goes on top of a column.
 - The report that's made for the page has the true count for each place.
-- A step of a poke loosens every grain that it strikes off its bite, unless the column is bare. That a poke and a load both come out whole after waiting for room is only tested.
+- A step of a poke loosens every grain that it strikes off its bite, unless the column has only what the poke spares. That a poke and a load both come out whole after waiting for room is only tested.
 
 **A current scours only the exposed grain, and only when it's fast enough** (rules/sediment.stet, `Sea.step`).
 
@@ -43,6 +42,13 @@ These are proved. Grains can only be moved through site/src/rules/sediment.stet,
 - With no poke under way, a step lifts grains only by scouring. Each column keeps all that it had, or all but a top grain that the water over it is fast enough for.
 - A poke also takes grains from the top, but needs no speed. A step never starts one by itself.
 - *Where it stops:* working out the water's speed is only tested, as are a poke's reach and its coming to an end. So is that a fast current does scour, since only a slide's water tries, and only now and then, and it spares hollows.
+
+**Beyond 3 km, a poke never takes a grain from under the load** (sea/slide.stet, `Sea.poke`, `Sea.step`).
+
+- In each column out there, the foot of the load is the lowest poured grain that has at most 40 cm of slides' grains over it, in all. A column with no such grain gives nothing. Up to 3 km out, a poke bites into any bed, so that the shelf stays clear.
+- That level is fixed when the poke is made. Until the poke is over, only scouring can take what's under it, so the current that it starts can still wear the old beds.
+- A click where the hint offers a poke starts a slide, unless one is breaking loose already.
+- *Where it stops:* that a poke does take the whole load, within its reach and depth, is only tested. So is just where the hint offers one.
 
 **A core has just the grains that survive in its column, in the order that they landed** (rules/core.stet, page/report.stet, page/reading.stet).
 

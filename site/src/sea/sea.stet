@@ -7,7 +7,7 @@ import ../rules/sediment {
 import ./dice { Dice }
 import ./history
 import ./ship { Order, Ship, full_load }
-import ./slide { Collapse, Slide, loosened }
+import ./slide { Collapse, Slide, can_slide, is_foot_of_load, loosened, under }
 import ./terrain { Terrain, loading_spot }
 import ./tracks { Tracks }
 import ./units { Point, column_at, step_seconds }
@@ -61,9 +61,14 @@ pub fn Sea.load_shelf(edit self, mix: Tally, amount: Int = full_load) {
 }
 
 // Whether a heap of poured grains lies here. It still counts under a thin drape of mud.
-pub fn Sea.has_load_at(self, column: Column) -> Bool {
+fn Sea.has_load_at(self, column: Column) -> Bool {
   stack = @sediment.bed[column]
   stack[max(stack.size - 80, 0)..].count(deposit => deposit.slide is none) >= 40
+}
+
+// Whether there's a heap here, with enough around it that could come loose to make a slide.
+pub fn Sea.invites_poke_at(self, x: F64) -> Bool {
+  @has_load_at(column_at(x)) and can_slide(@sediment, @terrain, x)
 }
 
 pub fn Sea.is_shelf_loaded(self) -> Bool { @has_load_at(column_at(loading_spot)) }
@@ -76,13 +81,22 @@ pub spec fn Sea.is_running(self, number: SlideNumber) -> Bool {
   @is_breaking_loose(number) or not @water.is_clear_of(@sediment, number)
 }
 
-// Starts a slide, unless the floor there is bare or the last one is still breaking loose.
+// Starts a slide, unless too little could come loose there or the last one is still breaking loose.
 pub fn Sea.poke(edit self, x: F64) {
   claim if @is_collapsing() and not old @is_collapsing() {
     @is_breaking_loose(@slides.size)
       and identical(@slides, old @slides + [Slide { number: @slides.size, x, began: @time }])
   } else {
     identical(self, old self)
+  }
+
+  claim if old @invites_poke_at(x) { @is_collapsing() }
+
+  // Beyond 3 km, it sets out to spare all that's under the load.
+  claim if @collapse is some(collapse) and not old @is_collapsing() {
+    every column in 61..column_count {
+      is_foot_of_load(@sediment.bed[column], collapse.spared[column])
+    }
   }
 
   if @is_collapsing() { return }
@@ -129,8 +143,17 @@ pub fn Sea.step(edit self) {
     }
   }
 
-  // Nor does a poke start by itself.
+  // During a poke, the same goes for the grains that it set out to spare.
+  claim if old @collapse is some(collapse) {
+    every column in 0..column_count {
+      spared = under((old @sediment).bed[column], collapse.spared[column])
+      is_only_scoured(spared, @sediment.bed[column], @water.speed_over(column, old @terrain))
+    }
+  }
+
+  // Nor does a poke start by itself, or change what it spares.
   claim if @is_collapsing() { old @is_collapsing() }
+  claim if @collapse is some(collapse) { (old @collapse)?.spared == collapse.spared }
 
   // Each grain that's scoured is booked once, to the slide that lifted it.
   claim @slides.size == old @slides.size
@@ -175,6 +198,7 @@ fn Sea.crumble(edit self, take collapse: Collapse) {
   proved require 1 <= collapse.slide <= @slides.size and has_room(@sediment)
   claim adds_motes_of(old collapse.slide, old @sediment, @sediment)
   claim lays_nothing(old @sediment, @sediment)
+  claim (old collapse).spares(old @sediment, @sediment)
 
   first_crumb = @sediment.motes.size
   edit slide = @slides[collapse.slide - 1]

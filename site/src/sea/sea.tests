@@ -7,6 +7,41 @@ fn run_for(edit sea: Sea, seconds: F64) {
   while sea.time < end { sea.step() }
 }
 
+// The first sea, with the page's starting mix.
+pub fn first_survey() -> Survey {
+  var survey = Survey(1)
+  survey.mix = Tally { gravel: 3, sand: 6, mud: 6 }
+  survey
+}
+
+pub fn pour_over_floor(edit survey: Survey, x: F64, seconds: F64) {
+  survey.obey(:press(vec2(x, survey.sea.terrain.floor_at(x) - 4.0)))
+  survey.advance(seconds)
+  survey.obey(:release)
+}
+
+fn click_floor(edit survey: Survey, x: F64) {
+  survey.obey(:press(vec2(x, survey.sea.terrain.floor_at(x))))
+  survey.obey(:release)
+}
+
+// Lays sand on a column, with a slide's mark or as poured.
+fn lay_on(edit sea: Sea, column: Column, slide: SlideNumber?, count: Int) {
+  for _ in 0..count {
+    expect sea.sediment.pour(:sand, Drift { at: vec2(0.0, 0.0), slide })
+    sea.sediment.settle(sea.sediment.motes.size - 1, column)
+  }
+
+  sea.terrain.subside(sea.sediment, 1.0)
+}
+
+// The water isn't stepped, so nothing is scoured or lands.
+fn crumble_for(edit sea: Sea, steps: Int) {
+  for _ in 0..steps {
+    if sea.collapse.take() is some(collapse) { sea.crumble(collapse) }
+  }
+}
+
 // The average of some measure of the grains of one size that the first new slide laid.
 fn mean(sea: Sea, grain: Grain, measure: fn(Int, Deposit) -> Int) -> Int {
   var sum = 0, count = 0
@@ -184,15 +219,11 @@ test "where two slides mingle, the much thicker one gets the credit, and cores s
 // A poke is the one way to lift grains without a current, so it has to be local and brief.
 test "a poke loosens only the grains near it, and is over within five seconds" {
   var sea = Sea(1)
+  for column in 100..220 { lay_on(edit sea, column, none, 100) }
   before = sea.sediment.bed
   sea.poke(160.0)
-
-  // The water isn't stepped, so nothing is scoured or lands.
-  for _ in 0..150 {
-    if sea.collapse.take() is some(collapse) { sea.crumble(collapse) }
-  }
-
-  expect not sea.is_collapsing() and sea.sediment.bed[160].is_empty()
+  crumble_for(edit sea, 150)
+  expect not sea.is_collapsing() and sea.sediment.bed[160] == Sea(1).sediment.bed[160]
   expect sea.sediment.bed[..116] == before[..116] and sea.sediment.bed[205..] == before[205..]
 }
 
@@ -255,41 +286,6 @@ test "however crowded the water is, a poke and a load that compete for it both c
   run_for(edit sea, 20.0)
   expect sea.slides[3].released.total() >= heap and not sea.is_collapsing()
   expect sea.sediment.hold.sand == Sea(1).sediment.hold.sand - 8000
-}
-
-// The first sea, with the page's starting mix.
-pub fn first_survey() -> Survey {
-  var survey = Survey(1)
-  survey.mix = Tally { gravel: 3, sand: 6, mud: 6 }
-  survey
-}
-
-pub fn pour_over_floor(edit survey: Survey, x: F64, seconds: F64) {
-  survey.obey(:press(vec2(x, survey.sea.terrain.floor_at(x) - 4.0)))
-  survey.advance(seconds)
-  survey.obey(:release)
-}
-
-fn click_floor(edit survey: Survey, x: F64) {
-  survey.obey(:press(vec2(x, survey.sea.terrain.floor_at(x))))
-  survey.obey(:release)
-}
-
-// Lays sand on a column, with a slide's mark or as poured.
-fn lay_on(edit sea: Sea, column: Column, slide: SlideNumber?, count: Int) {
-  for _ in 0..count {
-    expect sea.sediment.pour(:sand, Drift { at: vec2(0.0, 0.0), slide })
-    sea.sediment.settle(sea.sediment.motes.size - 1, column)
-  }
-
-  sea.terrain.subside(sea.sediment, 1.0)
-}
-
-// The water isn't stepped, so nothing is scoured or lands.
-fn crumble_for(edit sea: Sea, steps: Int) {
-  for _ in 0..steps {
-    if sea.collapse.take() is some(collapse) { sea.crumble(collapse) }
-  }
 }
 
 fn count_old_grains(sea: Sea) -> Int {

@@ -2,7 +2,7 @@
 import vectors { vec2 }
 import ../rules/grains { Grain, Tally }
 import ../rules/sediment {
-  Deposit, Drift, Sediment, SlideNumber, adds_motes_of, column_count, lays_nothing,
+  Column, Deposit, Drift, Sediment, SlideNumber, adds_motes_of, column_count, lays_nothing,
 }
 import ./dice { Dice }
 import ./field { bottom_edge }
@@ -31,34 +31,85 @@ const crumbs_per_step = 5
 // The slumping heap speeds up the water over it at this rate.
 const shove = 7.0
 
-// `owed` is how many grains each column has yet to give up.
-pub type Collapse { pub readonly slide: SlideNumber, owed: List<Int>, pub readonly age: F64 = 0.0 }
-  where owed.size == column_count
+// Out to this column, at 3 km, a poke bites into any bed, so that the shelf stays clear. Beyond it,
+// a poke takes only the load, and a drape of at most this many slides' grains.
+const last_cleared_column = 60
+const thickest_drape = 40
+
+// A bite of fewer grains than this makes no slide.
+const least_bite = 100
+
+// `owed` is how many grains each column has yet to give up, and `spared` is how many at its bottom
+// are out of bounds, even if a current gets to the others first.
+pub type Collapse {
+  pub readonly slide: SlideNumber,
+  owed: List<Int>,
+  pub readonly spared: List<Size>,
+  pub readonly age: F64 = 0.0,
+} where owed.size == column_count and spared.size == column_count
 
 // A poured grain with at most 40 cm of slides' grains over it, in all.
 spec fn is_load(stack: [Deposit], level: Int) -> Bool {
   stack[level].slide is none and stack[level..].count(deposit => deposit.slide is not none) <= 40
 }
 
-// The bite stops at the bottom of the water's grid. It's none if there's too little within reach to
-// make a slide.
+// The level is that of the load's lowest grain, or the top of a stack that has no load.
+pub spec fn is_foot_of_load(stack: [Deposit], foot: Int) -> Bool {
+  0 <= foot <= stack.size
+    and (foot == stack.size or is_load(stack, foot))
+    and every level in 0..foot { not is_load(stack, level) }
+}
+
+fn spared_in(sediment: Sediment, column: Column) -> Size {
+  claim if column <= 60 { result == 0 } else { is_foot_of_load(sediment.bed[column], result) }
+
+  if column <= last_cleared_column { return 0 }
+  stack = sediment.bed[column]
+  var foot = stack.size, drape = 0
+  for level in reverse 0..stack.size {
+    invariant drape == stack[level..].count(deposit => deposit.slide is not none) <= 40
+    invariant level <= foot <= stack.size and (foot == stack.size or is_load(stack, foot))
+    invariant every passed in level..foot { stack[passed].slide is not none }
+
+    if stack[level].slide is none { foot = level } else { drape += 1 }
+    if drape > thickest_drape { break }
+  }
+
+  foot
+}
+
+// How many grains a poke at x would take from each column. It stops at the bottom of the water's
+// grid.
+fn bite_at(sediment: Sediment, terrain: Terrain, x: F64) -> List<Int> {
+  claim result.size == column_count
+  claim every column in 0..column_count {
+    result[column] <= sediment.bed[column].size - spared_in(sediment, column)
+  }
+
+  List.filled_by(column_count, column => {
+    bite = deepest_bite * ease(bite_reach, 6.0, (F64(column) - x).abs())
+    room = max(bottom_edge - terrain.floor[column], 0.0) / grain_height
+    min(sediment.bed[column].size - spared_in(sediment, column), min(bite, room).to_int_clamped())
+  })
+}
+
+pub fn can_slide(sediment: Sediment, terrain: Terrain, x: F64) -> Bool {
+  bite_at(sediment, terrain, x).sum() >= least_bite
+}
+
 pub fn Collapse.of(sediment: Sediment, terrain: Terrain, slide: Slide) -> Collapse? {
   // Beyond 3 km, every grain in the bite is part of the load or lies over it.
   claim if result is some(collapse) {
     every column in 61..column_count {
       (stack, owed) = (sediment.bed[column], collapse.owed[column])
-      owed == 0
+      owed <= 0
         or any level in 0..stack.size { is_load(stack, level) and owed <= stack.size - level }
     }
   }
 
-  owed = List.filled_by(column_count, column => {
-    bite = deepest_bite * ease(bite_reach, 6.0, (F64(column) - slide.x).abs())
-    room = max(bottom_edge - terrain.floor[column], 0.0) / grain_height
-    min(sediment.bed[column].size, min(bite, room).to_int_clamped())
-  })
-
-  if owed.sum() < 100 { none } else { Collapse { slide: slide.number, owed } }
+  if not can_slide(sediment, terrain, slide.x) { return none }
+  spared = List.filled_by(column_count, column => spared_in(sediment, column))
+  Collapse { slide: slide.number, owed: bite_at(sediment, terrain, slide.x), spared }
 }
 
 pub fn Collapse.is_over(self) -> Bool { @owed.all(count => count == 0) }
@@ -74,11 +125,20 @@ spec fn is_release_booked(before: Slide, after: Slide) -> Bool {
   }
 }
 
-// Each column has given up a grain for each that it no longer owes, or else is bare.
-spec fn is_paid_in_grains(was_owed: [Int], before: Sediment, owed: [Int], after: Sediment) -> Bool {
+// Each column has given up a grain for each that it no longer owes, or has only what's spared.
+spec fn is_paid_in_grains(was: Collapse, before: Sediment, owed: [Int], after: Sediment) -> Bool {
   every column in 0..column_count {
-    after.bed[column].is_empty()
-      or was_owed[column] - owed[column] == before.bed[column].size - after.bed[column].size
+    after.bed[column].size <= was.spared[column]
+      or was.owed[column] - owed[column] == before.bed[column].size - after.bed[column].size
+  }
+}
+
+// The grains of a stack that are under a level.
+pub spec fn under(stack: [Deposit], level: Size) -> [Deposit] { stack[..min(level, stack.size)] }
+
+pub spec fn Collapse.spares(self, before: Sediment, after: Sediment) -> Bool {
+  every column in 0..column_count {
+    after.bed[column].starts_with(under(before.bed[column], @spared[column]))
   }
 }
 
@@ -98,7 +158,10 @@ pub fn Collapse.step(
   claim sediment.motes.size <= most_motes
 
   // None of the bite is written off, unless a current has already taken those grains.
-  claim is_paid_in_grains(old @owed, old sediment, @owed, sediment)
+  claim is_paid_in_grains(old self, old sediment, @owed, sediment)
+
+  // It takes nothing from under the levels that were fixed when the poke was made.
+  claim @spared == old @spared and (old self).spares(old sediment, sediment)
 
   @age += step_seconds
   for column in 0..column_count {
@@ -109,10 +172,11 @@ pub fn Collapse.step(
 
     for crumb in 0..min(@owed[column], crumbs_per_step) {
       invariant sediment.motes.size <= old sediment.motes.size + column * crumbs_per_step + crumb
-      invariant is_paid_in_grains(old @owed, old sediment, @owed, sediment)
+      invariant is_paid_in_grains(old self, old sediment, @owed, sediment)
 
       @owed[column] -= 1
       at = vec2(F64(column) + dice.jitter(0.5), terrain.floor[column] - dice.between(0.5, 6.0))
+      if sediment.bed[column].size <= @spared[column] { continue }
       if sediment.loosen(column, Drift { at, churn: 26.0, slide: slide.number }) is some(grain) {
         slide.released.add(grain, 1)
       }

@@ -40,7 +40,7 @@ pub fn Survey.new(seed: u16) -> Survey { Survey { sea: Sea(seed), student: Stude
 
 pub fn Survey.touch_at(self, point: Point) -> Touch {
   if point.y < @sea.terrain.floor_at(point.x) - 3.0 { return :pour }
-  if @sea.has_load_at(column_at(point.x)) { :poke } else { :core }
+  if @sea.invites_poke_at(point.x) { :poke } else { :core }
 }
 
 pub fn Survey.obey(edit self, command: Command) {
@@ -51,6 +51,9 @@ pub fn Survey.obey(edit self, command: Command) {
   claim if command is :press(point) and (old self).touch_at(point) == :core {
     @core_site == column_at(point.x)
   }
+
+  // A press that's offered as a poke leaves a slide breaking loose.
+  claim if command is :press(point) and (old self).touch_at(point) == :poke { @sea.is_collapsing() }
 
   // Only a poke starts a slide.
   claim before Sea.poke {
