@@ -1,6 +1,7 @@
 import vectors { vec2 }
 import ../rules/grains { Grain }
 import ./dice { Dice }
+import ./sea { first_survey }
 import ./units { right_edge }
 import ./water { most_motes }
 
@@ -155,4 +156,17 @@ test "wherever and whenever one size is poured into a slide, no other is ever ma
   }
 
   expect poured_in_the_deep(survey, poured) > 0
+}
+
+test "gravel that only sinks through a slide's last mud lands as poured" {
+  set_time_limit(3m)
+  var survey = first_survey()
+  survey.obey(:poke_shelf)
+  survey.advance(25.0)
+  survey.mix = Tally { gravel: 1 }
+  survey.obey(:press(vec2(215.0, each(80.0, 40.0))))
+  survey.obey(:release)
+  survey.advance(45.0)
+  expect survey.sea.sediment.hold.gravel == Sea(1).sediment.hold.gravel - 600
+  expect poured_in_the_deep(survey, :gravel) >= 570
 }
