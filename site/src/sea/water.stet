@@ -120,6 +120,13 @@ fn Water.carry(edit self, edit sediment: Sediment, index: Size, terrain: Terrain
     sediment.motes[index].drift.slide == number
   }
 
+  // A poured grain only becomes a slide's in water that churns it, whether or not it then lands.
+  claim before Sediment.steer(_, _, steered) {
+    (old sediment).motes[index].drift.slide is not none
+      or steered.slide is none
+      or (last Water.drifted returned moved and moved.churn > 6.0)
+  }
+
   grain = sediment.motes[index].grain
   var drift = @drifted(sediment.motes[index], terrain)
   column = column_at(drift.at.x)

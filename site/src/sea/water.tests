@@ -67,6 +67,24 @@ test "a poured grain joins the slide that churns it, and stays as it was in gent
   expect sediment.motes[1].drift.slide == slide
 }
 
+type Wisps = Int where 1 <= it <= 60
+
+test "a poured grain that sinks through any calm cloud lands as poured" (
+  grain: Grain,
+  wisps: Wisps,
+) {
+  var water = Water(1), sediment = Sediment()
+  terrain = new_terrain()
+  floor = terrain.floor[160]
+  expect sediment.pour(grain, Drift { at: vec2(160.0, floor - 0.3) })
+  for k in 0..wisps {
+    expect sediment.pour(:mud, Drift { at: vec2(F64(160 + k % 3 - 1), floor - 3.5), slide: 4 })
+  }
+
+  while sediment.landings == 0 { water.step(edit sediment, terrain) }
+  expect sediment.bed.sum(stack => stack.count(deposit => deposit.slide is none)) == 1
+}
+
 test "a cloud that passes high overhead takes no credit for what lands under it" {
   var water = Water(1), sediment = Sediment()
   terrain = new_terrain()
