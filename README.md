@@ -61,11 +61,12 @@ These are proved. Grains can only be moved through site/src/rules/sediment.stet,
 **Each band is linked to the slide that laid it** (rules/core.stet, sea/water.stet, sea/sea.stet).
 
 - A band's grains are all marked with the slide that it names, or all as poured, and neighboring bands differ.
-- A grain that's shaken loose travels with the poke's slide, and one that's scoured with the slide whose current is over its column. As it lands, it's marked with the slide whose current is there, or if there's none, with its own.
+- A grain that's shaken loose travels with the poke's slide, and one that's scoured with the slide whose current is over its column. As a slide's grain lands, it's marked with the slide whose current is there, or if there's none, with its own.
+- A poured grain that no slide has moved is shown as Poured. It only becomes a slide's if water of over 0.6 m/s churns it up in that slide's current, or if the slide later scours it or shakes it loose. One that just sinks through the cloud lands as poured.
 - Scouring never marks a grain as poured, and nor does landing, if a slide brought it.
 - A slide's bed never grows once it has finished breaking loose, its grains have all landed and its current has faded.
 - Every slide that a band names has one story in the report. Each grain that a new slide shakes loose or scours is counted once, in that slide's record.
-- *Where it stops:* which of two mingling slides has the current over a column is only tested, both alone and in a running sea. So are when a poured grain joins a slide, how far a grain skids as it lands, the figures for slides 1 to 3, a story's wording, and the paths that are replayed.
+- *Where it stops:* which of two mingling slides has the current over a column is only tested, both alone and in a running sea. So are that a churned grain does join a slide, how far a grain skids as it lands, the figures for slides 1 to 3, a story's wording, and the paths that are replayed.
 
 **The hold counts as empty** exactly when it has no grains, no slide is breaking loose or rushing, and no load is on the shelf (sea/phase.stet).
 

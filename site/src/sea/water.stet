@@ -132,6 +132,9 @@ fn Water.carry(edit self, edit sediment: Sediment, index: Size, terrain: Terrain
   column = column_at(drift.at.x)
   if drift.slide is none and drift.churn > joining_churn and @currents.over(column).lead > 0 {
     drift.slide = @currents.over(column).slide
+
+    // It's the slide's even if it lands in this very step.
+    sediment.steer(index, Drift { ..sediment.motes[index].drift, slide: drift.slide })
   }
 
   if drift.at.y >= terrain.floor_at(drift.at.x) and @lets_rest(grain, drift) {
@@ -171,21 +174,23 @@ fn Water.drifted(edit self, mote: Mote, terrain: Terrain) -> Drift {
 
 // A grain skids a little way under its current and stops in a hollow, which keeps the beds smooth.
 fn Water.land(edit self, edit sediment: Sediment, index: Size, column: Column, terrain: Terrain) {
-  // It's marked with the slide whose current is over the column, or if none is, with its own.
+  // A slide's grain is marked with the slide whose current is over the column, or if none is, with
+  // its own.
   spec current = old @currents.over(column)
-  spec credited = if current.lead > 0 and current.slide is not none {
+  spec own = old sediment.motes[index].drift.slide
+  spec credited = if own is not none and current.lead > 0 and current.slide is not none {
     current.slide
   } else {
-    old sediment.motes[index].drift.slide
+    own
   }
 
   claim before Sediment.settle(steered, settling, _) {
     settling == index and steered.motes[index].drift.slide == credited
   }
 
-  // However the credit is shared out, a grain that a slide brought is never marked as poured.
+  // However the credit is shared out, a grain is marked as poured just if no slide brought it.
   claim before Sediment.settle(steered, _, _) {
-    (old sediment).motes[index].drift.slide is none or steered.motes[index].drift.slide is not none
+    (steered.motes[index].drift.slide is none) == (own is none)
   }
 
   Mote { grain, drift } = sediment.motes[index]
@@ -196,7 +201,10 @@ fn Water.land(edit self, edit sediment: Sediment, index: Size, column: Column, t
     @currents.over(skidded).slide == leader and way_to_roll(grain, skidded, terrain) is none
   stop = if can_stop { skidded } else { column }
 
-  if leader is not none { sediment.steer(index, Drift { ..drift, slide: leader }) }
+  if drift.slide is not none and leader is not none {
+    sediment.steer(index, Drift { ..drift, slide: leader })
+  }
+
   sediment.settle(index, hollow_near(sediment, stop))
 }
 

@@ -67,6 +67,25 @@ test "a poured grain joins the slide that churns it, and stays as it was in gent
   expect sediment.motes[1].drift.slide == slide
 }
 
+test "a poured grain that lands in the very step that a slide churns it up is the slide's" {
+  var water = Water(1), sediment = Sediment()
+  terrain = new_terrain()
+  floor = terrain.floor[160]
+  for x in 159..=161 {
+    for _ in 0..30 {
+      expect sediment.pour(:mud, Drift { at: vec2(F64(x), floor - 3.0), slide: 4 })
+    }
+  }
+
+  for _ in 0..20 {
+    expect sediment.pour(:gravel, Drift { at: vec2(160.0, floor), churn: 6.5 })
+  }
+
+  water.step(edit sediment, terrain)
+  landed = sediment.bed.flat_map(stack => stack)
+  expect landed.size > 5 and landed.all(deposit => deposit.slide == 4)
+}
+
 type Wisps = Int where 1 <= it <= 60
 
 test "a poured grain that sinks through any calm cloud lands as poured" (
