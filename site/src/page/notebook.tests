@@ -1,4 +1,5 @@
 import ../rules/grains { Tally }
+import ../sea/sea { first_survey, pour_over_floor }
 
 test "a slide's story gives each figure in its record" {
   released = Tally { gravel: 1200, sand: 3400, mud: 560 }
@@ -31,4 +32,26 @@ test "each phase has its own headline and commentary" {
   )
   expect headline(phase, 7) == title
   expect commentary(phase).starts_with(opening)
+}
+
+// The counts in a story, which all come after the word "with".
+fn figures_in(text: Str) -> List<Int> {
+  counts = text.cut_text(" with ").1 else panic("no counts")
+  counts.words().list().filter_map(word => word.replace(",", "").replace(".", "").to_int())
+}
+
+test "the story of a slide that's poured into accounts for all of its grains" {
+  set_time_limit(10m)
+  is_poured_into = each(true, false)
+  var survey = first_survey()
+  survey.obey(:poke_shelf)
+  survey.advance(2.0)
+  if is_poured_into { pour_over_floor(edit survey, 60.0, 15.0) }
+  survey.advance(80.0)
+
+  text = story(survey.sea.slides[3])
+  marked = survey.sea.sediment.bed.sum(stack => stack.count(deposit => deposit.slide == 4))
+  expect figures_in(text).sum() >= marked
+  expect figures_in(text).size == if is_poured_into { 5 } else { 4 }
+  expect text.ends_with(" poured grains.") == is_poured_into
 }
