@@ -63,6 +63,12 @@ pub spec fn count_laid(stack: [Deposit], number: SlideNumber) -> Int {
   stack.count(deposit => deposit.slide == number)
 }
 
+// How many grains bear a slide's mark, in the water and in the bed.
+pub spec fn count_marked(sediment: Sediment, number: SlideNumber) -> Int {
+  sediment.motes.count(mote => mote.drift.slide == number)
+    + sediment.bed.sum(stack => count_laid(stack, number))
+}
+
 // The grains that were adrift keep their slides, and any new ones travel with this one.
 pub spec fn adds_motes_of(slide: SlideNumber?, before: Sediment, after: Sediment) -> Bool {
   after.motes.size >= before.motes.size and every index, mote in after.motes {

@@ -2,7 +2,8 @@
 import vectors { vec2 }
 import ../rules/grains { Grain, Speed, Tally }
 import ../rules/sediment {
-  Column, Deposit, Sediment, SlideNumber, adds_motes_of, column_count, count_laid, lays_nothing,
+  Column, Deposit, Sediment, SlideNumber, adds_motes_of, column_count, count_laid, count_marked,
+  lays_nothing,
 }
 import ./dice { Dice }
 import ./history
@@ -79,6 +80,10 @@ pub spec fn Sea.is_breaking_loose(self, number: SlideNumber) -> Bool { @collapse
 
 pub spec fn Sea.is_running(self, number: SlideNumber) -> Bool {
   @is_breaking_loose(number) or not @water.is_clear_of(@sediment, number)
+}
+
+spec fn Sea.runs_no_slide_but(self, number: SlideNumber) -> Bool {
+  every other: SlideNumber { other == number or not @is_running(other) }
 }
 
 // Starts a slide, unless too little could come loose there or the last one is still breaking loose.
@@ -166,6 +171,14 @@ pub fn Sea.step(edit self) {
     every grain: Grain {
       slide.released.of(grain) - (old @slides)[index].released.of(grain)
         == if old @is_breaking_loose(slide.number) { loosened(grain) } else { 0 }
+    }
+  }
+
+  // While a slide runs alone, its story grows by at least as much as the grains that bear its mark.
+  claim every index, slide in @slides {
+    if old @runs_no_slide_but(slide.number) {
+      count_marked(@sediment, slide.number) - count_marked(old @sediment, slide.number)
+        <= slide.accounted() - (old @slides)[index].accounted()
     }
   }
 

@@ -20,6 +20,9 @@ pub data Slide {
   scoured: Int = 0,
 }
 
+// The sum of the counts in its story.
+pub spec fn Slide.accounted(self) -> Int { @released.total() + @scoured }
+
 // A poke takes a bite of this depth, in grains, out of the bed. It tapers to nothing at the reach.
 const deepest_bite = 720.0
 const bite_reach = 44.0
