@@ -11,8 +11,7 @@ A slice through the sea, from a shelf down to a deep basin, written in Stet and 
 SPEC.md doesn't settle these. Each says what the world does now.
 
 1. **Which slide laid a grain, where two mingle?** The one whose current is over its column. The first to arrive keeps that until the other has about twice as many grains near the floor. With pokes 9 to 16 seconds apart, up to a fifth of the grains are credited to the slide that didn't lift them, and one band in eight is mostly such grains. On autopilot it's under one grain in a thousand. Each grain could keep its own slide, which gives mingled cores up to four times as many bands.
-2. **Should grains that are poured into a running slide count as its own?** They do, though its story leaves them out. So a slide that broke loose with 11,000 grains can lay 44,000, and a load that's poured too soon after a poke isn't a heap to click. They could stay marked as poured, or the story could count them.
-3. **Should the keyboard pour and poke away from the shelf, and stir?** Only a pointer can.
+2. **Should the keyboard pour and poke away from the shelf, and stir?** Only a pointer can.
 
 ## What you can do
 
@@ -66,7 +65,8 @@ These are proved. Grains can only be moved through site/src/rules/sediment.stet,
 - Scouring never marks a grain as poured, and nor does landing, if a slide brought it.
 - A slide's bed never grows once it has finished breaking loose, its grains have all landed and its current has faded.
 - Every slide that a band names has one story in the report. Each grain that a new slide shakes loose or scours is counted once, in that slide's record.
-- *Where it stops:* which of two mingling slides has the current over a column is only tested, both alone and in a running sea. So are that a churned grain does join a slide, how far a grain skids as it lands, the figures for slides 1 to 3, a story's wording, and the paths that are replayed.
+- When a slide runs alone, its story accounts for at least as many grains as bear its mark. That includes the poured grains that it swept up, which are its own.
+- *Where it stops:* which of two mingling slides has the current over a column is only tested, both alone and in a running sea. So are that a churned grain does join a slide, that it's counted no more than once, how far a grain skids as it lands, the figures for slides 1 to 3, a story's wording, and the paths that are replayed.
 
 **The hold counts as empty** exactly when it has no grains, no slide is breaking loose or rushing, and no load is on the shelf (sea/phase.stet).
 

@@ -31,8 +31,10 @@ fn story(slide: Slide) -> Text {
   load = "{gravel.with_commas()} grains of gravel, {sand.with_commas()} of sand and {mud.with_commas()} of mud"
 
   time = slide.began else return "It ran before the ship came, and left {load}."
-  "It broke loose at {clock(time)}, {distance(slide.x)} out, with {load}. "
+  lifted = "It broke loose at {clock(time)}, {distance(slide.x)} out, with {load}. "
     + "On its way it scoured up {slide.scoured.with_commas()}."
+  if slide.swept == 0 { return lifted }
+  "{lifted} It also swept up {slide.swept.with_noun("poured grain")}."
 }
 
 fn headline(phase: Phase, latest: SlideNumber) -> Text {

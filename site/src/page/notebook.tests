@@ -7,6 +7,9 @@ test "a slide's story gives each figure in its record" {
   load = "1,200 grains of gravel, 3,400 of sand and 560 of mud"
   expect story(slide)
     == "It broke loose at 2:05, 1.75 km out, with {load}. On its way it scoured up 7,800."
+  expect story(Slide { ..slide, swept: 24_000 })
+    == "{story(slide)} It also swept up 24,000 poured grains."
+  expect story(Slide { ..slide, swept: 1 }) == "{story(slide)} It also swept up 1 poured grain."
   expect story(Slide { ..slide, began: none }) == "It ran before the ship came, and left {load}."
 }
 

@@ -69,6 +69,19 @@ pub spec fn count_marked(sediment: Sediment, number: SlideNumber) -> Int {
     + sediment.bed.sum(stack => count_laid(stack, number))
 }
 
+// At most this many more grains bear one slide's mark, and no more bear any other's.
+pub spec fn marks_at_most(
+  count: Int,
+  slide: SlideNumber?,
+  before: Sediment,
+  after: Sediment,
+) -> Bool {
+  every number: SlideNumber {
+    count_marked(after, number)
+      <= count_marked(before, number) + if slide == number { count } else { 0 }
+  }
+}
+
 // The grains that were adrift keep their slides, and any new ones travel with this one.
 pub spec fn adds_motes_of(slide: SlideNumber?, before: Sediment, after: Sediment) -> Bool {
   after.motes.size >= before.motes.size and every index, mote in after.motes {
@@ -118,6 +131,13 @@ pub fn Sediment.steer(edit self, index: Size, drift: Drift) {
     other == index or identical(@motes[other], (old @motes)[other])
   }
 
+  claim marks_at_most(
+    if drift.slide == old @motes[index].drift.slide { 0 } else { 1 },
+    drift.slide,
+    old self,
+    self,
+  )
+
   @motes[index].drift = drift
 }
 
@@ -136,6 +156,8 @@ pub fn Sediment.settle(edit self, index: Size, column: Column) {
   claim every other in 0..@motes.size {
     identical(@motes[other], (old @motes)[if other == index { @motes.size } else { other }])
   }
+
+  claim marks_at_most(0, none, old self, self)
 
   mote = @motes.swap_remove(index)
   @bed[column].push(Deposit { grain: mote.grain, slide: mote.drift.slide, landing: @landings })

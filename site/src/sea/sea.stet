@@ -134,6 +134,12 @@ spec fn scoured_by(number: SlideNumber) -> Int {
   Water.scour.calls.count(call => call.result == some(some(number)))
 }
 
+// A slide's story has grown by at least as much as the grains that bear its mark.
+spec fn keeps_up(was: Slide, before: Sediment, slide: Slide, after: Sediment) -> Bool {
+  count_marked(after, slide.number) - count_marked(before, slide.number)
+    <= slide.accounted() - was.accounted()
+}
+
 pub fn Sea.step(edit self) {
   // With no poke under way, it lifts grains only by scouring.
   claim never uses Sediment.lift except [Sediment.scour, Sediment.loosen]
@@ -174,16 +180,16 @@ pub fn Sea.step(edit self) {
     }
   }
 
-  // While a slide runs alone, its story grows by at least as much as the grains that bear its mark.
+  // While a slide runs alone, its story accounts for each grain that comes to bear its mark.
   claim every index, slide in @slides {
     if old @runs_no_slide_but(slide.number) {
-      count_marked(@sediment, slide.number) - count_marked(old @sediment, slide.number)
-        <= slide.accounted() - (old @slides)[index].accounted()
+      keeps_up((old @slides)[index], old @sediment, slide, @sediment)
     }
   }
 
-  // Every grain that lands is marked by the rule that Water.land claims.
+  // Every grain that lands or changes hands is marked by the rules that Water's methods claim.
   claim never uses Sediment.settle except [Water.land]
+  claim never uses Sediment.steer except [Water.carry, Tracks.tag]
 
   // A slide that's over, or hasn't begun, is never credited with a grain.
   claim every number: SlideNumber {
@@ -201,7 +207,7 @@ pub fn Sea.step(edit self) {
   // Saying this halfway keeps the proof quick.
   prove every number: SlideNumber { old @is_running(number) or not @is_running(number) }
 
-  @water.step(edit @sediment, @terrain)
+  @move_water()
   @scour_floor()
   @terrain.subside(@sediment, step_seconds / subsiding_seconds)
   @tracks.follow(@sediment.motes, @time)
@@ -212,6 +218,9 @@ fn Sea.crumble(edit self, take collapse: Collapse) {
   claim adds_motes_of(old collapse.slide, old @sediment, @sediment)
   claim lays_nothing(old @sediment, @sediment)
   claim (old collapse).spares(old @sediment, @sediment)
+  claim every index, slide in @slides {
+    keeps_up((old @slides)[index], old @sediment, slide, @sediment)
+  }
 
   first_crumb = @sediment.motes.size
   edit slide = @slides[collapse.slide - 1]
@@ -226,7 +235,29 @@ fn Sea.crumble(edit self, take collapse: Collapse) {
   if not collapse.is_over() { @collapse = collapse }
 }
 
+fn Sea.move_water(edit self) {
+  claim @slides.size == old @slides.size
+  claim every index, slide in @slides {
+    identical(slide, Slide { ..(old @slides)[index], swept: slide.swept })
+  }
+
+  claim every index, slide in @slides {
+    if old @water.has_no_slide_but(old @sediment, slide.number) {
+      keeps_up((old @slides)[index], old @sediment, slide, @sediment)
+    }
+  }
+
+  sweepers = @water.step(edit @sediment, @terrain)
+  for edit slide in @slides {
+    slide.swept += sweepers.count(number => number == slide.number)
+  }
+}
+
 fn Sea.scour_floor(edit self) {
+  claim every index, slide in @slides {
+    keeps_up((old @slides)[index], old @sediment, slide, @sediment)
+  }
+
   claim credits_no_stranger(old @water, old @sediment, @water, @sediment)
   claim @slides.size == old @slides.size
   claim every index, slide in @slides {
@@ -243,6 +274,10 @@ fn Sea.scour_floor(edit self) {
     invariant @slides.size == old @slides.size
     invariant every index, slide in @slides {
       slide.scoured == (old @slides)[index].scoured + scoured_by(slide.number)
+    }
+
+    invariant every index, slide in @slides {
+      keeps_up((old @slides)[index], old @sediment, slide, @sediment)
     }
 
     invariant credits_no_stranger(old @water, old @sediment, @water, @sediment)

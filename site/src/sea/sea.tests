@@ -335,3 +335,28 @@ test "a click cores a heap that's too small to make a slide" {
   click_floor(edit survey, 160.0)
   expect survey.sea.slides.size == slides and survey.core_site == site
 }
+
+fn count_poured(sea: Sea) -> Int {
+  sea.sediment.motes.count(mote => mote.drift.slide is none)
+    + sea.sediment.bed.sum(stack => stack.count(deposit => deposit.slide is none))
+}
+
+// A grain that's scoured is the slide's too, but it's booked as scoured.
+test "a slide counts each poured grain that it sweeps up once, and none that it scours" {
+  set_time_limit(3m)
+  var sea = Sea(1)
+  sea.poke(loading_spot)
+  run_for(edit sea, 4.0)
+  sea.ship.pour(Order { at: vec2(70.0, 90.0), mix: Tally { gravel: 1, sand: 1 }, amount: 6000 })
+  for _ in 0..200 {
+    before = copy sea
+    sea.step()
+    arrived = before.sediment.hold.total() - sea.sediment.hold.total()
+    joined = count_poured(before) + arrived - count_poured(sea)
+    swept = sea.slides[3].swept - before.slides[3].swept
+    scoured = sea.slides[3].scoured - before.slides[3].scoured
+    expect swept <= joined <= swept + scoured
+  }
+
+  expect sea.slides[3].swept > 1000
+}

@@ -1,7 +1,7 @@
 // The research ship, which pours grains from its hold down a pipe.
 import vectors { vec2 }
 import ../rules/grains { Grain, Tally }
-import ../rules/sediment { Drift, Sediment, adds_motes_of }
+import ../rules/sediment { Drift, Sediment, adds_motes_of, marks_at_most }
 import ./dice { Dice }
 import ./terrain { Terrain }
 import ./units { Point, right_edge, step_seconds }
@@ -36,6 +36,7 @@ pub fn Ship.sail_to(edit self, x: F64) { @bound_for = x }
 pub fn Ship.step(edit self, edit sediment: Sediment, terrain: Terrain, edit dice: Dice) {
   claim adds_motes_of(none, old sediment, sediment) and sediment.bed == old sediment.bed
   claim sediment.motes.size <= max(old sediment.motes.size, most_motes)
+  claim marks_at_most(0, none, old sediment, sediment)
 
   if @order is some(order) {
     @bound_for = order.at.x + order.sweep * (F64(order.amount) / 900.0).sin()
@@ -59,6 +60,7 @@ fn Ship.pour_some(edit self, edit sediment: Sediment, terrain: Terrain, edit dic
   for _ in 0..count {
     // What the ship pours belongs to no slide.
     invariant adds_motes_of(none, old sediment, sediment)
+    invariant marks_at_most(0, none, old sediment, sediment)
 
     grain = pick(order.mix, edit dice) else return
 

@@ -3,6 +3,7 @@ import vectors { vec2 }
 import ../rules/grains { Grain, Tally }
 import ../rules/sediment {
   Column, Deposit, Drift, Sediment, SlideNumber, adds_motes_of, column_count, lays_nothing,
+  marks_at_most,
 }
 import ./dice { Dice }
 import ./field { bottom_edge }
@@ -12,16 +13,18 @@ import ./units { ease, grain_height, step_seconds }
 import ./water { has_room, most_motes }
 
 // `x` is where it broke loose. `began` is the time, or none if that was before the student came.
+// `swept` is how many poured grains it has churned up and made its own.
 pub data Slide {
   number: SlideNumber,
   x: F64,
   began: F64?,
   released: Tally = Tally {},
   scoured: Int = 0,
+  swept: Int = 0,
 }
 
 // The sum of the counts in its story.
-pub spec fn Slide.accounted(self) -> Int { @released.total() + @scoured }
+pub spec fn Slide.accounted(self) -> Int { @released.total() + @scoured + @swept }
 
 // A poke takes a bite of this depth, in grains, out of the bed. It tapers to nothing at the reach.
 const deepest_bite = 720.0
@@ -157,6 +160,12 @@ pub fn Collapse.step(
   // The grains that break loose travel with the slide, and each is added to its record once.
   claim is_release_booked(old slide, slide)
   claim adds_motes_of(slide.number, old sediment, sediment)
+  claim marks_at_most(
+    slide.accounted() - old slide.accounted(),
+    slide.number,
+    old sediment,
+    sediment,
+  )
   claim lays_nothing(old sediment, sediment)
   claim sediment.motes.size <= most_motes
 

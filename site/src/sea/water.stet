@@ -1,7 +1,9 @@
 // How the water carries grains, drops them and picks them up again.
 import vectors { vec2 }
 import ../rules/grains { Grain, Speed }
-import ../rules/sediment { Column, Drift, Mote, Sediment, SlideNumber, column_count, count_laid }
+import ../rules/sediment {
+  Column, Drift, Mote, Sediment, SlideNumber, column_count, count_laid, count_marked, marks_at_most,
+}
 import ./currents { Currents }
 import ./dice { Dice }
 import ./field { Field }
@@ -50,6 +52,10 @@ pub spec fn Water.is_clear_of(self, sediment: Sediment, number: SlideNumber) -> 
   sediment.motes.all(mote => mote.drift.slide != number) and @currents.is_clear_of(number)
 }
 
+pub spec fn Water.has_no_slide_but(self, sediment: Sediment, number: SlideNumber) -> Bool {
+  every other: SlideNumber { other == number or @is_clear_of(sediment, other) }
+}
+
 // A slide that isn't in the water doesn't get into it, and no column gains a grain with its mark.
 pub spec fn credits_no_stranger(
   was: Water,
@@ -66,21 +72,40 @@ pub spec fn credits_no_stranger(
   }
 }
 
-pub fn Water.step(edit self, edit sediment: Sediment, terrain: Terrain) {
+// For each poured grain that's swept up, this lists the slide that it has joined.
+pub fn Water.step(edit self, edit sediment: Sediment, terrain: Terrain) -> List<SlideNumber> {
   claim lifts_nothing(old sediment, sediment)
   claim credits_no_stranger(old self, old sediment, self, sediment)
   claim sediment.motes.size <= old sediment.motes.size
+
+  // A slide that's alone in the water gains only the grains that it sweeps up.
+  claim every number: SlideNumber {
+    if (old self).has_no_slide_but(old sediment, number) {
+      count_marked(sediment, number)
+        <= count_marked(old sediment, number) + result.count(sweeper => sweeper == number)
+    }
+  }
 
   @weigh(sediment.motes, terrain)
   @shed_eddies(sediment.motes)
   @flow.step(terrain.floor, @cloud)
 
+  var sweepers = List<SlideNumber>()
+
   // Settling moves the last mote into the gap, so going backward visits each one once.
   for index in reverse 0..sediment.motes.size {
     invariant credits_no_stranger(old self, old sediment, self, sediment)
+    invariant every number: SlideNumber {
+      if (old self).has_no_slide_but(old sediment, number) {
+        count_marked(sediment, number)
+          <= count_marked(old sediment, number) + sweepers.count(sweeper => sweeper == number)
+      }
+    }
 
-    @carry(edit sediment, index, terrain)
+    if @carry(edit sediment, index, terrain) is some(number) { sweepers.push(number) }
   }
+
+  sweepers
 }
 
 fn Water.weigh(edit self, motes: [Mote], terrain: Terrain) {
@@ -110,9 +135,19 @@ fn Water.shed_eddies(edit self, motes: [Mote]) {
   }
 }
 
-fn Water.carry(edit self, edit sediment: Sediment, index: Size, terrain: Terrain) {
+// If the grain was a poured one, and a slide has just swept it up, this returns that slide.
+fn Water.carry(edit self, edit sediment: Sediment, index: Size, terrain: Terrain) -> SlideNumber? {
   claim credits_no_stranger(old self, old sediment, self, sediment)
   claim lifts_nothing(old sediment, sediment)
+
+  // Only a poured grain is swept up, and a slide that's alone gains no other.
+  claim result is none or (old sediment).motes[index].drift.slide is none
+  claim every number: SlideNumber {
+    if (old self).has_no_slide_but(old sediment, number) {
+      count_marked(sediment, number)
+        <= count_marked(old sediment, number) + if result == number { 1 } else { 0 }
+    }
+  }
 
   // Once a slide has a grain, it keeps it for as long as it's adrift.
   claim if sediment.motes.size == old sediment.motes.size
@@ -130,21 +165,29 @@ fn Water.carry(edit self, edit sediment: Sediment, index: Size, terrain: Terrain
   grain = sediment.motes[index].grain
   var drift = @drifted(sediment.motes[index], terrain)
   column = column_at(drift.at.x)
-  if drift.slide is none and drift.churn > joining_churn and @currents.over(column).lead > 0 {
-    drift.slide = @currents.over(column).slide
+  prove if drift.slide is some(own) { not @is_clear_of(sediment, own) }
 
+  is_churned =
+    drift.slide is none and drift.churn > joining_churn and @currents.over(column).lead > 0
+  sweeper = if is_churned { @currents.over(column).slide } else { none }
+  if sweeper is not none {
     // It's the slide's even if it lands in this very step.
-    sediment.steer(index, Drift { ..sediment.motes[index].drift, slide: drift.slide })
+    drift.slide = sweeper
+    sediment.steer(index, Drift { ..sediment.motes[index].drift, slide: sweeper })
   }
 
   if drift.at.y >= terrain.floor_at(drift.at.x) and @lets_rest(grain, drift) {
-    way = way_to_roll(grain, column, terrain)
-      else return @land(edit sediment, index, column, terrain)
+    way = way_to_roll(grain, column, terrain) else {
+      @land(edit sediment, index, column, terrain)
+      return sweeper
+    }
+
     drift.at.x += way * @dice.between(0.2, 0.6)
     drift.at.y = terrain.floor_at(drift.at.x)
   }
 
   sediment.steer(index, drift)
+  sweeper
 }
 
 // The slower a grain sinks, the gentler the eddies that can keep it off the floor.
@@ -191,6 +234,13 @@ fn Water.land(edit self, edit sediment: Sediment, index: Size, column: Column, t
   // However the credit is shared out, a grain is marked as poured just if no slide brought it.
   claim before Sediment.settle(steered, _, _) {
     (steered.motes[index].drift.slide is none) == (own is none)
+  }
+
+  // So a slide can only gain a grain here from another slide.
+  claim every number: SlideNumber {
+    if own is none or own == number {
+      count_marked(sediment, number) <= count_marked(old sediment, number)
+    }
   }
 
   Mote { grain, drift } = sediment.motes[index]
@@ -241,6 +291,7 @@ pub fn Water.scour(
   }
 
   claim identical(@flow, old @flow)
+  claim marks_at_most(1, result, old sediment, sediment)
 
   current = @currents.over(column)
   slide = try current.slide
