@@ -502,3 +502,16 @@ test "every slider takes each key press at once, without waiting for a frame" {
     }
   }
 }
+
+test "the headline names a slide as it breaks loose, and then the one with most of the cloud" {
+  set_time_limit(12m)
+  tab = open_sea()
+  tab.set_gpu_drawing(false)
+  tab.click("Poke it loose")
+  wait(5s)
+  tab.click("Poke it loose")
+  wait(300ms)
+  expect tab.texts(css(".notebook h2")) == ["Slide 5 is running"]
+  wait(15_700ms)
+  expect tab.texts(css(".notebook h2"))[0].starts_with("Slide 4 is ")
+}
