@@ -20,7 +20,7 @@ pub view Notebook(report: Report) {
       }
       <p>"In this core: {remains(report.core, spotlight.slide)}."</p>
     } else {
-      <h2 aria-live="polite">{headline(report.phase, report.slides.size)}</h2>
+      <h2 aria-live="polite">{headline(report.phase, report.foremost)}</h2>
       <p>{commentary(report.phase)}</p>
     }
   </div>
@@ -37,11 +37,11 @@ fn story(slide: Slide) -> Text {
   "{lifted} It also swept up {slide.swept.with_noun("poured grain")}."
 }
 
-fn headline(phase: Phase, latest: SlideNumber) -> Text {
+fn headline(phase: Phase, foremost: SlideNumber) -> Text {
   match phase {
     :loaded => "The shelf is loaded"
-    :rushing(_) => "Slide {latest} is running"
-    :settling => "Slide {latest} is settling"
+    :rushing(_) => "Slide {foremost} is running"
+    :settling => "Slide {foremost} is settling"
     :quiet => "The water has cleared"
     :pouring => "The ship is pouring"
     :sinking => "The load is sinking"

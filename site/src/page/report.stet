@@ -1,12 +1,13 @@
 // What the page says about the sea, which is brought up to date several times a second.
 import ../rules/core { Core, deposits_in }
 import ../rules/grains { Grain }
-import ../rules/sediment { Census, count_adrift, count_buried }
+import ../rules/sediment { Census, SlideNumber, count_adrift, count_buried }
 import ../sea/phase { Phase, phase_of }
 import ../sea/slide { Slide }
 import ../sea/survey { Survey, Touch, hauling_seconds }
 
-// `touch` is what a press would do where the pointer is.
+// `touch` is what a press would do where the pointer is. `foremost` is the slide that a headline
+// names.
 pub data Report {
   census: Census,
   touch: Touch,
@@ -14,6 +15,7 @@ pub data Report {
   is_hauling: Bool,
   slides: List<Slide>,
   phase: Phase,
+  foremost: SlideNumber,
 }
 
 pub fn Report.new(survey: Survey) -> Report {
@@ -34,6 +36,8 @@ pub fn Report.new(survey: Survey) -> Report {
     if band.slide is some(number) { result.slides.get(number - 1)?.number == number }
   }
 
+  claim survey.sea.slides.is_empty() or survey.sea.is_foremost(result.foremost)
+
   Report {
     census: survey.sea.sediment.census(),
     touch: survey.held else survey.touch_at(survey.pointer),
@@ -41,5 +45,6 @@ pub fn Report.new(survey: Survey) -> Report {
     is_hauling: survey.since_coring < hauling_seconds,
     slides: survey.sea.slides,
     phase: phase_of(survey.sea),
+    foremost: survey.sea.slides.size,
   }
 }

@@ -86,6 +86,20 @@ spec fn Sea.runs_no_slide_but(self, number: SlideNumber) -> Bool {
   every other: SlideNumber { other == number or not @is_running(other) }
 }
 
+spec fn Sea.adrift_of(self, number: SlideNumber) -> Int {
+  @sediment.motes.count(mote => mote.drift.slide == number)
+}
+
+// The slide that's breaking loose, or else the one with the most grains adrift, and the newer on a
+// tie.
+pub spec fn Sea.is_foremost(self, number: SlideNumber) -> Bool {
+  if @is_collapsing() { return @is_breaking_loose(number) }
+  1 <= number <= @slides.size and every other in 1..=@slides.size {
+    @adrift_of(other) < @adrift_of(number)
+      or (@adrift_of(other) == @adrift_of(number) and other <= number)
+  }
+}
+
 // Starts a slide, unless too little could come loose there or the last one is still breaking loose.
 pub fn Sea.poke(edit self, x: F64) {
   claim if @is_collapsing() and not old @is_collapsing() {
