@@ -68,6 +68,8 @@ These are proved. Grains can only be moved through site/src/rules/sediment.stet,
 - When a slide runs alone, its story accounts for at least as many grains as bear its mark. That includes the poured grains that it swept up, which are its own.
 - *Where it stops:* which of two mingling slides has the current over a column is only tested, both alone and in a running sea. So are that a churned grain does join a slide, that it's counted no more than once, how far a grain skids as it lands, the figures for slides 1 to 3, a story's wording, and the paths that are replayed.
 
+**The headline names** the slide that's breaking loose, or else the one with the most grains adrift, and the newer on a tie (page/report.stet). That the page shows the report's choice is only tested.
+
 **The hold counts as empty** exactly when it has no grains, no slide is breaking loose or rushing, and no load is on the shelf (sea/phase.stet).
 
 - The water only counts as clear with at most 1,400 grains adrift, and as full with over 34,000.

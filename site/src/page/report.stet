@@ -45,6 +45,6 @@ pub fn Report.new(survey: Survey) -> Report {
     is_hauling: survey.since_coring < hauling_seconds,
     slides: survey.sea.slides,
     phase: phase_of(survey.sea),
-    foremost: survey.sea.slides.size,
+    foremost: survey.sea.foremost(),
   }
 }

@@ -100,6 +100,34 @@ pub spec fn Sea.is_foremost(self, number: SlideNumber) -> Bool {
   }
 }
 
+pub fn Sea.foremost(self) -> SlideNumber {
+  claim @slides.is_empty() or @is_foremost(result)
+
+  if @collapse is some(collapse) { return collapse.slide }
+
+  // These are by slide number, so the first is unused.
+  var adrift = List.filled(@slides.size + 1, 0)
+  for index, mote in @sediment.motes {
+    invariant every number, count in adrift {
+      count == @sediment.motes[..index].count(counted => counted.drift.slide == number)
+    }
+
+    if mote.drift.slide is some(number) { adrift[number] += 1 }
+  }
+
+  var thickest = 0
+  for number in 1..=@slides.size {
+    invariant 0 <= thickest < number and (thickest > 0 or number == 1)
+    invariant every other in 0..number {
+      adrift[other] < adrift[thickest] or (adrift[other] == adrift[thickest] and other <= thickest)
+    }
+
+    if adrift[number] >= adrift[thickest] { thickest = number }
+  }
+
+  thickest
+}
+
 // Starts a slide, unless too little could come loose there or the last one is still breaking loose.
 pub fn Sea.poke(edit self, x: F64) {
   claim if @is_collapsing() and not old @is_collapsing() {

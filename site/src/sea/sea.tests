@@ -360,3 +360,17 @@ test "a slide counts each poured grain that it sweeps up once, and none that it 
 
   expect sea.slides[3].swept > 1000
 }
+
+test "the foremost slide is the one that's breaking loose, or else the thickest, or else the newer" {
+  (second, third, foremost) = each((0, 0, 3), (5, 4, 2), (5, 5, 3), (4, 5, 3))
+  var sea = Sea(1)
+  for (slide, count) in [(some(2), second), (some(3), third), (none, 9)] {
+    for _ in 0..count {
+      expect sea.sediment.pour(:mud, Drift { at: vec2(0.0, 0.0), slide })
+    }
+  }
+
+  expect sea.foremost() == foremost
+  sea.poke(loading_spot)
+  expect sea.foremost() == 4
+}
