@@ -1,4 +1,4 @@
-import test_tabs { BrowserTab, TestColor, css, open_blank_tab, open_tab, wait }
+import test_tabs { BoundingBox, BrowserTab, TestColor, css, open_blank_tab, open_tab, wait }
 import ./picture/fish
 import ./picture/plankton
 import ./picture/scene { camera_for }
@@ -514,4 +514,51 @@ test "the headline names a slide as it breaks loose, and then the one with most 
   expect tab.texts(css(".notebook h2")) == ["Slide 5 is running"]
   wait(15_700ms)
   expect tab.texts(css(".notebook h2"))[0].starts_with("Slide 4 is ")
+}
+
+fn are_apart(a: BoundingBox, b: BoundingBox) -> Bool {
+  a.x + a.width <= b.x + 0.5
+    or b.x + b.width <= a.x + 0.5
+    or a.y + a.height <= b.y + 0.5
+    or b.y + b.height <= a.y + 0.5
+}
+
+fn is_within(box: BoundingBox, frame: BoundingBox) -> Bool {
+  frame.x - 0.5 <= box.x
+    and frame.y - 0.5 <= box.y
+    and box.x + box.width <= frame.x + frame.width + 0.5
+    and box.y + box.height <= frame.y + frame.height + 0.5
+}
+
+// The notebook's whole text, the sea and the band's label are in the window, and none is covered.
+fn expect_story_in_view(tab: BrowserTab, band: Str, width: Int, height: Int) {
+  window = BoundingBox { x: 0.0, y: 0.0, width: F64(width), height: F64(height) }
+  (sea, notebook) = (tab.bounding_box(sea_canvas), tab.bounding_box(css(".notebook")))
+  label = tab.bounding_box(css(`.band[aria-label^="` + band + `:"] strong`))
+  expect tab.texts(css(".notebook h2")) == [band]
+  expect is_within(sea, window) and is_within(notebook, window) and is_within(label, window)
+  expect tab.bounding_boxes(css(".notebook > *")).all(text => is_within(text, notebook))
+  expect are_apart(sea, notebook) and are_apart(sea, label) and are_apart(notebook, label)
+}
+
+fn tap_band(tab: BrowserTab, band: Str) {
+  tab.tap(css(`.band[aria-label^="` + band + `:"]`))
+  wait(200ms)
+}
+
+fn scroll_to_core(tab: BrowserTab) {
+  tab.scroll_by(css("aside h2"), 0.0, 2000.0)
+  wait(500ms)
+}
+
+test "on a phone, a band's story is in view with the sea and the band" {
+  set_time_limit(12m)
+  tab = open_sea()
+  tab.set_gpu_drawing(false)
+  tab.resize(390, 800)
+  scroll_to_core(tab)
+  for band in ["Slide 2", "Slide 1"] {
+    tap_band(tab, band)
+    expect_story_in_view(tab, band, 390, 800)
+  }
 }
