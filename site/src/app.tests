@@ -562,3 +562,27 @@ test "on a phone, a band's story is in view with the sea and the band" {
     expect_story_in_view(tab, band, 390, 800)
   }
 }
+
+test "on any phone, either way up, every band's story is in view, however long it is" {
+  set_time_limit(12m)
+  tab = open_sea()
+  tab.set_gpu_drawing(false)
+
+  // A slide that's poured into has the longest story.
+  tab.click("Fast")
+  tab.click("Poke it loose")
+  tab.click("Load the shelf")
+  wait(10s)
+  tab.click("Pause")
+  for (width, height) in [(360, 640), (390, 800), (768, 1024), (667, 375), (844, 390), (932, 430)] {
+    tab.resize(width, height)
+    scroll_to_core(tab)
+    for number in 1..=4 {
+      tap_band(tab, "Slide {number}")
+      expect_story_in_view(tab, "Slide {number}", width, height)
+    }
+
+    expect tab.has_text(css(".notebook"), "It also swept up")
+    expect not tab.overflows_horizontally(css("html"))
+  }
+}
