@@ -9,7 +9,18 @@ main { display: grid; grid-template: minmax(0, 1fr) auto / minmax(0, 1fr) 310px;
 aside { grid-area: 1 / 2 / 3; display: flex; flex-direction: column; gap: 12px; min-height: 0; padding: 16px 18px; border-left: 1px solid var(--line); }
 h1 { margin: 0; font: italic 500 21px/1.2 Georgia, serif; color: var(--sand); }
 
-@media (max-width: 860px) {
+/* On a phone, the sea and the notebook stay in view, and the rest scrolls under or beside them.
+   src/page/stage.css and notebook.css have the same two queries. */
+@media (max-width: 860px) and (orientation: portrait) {
+  :root { --sea-height: min(60vw, 40dvh); --notebook-height: 176px; scroll-padding-top: calc(var(--sea-height) + var(--notebook-height)); }
   main { display: block; height: auto; }
-  aside { height: 640px; border-left: 0; border-top: 1px solid var(--line); }
+
+  /* The core fills the rest of the screen, once the title has scrolled away. */
+  aside { height: calc(100dvh - var(--sea-height) - var(--notebook-height) + 46px); min-height: 280px; border-left: 0; border-top: 1px solid var(--line); }
+}
+
+@media (max-width: 860px) and (orientation: landscape), (min-width: 861px) and (max-width: 1000px) and (max-height: 480px) {
+  :root { --core-width: 310px; --notebook-height: 160px; }
+  main { display: block; width: var(--core-width); height: auto; margin-left: auto; border-left: 1px solid var(--line); }
+  aside { height: calc(100dvh + 46px); border-left: 0; border-top: 1px solid var(--line); }
 }

@@ -2,6 +2,12 @@
 h2 { margin: 0; font: italic 500 19px/1.2 Georgia, serif; color: var(--sand); }
 p { margin: 6px 0 0; line-height: 1.4; color: #c9cfdd; }
 
-@media (max-width: 860px) {
-  .notebook { width: auto; min-height: 132px; padding-block: 12px; }
+/* On a phone its height is fixed, so that a story never moves or covers the band that was tapped.
+   That fits the longest story, and a long list of bands after it scrolls. */
+@media (max-width: 860px), (max-width: 1000px) and (max-height: 480px) {
+  .notebook { position: sticky; top: var(--sea-height); z-index: 2; width: auto; height: var(--notebook-height); padding-block: 12px; overflow-y: auto; background: var(--panel); pointer-events: auto; }
+}
+
+@media (max-width: 860px) and (orientation: landscape), (min-width: 861px) and (max-width: 1000px) and (max-height: 480px) {
+  .notebook { position: fixed; inset: auto var(--core-width) 0 0; }
 }

@@ -5,11 +5,11 @@ canvas { position: absolute; inset: 0; width: 100%; height: 100%; touch-action: 
 .hint { position: absolute; margin: 0; padding: 2px 9px; translate: 12px 14px; border-radius: 12px; background: #0e121cc0; font-size: 12px; white-space: nowrap; pointer-events: none; }
 .hint.flipped { translate: calc(-100% - 12px) 14px; }
 
-@media (max-width: 860px) {
-  .stage { height: min(60vw, 85dvh); }
-}
-
 /* The sea stays in view while the core is read. */
 @media (max-width: 860px) and (orientation: portrait) {
-  .stage { position: sticky; top: 0; z-index: 2; }
+  .stage { position: sticky; top: 0; z-index: 2; height: var(--sea-height); }
+}
+
+@media (max-width: 860px) and (orientation: landscape), (min-width: 861px) and (max-width: 1000px) and (max-height: 480px) {
+  .stage { position: fixed; inset: 0 var(--core-width) var(--notebook-height) 0; }
 }
