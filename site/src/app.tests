@@ -586,3 +586,34 @@ test "on any phone, either way up, every band's story is in view, however long i
     expect not tab.overflows_horizontally(css("html"))
   }
 }
+
+fn finger_at(tab: BrowserTab, finger: Int, x: F64, y: F64) {
+  (across, down) = on_canvas(tab, x, y)
+  tab.finger_down(sea_canvas, across, down, finger: finger)
+}
+
+fn is_pouring(tab: BrowserTab) -> Bool {
+  wait(1s)
+  before = holds(tab)
+  wait(500ms)
+  holds(tab) != before
+}
+
+test "a second finger doesn't take over the first one's press" {
+  set_time_limit(12m)
+  tab = open_sea()
+  tab.set_gpu_drawing(false)
+  tab.resize(390, 800)
+  finger_at(tab, 1, 120.0, 40.0)
+  wait(500ms)
+  finger_at(tab, 2, 200.0, 95.0)
+  tab.finger_up(finger: 2)
+  expect is_pouring(tab)
+  run_for(tab, 500ms)
+  expect is_hull(color_at(tab, 120.0, -0.8))
+
+  tab.set_gpu_drawing(false)
+  tab.finger_up(finger: 1)
+  expect not is_pouring(tab)
+  expect tab.has_text(css("aside h2"), "Core from 8.00 km out")
+}
