@@ -617,3 +617,56 @@ test "a second finger doesn't take over the first one's press" {
   expect not is_pouring(tab)
   expect tab.has_text(css("aside h2"), "Core from 8.00 km out")
 }
+
+type Hand = mouse | thumb | finger
+
+fn put_down(tab: BrowserTab, hand: Hand, x: F64, y: F64) {
+  if hand != :mouse { return finger_at(tab, Int(hand), x, y) }
+  point_at(tab, x, y)
+  tab.pointer_down()
+}
+
+fn slide_to(tab: BrowserTab, hand: Hand, x: F64, y: F64) {
+  if hand == :mouse { return point_at(tab, x, y) }
+  (across, down) = on_canvas(tab, x, y)
+  tab.finger_move(sea_canvas, across, down, finger: Int(hand))
+}
+
+fn lift(tab: BrowserTab, hand: Hand) {
+  if hand == :mouse { tab.pointer_up() } else { tab.finger_up(finger: Int(hand)) }
+}
+
+test "nothing that another pointer does shows until the press is over, however that ends" {
+  set_time_limit(12m)
+  (first, other, is_interrupted) = each(
+    (Hand.thumb, Hand.finger, true),
+    (Hand.thumb, Hand.mouse, false),
+    (Hand.mouse, Hand.finger, false),
+  )
+  tab = open_sea()
+  tab.set_gpu_drawing(false)
+  put_down(tab, first, 100.0, 95.0)
+  slide_to(tab, first, 110.0, 95.0)
+  tab.press_in(band_at(1), "enter")
+  wait(300ms)
+  (screen, hint) = (tab.screen(), tab.bounding_box(css(".hint")))
+
+  // These are the heap, the water and the floor.
+  for (x, y) in [(34.0, 20.0), (160.0, 40.0), (200.0, 95.0)] {
+    put_down(tab, other, x, y)
+    slide_to(tab, other, x + 5.0, y)
+    wait(1s)
+    lift(tab, other)
+    wait(200ms)
+    expect tab.screen() == screen and tab.bounding_box(css(".hint")) == hint
+  }
+
+  slide_to(tab, first, 120.0, 95.0)
+  wait(200ms)
+  expect tab.has_text(css("aside h2"), "Core from 6.00 km out")
+
+  if is_interrupted { tab.cancel_touch() } else { lift(tab, first) }
+  put_down(tab, other, 200.0, 95.0)
+  wait(200ms)
+  expect tab.has_text(css("aside h2"), "Core from 10.00 km out")
+}
