@@ -22,7 +22,7 @@ SPEC.md doesn't settle these. Each says what the world does now.
 - **Move through the water** to stir it, which makes the plankton glow.
 - **Just watch.** On autopilot, a student loads, pokes and cores whenever you leave the sea alone. The ship's hold lasts for some forty slides.
 
-On a phone, either way up, the sea and the notebook stay in view while the controls and the core scroll. A long list of bands under a story scrolls within the notebook.
+While one pointer is pressed on the sea, the sea ignores all others. On a phone, either way up, the sea and the notebook stay in view while the controls and the core scroll. A long list of bands under a story scrolls within the notebook.
 
 The buttons and sliders load, poke and core from the keyboard too. Nothing is kept after a reload.
 

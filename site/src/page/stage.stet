@@ -18,6 +18,16 @@ fn in_the_sea(event: PointerEvent) -> Point {
 
 pub view Stage() {
   var hovered: Point? = none
+  var pressed_id: Int? = none
+
+  // While one pointer is pressed on the sea, all others are ignored.
+  fn is_ignored(event: PointerEvent) -> Bool { @pressed_id is some(id) and id != event.id }
+
+  fn let_go(event: PointerEvent) {
+    if is_ignored(event) { return }
+    @pressed_id = none
+    station.send(:release)
+  }
 
   <div class="stage">
     <canvas
@@ -26,17 +36,19 @@ pub view Stage() {
       aria-label="A slice through the sea, from a shelf down to a deep basin"
       on.mount={station.draw_on(element)}
       on.pointerdown={
-        if event.button != 0 { return }
+        if event.button != 0 or is_ignored(event) { return }
+        @pressed_id = event.id
         station.clear_spotlight()
         station.send(:press(in_the_sea(event)))
       }
       on.pointermove={
+        if is_ignored(event) { return }
         @hovered = place_of(event)
         station.send(:move(in_the_sea(event)))
       }
-      on.pointerup={station.send(:release)}
-      on.pointercancel={station.send(:release)}
-      on.pointerleave={@hovered = none}
+      on.pointerup={let_go(event)}
+      on.pointercancel={let_go(event)}
+      on.pointerleave={if not is_ignored(event) { @hovered = none }}
     ></canvas>
     if @hovered is some(place) and station.report is some(report) {
       <p
