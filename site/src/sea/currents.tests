@@ -14,6 +14,15 @@ test "a slide takes a column from another only once it's much the thicker" {
   expect currents.over(9).slide == 2
 }
 
+test "a slide keeps a column until it's outnumbered about two to one" {
+  (arriving, leader) = each((30, 4), (50, 5))
+  (earlier, later) = (List.filled(20, 4), List.filled(arriving, 5))
+  var currents = Currents()
+  pass_over(edit currents, earlier, 30)
+  pass_over(edit currents, if each(true, false) { earlier + later } else { later + earlier }, 30)
+  expect currents.over(9).slide == leader
+}
+
 test "once the water has cleared, the first grain of the next slide is credited to it" {
   var currents = Currents()
   pass_over(edit currents, List.filled(200, 1), 30)

@@ -227,6 +227,16 @@ test "a poke loosens only the grains near it, and is over within five seconds" {
   expect sea.sediment.bed[..116] == before[..116] and sea.sediment.bed[205..] == before[205..]
 }
 
+test "a poke bites 7.2 m deep, however much more there is" {
+  column = each(34, 160)
+  var sea = Sea(1)
+  lay_on(edit sea, column, none, 1000)
+  before = sea.sediment.bed[column]
+  sea.poke(F64(column))
+  crumble_for(edit sea, 150)
+  expect not sea.is_collapsing() and sea.sediment.bed[column] == before[..before.size - 720]
+}
+
 test "a poke at a shelf that's bare starts no slide" {
   var sea = Sea(1)
   for column in 0..80 {
