@@ -4,14 +4,7 @@ A slice through the sea, from a shelf down to a deep basin, written in Stet and 
 
     stet run     # serves it at http://127.0.0.1:8080
     stet prove   # proves the rules
-    stet test    # takes five to fifteen minutes, since the page's tests draw in software
-
-## Questions for the owner
-
-SPEC.md doesn't settle these. Each says what the world does now.
-
-1. **Which slide laid a grain, where two mingle?** The one whose current is over its column. The first to arrive keeps that until the other has about twice as many grains near the floor. With pokes 9 to 16 seconds apart, up to a fifth of the grains are credited to the slide that didn't lift them, and one band in eight is mostly such grains. On autopilot it's under one grain in a thousand. Each grain could keep its own slide, which gives mingled cores up to four times as many bands.
-2. **Should the keyboard pour and poke away from the shelf, and stir?** Only a pointer can.
+    stet test    # takes ten to twenty minutes, since the page's tests draw in software
 
 ## What you can do
 
@@ -42,7 +35,7 @@ These are proved. Grains can only be moved through site/src/rules/sediment.stet,
 - That takes 1.1 m/s for sand, 1.4 for mud, which is sticky, and 1.9 for gravel. Nothing under the grain or beside it changes.
 - With no poke under way, a step lifts grains only by scouring. Each column keeps all that it had, or all but a top grain that the water over it is fast enough for.
 - A poke also takes grains from the top, but needs no speed. A step never starts one by itself.
-- *Where it stops:* working out the water's speed is only tested, as are a poke's reach and its coming to an end. So is that a fast current does scour, since only a slide's water tries, and only now and then, and it spares hollows.
+- *Where it stops:* working out the water's speed is only tested, as are a poke's reach, its depth of 7.2 m and its coming to an end. So is that a fast current does scour, since only a slide's water tries, and only now and then, and it spares hollows.
 
 **Beyond 3 km, a poke never takes a grain from under the load** (sea/slide.stet, `Sea.poke`, `Sea.step`).
 
@@ -63,12 +56,12 @@ These are proved. Grains can only be moved through site/src/rules/sediment.stet,
 
 - A band's grains are all marked with the slide that it names, or all as poured, and neighboring bands differ.
 - A grain that's shaken loose travels with the poke's slide, and one that's scoured with the slide whose current is over its column. As a slide's grain lands, it's marked with the slide whose current is there, or if there's none, with its own.
-- A poured grain that no slide has moved is shown as Poured. It only becomes a slide's if water of over 0.6 m/s churns it up in that slide's current, or if the slide later scours it or shakes it loose. One that just sinks through the cloud lands as poured.
+- A poured grain that no slide has moved is shown as Poured. It only becomes a slide's if it's churned up at over 0.6 m/s, or is later scoured or shaken loose. One that just sinks through the cloud lands as poured.
 - Scouring never marks a grain as poured, and nor does landing, if a slide brought it.
 - A slide's bed never grows once it has finished breaking loose, its grains have all landed and its current has faded.
 - Every slide that a band names has one story in the report. Each grain that a new slide shakes loose or scours is counted once, in that slide's record.
-- When a slide runs alone, its story accounts for at least as many grains as bear its mark. That includes the poured grains that it swept up, which are its own.
-- *Where it stops:* which of two mingling slides has the current over a column is only tested, both alone and in a running sea. So are that a churned grain does join a slide, that it's counted no more than once, how far a grain skids as it lands, the figures for slides 1 to 3, a story's wording, and the paths that are replayed.
+- When a slide runs alone from start to finish, its story accounts for at least as many grains as bear its mark. That includes the poured grains that it swept up, which are its own.
+- *Where it stops:* which of two mingling slides has the current over a column is only tested, both alone and in a running sea. So are that a churned grain joins the slide whose current is under it, that it's counted no more than once, how far a grain skids as it lands, the figures for slides 1 to 3, a story's wording, and the paths that are replayed.
 
 **The headline names** the slide that's breaking loose, or else the one with the most grains adrift, and the newer on a tie (page/report.stet). That the page shows the report's choice is only tested.
 
@@ -86,11 +79,17 @@ These are only tested too:
 - What the ship, the student and the pointer do, and that rough play leaves the grains in the sea.
 - All that the page draws and says. site/src/app.tests opens it with a GPU, and looks in the picture for the water, rock, beds, cloud, grains, ship, core, replay and wildlife. That GPU is in software, so the frame rate on a real one hasn't been measured.
 
+## Limits
+
+- Where two slides mingle, the one whose current is over a column gets the credit for what either lays there. The first to arrive keeps the column until it's outnumbered about two to one near the floor. So with pokes 9 to 16 seconds apart, up to a fifth of the grains are credited to the slide that didn't lift them, and its bed can have more grains than its story counts. On autopilot it's under one grain in a thousand.
+- Only a pointer can stir, or pour and poke away from the shelf.
+- Pause may stop a replay's sparks.
+
 ## Liberties that it takes
 
 - Sizes and speeds are chosen to be watched, and aren't to one scale. The plankton, fish and whale are scenery, and so are the cloud's finest wisps.
 - Slides 1 to 3 and the first heap are laid by formula when a sea is made, from grains in the hold. They have no paths to replay.
-- A core can have dozens of thin bands where two slides keep trading the lead, and over a hundred where a heap is poured under a settling slide.
+- A core can have dozens of thin bands where two slides keep trading the lead, and over two hundred where a heap is poured under a settling slide.
 - With over 34,800 grains adrift, a poke and the ship wait for some to land. The ship won't pour over the shallowest floor, so a load for a shelf that's heaped to the waves is cut short, and the rest stays aboard.
 - Poured grains weigh almost nothing until a slide takes them, so that a load stays where it's put.
 - The deep floor sinks under its beds, as real basins do, but within a minute. So the oldest beds go off the bottom of the picture in time, though a core still has them.
