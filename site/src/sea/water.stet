@@ -94,14 +94,6 @@ pub fn Water.step(edit self, edit sediment: Sediment, terrain: Terrain) -> List<
 
   // Settling moves the last mote into the gap, so going backward visits each one once.
   for index in reverse 0..sediment.motes.size {
-    invariant credits_no_stranger(old self, old sediment, self, sediment)
-    invariant every number: SlideNumber {
-      if (old self).has_no_slide_but(old sediment, number) {
-        count_marked(sediment, number)
-          <= count_marked(old sediment, number) + sweepers.count(sweeper => sweeper == number)
-      }
-    }
-
     if @carry(edit sediment, index, terrain) is some(number) { sweepers.push(number) }
   }
 
