@@ -1,0 +1,80 @@
+// The cores that the student has kept. Other modules can't write `cores`, so a kept core stays as
+// it was until it's discarded.
+import ./core { Core }
+import ./sediment { SlideNumber }
+
+pub table Letter | title: Str {
+  a              | "A"
+  b              | "B"
+  c              | "C"
+  d              | "D"
+  e              | "E"
+  f              | "F"
+}
+
+// `time` is when it was kept, and `slide_count` is how many slides had broken loose by then. The
+// time alone couldn't say that, since a paused sea can be both cored and poked.
+pub data Kept { key letter: Letter, core: Core, time: F64, slide_count: Int }
+
+pub fn Kept.predates(self, slide: SlideNumber) -> Bool { @slide_count < slide }
+
+pub type Rack { pub readonly cores: List<Kept> = [] }
+  // The cores stand in order of distance, and no two share a letter.
+  claim every right in 0..@cores.size {
+    every left in 0..right {
+      @cores[left].core.column <= @cores[right].core.column
+        and @cores[left].letter != @cores[right].letter
+    }
+  }
+
+pub fn Rack.new() -> Rack {
+  claim result.cores.is_empty()
+
+  Rack {}
+}
+
+spec fn Rack.is_taken(self, letter: Letter) -> Bool { @cores.any(kept => kept.letter == letter) }
+
+// It's none when the rack is full.
+pub fn Rack.free_letter(self) -> Letter? {
+  claim if result is some(free) {
+    not @is_taken(free) and every letter: Letter { Int(letter) >= Int(free) or @is_taken(letter) }
+  } else {
+    every letter: Letter { @is_taken(letter) }
+  }
+
+  Letter.all.first_where(letter => @find(letter) is none)
+}
+
+pub fn Rack.find(self, letter: Letter) -> read Kept? {
+  claim if result is some(kept) { kept.letter == letter } else { not @is_taken(letter) }
+
+  @cores.first_where(kept => kept.letter == letter)
+}
+
+// Where a new core stands: after every core that's no farther out, and before the others.
+fn Rack.place_for(self, core: Core) -> Int {
+  claim 0 <= result <= @cores.size
+  claim every place, kept in @cores { (place < result) == (kept.core.column <= core.column) }
+
+  @cores.find_where(kept => kept.core.column > core.column) else @cores.size
+}
+
+pub fn Rack.keep(edit self, core: Core, time: F64, slide_count: Int) {
+  spec place = (old self).place_for(core)
+  claim if (old self).free_letter() is some(letter) {
+    kept = Kept { letter, core, time, slide_count }
+    identical(@cores, (old @cores)[..place] + [kept] + (old @cores)[place..])
+  } else {
+    identical(self, old self)
+  }
+
+  letter = @free_letter() else return
+  @cores.insert(@place_for(core), Kept { letter, core, time, slide_count })
+}
+
+pub fn Rack.discard(edit self, letter: Letter) {
+  claim identical(@cores, (old @cores).filter(kept => kept.letter != letter))
+
+  @cores.retain(kept => kept.letter != letter)
+}

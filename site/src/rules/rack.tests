@@ -1,0 +1,46 @@
+import vectors { Vec2 }
+import ./sediment { Column, Drift, Sediment }
+
+// A core with these bands from the bottom up. Each is a slide, or 0 for poured, and a thickness.
+pub fn made_up(bands: [(Int, Int)], column: Column = 5) -> Core {
+  var sediment = Sediment()
+  for (number, count) in bands {
+    slide = if number == 0 { none } else { some(number) }
+    for _ in 0..count {
+      expect sediment.pour(:sand, Drift { at: Vec2.zero(), slide })
+      sediment.settle(0, column)
+    }
+  }
+
+  Core(sediment, column)
+}
+
+fn rack_at(columns: [Column]) -> Rack {
+  var rack = Rack()
+  for column in columns { rack.keep(made_up([], column: column), 0.0, 3) }
+  rack
+}
+
+fn letters_of(rack: Rack) -> Text { rack.cores.map(kept => "{kept.letter.title}").join("") }
+
+test "cores stand in order of distance, and a discarded one's letter is used again" {
+  var rack = rack_at([160, 120, 215])
+  expect letters_of(rack) == "BAC"
+  rack.discard(:a)
+  expect letters_of(rack) == "BC"
+  rack.keep(made_up([], column: 230), 0.0, 3)
+  expect letters_of(rack) == "BCA"
+}
+
+test "at one place the earlier core is first, whatever its letter, and though no time has passed" {
+  var rack = rack_at([80, 80])
+  rack.discard(:a)
+  rack.keep(made_up([], column: 80), 0.0, 3)
+  expect letters_of(rack) == "BA"
+}
+
+test "a seventh core is refused" {
+  expect rack_at([6, 5, 4, 3, 2]).free_letter() == Letter.f
+  rack = rack_at([6, 5, 4, 3, 2, 1, 0])
+  expect letters_of(rack) == "FEDCBA" and rack.free_letter() is none
+}
