@@ -9,6 +9,16 @@ main { display: grid; grid-template: minmax(0, 1fr) auto / minmax(0, 1fr) 310px;
 aside { grid-area: 1 / 2 / 3; display: flex; flex-direction: column; gap: 12px; min-height: 0; padding: 16px 18px; border-left: 1px solid var(--line); }
 h1 { margin: 0; font: italic 500 21px/1.2 Georgia, serif; color: var(--sand); }
 
+/* With the rack open, the story moves out beside a smaller sea. Those two and today's core stay in
+   view if the rest has to scroll. src/page/stage.css and notebook.css have the same query. */
+@media (min-width: 1001px), (min-width: 861px) and (min-height: 481px) {
+  :root { --sea-height: max(210px, 33dvh); }
+  :root:has(.with-rack) { scroll-padding-top: var(--sea-height); }
+  main.with-rack { grid-template: var(--sea-height) auto minmax(min(340px, 100dvh - var(--sea-height)), 1fr) / minmax(0, 1fr) clamp(300px, 28vw, 380px) 310px; height: auto; min-height: 100dvh; }
+  .with-rack > .controls { grid-area: 2 / 1 / 3 / 3; }
+  .with-rack > aside { grid-area: 1 / 3 / 4; position: sticky; top: 0; height: 100dvh; }
+}
+
 /* On a phone, the sea and the notebook stay in view, and the rest scrolls under or beside them.
    src/page/stage.css and notebook.css have the same two queries. */
 @media (max-width: 860px) and (orientation: portrait) {

@@ -3,6 +3,7 @@ import widgets/dialog
 import ./page/controls { Controls }
 import ./page/core_panel { CorePanel }
 import ./page/notebook { Notebook }
+import ./page/rack_panel { RackPanel }
 import ./page/stage { Stage }
 import ./page/station
 import ./rules/sediment { Sediment }
@@ -14,7 +15,7 @@ claim never uses Sediment.lift except [Sea.step]
 claim never uses Collapse.of except [Sea.poke]
 
 view Page() {
-  <main class="dark" on.keydown.escape={station.clear_spotlight()}>
+  <main class="dark" class.with-rack={station.is_rack_open} on.keydown.escape={station.clear_spotlight()}>
     <Stage/>
     if station.report is some(report) { <Notebook report={report}/> }
     <Controls/>
@@ -24,6 +25,7 @@ view Page() {
         <CorePanel core={report.core} is_rising={report.is_hauling}/>
       }
     </aside>
+    if station.is_rack_open { <RackPanel/> }
     <dialog.ConfirmDialog/>
   </main>
 }

@@ -12,7 +12,7 @@ with test_tabs
 const sea_canvas = css("canvas.sea")
 const core_canvas = css("canvas.core")
 
-fn open_sea(has_autopilot: Bool = false) -> BrowserTab {
+pub fn open_sea(has_autopilot: Bool = false) -> BrowserTab {
   tab = open_blank_tab()
   tab.add_gpu()
   tab.resize(1100, 640)
@@ -25,7 +25,7 @@ fn open_sea(has_autopilot: Bool = false) -> BrowserTab {
 }
 
 // Where a point in the sea is on its canvas.
-fn on_canvas(tab: BrowserTab, x: F64, y: F64) -> (F64, F64) {
+pub fn on_canvas(tab: BrowserTab, x: F64, y: F64) -> (F64, F64) {
   box = tab.bounding_box(sea_canvas)
   camera = camera_for(F32(box.width / box.height))
   (
@@ -34,7 +34,7 @@ fn on_canvas(tab: BrowserTab, x: F64, y: F64) -> (F64, F64) {
   )
 }
 
-fn color_at(tab: BrowserTab, x: F64, y: F64) -> TestColor {
+pub fn color_at(tab: BrowserTab, x: F64, y: F64) -> TestColor {
   (across, down) = on_canvas(tab, x, y)
   tab.color_at(sea_canvas, across, down)
 }
@@ -55,7 +55,7 @@ fn click_at(tab: BrowserTab, x: F64, y: F64) {
 }
 
 // Drawing is slow in a test, so only the last few frames are drawn.
-fn run_for(tab: BrowserTab, time: Duration) {
+pub fn run_for(tab: BrowserTab, time: Duration) {
   tab.set_gpu_drawing(false)
   wait(time - 500ms)
   tab.set_gpu_drawing(true)
@@ -71,7 +71,7 @@ fn cloudy_points(tab: BrowserTab) -> Int {
 }
 
 // The size of grain that a color stands for, if any.
-fn grain_of(color: TestColor) -> Grain? {
+pub fn grain_of(color: TestColor) -> Grain? {
   if color.r > 150 and color.r > color.g * 3 / 2 { return :gravel }
   if color.r > 180 and color.g > color.b * 3 / 2 { return :sand }
   if color.r > 85 and color.r > color.g and color.b > color.g { return :mud }
@@ -153,7 +153,7 @@ test "the ship sails to a press in the water, and pours there" {
 }
 
 // How many grains above the bedrock the middle of a layer in one of the old beds is.
-fn middle_of(sea: Sea, column: Int, slide: Int, grain: Grain) -> F64 {
+pub fn middle_of(sea: Sea, column: Int, slide: Int, grain: Grain) -> F64 {
   is_in_layer =
     sea.sediment.bed[column].map(deposit => deposit.slide == slide and deposit.grain == grain)
   F64(is_in_layer.find(true) else panic("no such layer"))
@@ -516,14 +516,14 @@ test "the headline names a slide as it breaks loose, and then the one with most 
   expect tab.texts(css(".notebook h2"))[0].starts_with("Slide 4 is ")
 }
 
-fn are_apart(a: BoundingBox, b: BoundingBox) -> Bool {
+pub fn are_apart(a: BoundingBox, b: BoundingBox) -> Bool {
   a.x + a.width <= b.x + 0.5
     or b.x + b.width <= a.x + 0.5
     or a.y + a.height <= b.y + 0.5
     or b.y + b.height <= a.y + 0.5
 }
 
-fn is_within(box: BoundingBox, frame: BoundingBox) -> Bool {
+pub fn is_within(box: BoundingBox, frame: BoundingBox) -> Bool {
   frame.x - 0.5 <= box.x
     and frame.y - 0.5 <= box.y
     and box.x + box.width <= frame.x + frame.width + 0.5

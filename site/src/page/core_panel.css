@@ -4,7 +4,7 @@ small { font-size: 12px; font-weight: 400; color: var(--muted-foreground); }
 input { width: 100%; min-height: 0; height: 20px; }
 .end-note { margin: 0; font-size: 10px; letter-spacing: 0.1em; text-transform: uppercase; color: var(--muted-foreground); }
 
-.rack { position: relative; flex: 1; overflow: clip; }
+.well { position: relative; flex: 1; overflow: clip; }
 .tube { position: absolute; inset: 0; }
 canvas { position: absolute; width: 118px; height: 100%; }
 .bare { position: absolute; inset: auto 0 0 84px; color: var(--muted-foreground); }

@@ -3,6 +3,7 @@ import browser
 import ../picture/strata { Spotlight }
 import ../rules/core { Core }
 import ../rules/sediment { column_count }
+import ./rack_panel { RackButtons }
 import ./reading { Label, distance, labels_for, thickness }
 import ./station
 
@@ -19,9 +20,10 @@ pub view CorePanel(core: Core, is_rising: Bool) {
       value={station.core_site}
       on.input={station.take_core(value)}
     />
+    <RackButtons/>
     <p class="end-note">"Youngest · choose a band to trace it"</p>
     // A band may be scoured away under the pointer, and then it never hears the pointer leave.
-    <div class="rack" on.pointerleave={station.preview(none)}>
+    <div class="well" on.pointerleave={station.preview(none)}>
       <div class="tube" class.rising={is_rising}>
         <canvas
           class="core"

@@ -2,6 +2,10 @@
 h2 { margin: 0; font: italic 500 19px/1.2 Georgia, serif; color: var(--sand); }
 p { margin: 6px 0 0; line-height: 1.4; color: #c9cfdd; }
 
+@media (min-width: 1001px), (min-width: 861px) and (min-height: 481px) {
+  :global(.with-rack) .notebook { grid-area: 1 / 2 / 4; align-self: start; position: sticky; top: 0; z-index: 2; width: auto; height: var(--sea-height); padding: 12px 14px; overflow-y: auto; font-size: clamp(13px, 1.1vw, 14px); background: var(--panel); pointer-events: auto; }
+}
+
 /* On a phone its height is fixed, so that a story never moves or covers the band that was tapped.
    That fits the longest story, and a long list of bands after it scrolls. */
 @media (max-width: 860px), (max-width: 1000px) and (max-height: 480px) {

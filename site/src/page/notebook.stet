@@ -4,7 +4,7 @@ import ../rules/grains { Grain, Speed }
 import ../rules/sediment { SlideNumber }
 import ../sea/phase { Phase }
 import ../sea/slide { Slide }
-import ./reading { distance, remains }
+import ./reading { clock, distance, remains }
 import ./report { Report }
 import ./station
 
@@ -77,10 +77,3 @@ fn strength(speed: Speed) -> Text {
 expect strength(109) == "too slow to scour anything"
 expect strength(110) == "fast enough to scour sand"
 expect strength(189) == "fast enough to scour sand and mud"
-
-fn clock(time: F64) -> Text {
-  seconds = time.to_int_clamped()
-  "{seconds / 60}:{(seconds % 60).zero_pad(2)}"
-}
-
-expect clock(65.9) == "1:05"

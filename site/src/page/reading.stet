@@ -84,6 +84,13 @@ pub fn thickness(grains: Int) -> Text {
 // Each column stands for fifty meters of floor.
 pub fn distance(x: F64) -> Text { "{(x * 0.05).to_fixed(2)} km" }
 
+pub fn clock(time: F64) -> Text {
+  seconds = time.to_int_clamped()
+  "{seconds / 60}:{(seconds % 60).zero_pad(2)}"
+}
+
+expect clock(65.9) == "1:05"
+
 // Names the commonest size in a band's lowest fifth, and in its highest.
 fn grading(band: Band) -> Text {
   (size, fifth) = (band.deposits.size, band.deposits.size.ceil_div(5))

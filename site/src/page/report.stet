@@ -11,6 +11,7 @@ import ../sea/survey { Survey, Touch, hauling_seconds }
 pub data Report {
   census: Census,
   touch: Touch,
+  time: F64,
   core: Core,
   is_hauling: Bool,
   slides: List<Slide>,
@@ -27,7 +28,7 @@ pub fn Report.new(survey: Survey) -> Report {
   }
 
   // The core is the whole of the column that was chosen, as it is now.
-  claim result.core.column == survey.core_site
+  claim result.core.column == survey.core_site and identical(result.time, survey.sea.time)
   claim deposits_in(result.core.bands) == sediment.bed[survey.core_site]
 
   // Every band that names a slide has that slide's story to go with it.
@@ -41,6 +42,7 @@ pub fn Report.new(survey: Survey) -> Report {
   Report {
     census: survey.sea.sediment.census(),
     touch: survey.held else survey.touch_at(survey.pointer),
+    time: survey.sea.time,
     core: Core(survey.sea.sediment, survey.core_site),
     is_hauling: survey.since_coring < hauling_seconds,
     slides: survey.sea.slides,

@@ -5,7 +5,11 @@ canvas { position: absolute; inset: 0; width: 100%; height: 100%; touch-action: 
 .hint { position: absolute; margin: 0; padding: 2px 9px; translate: 12px 14px; border-radius: 12px; background: #0e121cc0; font-size: 12px; white-space: nowrap; pointer-events: none; }
 .hint.flipped { translate: calc(-100% - 12px) 14px; }
 
-/* The sea stays in view while the core is read. */
+/* The sea stays in view while the core or the rack is read. */
+@media (min-width: 1001px), (min-width: 861px) and (min-height: 481px) {
+  :global(.with-rack) .stage { grid-area: 1 / 1 / 4; position: sticky; top: 0; z-index: 2; height: var(--sea-height); }
+}
+
 @media (max-width: 860px) and (orientation: portrait) {
   .stage { position: sticky; top: 0; z-index: 2; height: var(--sea-height); }
 }

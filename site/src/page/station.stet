@@ -7,6 +7,7 @@ import ../picture/core_log
 import ../picture/painter { Painter }
 import ../picture/strata { Spotlight }
 import ../rules/grains { Grain, Tally }
+import ../rules/rack { Letter, Rack }
 import ../rules/sediment { Column }
 import ../sea/survey { Command, Survey }
 import ./report { Report }
@@ -27,6 +28,8 @@ pub var pace = Pace.normal
 pub var mix = Tally { gravel: 3, sand: 6, mud: 6 }
 pub var is_on_autopilot = true
 pub var report: Report? = none
+pub var rack = Rack()
+pub var is_rack_open = false
 pub var pinned: Spotlight? = none
 var previewed: Spotlight? = none
 var screen: HTMLCanvasElement? = none
@@ -34,6 +37,10 @@ var core_screen: HTMLCanvasElement? = none
 var commands = List<Command>()
 var gpus_lost = 0
 var seed: u16 = 1
+
+// After "New sea", the old sea's core goes on showing until the next report, and mustn't be kept.
+var is_report_of_this_sea = false
+pub live can_keep = @is_report_of_this_sea and @rack.free_letter() is not none
 
 // The core's slider can't wait for a report, or it would jump back after each key press.
 pub var core_site: Column = 0
@@ -61,8 +68,19 @@ pub fn take_core(column: Column) {
   send(:core(column))
 }
 
+pub fn keep_core() {
+  if @can_keep and @report is some(showing) {
+    @rack.keep(showing.core, showing.time, showing.slides.size)
+  }
+}
+
+pub fn discard(letter: Letter) { @rack.discard(letter) }
+
+pub fn set_rack_open(is_open: Bool) { @is_rack_open = is_open }
+
 pub fn start_new_sea() {
   clear_spotlight()
+  (@rack, @is_report_of_this_sea) = (Rack(), false)
   @seed = @seed +% 1
 }
 
@@ -130,5 +148,5 @@ fn publish(latest: Report) {
     core_log.draw(canvas, latest.core)
   }
 
-  @report = latest
+  (@report, @is_report_of_this_sea) = (latest, true)
 }

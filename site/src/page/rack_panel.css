@@ -1,0 +1,17 @@
+.rack-buttons { display: flex; align-items: center; gap: 4px; white-space: nowrap; }
+.rack-buttons button { padding-inline: 8px; }
+.rack-buttons small { margin-left: auto; font-size: 12px; color: var(--muted-foreground); }
+
+.rack { grid-area: 3 / 1 / 4 / 3; display: grid; grid-template: auto minmax(0, 1fr) / minmax(0, 1fr); isolation: isolate; contain: size; border-top: 1px solid var(--line); outline: none; }
+.tools { display: flex; flex-wrap: wrap; align-items: center; gap: 4px 8px; padding: 4px 8px; }
+.close { margin-left: auto; }
+.vacant { margin: 0; padding: 18px; text-align: center; color: var(--muted-foreground); }
+
+/* On a phone, it takes all the room that the sea and the notebook leave. */
+@media (max-width: 860px) and (orientation: portrait) {
+  .rack { height: calc(100dvh - var(--sea-height) - var(--notebook-height)); min-height: 220px; }
+}
+
+@media (max-width: 860px) and (orientation: landscape), (min-width: 861px) and (max-width: 1000px) and (max-height: 480px) {
+  .rack { height: 100dvh; }
+}
