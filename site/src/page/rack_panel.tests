@@ -1,5 +1,6 @@
 import test_tabs { BrowserTab, css, wait }
-import ../app { open_sea }
+import ../app { on_canvas, open_sea }
+import ../sea/sea { Sea }
 
 with test_tabs
 
@@ -70,11 +71,12 @@ test "a full rack outlasts the autopilot, and only a new sea empties it" {
   tab.click("New sea")
   expect tab.has_text(css("dialog"), "the rack is emptied")
   tab.click("Cancel")
-  expect tab.texts(css(".rack")) == before
+  expect tab.texts(css(".rack")) == before and tab.count(css(".marker")) == 6
 
   tab.click("New sea")
   tab.click("Start over")
   wait(300ms)
+  expect tab.count(css(".marker")) == 0
   expect headings(tab).is_empty() and tab.is_enabled("Keep this core")
 }
 
@@ -89,4 +91,24 @@ test "the old sea's core can't be kept in the new sea's rack" {
   expect tab.is_disabled("Keep this core")
   wait(3s)
   expect tab.is_enabled("Keep this core")
+}
+
+test "each kept core has a marker on the floor at its place, which the scale measures" {
+  set_time_limit(12m)
+  (tab, floor) = (open_undrawn_sea(), Sea(1).terrain.floor)
+  keep_at(tab, [160, 120, 215])
+  for button in ["Open the rack", "Close the rack"] {
+    tab.click(button)
+    wait(200ms)
+    expect tab.texts(css(".marker text")) == ["B", "A", "C"]
+    places = tab.bounding_boxes(css(".marker .place"))
+    for index, column in [120, 160, 215] {
+      (x, y) = on_canvas(tab, F64(column), floor[column])
+      place = places[index]
+      expect place.x < x < place.x + place.width and place.y < y < place.y + place.height
+    }
+
+    tick = tab.bounding_box(css(".scale span", text: "8 km"))
+    expect places[1].x < tick.x < places[1].x + places[1].width
+  }
 }

@@ -82,6 +82,8 @@ pub fn thickness(grains: Int) -> Text {
 }
 
 // Each column stands for fifty meters of floor.
+pub const columns_per_kilometer = 20
+
 pub fn distance(x: F64) -> Text { "{(x * 0.05).to_fixed(2)} km" }
 
 pub fn clock(time: F64) -> Text {

@@ -7,7 +7,7 @@ import ../sea/slide { Slide }
 import ../sea/survey { Survey, Touch, hauling_seconds }
 
 // `touch` is what a press would do where the pointer is. `foremost` is the slide that a headline
-// names.
+// names. `floor` is the depth of each column's top.
 pub data Report {
   census: Census,
   touch: Touch,
@@ -17,6 +17,7 @@ pub data Report {
   slides: List<Slide>,
   phase: Phase,
   foremost: SlideNumber,
+  floor: List<F64>,
 }
 
 pub fn Report.new(survey: Survey) -> Report {
@@ -48,5 +49,6 @@ pub fn Report.new(survey: Survey) -> Report {
     slides: survey.sea.slides,
     phase: phase_of(survey.sea),
     foremost: survey.sea.foremost(),
+    floor: survey.sea.terrain.floor,
   }
 }

@@ -3,6 +3,7 @@ import browser
 import vectors { vec2 }
 import ../picture/scene { camera_for }
 import ../sea/units { Point }
+import ./markers { DistanceScale, Markers }
 import ./station
 
 // Where an event is on the canvas, from (0, 0) to (1, 1).
@@ -50,6 +51,10 @@ pub view Stage() {
       on.pointercancel={let_go(event)}
       on.pointerleave={if not is_ignored(event) { @hovered = none }}
     ></canvas>
+    <DistanceScale/>
+    if not station.rack.cores.is_empty() and station.report is some(report) {
+      <Markers rack={station.rack} floor={report.floor}/>
+    }
     if @hovered is some(place) and station.report is some(report) {
       <p
         class="hint"
