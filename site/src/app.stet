@@ -15,7 +15,11 @@ claim never uses Sediment.lift except [Sea.step]
 claim never uses Collapse.of except [Sea.poke]
 
 view Page() {
-  <main class="dark" class.with-rack={station.is_rack_open} on.keydown.escape={station.clear_spotlight()}>
+  <main
+    class="dark"
+    class.with-rack={station.is_rack_open}
+    on.keydown.escape={station.clear_spotlight()}
+  >
     <Stage/>
     if station.report is some(report) { <Notebook report={report}/> }
     <Controls/>

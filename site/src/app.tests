@@ -196,6 +196,19 @@ test "a click on the floor marks it, and pulls up its layers in order" {
   expect tab.is_visible("Bare rock. Nothing has stayed here.")
 }
 
+test "the ruler gives the depth below the core's top" {
+  set_time_limit(12m)
+  tab = open_sea()
+  tube = tab.bounding_box(core_canvas)
+  expect tab.texts(css(".ruler span"))[..3] == ["0 cm", "20 cm", "40 cm"]
+
+  // The core is 2.51 m long, and its tube has room for 3 m.
+  for (text, level) in [("0 cm", 251.0), ("2.00 m", 51.0)] {
+    mark = tab.bounding_box(css(".ruler span", text: text))
+    expect (mark.y + mark.height / 2.0 - tube.y - tube.height * (1.0 - level / 300.0)).abs() < 1.0
+  }
+}
+
 test "choosing a band lights up its slide's bed far from the core, and dims the others" {
   set_time_limit(12m)
   (tab, sea) = (open_sea(), Sea(1))

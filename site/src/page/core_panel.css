@@ -4,8 +4,9 @@ small { font-size: 12px; font-weight: 400; color: var(--muted-foreground); }
 input { width: 100%; min-height: 0; height: 20px; }
 .end-note { margin: 0; font-size: 10px; letter-spacing: 0.1em; text-transform: uppercase; color: var(--muted-foreground); }
 
-.well { position: relative; flex: 1; overflow: clip; }
-.tube { position: absolute; inset: 0; }
+/* The ruler and the labels reach into the panel's margins. */
+.well { position: relative; flex: 1; margin-inline: -16px; overflow: clip; overflow-clip-margin: 5px; }
+.tube { position: absolute; inset: 0 0 0 42px; }
 canvas { position: absolute; width: 118px; height: 100%; }
 .bare { position: absolute; inset: auto 0 0 84px; color: var(--muted-foreground); }
 

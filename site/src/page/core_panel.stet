@@ -1,16 +1,24 @@
 // The core, with a label for each band. It follows its column as the sea changes.
 import browser
+import page
+import ../picture/core_log { capacity }
 import ../picture/strata { Spotlight }
 import ../rules/core { Core }
 import ../rules/sediment { column_count }
 import ./rack_panel { RackButtons }
 import ./reading { Label, distance, labels_for, thickness }
+import ./ruler { Ruler }
 import ./station
 
 pub view CorePanel(core: Core, is_rising: Bool) {
+  var height = 1.0
+
+  task measure { await page.watch_rect(".well", box => @height = max(box?.height else 0.0, 1.0)) }
+
+  length = core.length()
   <section aria-label="Core">
     <h2>
-      "Core from {distance(F64(core.column))} out " <small>"{thickness(core.length())} long"</small>
+      "Core from {distance(F64(core.column))} out " <small>"{thickness(length)} long"</small>
     </h2>
     <input
       type="range"
@@ -31,6 +39,7 @@ pub view CorePanel(core: Core, is_rising: Bool) {
           aria-label="The core's layers"
           on.mount={station.draw_core_on(element)}
         ></canvas>
+        <Ruler length={length} scale={@height / F64(capacity(length))} from={0} to={length}/>
         for place, label in labels_for(core) key core.bands.size - place {
           <BandLabel label={label}/>
         }
