@@ -41,7 +41,8 @@ pub view Controls() {
 action start_over() {
   skip if running
 
-  detail = "The ship's hold is filled again, the rack is emptied, and the beds that you've laid are lost."
+  detail =
+    "The ship's hold is filled again, the rack is emptied, and the beds that you've laid are lost."
   if await dialog.confirm("Start on a new sea?", detail: detail, accept: "Start over") {
     station.start_new_sea()
   }

@@ -2,20 +2,23 @@
 import browser
 import page
 import ../picture/core_log { capacity }
-import ../picture/strata { Spotlight }
 import ../rules/core { Core }
 import ../rules/sediment { column_count }
+import ./band_label { BandLabel }
 import ./rack_panel { RackButtons }
-import ./reading { Label, distance, labels_for, thickness }
+import ./reading { distance, labels_for, thickness }
 import ./ruler { Ruler }
 import ./station
 
 pub view CorePanel(core: Core, is_rising: Bool) {
   var height = 1.0
 
-  task measure { await page.watch_rect(".well", box => @height = max(box?.height else 0.0, 1.0)) }
+  task measure {
+    await page.watch_rect(".well", box => @height = max(box?.height else 0.0, 1.0))
+  }
 
   length = core.length()
+
   <section aria-label="Core">
     <h2>
       "Core from {distance(F64(core.column))} out " <small>"{thickness(length)} long"</small>
@@ -41,29 +44,11 @@ pub view CorePanel(core: Core, is_rising: Bool) {
         ></canvas>
         <Ruler length={length} scale={@height / F64(capacity(length))} from={0} to={length}/>
         for place, label in labels_for(core) key core.bands.size - place {
-          <BandLabel label={label}/>
+          <BandLabel label={label} letter={none} place={place}/>
         }
         if core.bands.is_empty() { <p class="bare">"Bare rock. Nothing has stayed here."</p> }
       </div>
     </div>
     <p class="end-note">"Oldest"</p>
   </section>
-}
-
-view BandLabel(label: Label) {
-  live spotlight = Spotlight { slide: label.slide }
-
-  <button
-    class="band plain"
-    class.dimmed={station.spotlight is some(lit) and lit != @spotlight}
-    aria-label="{label.title}: {label.detail}"
-    aria-pressed={station.pinned == @spotlight}
-    style.bottom="{label.bottom}%"
-    style.height="{label.height}%"
-    on.pointerenter={station.preview(@spotlight)}
-    on.pointerleave={station.preview(none)}
-    on.click={station.toggle_pin(@spotlight)}
-  >
-    <span><strong>{label.title}</strong>" "<small>{label.detail}</small></span>
-  </button>
 }

@@ -10,15 +10,19 @@ import ./station
 
 pub view Notebook(report: Report) {
   <div class="notebook">
-    if station.spotlight is some(spotlight) {
-      if report.slides.first_where(slide => slide.number == spotlight.slide) is some(slide) {
+    if station.choice is some(choice) {
+      if report.slides.first_where(slide => slide.number == choice.slide) is some(slide) {
         <h2>"Slide {slide.number}"</h2>
         <p>{story(slide)}</p>
       } else {
         <h2>"Poured from the ship"</h2>
         <p>"These grains weren't laid by any slide."</p>
       }
-      <p>"In this core: {remains(report.core, spotlight.slide)}."</p>
+      if choice.letter is some(letter) and station.rack.find(letter) is some(kept) {
+        <p>"In core {letter.title}: {remains(kept.core, choice.slide)}."</p>
+      } else {
+        <p>"In this core: {remains(report.core, choice.slide)}."</p>
+      }
     } else {
       <h2 aria-live="polite">{headline(report.phase, report.foremost)}</h2>
       <p>{commentary(report.phase)}</p>

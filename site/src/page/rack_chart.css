@@ -1,8 +1,16 @@
 .chart { overflow: auto; outline-offset: -2px; }
 
-.headings { position: sticky; top: 0; z-index: 3; display: flex; width: max-content; min-width: 100%; height: 38px; padding-left: 48px; border-bottom: 1px solid var(--line); background: var(--panel); }
-header { display: grid; grid-template-columns: auto auto; place-content: center start; align-items: center; column-gap: 8px; width: 288px; white-space: nowrap; }
-header:last-child { width: 224px; }
+.headings { position: sticky; top: 0; z-index: 3; min-width: 100%; border-bottom: 1px solid var(--line); background: var(--panel); }
+header { position: absolute; inset-block: 0; display: grid; grid-template-columns: auto auto; place-content: center start; align-items: center; column-gap: 8px; white-space: nowrap; }
 h3 { margin: 0; font-size: 14px; line-height: 1.2; }
 header small { grid-row: 2; font-size: 12px; line-height: 1.2; color: var(--muted-foreground); }
 header button { grid-area: 1 / 2 / 3; }
+
+.cores { position: relative; overflow: clip; }
+.kept-core { --picture-width: 74px; position: absolute; }
+canvas { position: absolute; width: var(--picture-width); }
+.tube { position: absolute; inset: auto 0 0; }
+.bare { position: absolute; top: 100%; margin: 7px 0 0; font-size: 12px; white-space: nowrap; color: var(--muted-foreground); }
+
+/* The rock that a core stands on. */
+.kept-core::after { content: ""; position: absolute; top: 100%; width: calc(var(--picture-width) * 68 / 118); height: 4px; background: #39415a; }

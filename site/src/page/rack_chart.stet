@@ -1,19 +1,48 @@
 // The kept cores, side by side.
+import browser
+import graphics
 import icons { Icon }
+import ../picture/core_log { capacity }
 import ../rules/rack { Kept, Rack }
-import ./reading { clock, distance, thickness }
+import ./band_label { BandLabel }
+import ./rack_layout { Layout, core_width, left_of }
+import ./reading { clock, distance, labels_for, thickness }
+import ./ruler { Ruler }
 import ./station
 
+const headings_height = 38.0
+
 pub view RackChart(rack: Rack) {
-  <div id="rack-chart" class="chart" role="group" aria-label="Kept cores" tabindex="0">
-    <div class="headings">
-      for kept in rack.cores { <Heading kept={kept}/> }
+  var room = 0.0
+  live layout = Layout(rack, @room)
+
+  fn measure(chart: HTMLElement) {
+    ResizeObserver(_ => @room = F64(chart.client_height) - headings_height).observe(chart)
+  }
+
+  width = left_of(rack.cores.size - 1) + core_width
+
+  <div
+    id="rack-chart"
+    class="chart"
+    role="group"
+    aria-label="Kept cores"
+    tabindex="0"
+    on.mount={measure(element)}
+  >
+    <div class="headings" style.width="{width}px" style.height="{headings_height}px">
+      for place, kept in rack.cores { <Heading kept={kept} left={left_of(place)}/> }
+    </div>
+    <div class="cores" style.width="{width}px" style.height="{@layout.height().floor()}px">
+      for place, kept in rack.cores {
+        <KeptCore kept={kept} place={place} layout={@layout}/>
+      }
     </div>
   </div>
 }
 
-view Heading(kept: Kept) {
-  <header>
+view Heading(kept: Kept, left: F64) {
+  <header style.left="{left}px">
     <h3>"Core {kept.letter.title}, {distance(F64(kept.core.column))} out"</h3>
     <small>"Kept at {clock(kept.time)} · {thickness(kept.core.length())} long"</small>
     <button
@@ -24,4 +53,46 @@ view Heading(kept: Kept) {
       <Icon name={icons.trash}/>
     </button>
   </header>
+}
+
+view KeptCore(kept: Kept, place: Int, layout: Layout) {
+  var picture: HTMLCanvasElement? = none
+  live length = kept.core.length()
+  live labels = labels_for(kept.core)
+
+  // Like today's core, it's drawn with each report, so it comes back after the GPU has been lost.
+  task paint {
+    run while station.has_gpu == true and @length > 0
+    restart on @picture, layout, station.report_count
+
+    await next_draw()
+    canvas = @picture else return
+    graphics.resize_to_display(canvas)
+    core_log.draw_part(canvas, kept.core, 0, @length, F32(layout.scale))
+  }
+
+  <div
+    class="kept-core core-{kept.letter.name}"
+    role="group"
+    aria-label="Core {kept.letter.title}"
+    style.left="{left_of(place)}px"
+    style.top="{layout.y_of(0)}px"
+    style.width="{core_width}px"
+    style.height="{F64(@length) * layout.scale}px"
+  >
+    <canvas
+      role="img"
+      aria-label="The core's layers"
+      style.height="{F64(@length) * layout.scale}px"
+      on.mount={@picture = element}
+    ></canvas>
+    // Labels and marks are placed as shares of a tube, which a short core doesn't fill.
+    <div class="tube" style.height="{F64(capacity(@length)) * layout.scale}px">
+      <Ruler length={@length} scale={layout.scale} from={0} to={@length}/>
+      for index, label in @labels key index {
+        <BandLabel label={label} letter={kept.letter} place={index}/>
+      }
+    </div>
+    if @length == 0 { <p class="bare">"Bare rock. Nothing has stayed here."</p> }
+  </div>
 }

@@ -1,6 +1,8 @@
 import test_tabs { BrowserTab, css, wait }
-import ../app { on_canvas, open_sea }
+import ../app { color_at, grain_of, is_within, middle_of, on_canvas, open_sea, run_for }
+import ../rules/grains { Grain }
 import ../sea/sea { Sea }
+import ../sea/units { grain_height }
 
 with test_tabs
 
@@ -111,4 +113,64 @@ test "each kept core has a marker on the floor at its place, which the scale mea
     tick = tab.bounding_box(css(".scale span", text: "8 km"))
     expect places[1].x < tick.x < places[1].x + places[1].width
   }
+}
+
+fn band(letter: Str, title: Str) -> Text {
+  css(".core-{letter} " + `.band[aria-label^="` + title + `:"]`)
+}
+
+fn last_line(tab: BrowserTab) -> Text { tab.texts(css(".notebook p"))[1] }
+
+fn is_near(a: F64, b: F64) -> Bool { (a - b).abs() < 1.0 }
+
+test "kept cores are drawn to one scale with their tops level, even after the GPU has been lost" {
+  set_time_limit(12m)
+  (tab, sea) = (open_rack_of([160, 120, 215]), Sea(1))
+  tab.lose_gpu(missing_for: 1s)
+  run_for(tab, 3s)
+  (chart, tubes) = (tab.bounding_box(css(".chart")), tab.bounding_boxes(css(".kept-core canvas")))
+  scale = tubes[0].height / 306.0
+  expect tubes[0].height > chart.height * 0.6 and is_within(tubes[0], chart)
+  expect tubes.all(tube => tube.y == tubes[0].y)
+  expect is_near(tubes[1].height, 251.0 * scale) and is_near(tubes[2].height, 128.0 * scale)
+
+  mark = tab.bounding_box(css(".core-a .ruler span", text: "2.00 m"))
+  expect is_near(mark.y + mark.height / 2.0, tubes[1].y + 200.0 * scale)
+  for slide in 1..=3 {
+    label = tab.bounding_box(band("a", "Slide {slide}"))
+    for grain in [Grain.sand, Grain.mud] {
+      down = (251.0 - middle_of(sea, 160, slide, grain)) * scale
+      expect label.y < tubes[1].y + down < label.y + label.height
+      expect [12.0, 16.0, 20.0].any(
+        across => grain_of(tab.color_at(css(".core-a canvas"), across, down)) == grain
+      )
+    }
+  }
+}
+
+test "a kept band lights its slide in the sea and in every core, and the story ends with its core" {
+  set_time_limit(12m)
+  (tab, sea) = (open_rack_of([120, 215, 160]), Sea(1))
+  tab.hover(band("a", "Slide 3"))
+  expect last_line(tab) == "In core A: 96 cm, gravel up to mud."
+  tab.press_in(band("b", "Slide 2"), "enter")
+  tab.hover("Play")
+  run_for(tab, 500ms)
+  expect tab.texts(css(".notebook h2")) == ["Slide 2"]
+  expect last_line(tab).starts_with("In core B: 49 cm, ")
+  expect tab.texts(css(".band:not(.dimmed) strong")) == List.filled(4, Text("Slide 2"))
+  sand_depths =
+    [1, 2].map(slide => sea.terrain.bedrock[170] - middle_of(sea, 170, slide, :sand) * grain_height)
+  expect sand_depths.map(y => grain_of(color_at(tab, 170.0, y))) == [none, some(Grain.sand)]
+
+  // The same slide in another core takes the story there, and discarding that core lets go.
+  tab.set_gpu_drawing(false)
+  tab.click(css("aside .band:nth-of-type(2)"))
+  expect last_line(tab) == "In this core: 96 cm, gravel up to mud."
+  tab.click(band("a", "Slide 2"))
+  tab.click("Discard core B")
+  expect last_line(tab) == "In core A: 1.13 m, gravel up to mud."
+  tab.click("Discard core A")
+  keep_at(tab, [100])
+  expect tab.texts(css(".notebook h2")) == ["The shelf is loaded"]
 }

@@ -8,7 +8,7 @@ import ../picture/painter { Painter }
 import ../picture/strata { Spotlight }
 import ../rules/grains { Grain, Tally }
 import ../rules/rack { Letter, Rack }
-import ../rules/sediment { Column }
+import ../rules/sediment { Column, SlideNumber }
 import ../sea/survey { Command, Survey }
 import ./report { Report }
 
@@ -19,6 +19,9 @@ pub table Pace | label: Str | rate: F64 {
   fast         | "Fast"     | 3.0
 }
 
+// The slide of a band that's pointed at or chosen, and its core's letter, or none for today's core.
+pub data Choice { slide: SlideNumber?, letter: Letter? }
+
 // A slow machine runs the sea slowly, and a hidden tab doesn't try to catch up.
 const longest_frame_seconds = 0.1
 const report_every_ms = 90.0
@@ -28,10 +31,11 @@ pub var pace = Pace.normal
 pub var mix = Tally { gravel: 3, sand: 6, mud: 6 }
 pub var is_on_autopilot = true
 pub var report: Report? = none
+pub var report_count = 0
 pub var rack = Rack()
 pub var is_rack_open = false
-pub var pinned: Spotlight? = none
-var previewed: Spotlight? = none
+pub var pinned: Choice? = none
+var previewed: Choice? = none
 var screen: HTMLCanvasElement? = none
 var core_screen: HTMLCanvasElement? = none
 var commands = List<Command>()
@@ -46,11 +50,12 @@ pub live can_keep = @is_report_of_this_sea and @rack.free_letter() is not none
 pub var core_site: Column = 0
 
 // Pointing at a band lights up its slide for a moment, and clicking it keeps the light on.
-pub live spotlight = if @previewed is none { @pinned } else { @previewed }
+pub live choice = if @previewed is none { @pinned } else { @previewed }
+pub live spotlight = @choice.map(chosen => Spotlight { slide: chosen.slide })
 
-pub fn preview(chosen: Spotlight?) { @previewed = chosen }
+pub fn preview(chosen: Choice?) { @previewed = chosen }
 
-pub fn toggle_pin(chosen: Spotlight) {
+pub fn toggle_pin(chosen: Choice) {
   (@pinned, @previewed) = (if @pinned == chosen { none } else { some(chosen) }, none)
 }
 
@@ -74,9 +79,14 @@ pub fn keep_core() {
   }
 }
 
-pub fn discard(letter: Letter) { @rack.discard(letter) }
+pub fn discard(letter: Letter) {
+  @rack.discard(letter)
+  if @pinned is some(chosen) and chosen.letter == letter { @pinned = none }
+  if @previewed is some(chosen) and chosen.letter == letter { @previewed = none }
+}
 
-pub fn set_rack_open(is_open: Bool) { @is_rack_open = is_open }
+// A band that goes from under the pointer never hears it leave.
+pub fn set_rack_open(is_open: Bool) { (@is_rack_open, @previewed) = (is_open, none) }
 
 pub fn start_new_sea() {
   clear_spotlight()
@@ -149,4 +159,5 @@ fn publish(latest: Report) {
   }
 
   (@report, @is_report_of_this_sea) = (latest, true)
+  @report_count += 1
 }
