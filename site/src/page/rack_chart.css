@@ -1,4 +1,6 @@
-.chart { overflow: auto; outline-offset: -2px; }
+.frame { position: relative; }
+.frame > :global(:first-child) { z-index: 1; }
+.chart { position: absolute; inset: 0; isolation: isolate; overflow: auto; overflow-anchor: none; outline-offset: -2px; }
 
 .headings { position: sticky; top: 0; z-index: 3; min-width: 100%; border-bottom: 1px solid var(--line); background: var(--panel); }
 header { position: absolute; inset-block: 0; display: grid; grid-template-columns: auto auto; place-content: center start; align-items: center; column-gap: 8px; white-space: nowrap; }

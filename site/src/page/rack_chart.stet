@@ -1,5 +1,6 @@
 // The kept cores, side by side.
 import browser
+import extra/zoomable/buttons
 import graphics
 import icons { Icon }
 import ../picture/core_log { capacity }
@@ -13,30 +14,59 @@ import ./station
 const headings_height = 38.0
 
 pub view RackChart(rack: Rack) {
+  var chart: HTMLElement? = none
   var room = 0.0
-  live layout = Layout(rack, @room)
+  var scrolled = 0.0
+  var wanted_scale = 0.0
+  live layout = Layout(rack, @room, @wanted_scale)
 
-  fn measure(chart: HTMLElement) {
-    ResizeObserver(_ => @room = F64(chart.client_height) - headings_height).observe(chart)
+  fn measure(box: HTMLElement) {
+    @chart = box
+    ResizeObserver(_ => @room = F64(box.client_height) - headings_height).observe(box)
+  }
+
+  // The chart has to reach its new height before it can be scrolled there.
+  action scroll_to(top: F64) {
+    restart if running
+
+    @scrolled = top
+    await next_draw()
+    box = @chart else return
+    box.scroll_top = top
+    @scrolled = box.scroll_top
+  }
+
+  fn zoom(factor: F64) {
+    zoomed = Layout(rack, @room, @layout.scale * factor)
+    top = @layout.scroll_for(zoomed, @scrolled)
+    @wanted_scale = if zoomed.can_zoom_out { zoomed.scale } else { 0.0 }
+    scroll_to(top)
   }
 
   width = left_of(rack.cores.size - 1) + core_width
-
-  <div
-    id="rack-chart"
-    class="chart"
-    role="group"
-    aria-label="Kept cores"
-    tabindex="0"
-    on.mount={measure(element)}
-  >
-    <div class="headings" style.width="{width}px" style.height="{headings_height}px">
-      for place, kept in rack.cores { <Heading kept={kept} left={left_of(place)}/> }
-    </div>
-    <div class="cores" style.width="{width}px" style.height="{@layout.height().floor()}px">
-      for place, kept in rack.cores {
-        <KeptCore kept={kept} place={place} layout={@layout}/>
-      }
+  <div class="frame">
+    <buttons.Buttons
+      can_zoom_in={@layout.can_zoom_in()}
+      can_zoom_out={@layout.can_zoom_out}
+      on.zoom={zoom(value)}
+    />
+    <div
+      class="chart"
+      role="group"
+      aria-label="Kept cores"
+      tabindex="0"
+      on.mount={measure(element)}
+      on.scroll={@scrolled = event.top}
+    >
+      <div class="headings" style.width="{width}px" style.height="{headings_height}px">
+        for place, kept in rack.cores { <Heading kept={kept} left={left_of(place)}/> }
+      </div>
+      <div class="cores" style.width="{width}px" style.height="{@layout.height().floor()}px">
+        for place, kept in rack.cores {
+          (from, to) = @layout.depths_near(@scrolled, kept.core.length())
+          <KeptCore kept={kept} place={place} layout={@layout} from={from} to={to}/>
+        }
+      </div>
     </div>
   </div>
 }
@@ -55,20 +85,21 @@ view Heading(kept: Kept, left: F64) {
   </header>
 }
 
-view KeptCore(kept: Kept, place: Int, layout: Layout) {
+// Its picture and its ruler cover just the depths `from` to `to`.
+view KeptCore(kept: Kept, place: Int, layout: Layout, from: Int, to: Int) {
   var picture: HTMLCanvasElement? = none
   live length = kept.core.length()
   live labels = labels_for(kept.core)
 
   // Like today's core, it's drawn with each report, so it comes back after the GPU has been lost.
   task paint {
-    run while station.has_gpu == true and @length > 0
-    restart on @picture, layout, station.report_count
+    run while station.has_gpu == true and from < to
+    restart on @picture, layout, from, to, station.report_count
 
     await next_draw()
     canvas = @picture else return
     graphics.resize_to_display(canvas)
-    core_log.draw_part(canvas, kept.core, 0, @length, F32(layout.scale))
+    core_log.draw_part(canvas, kept.core, @length - to, @length - from, F32(layout.scale))
   }
 
   <div
@@ -83,12 +114,13 @@ view KeptCore(kept: Kept, place: Int, layout: Layout) {
     <canvas
       role="img"
       aria-label="The core's layers"
-      style.height="{F64(@length) * layout.scale}px"
+      style.top="{F64(from) * layout.scale}px"
+      style.height="{F64(to - from) * layout.scale}px"
       on.mount={@picture = element}
     ></canvas>
     // Labels and marks are placed as shares of a tube, which a short core doesn't fill.
     <div class="tube" style.height="{F64(capacity(@length)) * layout.scale}px">
-      <Ruler length={@length} scale={layout.scale} from={0} to={@length}/>
+      <Ruler length={@length} scale={layout.scale} from={from} to={to}/>
       for index, label in @labels key index {
         <BandLabel label={label} letter={kept.letter} place={index}/>
       }

@@ -12,18 +12,43 @@ const margin_below = 44.0
 // At this many pixels to a centimeter, the thinnest band has room for its whole label.
 const closest_scale = 32.0
 
-// `scale` is the height of one grain, and `span` is how many the chart has room for.
-pub data Layout { scale: F64, span: Int }
+// `scale` is the height of one grain, and `span` is how many the chart has room for. `room` is how
+// much of the chart's height shows at once.
+pub data Layout { scale: F64, span: Int, room: F64, can_zoom_out: Bool }
 
-// The cores just fit in `room` pixels, unless they're very short.
-pub fn Layout.new(rack: Rack, room: F64) -> Layout {
+// It's at the scale that's `wanted`, but no smaller than it takes for the cores to fit.
+pub fn Layout.new(rack: Rack, room: F64, wanted: F64) -> Layout {
   span = rack.cores.map(kept => kept.core.length()).max() else 0
   fit = max(room - margin_above - margin_below, 1.0) / F64(max(span, 1))
-  Layout { scale: min(fit, closest_scale), span }
+  scale = min(max(wanted, fit), closest_scale)
+  Layout { scale, span, room, can_zoom_out: scale > fit }
 }
+
+pub fn Layout.can_zoom_in(self) -> Bool { @scale < closest_scale }
 
 pub fn left_of(place: Int) -> F64 { ruler_width + F64(place) * pitch }
 
 pub fn Layout.height(self) -> F64 { @y_of(@span) + margin_below }
 
 pub fn Layout.y_of(self, depth: Int) -> F64 { margin_above + F64(depth) * @scale }
+
+fn Layout.depth_at(self, y: F64) -> F64 { (y - margin_above) / @scale }
+
+// Where to scroll to in the `zoomed` layout, so that what's in the middle of the view stays there.
+// A chart that's at its top stays at its top.
+pub fn Layout.scroll_for(self, zoomed: Layout, scrolled: F64) -> F64 {
+  if scrolled <= 0.0 { return 0.0 }
+  middle = @room / 2.0
+  margin_above + @depth_at(scrolled + middle) * zoomed.scale - middle
+}
+
+// A zoomed core is far taller than a canvas can be, so only the depths that are in view, or within
+// a screen of it, are drawn. They change by a screen at a time.
+pub fn Layout.depths_near(self, scrolled: F64, length: Int) -> (Int, Int) {
+  screen = max(@room, 1.0)
+  y = (scrolled / screen).floor() * screen
+  (
+    @depth_at(y - screen).floor().to_int_clamped(0, length),
+    @depth_at(y + 3.0 * screen).ceil().to_int_clamped(0, length),
+  )
+}

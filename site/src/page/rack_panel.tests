@@ -174,3 +174,51 @@ test "a kept band lights its slide in the sea and in every core, and the story e
   keep_at(tab, [100])
   expect tab.texts(css(".notebook h2")) == ["The shelf is loaded"]
 }
+
+fn bands_of(tab: BrowserTab, letter: Str) -> List<Text> {
+  List.filled_by(
+    tab.count(css(".core-{letter} .band")),
+    place => tab.name_of(css(".core-{letter} .band:nth-of-type({place + 1})")),
+  )
+}
+
+fn zoom_all_the_way(tab: BrowserTab) {
+  while tab.attribute("Zoom in", "aria-disabled") != "true" and tab.is_enabled("Zoom in") {
+    tab.press_in("Zoom in", "enter")
+  }
+}
+
+test "zooming in lets a band of 1 cm be read and chosen, and scrolling draws the rest" {
+  set_time_limit(12m)
+  (tab, thin) = (open_rack_of([0, 34, 60]), band("c", "Slide 3"))
+  expect bands_of(tab, "a").is_empty() and tab.has_text(css(".core-a"), "Bare rock.")
+  expect bands_of(tab, "b")[0].starts_with("Poured: 4.71 m") and bands_of(tab, "b").size == 1
+  expect bands_of(tab, "c") == ["Slide 3: 1 cm, mud"]
+  expect tab.texts(css(".core-c .band span")).all(text => text.is_empty())
+
+  zoom_all_the_way(tab)
+  expect tab.texts(thin) == ["Slide 3 1 cm, mud"]
+  expect is_within(tab.bounding_box(css(".core-c .band span")), tab.bounding_box(thin))
+  tab.click(thin)
+  expect last_line(tab) == "In core C: 1 cm, mud."
+  tab.press("escape")
+  tab.press_in("Discard core C", "tab")
+  tab.press("tab")
+  tab.press("enter")
+  expect last_line(tab) == "In core C: 1 cm, mud."
+
+  // The heap has mud at its top and gravel at its base, and its label stays in view.
+  for (distance, grain) in [(-20_000.0, Grain.mud), (20_000.0, Grain.gravel)] {
+    tab.scroll_by(css(".chart"), 0.0, distance)
+    run_for(tab, 500ms)
+    tab.set_gpu_drawing(false)
+    (chart, picture) = (tab.bounding_box(css(".chart")), tab.bounding_box(css(".core-b canvas")))
+    down = chart.y + chart.height / 2.0 - picture.y
+    expect [12.0, 16.0, 20.0].any(
+      across => grain_of(tab.color_at(css(".core-b canvas"), across, down)) == grain
+    )
+    expect is_within(tab.bounding_box(css(".core-b .band span")), chart)
+  }
+
+  expect tab.texts(css(".core-b .ruler span")).last() == "4.71 m"
+}
