@@ -1,16 +1,11 @@
 // A core, put into words.
 import ../picture/core_log { capacity }
-import ../rules/core { Band, Core }
+import ../rules/core { Band, Core, level_of }
 import ../rules/grains { Grain }
 import ../rules/sediment { Deposit, SlideNumber }
 
 // `bottom` and `height` are percentages of the tube.
 pub data Label { slide: SlideNumber?, title: Text, detail: Text, bottom: F64, height: F64 }
-
-// How many grains lie under a band.
-spec fn level_of(bands: [Band], index: Int) -> Int {
-  bands[..index].sum(band => band.deposits.size)
-}
 
 spec fn is_label_for(label: Label, core: Core, index: Int) -> Bool {
   band = core.bands[index]

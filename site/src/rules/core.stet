@@ -16,6 +16,11 @@ pub type Core { pub readonly column: Column, pub readonly bands: List<Band> }
 
 pub spec fn deposits_in(bands: [Band]) -> [Deposit] { bands.flat_map(band => band.deposits) }
 
+// How many grains lie under a band.
+pub spec fn level_of(bands: [Band], index: Int) -> Int {
+  bands[..index].sum(band => band.deposits.size)
+}
+
 pub fn Core.new(sediment: Sediment, column: Column) -> Core {
   // It has just the grains that survive in the column, in the order that they landed.
   claim result.column == column
@@ -42,6 +47,12 @@ pub fn Core.length(self) -> Int {
   claim result == deposits_in(@bands).size
 
   @bands.sum(band => band.deposits.size)
+}
+
+pub fn Core.has(self, slide: SlideNumber?) -> Bool {
+  claim result == any band in @bands { band.slide == slide }
+
+  @bands.any(band => band.slide == slide)
 }
 
 // The size of each grain, from the bottom up.

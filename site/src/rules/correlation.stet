@@ -1,0 +1,132 @@
+// How the beds of neighboring cores are tied together.
+import ./core { Band, Core, level_of }
+import ./rack { Kept }
+import ./sediment { SlideNumber }
+
+// A slide's main band in a core. `index` is its place among the core's bands, and `base` and `top`
+// are in grains above the bedrock.
+pub data Bed { key slide: SlideNumber, index: Int, base: Int, top: Int }
+
+fn Bed.thickness(self) -> Int { @top - @base }
+
+// A slide's main band is its thickest, and the lowest of equals.
+spec fn is_main(bands: [Band], index: Int) -> Bool {
+  size = bands[index].deposits.size
+  bands[index].slide is not none and every place, other in bands {
+    other.slide != bands[index].slide
+      or other.deposits.size < size
+      or (other.deposits.size == size and place >= index)
+  }
+}
+
+spec fn is_bed_of(core: Core, bed: Bed) -> Bool {
+  0 <= bed.index < core.bands.size
+    and is_main(core.bands, bed.index)
+    and core.bands[bed.index].slide == bed.slide
+    and bed.base == level_of(core.bands, bed.index)
+    and bed.top == bed.base + core.bands[bed.index].deposits.size
+}
+
+// They're listed from the bottom up.
+pub fn main_beds(core: Core) -> List<Bed> {
+  claim every bed in result { is_bed_of(core, bed) }
+  claim every index in 0..core.bands.size {
+    not is_main(core.bands, index) or result.any(bed => bed.index == index)
+  }
+
+  claim every upper in 0..result.size {
+    every lower in 0..upper { result[lower].top <= result[upper].base }
+  }
+
+  var beds = List<Bed>(), base = 0
+  for index, band in core.bands {
+    size = band.deposits.size
+    if band.slide is some(slide)
+        and not core.bands[..index].any(
+          lower => lower.slide == slide and lower.deposits.size >= size
+        )
+        and not core.bands[index..].any(
+          upper => upper.slide == slide and upper.deposits.size > size
+        ) {
+      beds.push(Bed { slide, index, base, top: base + size })
+    }
+
+    base += size
+  }
+
+  beds
+}
+
+pub data Tie { left: Bed, right: Bed }
+
+fn Tie.thinner_end(self) -> Int { min(@left.thickness(), @right.thickness()) }
+
+fn Tie.lies_under(self, other: Tie) -> Bool {
+  @left.top <= other.left.base and @right.top <= other.right.base
+}
+
+fn Tie.crosses(self, other: Tie) -> Bool { not @lies_under(other) and not other.lies_under(self) }
+
+spec fn Tie.outranks(self, other: Tie) -> Bool {
+  @thinner_end() > other.thinner_end()
+    or (@thinner_end() == other.thinner_end() and @left.slide >= other.left.slide)
+}
+
+pub fn ties_between(left: Core, right: Core) -> List<Tie> {
+  // A tie joins the main bands of one slide.
+  claim every tie in result {
+    is_bed_of(left, tie.left) and is_bed_of(right, tie.right) and tie.left.slide == tie.right.slide
+  }
+
+  // Of any two ties, one is wholly under the other at both ends.
+  claim every later in 0..result.size {
+    every earlier in 0..later {
+      (a, b) = (result[earlier], result[later])
+      (a.left.top <= b.left.base and a.right.top <= b.right.base)
+        or (b.left.top <= a.left.base and b.right.top <= a.right.base)
+    }
+  }
+
+  // A possible tie is only left out for crossing one that was taken ahead of it.
+  claim every tie in possible_ties(left, right) {
+    result.has(tie) or result.any(taken => taken.outranks(tie) and taken.crosses(tie))
+  }
+
+  ranked = possible_ties(left, right).sorted_by(tie => (-tie.thinner_end(), -tie.left.slide))
+  var ties = List<Tie>()
+  for tie in ranked {
+    if not ties.any(taken => taken.crosses(tie)) { ties.push(tie) }
+  }
+
+  ties
+}
+
+fn possible_ties(left: Core, right: Core) -> List<Tie> {
+  claim every tie in result {
+    is_bed_of(left, tie.left) and is_bed_of(right, tie.right) and tie.left.slide == tie.right.slide
+  }
+
+  claim every bed in main_beds(left) {
+    main_beds(right).all(other => other.slide != bed.slide) or result.any(tie => tie.left == bed)
+  }
+
+  others = main_beds(right)
+  var ties = List<Tie>()
+  for bed in main_beds(left) {
+    if others.first_where(other => other.slide == bed.slide) is some(other) {
+      ties.push(Tie { left: bed, right: other })
+    }
+  }
+
+  ties
+}
+
+// The beds that end short of a neighbor. One that was kept too early can't say where a bed ends.
+pub fn tapering(core: Core, neighbor: Kept) -> List<Bed> {
+  claim result == main_beds(core).filter(bed => {
+    bed.slide <= neighbor.slide_count and neighbor.core.bands.all(band => band.slide != bed.slide)
+  })
+
+  main_beds(core)
+    .filter(bed => not neighbor.core.has(bed.slide) and not neighbor.predates(bed.slide))
+}

@@ -1,0 +1,71 @@
+import ./rack { made_up }
+
+fn tied(left: Core, right: Core) -> List<Int> {
+  ties_between(left, right).map(tie => tie.left.slide).sorted()
+}
+
+fn first_mingled() -> Core { made_up([(4, 30), (5, 20), (4, 2), (6, 10)]) }
+
+fn second_mingled(late: Int) -> Core { made_up([(4, 3), (5, 25), (4, late), (6, 8)]) }
+
+test "of two ties that cross, the one with the thicker thin end is taken, or else the newer" {
+  (late, slides) = each((12, [5, 6]), (20, [5, 6]), (21, [4, 6]))
+  expect tied(first_mingled(), second_mingled(late)) == slides
+  expect tied(second_mingled(late), first_mingled()) == slides
+}
+
+test "a main band is its slide's thickest, and the lowest of equals" {
+  beds = main_beds(made_up([(4, 3), (0, 9), (4, 5), (5, 1), (4, 5)]))
+  expect beds.map(bed => (bed.slide, bed.base, bed.top)) == [(4, 12, 17), (5, 17, 18)]
+}
+
+test "poured bands are never tied, and never taper" {
+  heap = made_up([(0, 40)])
+  expect tied(heap, heap).is_empty()
+  expect tapering(heap, Kept { letter: :a, core: made_up([]), time: 0.0, slide_count: 3 })
+    .is_empty()
+}
+
+test "a bed tapers toward a neighbor that has none of it, unless that was kept too early" {
+  core = made_up([(1, 5), (2, 5), (3, 5), (4, 5)])
+  neighbor = Kept { letter: :a, core: made_up([(2, 1)]), time: 0.0, slide_count: 3 }
+  expect tapering(core, neighbor).map(bed => bed.slide) == [1, 3]
+}
+
+test "a slide whose tie is left out doesn't taper" {
+  neighbor = Kept { letter: :a, core: second_mingled(12), time: 0.0, slide_count: 6 }
+  expect tapering(first_mingled(), neighbor).is_empty()
+}
+
+// Few slides and few thicknesses make for many crossings and many equals.
+type Layer { slide: Int, thickness: Int } where 0 <= slide <= 5 and 1 <= thickness <= 4
+
+fn core_of(layers: [Layer]) -> Core { made_up(layers.map(layer => (layer.slide, layer.thickness))) }
+
+// The place and the thickness of a slide's main band.
+fn model_main(core: Core, slide: Int) -> (Int, Int)? {
+  var best: (Int, Int)? = none
+  for place, band in core.bands {
+    if band.slide == slide and band.deposits.size > (best?.1 else 0) {
+      best = (place, band.deposits.size)
+    }
+  }
+
+  best
+}
+
+test "ties match a slow model of the rule" (first: List<Layer>, second: List<Layer>) {
+  (left, right) = (core_of(first), core_of(second))
+  var taken = List<(Int, Int)>()
+  for thinner in reverse 1..=left.length() {
+    for slide in reverse 1..=5 {
+      (from, from_size) = model_main(left, slide) else continue
+      (to, to_size) = model_main(right, slide) else continue
+      if min(from_size, to_size) == thinner and taken.all(((a, b)) => (a < from) == (b < to)) {
+        taken.push((from, to))
+      }
+    }
+  }
+
+  expect ties_between(left, right).map(tie => (tie.left.index, tie.right.index)) == taken
+}
