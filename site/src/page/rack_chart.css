@@ -9,6 +9,7 @@ header small { grid-row: 2; font-size: 12px; line-height: 1.2; color: var(--mute
 header button { grid-area: 1 / 2 / 3; }
 
 .cores { position: relative; overflow: clip; }
+.level { position: absolute; inset-inline: 48px 0; border-top: 1px dashed white; pointer-events: none; }
 .kept-core { --picture-width: 74px; position: absolute; }
 canvas { position: absolute; width: var(--picture-width); }
 .tube { position: absolute; inset: auto 0 0; }

@@ -4,7 +4,9 @@ import extra/zoomable/buttons
 import graphics
 import icons { Icon }
 import ../picture/core_log { capacity }
+import ../rules/correlation { depth_of_level }
 import ../rules/rack { Kept, Rack }
+import ../rules/sediment { SlideNumber }
 import ./band_label { BandLabel }
 import ./rack_layout { Layout, core_width, left_of }
 import ./reading { clock, distance, labels_for, thickness }
@@ -36,6 +38,12 @@ pub view RackChart(rack: Rack) {
     @scrolled = box.scroll_top
   }
 
+  task show_level {
+    restart on rack.datum
+
+    scroll_to(if @layout.level is some(level) { @layout.y_of(level) - @room / 2.0 } else { 0.0 })
+  }
+
   fn zoom(factor: F64) {
     zoomed = Layout(rack, @room, @layout.scale * factor)
     top = @layout.scroll_for(zoomed, @scrolled)
@@ -59,22 +67,30 @@ pub view RackChart(rack: Rack) {
       on.scroll={@scrolled = event.top}
     >
       <div class="headings" style.width="{width}px" style.height="{headings_height}px">
-        for place, kept in rack.cores { <Heading kept={kept} left={left_of(place)}/> }
+        for place, kept in rack.cores { <Heading kept={kept} left={left_of(place)} datum={rack.datum}/> }
       </div>
       <div class="cores" style.width="{width}px" style.height="{@layout.height().floor()}px">
         for place, kept in rack.cores {
-          (from, to) = @layout.depths_near(@scrolled, kept.core.length())
+          (from, to) = @layout.depths_near(@scrolled, place, kept.core.length())
           <KeptCore kept={kept} place={place} layout={@layout} from={from} to={to}/>
         }
+        if @layout.level is some(level) { <div class="level" style.top="{@layout.y_of(level)}px"></div> }
       </div>
     </div>
   </div>
 }
 
-view Heading(kept: Kept, left: F64) {
+view Heading(kept: Kept, left: F64, datum: SlideNumber?) {
   <header style.left="{left}px">
     <h3>"Core {kept.letter.title}, {distance(F64(kept.core.column))} out"</h3>
-    <small>"Kept at {clock(kept.time)} · {thickness(kept.core.length())} long"</small>
+    <small>
+      "Kept at {clock(kept.time)} · "
+      if datum is none {
+        "{thickness(kept.core.length())} long"
+      } else {
+        "level {thickness(depth_of_level(kept.core, datum))} down"
+      }
+    </small>
     <button
       class="small ghost icon"
       aria-label="Discard core {kept.letter.title}"
@@ -107,7 +123,7 @@ view KeptCore(kept: Kept, place: Int, layout: Layout, from: Int, to: Int) {
     role="group"
     aria-label="Core {kept.letter.title}"
     style.left="{left_of(place)}px"
-    style.top="{layout.y_of(0)}px"
+    style.top="{layout.y_of(layout.tops[place])}px"
     style.width="{core_width}px"
     style.height="{F64(@length) * layout.scale}px"
   >

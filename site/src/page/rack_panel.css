@@ -4,6 +4,8 @@
 
 .rack { grid-area: 3 / 1 / 4 / 3; display: grid; grid-template: auto minmax(0, 1fr) / minmax(0, 1fr); isolation: isolate; contain: size; border-top: 1px solid var(--line); outline: none; }
 .tools { display: flex; flex-wrap: wrap; align-items: center; gap: 4px 8px; padding: 4px 8px; }
+label { display: flex; align-items: center; gap: 6px; font-size: 13px; font-weight: 400; white-space: nowrap; color: var(--muted-foreground); }
+select { width: auto; min-height: 28px; padding-block: 0; }
 .close { margin-left: auto; }
 .vacant { margin: 0; padding: 18px; text-align: center; color: var(--muted-foreground); }
 

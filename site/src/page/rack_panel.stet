@@ -34,6 +34,7 @@ fn close() {
 pub view RackPanel() {
   <section id="rack" class="rack" aria-label="Rack" tabindex="-1">
     <div class="tools">
+      if not station.rack.cores.is_empty() { <LineUp/> }
       <button class="small ghost icon close" aria-label="Close" on.click={close()}>
         <Icon name={icons.x}/>
       </button>
@@ -44,4 +45,17 @@ pub view RackPanel() {
       <RackChart rack={station.rack}/>
     }
   </section>
+}
+
+view LineUp() {
+  live slides = station.rack.slides()
+  live chosen: Text = if station.rack.datum is some(slide) { "{slide}" } else { "tops" }
+
+  <label>
+    "Line up on"
+    <select value={@chosen} on.change={station.line_up_on(value.to_int())}>
+      <option value="tops">"Level tops"</option>
+      for slide in @slides { <option value="{slide}">"Slide {slide}"</option> }
+    </select>
+  </label>
 }

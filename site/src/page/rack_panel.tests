@@ -1,8 +1,9 @@
-import test_tabs { BrowserTab, css, wait }
+import test_tabs { BoundingBox, BrowserTab, css, wait }
 import ../app { color_at, grain_of, is_within, middle_of, on_canvas, open_sea, run_for }
 import ../rules/grains { Grain }
 import ../sea/sea { Sea }
 import ../sea/units { grain_height }
+import ./reading { thickness }
 
 with test_tabs
 
@@ -221,4 +222,50 @@ test "zooming in lets a band of 1 cm be read and chosen, and scrolling draws the
   }
 
   expect tab.texts(css(".core-b .ruler span")).last() == "4.71 m"
+}
+
+// It checks what the headings say, and that each core is drawn that far above the level's line.
+fn expect_level_at(tab: BrowserTab, depths: [Int], first_length: Int) {
+  (cores, line) = (tab.bounding_boxes(css(".kept-core")), tab.bounding_box(css(".level")))
+  scale = cores[0].height / F64(first_length)
+  for place, depth in depths {
+    expect tab.texts(css(".rack header small"))[place].ends_with("level {thickness(depth)} down")
+    expect is_near(cores[place].y + F64(depth) * scale, line.y)
+    expect is_within(cores[place], BoundingBox { ..tab.bounding_box(css(".chart")), width: 2000.0 })
+  }
+}
+
+fn expect_level_tops(tab: BrowserTab) {
+  cores = tab.bounding_boxes(css(".kept-core"))
+  expect cores.all(core => core.y == cores[0].y) and tab.count(css(".level")) == 0
+  expect tab.value("Line up on") == "tops"
+}
+
+test "the rack lines up on a slide, and goes back to level tops" {
+  set_time_limit(12m)
+  tab = open_rack_of([160, 120, 215])
+  expect tab.texts(css(".rack option")) == ["Level tops", "Slide 3", "Slide 2", "Slide 1"]
+  tab.type("Line up on", "Slide 2")
+  expect_level_at(tab, [209, 171, 87], 306)
+  tab.click("Discard core A")
+  expect_level_at(tab, [209, 87], 306)
+
+  // However far it's zoomed in, lining up brings the level into view.
+  zoom_all_the_way(tab)
+  tab.type("Line up on", "Slide 1")
+  expect tab.bounding_box(css(".level")).overlaps(tab.bounding_box(css(".chart")))
+  tab.type("Line up on", "Level tops")
+  expect_level_tops(tab)
+}
+
+test "cores with no older slide are lined up by their bases" {
+  set_time_limit(12m)
+  tab = open_rack_of([0, 34, 60])
+  tab.type("Line up on", "Slide 3")
+  line = tab.bounding_box(css(".level"))
+  bases = ["b", "c"].map(letter => tab.bounding_box(css(".core-{letter}")))
+  expect bases.all(core => is_near(core.y + core.height, line.y))
+  expect is_near(tab.bounding_box(css(".bare")).y, line.y + 7.0)
+  tab.click("Discard core C")
+  expect tab.count(css(".level")) == 0 and tab.value("Line up on") == "tops"
 }

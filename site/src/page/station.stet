@@ -85,6 +85,8 @@ pub fn discard(letter: Letter) {
   if @previewed is some(chosen) and chosen.letter == letter { @previewed = none }
 }
 
+pub fn line_up_on(slide: SlideNumber?) { @rack.line_up_on(slide) }
+
 // A band that goes from under the pointer never hears it leave.
 pub fn set_rack_open(is_open: Bool) { (@is_rack_open, @previewed) = (is_open, none) }
 

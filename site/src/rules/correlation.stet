@@ -1,4 +1,4 @@
-// How the beds of neighboring cores are tied together.
+// How the beds of neighboring cores are tied together and lined up.
 import ./core { Band, Core, level_of }
 import ./rack { Kept }
 import ./sediment { SlideNumber }
@@ -129,4 +129,26 @@ pub fn tapering(core: Core, neighbor: Kept) -> List<Bed> {
 
   main_beds(core)
     .filter(bed => not neighbor.core.has(bed.slide) and not neighbor.predates(bed.slide))
+}
+
+// Where a core is leveled when the rack is lined up on a slide, in grains above the bedrock.
+pub fn level_for(core: Core, slide: SlideNumber) -> Int {
+  spec beds = main_beds(core)
+  claim if beds.any(bed => bed.slide == slide) {
+    beds.any(bed => bed.slide == slide and result == bed.base)
+  } else if beds.any(bed => bed.slide < slide) {
+    beds.any(bed => bed.slide < slide and result == bed.top)
+      and beds.all(bed => bed.slide > slide or bed.top <= result)
+  } else {
+    result == 0
+  }
+
+  mains = main_beds(core)
+  if mains.first_where(bed => bed.slide == slide) is some(own) { return own.base }
+  mains.last_where(bed => bed.slide < slide)?.top else 0
+}
+
+// How far the level is below a core's top.
+pub fn depth_of_level(core: Core, datum: SlideNumber?) -> Int {
+  if datum is some(slide) { core.length() - level_for(core, slide) } else { 0 }
 }

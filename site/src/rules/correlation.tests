@@ -37,6 +37,17 @@ test "a slide whose tie is left out doesn't taper" {
   expect tapering(first_mingled(), neighbor).is_empty()
 }
 
+test "mingled cores are lined up on the bases of a slide's main bands" {
+  expect depth_of_level(first_mingled(), 4) == 62 and depth_of_level(second_mingled(12), 4) == 20
+  expect depth_of_level(first_mingled(), none) == 0
+}
+
+test "a core without the slide is leveled on the highest main band of an older one, or its base" {
+  core = made_up([(0, 2), (3, 10), (2, 5), (6, 7), (3, 1), (0, 4)])
+  expect [1, 4, 7].map(slide => level_for(core, slide)) == [0, 17, 24]
+  expect depth_of_level(made_up([]), 3) == 0
+}
+
 // Few slides and few thicknesses make for many crossings and many equals.
 type Layer { slide: Int, thickness: Int } where 0 <= slide <= 5 and 1 <= thickness <= 4
 

@@ -18,7 +18,9 @@ pub data Kept { key letter: Letter, core: Core, time: F64, slide_count: Int }
 
 pub fn Kept.predates(self, slide: SlideNumber) -> Bool { @slide_count < slide }
 
-pub type Rack { pub readonly cores: List<Kept> = [] }
+// `datum` is the slide that the cores are lined up on, or none if their tops are level.
+pub type Rack { pub readonly cores: List<Kept> = [], pub readonly datum: SlideNumber? = none }
+  claim @datum is none or @cores.any(kept => kept.core.has(@datum))
   // The cores stand in order of distance, and no two share a letter.
   claim every right in 0..@cores.size {
     every left in 0..right {
@@ -65,6 +67,7 @@ pub fn Rack.keep(edit self, core: Core, time: F64, slide_count: Int) {
   claim if (old self).free_letter() is some(letter) {
     kept = Kept { letter, core, time, slide_count }
     identical(@cores, (old @cores)[..place] + [kept] + (old @cores)[place..])
+      and @datum == old @datum
   } else {
     identical(self, old self)
   }
@@ -75,6 +78,35 @@ pub fn Rack.keep(edit self, core: Core, time: F64, slide_count: Int) {
 
 pub fn Rack.discard(edit self, letter: Letter) {
   claim identical(@cores, (old @cores).filter(kept => kept.letter != letter))
+  claim @datum == if @has(old @datum) { old @datum } else { none }
 
+  datum = @datum.take()
   @cores.retain(kept => kept.letter != letter)
+  @line_up_on(datum)
+}
+
+pub fn Rack.has(self, slide: SlideNumber?) -> Bool { @cores.any(kept => kept.core.has(slide)) }
+
+pub fn Rack.line_up_on(edit self, slide: SlideNumber?) {
+  claim identical(@cores, old @cores)
+  claim @datum == if @has(slide) { slide } else { none }
+
+  @datum = if @has(slide) { slide } else { none }
+}
+
+// Each slide that a kept core has, newest first.
+pub fn Rack.slides(self) -> List<SlideNumber> {
+  claim every slide: SlideNumber { result.has(slide) == @has(slide) }
+  claim every older in 0..result.size {
+    every newer in 0..older { result[newer] > result[older] }
+  }
+
+  var slides = List<SlideNumber>()
+  for kept in @cores {
+    for band in kept.core.bands {
+      if band.slide is some(slide) and not slides.has(slide) { slides.push(slide) }
+    }
+  }
+
+  slides.sorted_by(slide => -slide)
 }

@@ -44,3 +44,18 @@ test "a seventh core is refused" {
   rack = rack_at([6, 5, 4, 3, 2, 1, 0])
   expect letters_of(rack) == "FEDCBA" and rack.free_letter() is none
 }
+
+test "the rack stays lined up on a slide for as long as any core has it" {
+  var rack = Rack()
+  for bands in [[(2, 1), (10, 1)], [(10, 1), (0, 1)], [(3, 1), (2, 1)]] {
+    rack.keep(made_up(bands), 0.0, 10)
+  }
+
+  expect rack.slides() == [10, 3, 2]
+  rack.line_up_on(10)
+  rack.discard(:a)
+  expect rack.datum == 10
+  rack.discard(:b)
+  rack.keep(made_up([(10, 1)]), 0.0, 10)
+  expect rack.datum is none
+}
