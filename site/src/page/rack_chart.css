@@ -10,7 +10,7 @@ header button { grid-area: 1 / 2 / 3; }
 
 .cores { position: relative; overflow: clip; }
 .level { position: absolute; inset-inline: 48px 0; border-top: 1px dashed white; pointer-events: none; }
-.kept-core { --picture-width: 74px; position: absolute; }
+.kept-core { position: absolute; }
 canvas { position: absolute; width: var(--picture-width); }
 .tube { position: absolute; inset: auto 0 0; }
 .bare { position: absolute; top: 100%; margin: 7px 0 0; font-size: 12px; white-space: nowrap; color: var(--muted-foreground); }

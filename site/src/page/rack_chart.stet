@@ -8,8 +8,9 @@ import ../rules/correlation { depth_of_level }
 import ../rules/rack { Kept, Rack }
 import ../rules/sediment { SlideNumber }
 import ./band_label { BandLabel }
-import ./rack_layout { Layout, core_width, left_of }
+import ./rack_layout { Layout, core_width, left_of, picture_width }
 import ./reading { clock, distance, labels_for, thickness }
+import ./ribbons { Ribbons }
 import ./ruler { Ruler }
 import ./station
 
@@ -70,6 +71,7 @@ pub view RackChart(rack: Rack) {
         for place, kept in rack.cores { <Heading kept={kept} left={left_of(place)} datum={rack.datum}/> }
       </div>
       <div class="cores" style.width="{width}px" style.height="{@layout.height().floor()}px">
+        <Ribbons rack={rack} layout={@layout}/>
         for place, kept in rack.cores {
           (from, to) = @layout.depths_near(@scrolled, place, kept.core.length())
           <KeptCore kept={kept} place={place} layout={@layout} from={from} to={to}/>
@@ -125,6 +127,7 @@ view KeptCore(kept: Kept, place: Int, layout: Layout, from: Int, to: Int) {
     style.left="{left_of(place)}px"
     style.top="{layout.y_of(layout.tops[place])}px"
     style.width="{core_width}px"
+    style.--picture-width="{picture_width}px"
     style.height="{F64(@length) * layout.scale}px"
   >
     <canvas

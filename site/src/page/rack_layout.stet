@@ -4,8 +4,9 @@ import ../rules/rack { Rack }
 
 // Each core has a ruler in the margin to its left, and then its picture and its labels.
 pub const ruler_width = 48.0
+pub const picture_width = 74.0
 pub const core_width = 220.0
-pub const pitch = core_width + 72.0
+const pitch = core_width + 72.0
 
 const margin_above = 16.0
 const margin_below = 44.0

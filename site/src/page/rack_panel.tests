@@ -195,6 +195,7 @@ test "zooming in lets a band of 1 cm be read and chosen, and scrolling draws the
   expect bands_of(tab, "a").is_empty() and tab.has_text(css(".core-a"), "Bare rock.")
   expect bands_of(tab, "b")[0].starts_with("Poured: 4.71 m") and bands_of(tab, "b").size == 1
   expect bands_of(tab, "c") == ["Slide 3: 1 cm, mud"]
+  expect tab.count(css(".tie")) == 0 and ribbons(tab) == ["Slide 3 tapers from C toward B"]
   expect tab.texts(css(".core-c .band span")).all(text => text.is_empty())
 
   zoom_all_the_way(tab)
@@ -268,4 +269,56 @@ test "cores with no older slide are lined up by their bases" {
   expect is_near(tab.bounding_box(css(".bare")).y, line.y + 7.0)
   tab.click("Discard core C")
   expect tab.count(css(".level")) == 0 and tab.value("Line up on") == "tops"
+}
+
+fn ribbons(tab: BrowserTab) -> List<Text> {
+  List
+    .filled_by(
+      tab.count(css(".ribbon")),
+      place => tab.name_of(css(".ribbon:nth-child({place + 1})")),
+    )
+    .sorted()
+}
+
+test "each slide is tied across each gap, and a discarded core's neighbors are tied straight" {
+  set_time_limit(12m)
+  tab = open_rack_of([160, 120, 215])
+  expect ribbons(tab)
+    == [1, 2, 3].flat_map(slide => ["Slide {slide} ties A to C", "Slide {slide} ties B to A"])
+  tab.click("Discard core A")
+  expect ribbons(tab) == [1, 2, 3].map(slide => "Slide {slide} ties B to C")
+
+  // Slide 2's ribbon reaches from the top of its band in C to the base of its band in B.
+  ribbon = tab.bounding_box(css(`.ribbon[aria-label^="Slide 2"]`))
+  (left, right) = (tab.bounding_box(band("b", "Slide 2")), tab.bounding_box(band("c", "Slide 2")))
+  expect (ribbon.y - right.y).abs() < 3.0 and (ribbon.x + ribbon.width - right.x).abs() < 3.0
+  expect (ribbon.y + ribbon.height - left.y - left.height).abs() < 3.0
+}
+
+test "a kept core outlasts the scouring of its column, and shows what a later one has lost" {
+  set_time_limit(30m)
+  tab = open_undrawn_sea()
+  keep_at(tab, [80])
+  tab.click("Poke it loose")
+  tab.click("Fast")
+  wait(23_400ms)
+  tab.click("Keep this core")
+  tab.click("Open the rack")
+  wait(200ms)
+  expect headings(tab) == ["Core A, 4.00 km out", "Core B, 4.00 km out"]
+  expect tab.texts(css(".rack header small"))
+    == ["Kept at 0:00 · 33 cm long", "Kept at 1:10 · 49 cm long"]
+  expect bands_of(tab, "a").map(label => Text(label.cut(',').0))
+    == ["Slide 3: 12 cm", "Slide 2: 11 cm", "Slide 1: 10 cm"]
+  expect bands_of(tab, "b").map(label => Text(label.cut(',').0))
+    == ["Slide 4: 35 cm", "Slide 2: 4 cm", "Slide 1: 10 cm"]
+  expect ribbons(tab)
+    == ["Slide 1 ties A to B", "Slide 2 ties A to B", "Slide 3 tapers from A toward B"]
+
+  tab.click(band("a", "Slide 3"))
+  expect last_line(tab) == "In core A: 12 cm, gravel up to mud."
+  tab.type("Line up on", "Slide 3")
+  expect_level_at(tab, [12, 35], 33)
+  tab.click("Discard core A")
+  expect_level_tops(tab)
 }
