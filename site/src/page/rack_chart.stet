@@ -1,8 +1,8 @@
 // The kept cores, side by side.
 import browser
-import extra/zoomable/buttons
 import graphics
 import icons { Icon }
+import extra/zoomable/buttons
 import ../picture/core_log { capacity }
 import ../rules/correlation { depth_of_level }
 import ../rules/rack { Kept, Rack }
@@ -53,6 +53,7 @@ pub view RackChart(rack: Rack) {
   }
 
   width = left_of(rack.cores.size - 1) + core_width
+
   <div class="frame">
     <buttons.Buttons
       can_zoom_in={@layout.can_zoom_in()}
@@ -68,7 +69,9 @@ pub view RackChart(rack: Rack) {
       on.scroll={@scrolled = event.top}
     >
       <div class="headings" style.width="{width}px" style.height="{headings_height}px">
-        for place, kept in rack.cores { <Heading kept={kept} left={left_of(place)} datum={rack.datum}/> }
+        for place, kept in rack.cores {
+          <Heading kept={kept} left={left_of(place)} datum={rack.datum}/>
+        }
       </div>
       <div class="cores" style.width="{width}px" style.height="{@layout.height().floor()}px">
         <Ribbons rack={rack} layout={@layout}/>
@@ -76,7 +79,9 @@ pub view RackChart(rack: Rack) {
           (from, to) = @layout.depths_near(@scrolled, place, kept.core.length())
           <KeptCore kept={kept} place={place} layout={@layout} from={from} to={to}/>
         }
-        if @layout.level is some(level) { <div class="level" style.top="{@layout.y_of(level)}px"></div> }
+        if @layout.level is some(level) {
+          <div class="level" style.top="{@layout.y_of(level)}px"></div>
+        }
       </div>
     </div>
   </div>

@@ -1,6 +1,8 @@
 // The rack of kept cores, and the buttons that fill it and open it.
 import icons { Icon }
+import widgets/tabs
 import ./rack_chart { RackChart }
+import ./rack_table { RackTable }
 import ./station
 
 pub view RackButtons() {
@@ -31,10 +33,28 @@ fn close() {
   Window.focus("rack-toggle")
 }
 
+table Sheet | title: Str {
+  cores     | "Cores"
+  totals    | "Table"
+}
+
 pub view RackPanel() {
+  var sheet = Sheet.cores
+
   <section id="rack" class="rack" aria-label="Rack" tabindex="-1">
     <div class="tools">
-      if not station.rack.cores.is_empty() { <LineUp/> }
+      if not station.rack.cores.is_empty() {
+        <tabs.Tabs
+          id="sheets"
+          aria-label="Rack"
+          items={Sheet.all}
+          selected={@sheet}
+          on.select={@sheet = value}
+        >
+          view label(tab) { {tab.title} }
+        </tabs.Tabs>
+        if @sheet == :cores { <LineUp/> }
+      }
       <button class="small ghost icon close" aria-label="Close" on.click={close()}>
         <Icon name={icons.x}/>
       </button>
@@ -42,7 +62,11 @@ pub view RackPanel() {
     if station.rack.cores.is_empty() {
       <p class="vacant">"The rack is empty. Pull up a core, and press “Keep this core”."</p>
     } else {
-      <RackChart rack={station.rack}/>
+      // The chart is only hidden, so that it stays zoomed and scrolled as it was.
+      <tabs.Panel id="sheets" class="sheets">
+        <div class="sheet" class.covered={@sheet != :cores}><RackChart rack={station.rack}/></div>
+        if @sheet == :totals { <div class="sheet"><RackTable rack={station.rack}/></div> }
+      </tabs.Panel>
     }
   </section>
 }

@@ -32,6 +32,13 @@ fn open_rack_of(columns: [Int]) -> BrowserTab {
 
 fn headings(tab: BrowserTab) -> List<Text> { tab.texts(css(".rack h3")) }
 
+fn table_rows(tab: BrowserTab) -> List<Text> {
+  tab.click("Table")
+  rows = tab.texts(css(".totals tr")).filter(row => not row.is_empty())
+  tab.click("Cores")
+  rows
+}
+
 test "kept cores stand in order of distance, and take no grains" {
   set_time_limit(12m)
   tab = open_undrawn_sea()
@@ -43,6 +50,13 @@ test "kept cores stand in order of distance, and take no grains" {
   expect headings(tab) == ["Core B, 6.00 km out", "Core A, 8.00 km out", "Core C, 10.75 km out"]
   expect tab.texts(css(".rack header small"))[0] == "Kept at 0:00 · 3.06 m long"
   expect tab.texts(css(".sum")) == counts
+  expect table_rows(tab) == [
+    "Bed B A C",
+    "Slide 3 96 cm 75 cm 38 cm",
+    "Slide 2 1.13 m 96 cm 49 cm",
+    "Slide 1 97 cm 80 cm 41 cm",
+    "Length 3.06 m 2.51 m 1.28 m",
+  ]
 
   tab.click("Discard core A")
   keep_at(tab, [0])
@@ -59,7 +73,7 @@ test "a full rack outlasts the autopilot, and only a new sea empties it" {
   set_time_limit(30m)
   tab = open_rack_of([34, 80, 110, 120, 160, 215])
   expect tab.is_disabled("The rack is full")
-  before = tab.texts(css(".rack"))
+  (rows, before) = (table_rows(tab), tab.texts(css(".rack")))
 
   tab.click("Autopilot")
   tab.click("Fast")
@@ -69,7 +83,7 @@ test "a full rack outlasts the autopilot, and only a new sea empties it" {
   }
 
   expect tab.is_visible("Slide 5 is settling")
-  expect tab.texts(css(".rack")) == before
+  expect tab.texts(css(".rack")) == before and table_rows(tab) == rows
 
   tab.click("New sea")
   expect tab.has_text(css("dialog"), "the rack is emptied")
@@ -197,6 +211,7 @@ test "zooming in lets a band of 1 cm be read and chosen, and scrolling draws the
   expect bands_of(tab, "c") == ["Slide 3: 1 cm, mud"]
   expect tab.count(css(".tie")) == 0 and ribbons(tab) == ["Slide 3 tapers from C toward B"]
   expect tab.texts(css(".core-c .band span")).all(text => text.is_empty())
+  expect table_rows(tab)[2] == "Poured None 4.71 m None"
 
   zoom_all_the_way(tab)
   expect tab.texts(thin) == ["Slide 3 1 cm, mud"]
@@ -314,6 +329,7 @@ test "a kept core outlasts the scouring of its column, and shows what a later on
     == ["Slide 4: 35 cm", "Slide 2: 4 cm", "Slide 1: 10 cm"]
   expect ribbons(tab)
     == ["Slide 1 ties A to B", "Slide 2 ties A to B", "Slide 3 tapers from A toward B"]
+  expect table_rows(tab)[1..3] == ["Slide 4 Not yet 35 cm", "Slide 3 12 cm None"]
 
   tab.click(band("a", "Slide 3"))
   expect last_line(tab) == "In core A: 12 cm, gravel up to mud."

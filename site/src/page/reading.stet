@@ -34,7 +34,7 @@ pub fn labels_for(core: Core) -> List<Label> {
 
     labels.push(Label {
       slide: band.slide,
-      title: if band.slide is some(number) { "Slide {number}" } else { "Poured" },
+      title: title_of(band.slide),
       detail: describe(band),
       bottom: F64(level) * percent_per_grain,
       height: F64(band.deposits.size) * percent_per_grain,
@@ -44,6 +44,10 @@ pub fn labels_for(core: Core) -> List<Label> {
   }
 
   labels.reversed()
+}
+
+pub fn title_of(slide: SlideNumber?) -> Text {
+  if slide is some(number) { "Slide {number}" } else { "Poured" }
 }
 
 // All that one slide has left in a core, in the labels' order.

@@ -1,0 +1,31 @@
+import ../rules/rack { made_up }
+
+fn table_of(cores: [(List<(Int, Int)>, Int)]) -> List<Text> {
+  var rack = Rack()
+  for (bands, slide_count) in cores { rack.keep(made_up(bands), 0.0, slide_count) }
+  lines_for(rack).map(line => "{line.title}: {line.cells.join(", ")}")
+}
+
+test "an entry adds up all of its slide's bands, and not just the main one" {
+  expect table_of([
+    ([(4, 30), (5, 20), (4, 2), (6, 10)], 6),
+    ([(4, 3), (5, 25), (4, 12), (6, 8)], 6),
+  ])
+    == [
+      "Slide 6: 10 cm, 8 cm",
+      "Slide 5: 20 cm, 25 cm",
+      "Slide 4: 32 cm, 15 cm",
+      "Length: 62 cm, 48 cm",
+    ]
+}
+
+test "only a slide that came after a core was kept is not yet there, and Poured comes last" {
+  expect table_of([([], 9), ([(0, 70), (10, 1), (0, 40), (9, 2)], 10)]) == [
+    "Slide 10: Not yet, 1 cm",
+    "Slide 9: None, 2 cm",
+    "Poured: None, 1.10 m",
+    "Length: 0 cm, 1.13 m",
+  ]
+}
+
+test "bare rock has only its length" { expect table_of([([], 3)]) == ["Length: 0 cm"] }
