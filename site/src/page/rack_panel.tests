@@ -1,5 +1,5 @@
 import test_tabs { BoundingBox, BrowserTab, css, wait }
-import ../app { color_at, grain_of, is_within, middle_of, on_canvas, open_sea, run_for }
+import ../app { are_apart, color_at, grain_of, is_within, middle_of, on_canvas, open_sea, run_for }
 import ../rules/grains { Grain }
 import ../sea/sea { Sea }
 import ../sea/units { grain_height }
@@ -337,4 +337,92 @@ test "a kept core outlasts the scouring of its column, and shows what a later on
   expect_level_at(tab, [12, 35], 33)
   tab.click("Discard core A")
   expect_level_tops(tab)
+}
+
+// The label, the whole story and the sea are in the window, and none covers another.
+fn expect_kept_story_in_view(tab: BrowserTab, letter: Str, window: BoundingBox) {
+  (sea, notebook) = (tab.bounding_box(css("canvas.sea")), tab.bounding_box(css(".notebook")))
+  label = tab.bounding_box(css(".core-{letter} " + `.band[aria-pressed="true"] span`))
+  expect last_line(tab).starts_with("In core {letter.upper_ascii()}: ")
+  expect [sea, notebook, label].all(box => is_within(box, window)) and label.height > 25.0
+  expect tab.bounding_boxes(css(".notebook > *")).all(text => is_within(text, notebook))
+  expect are_apart(sea, notebook) and are_apart(sea, label) and are_apart(notebook, label)
+  expect is_within(label, tab.bounding_box(css(".chart")))
+  expect are_apart(label, tab.bounding_box(css(".headings")))
+}
+
+test "on any screen, all of a full rack can be reached, with the sea and the story in view" {
+  set_time_limit(30m)
+  tab = open_undrawn_sea()
+
+  // A slide that's poured into has the longest story.
+  tab.click("Fast")
+  tab.click("Poke it loose")
+  tab.click("Load the shelf")
+  wait(10s)
+  tab.click("Pause")
+  keep_at(tab, [80, 100, 110, 120, 160, 215])
+  for (width, height) in [(390, 800), (360, 640), (667, 375), (932, 430), (870, 560), (1440, 900)] {
+    window = BoundingBox { x: 0.0, y: 0.0, width: F64(width), height: F64(height) }
+    tab.resize(width, height)
+    tab.tap("Open the rack")
+    wait(200ms)
+    expect is_within(tab.bounding_box(css(".rack")), window)
+    for letter in ["a", "b", "c", "d", "e", "f"] {
+      // Two taps at one place with no time between them would count as a double press.
+      wait(1s)
+      tab.tap(band(letter, "Slide 4"))
+      expect_kept_story_in_view(tab, letter, window)
+    }
+
+    expect tab.has_text(css(".notebook"), "It also swept up")
+    expect not tab.overflows_horizontally(css("html"))
+
+    tab.tap("Table")
+    tab.scroll_by(css(".totals"), 2000.0, 2000.0)
+    wait(200ms)
+    last_entry = tab.bounding_boxes(css(".totals td")).last() else panic("no entries")
+    expect is_within(last_entry, tab.bounding_box(css(".totals"))) and is_within(last_entry, window)
+    expect not tab.overflows_horizontally(css("html"))
+    tab.tap("Close")
+  }
+}
+
+// Presses a key until the target has the focus.
+fn go_to(tab: BrowserTab, target: Str, key: Str = "tab") {
+  for _ in 0..30 {
+    if not tab.is_focused(target) { tab.press(key) }
+  }
+
+  expect tab.is_focused(target)
+}
+
+test "the rack can be filled, read, lined up and emptied from the keyboard" {
+  set_time_limit(12m)
+  tab = open_undrawn_sea()
+  go_to(tab, "Keep this core")
+  tab.press("enter")
+  tab.press("space")
+  go_to(tab, "Open the rack")
+  tab.press("enter")
+  expect tab.is_focused(css(".rack"))
+
+  go_to(tab, "Line up on")
+  tab.press("down")
+  expect_level_at(tab, [75, 75], 251)
+  go_to(tab, band("b", "Slide 1"))
+  tab.press("enter")
+  expect last_line(tab) == "In core B: 80 cm, gravel up to mud."
+
+  go_to(tab, "Discard core A", key: "shift+tab")
+  tab.press("enter")
+  expect headings(tab) == ["Core B, 8.00 km out"]
+  go_to(tab, "Cores", key: "shift+tab")
+  tab.press("right")
+  go_to(tab, css(".totals"))
+  expect tab.has_text(css(".totals"), "2.51 m")
+
+  go_to(tab, "Close", key: "shift+tab")
+  tab.press("enter")
+  expect tab.is_focused("Open the rack")
 }
