@@ -19,6 +19,23 @@ spec fn is_main(bands: [Band], index: Int) -> Bool {
   }
 }
 
+// Finding the main band, where there is one, shows that every slide in a core has one.
+spec fn find_main(bands: [Band], slide: SlideNumber?) -> Int? {
+  claim if result is some(index) {
+    0 <= index < bands.size
+      and bands[index].slide == slide
+      and (slide is none or is_main(bands, index))
+  } else {
+    bands.all(band => band.slide != slide)
+  }
+
+  top = try bands.last()
+  lower = find_main(bands[..bands.size - 1], slide)
+  if top.slide != slide { return lower }
+  if lower is some(index) and bands[index].deposits.size >= top.deposits.size { return lower }
+  bands.size - 1
+}
+
 spec fn is_bed_of(core: Core, bed: Bed) -> Bool {
   0 <= bed.index < core.bands.size
     and is_main(core.bands, bed.index)
@@ -34,12 +51,20 @@ pub fn main_beds(core: Core) -> List<Bed> {
     not is_main(core.bands, index) or result.any(bed => bed.index == index)
   }
 
+  claim every band in core.bands {
+    band.slide is none or result.any(bed => bed.slide == band.slide)
+  }
+
   claim every upper in 0..result.size {
     every lower in 0..upper { result[lower].top <= result[upper].base }
   }
 
   var beds = List<Bed>(), base = 0
   for index, band in core.bands {
+    invariant every done in 0..index {
+      not is_main(core.bands, done) or beds.any(bed => bed.index == done)
+    }
+
     size = band.deposits.size
     if band.slide is some(slide)
         and not core.bands[..index].any(
@@ -52,6 +77,10 @@ pub fn main_beds(core: Core) -> List<Bed> {
     }
 
     base += size
+  }
+
+  prove every band in core.bands {
+    band.slide is none or beds.any(bed => bed.index == find_main(core.bands, band.slide))
   }
 
   beds
@@ -67,9 +96,16 @@ fn Tie.lies_under(self, other: Tie) -> Bool {
 
 fn Tie.crosses(self, other: Tie) -> Bool { not @lies_under(other) and not other.lies_under(self) }
 
-spec fn Tie.outranks(self, other: Tie) -> Bool {
-  @thinner_end() > other.thinner_end()
-    or (@thinner_end() == other.thinner_end() and @left.slide >= other.left.slide)
+// One is wholly under the other, at both ends.
+spec fn are_clear(a: Tie, b: Tie) -> Bool {
+  (a.left.top <= b.left.base and a.right.top <= b.right.base)
+    or (b.left.top <= a.left.base and b.right.top <= a.right.base)
+}
+
+spec fn outranks(a: Tie, b: Tie) -> Bool {
+  a_end = min(a.left.top - a.left.base, a.right.top - a.right.base)
+  b_end = min(b.left.top - b.left.base, b.right.top - b.right.base)
+  a_end > b_end or (a_end == b_end and a.left.slide >= b.left.slide)
 }
 
 pub fn ties_between(left: Core, right: Core) -> List<Tie> {
@@ -78,23 +114,24 @@ pub fn ties_between(left: Core, right: Core) -> List<Tie> {
     is_bed_of(left, tie.left) and is_bed_of(right, tie.right) and tie.left.slide == tie.right.slide
   }
 
-  // Of any two ties, one is wholly under the other at both ends.
+  // No two ties cross.
   claim every later in 0..result.size {
-    every earlier in 0..later {
-      (a, b) = (result[earlier], result[later])
-      (a.left.top <= b.left.base and a.right.top <= b.right.base)
-        or (b.left.top <= a.left.base and b.right.top <= a.right.base)
-    }
+    every earlier in 0..later { are_clear(result[earlier], result[later]) }
   }
 
   // A possible tie is only left out for crossing one that was taken ahead of it.
   claim every tie in possible_ties(left, right) {
-    result.has(tie) or result.any(taken => taken.outranks(tie) and taken.crosses(tie))
+    result.has(tie) or result.any(taken => outranks(taken, tie) and not are_clear(taken, tie))
   }
 
   ranked = possible_ties(left, right).sorted_by(tie => (-tie.thinner_end(), -tie.left.slide))
   var ties = List<Tie>()
-  for tie in ranked {
+  for rank, tie in ranked {
+    invariant every taken in ties { ranked[rank..].all(waiting => outranks(taken, waiting)) }
+    invariant every done in ranked[..rank] {
+      ties.has(done) or ties.any(taken => outranks(taken, done) and not are_clear(taken, done))
+    }
+
     if not ties.any(taken => taken.crosses(tie)) { ties.push(tie) }
   }
 

@@ -97,16 +97,43 @@ pub fn Rack.line_up_on(edit self, slide: SlideNumber?) {
 // Each slide that a kept core has, newest first.
 pub fn Rack.slides(self) -> List<SlideNumber> {
   claim every slide: SlideNumber { result.has(slide) == @has(slide) }
-  claim every older in 0..result.size {
-    every newer in 0..older { result[newer] > result[older] }
-  }
+  claim is_newest_first(result)
 
   var slides = List<SlideNumber>()
-  for kept in @cores {
-    for band in kept.core.bands {
-      if band.slide is some(slide) and not slides.has(slide) { slides.push(slide) }
+  for place, kept in @cores {
+    invariant is_newest_first(slides)
+    invariant every slide: SlideNumber {
+      slides.has(slide) == @cores[..place].any(done => done.core.has(slide))
+    }
+
+    for index, band in kept.core.bands {
+      invariant is_newest_first(slides)
+      invariant every slide: SlideNumber {
+        slides.has(slide)
+          == (@cores[..place].any(done => done.core.has(slide))
+            or kept.core.bands[..index].any(done => done.slide == slide))
+      }
+
+      if band.slide is some(slide) { add_in_order(edit slides, slide) }
     }
   }
 
-  slides.sorted_by(slide => -slide)
+  slides
+}
+
+spec fn is_newest_first(slides: [SlideNumber]) -> Bool {
+  every older in 0..slides.size {
+    every newer in 0..older { slides[newer] > slides[older] }
+  }
+}
+
+fn add_in_order(edit slides: List<SlideNumber>, added: SlideNumber) {
+  proved require is_newest_first(slides)
+  claim is_newest_first(slides)
+  claim every slide: SlideNumber {
+    slides.has(slide) == (slide == added or (old slides).has(slide))
+  }
+
+  if slides.has(added) { return }
+  slides.insert(slides.find_where(slide => slide < added) else slides.size, added)
 }

@@ -36,7 +36,8 @@ fn entry_for(kept: Kept, slide: SlideNumber?) -> Entry {
 
 pub fn rows_for(rack: Rack) -> List<Row> {
   // There's a row for each slide that a core has, newest first, and then for what was poured.
-  claim result.map(row => row.slide) == row_slides(rack)
+  spec titles = result.map(row => row.slide)
+  claim is_in_order(titles) and every slide: SlideNumber? { titles.has(slide) == rack.has(slide) }
   claim every row in result {
     row.entries == rack.cores.map(kept => entry_for(kept, row.slide))
   }
@@ -46,12 +47,50 @@ pub fn rows_for(rack: Rack) -> List<Row> {
     result.sum(row => row.entries[place].count()) == kept.core.length()
   }
 
-  row_slides(rack)
-    .map(slide => Row { slide, entries: rack.cores.map(kept => entry_for(kept, slide)) })
+  slides = row_slides(rack)
+  rows = slides.map(slide => Row { slide, entries: rack.cores.map(kept => entry_for(kept, slide)) })
+  prove every place, kept in rack.cores {
+    rows.sum(row => row.entries[place].count()) == kept.core.length()
+  } by {
+    totals_add_up(kept.core.bands, slides)
+  }
+
+  rows
 }
 
 fn row_slides(rack: Rack) -> List<SlideNumber?> {
+  claim is_in_order(result)
+  claim every slide: SlideNumber? { result.has(slide) == rack.has(slide) }
+
   var slides = rack.slides().map(slide => some(slide))
   if rack.has(none) { slides.push(none) }
   slides
+}
+
+spec fn is_in_order(slides: [SlideNumber?]) -> Bool {
+  every later in 0..slides.size {
+    every earlier in 0..later {
+      slides[earlier] is some(newer) and if slides[later] is some(older) { newer > older }
+    }
+  }
+}
+
+// Each band is counted in just one row.
+proof fn totals_add_up(bands: [Band], slides: [SlideNumber?]) {
+  require is_in_order(slides) and bands.all(band => slides.has(band.slide))
+  claim slides.sum(slide => total_of(bands, slide)) == bands.sum(band => band.deposits.size)
+
+  if bands.size > 0 {
+    totals_add_up(bands[1..], slides)
+    counts_once(bands, slides)
+  }
+}
+
+proof fn counts_once(bands: [Band], slides: [SlideNumber?]) {
+  require is_in_order(slides) and bands.size > 0
+  claim slides.sum(slide => total_of(bands, slide))
+    == slides.sum(slide => total_of(bands[1..], slide))
+      + (if slides.has(bands[0].slide) { bands[0].deposits.size } else { 0 })
+
+  if slides.size > 0 { counts_once(bands, slides[1..]) }
 }
