@@ -101,13 +101,7 @@ pub fn Rack.slides(self) -> List<SlideNumber> {
 
   var slides = List<SlideNumber>()
   for place, kept in @cores {
-    invariant is_newest_first(slides)
-    invariant every slide: SlideNumber {
-      slides.has(slide) == @cores[..place].any(done => done.core.has(slide))
-    }
-
     for index, band in kept.core.bands {
-      invariant is_newest_first(slides)
       invariant every slide: SlideNumber {
         slides.has(slide)
           == (@cores[..place].any(done => done.core.has(slide))

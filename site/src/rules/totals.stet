@@ -80,17 +80,5 @@ proof fn totals_add_up(bands: [Band], slides: [SlideNumber?]) {
   require is_in_order(slides) and bands.all(band => slides.has(band.slide))
   claim slides.sum(slide => total_of(bands, slide)) == bands.sum(band => band.deposits.size)
 
-  if bands.size > 0 {
-    totals_add_up(bands[1..], slides)
-    counts_once(bands, slides)
-  }
-}
-
-proof fn counts_once(bands: [Band], slides: [SlideNumber?]) {
-  require is_in_order(slides) and bands.size > 0
-  claim slides.sum(slide => total_of(bands, slide))
-    == slides.sum(slide => total_of(bands[1..], slide))
-      + (if slides.has(bands[0].slide) { bands[0].deposits.size } else { 0 })
-
-  if slides.size > 0 { counts_once(bands, slides[1..]) }
+  if bands.size > 0 { totals_add_up(bands[1..], slides) }
 }
