@@ -10,7 +10,7 @@ small { font-size: 12px; font-weight: 400; color: var(--muted-foreground); }
 /* A kept band may be taller than the rack, so its label follows the scrolling. If it's too thin for
    its label, that shows over its neighbors' while it's pointed at or has the focus. */
 .kept { scroll-margin: 56px 0 44px 48px; }
-.kept span { position: sticky; top: 42px; bottom: 4px; scroll-margin: 42px 4px 44px var(--picture-width); }
+.kept span { position: sticky; top: 42px; bottom: 44px; scroll-margin: 42px 4px 44px var(--picture-width); }
 .kept:is(:hover, :focus) { z-index: 1; }
 @container (height < 30px) {
   .kept:is(:hover, :focus) span { background: var(--panel); box-shadow: 0 0 3px 2px var(--panel); }
