@@ -125,6 +125,9 @@ view KeptCore(kept: Kept, place: Int, layout: Layout, from: Int, to: Int) {
     core_log.draw_part(canvas, kept.core, @length - to, @length - from, F32(layout.scale))
   }
 
+  // A core may have hundreds of bands, which is too many to tab past.
+  fn skip_to(index: Int) { Window.focus_match(".core-{kept.letter.name} .band", index) }
+
   <div
     class="kept-core core-{kept.letter.name}"
     role="group"
@@ -134,6 +137,8 @@ view KeptCore(kept: Kept, place: Int, layout: Layout, from: Int, to: Int) {
     style.width="{core_width}px"
     style.--picture-width="{picture_width}px"
     style.height="{F64(@length) * layout.scale}px"
+    on.keydown.home.prevent={skip_to(0)}
+    on.keydown.end.prevent={skip_to(@labels.size - 1)}
   >
     <canvas
       role="img"

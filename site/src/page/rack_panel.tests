@@ -414,6 +414,11 @@ test "the rack can be filled, read, lined up and emptied from the keyboard" {
   tab.press("enter")
   expect last_line(tab) == "In core B: 80 cm, gravel up to mud."
 
+  tab.press("home")
+  expect tab.is_focused(band("b", "Slide 3"))
+  tab.press("end")
+  expect tab.is_focused(band("b", "Slide 1"))
+
   go_to(tab, "Discard core A", key: "shift+tab")
   tab.press("enter")
   expect headings(tab) == ["Core B, 8.00 km out"]
