@@ -4,7 +4,7 @@ A slice through the sea, from a shelf down to a deep basin, written in Stet and 
 
     stet run     # serves it at http://127.0.0.1:8080
     stet prove   # proves the rules
-    stet test    # takes ten to twenty minutes, since the page's tests draw in software
+    stet test    # takes fifteen to thirty minutes, since the page's tests draw in software
 
 ## What you can do
 
@@ -16,9 +16,9 @@ A slice through the sea, from a shelf down to a deep basin, written in Stet and 
 - **Move through the water** to stir it, which makes the plankton glow.
 - **Just watch.** On autopilot, a student loads, pokes and cores whenever you leave the sea alone. The ship's hold lasts for some forty slides.
 
-While one pointer is pressed on the sea, the sea ignores all others. On a phone, either way up, the sea and the notebook stay in view while the controls and the core scroll. A long list of bands under a story scrolls within the notebook.
+While one pointer is pressed on the sea, the sea ignores all others. On a phone, either way up, the sea and the notebook stay in view while the controls, the core and the rack scroll. A long list of bands under a story scrolls within the notebook.
 
-The buttons and sliders load, poke and core from the keyboard too. Nothing is kept after a reload.
+The buttons and sliders load, poke and core from the keyboard too, and all of the rack works from it. In a kept core, Home and End skip to the top and bottom bands. Nothing is kept after a reload.
 
 ## The rack
 
@@ -27,6 +27,8 @@ The buttons and sliders load, poke and core from the keyboard too. Nothing is ke
 - **Ties.** A slide's main band in a core is its thickest, and the lowest of equals. A ribbon ties a slide's main bands in neighboring cores, and poured bands are never tied. Ties are taken in order of their thinner end, thickest first and then newest first, and one that would cross an earlier one is left out. Where a neighbor has none of the slide, the ribbon tapers out, unless that neighbor was kept before the slide broke loose.
 - **Lining up.** "Line up on" offers each slide that a kept core has, and levels the bases of its main bands. A core without it is leveled at the top of the highest main band of any older slide, or else at its own base. The tops are level again once no kept core has that slide.
 - **The table** gives each core's total for each slide, newest first, then for Poured, and then its length. With no such bands it reads "None", or "Not yet" if the core was kept before the slide broke loose.
+
+The sea keeps running while the rack is open. On a wide screen it shrinks to make room, and the story moves out beside it. Closing the rack forgets its zoom, but not what it's lined up on.
 
 ## Its rules
 
@@ -72,6 +74,26 @@ These are proved. Grains can only be moved through site/src/rules/sediment.stet,
 - When a slide runs alone from start to finish, its story accounts for at least as many grains as bear its mark. That includes the poured grains that it swept up, which are its own.
 - *Where it stops:* which of two mingling slides has the current over a column is only tested, both alone and in a running sea. So are that a churned grain joins the slide whose current is under it, that it's counted no more than once, how far a grain skids as it lands, the figures for slides 1 to 3, a story's wording, and the paths that are replayed.
 
+**A kept core is exactly what its column held when it was kept** (rules/rack.stet, page/report.stet).
+
+- Keeping adds one exact copy of a core, with the first free letter, after every core that's no farther out. It's only refused when all six letters are taken, and then nothing changes.
+- Keeping, discarding and lining up change no other kept core, and discarding removes just the one with that letter. No other code can change a kept core, and the sea and the autopilot don't know of the rack.
+- *Where it stops:* that the button hands the rack the report's core, time and count of slides is only tested, as is that "New sea" empties it.
+
+**A tie joins two bands of the same slide, and no two ties cross** (rules/correlation.stet).
+
+- Every slide in a core has a main band, and a tie joins one slide's main bands. Of any two ties in a gap, one is wholly under the other at both ends.
+- A possible tie is only left out if it crosses one that was taken, and whose thinner end is thicker, or as thick and newer.
+- A main band tapers exactly when the neighbor has none of its slide, and wasn't kept before that broke loose.
+- A core's level is where "Lining up" says, and the rack is only ever lined up on a slide that a kept core has.
+- *Where it stops:* drawing the ribbons and the cores at those levels is only tested, and so is where a taper points.
+
+**Each column of the table adds up to its core's length** (rules/totals.stet).
+
+- It has one row for each slide that a kept core has, newest first, and then one for Poured if any has that.
+- An entry is the total of its row's bands. With none, it's "Not yet" exactly if the core was kept before the slide broke loose.
+- *Where it stops:* putting the entries into words, and the row of lengths under them, are only tested.
+
 **The headline names** the slide that's breaking loose, or else the one with the most grains adrift, and the newer on a tie (page/report.stet). That the page shows the report's choice is only tested.
 
 **The hold counts as empty** exactly when it has no grains, no slide is breaking loose or rushing, and no load is on the shelf (sea/phase.stet).
@@ -86,12 +108,13 @@ These are only tested too:
 
 - Cloudy water sinks and runs downhill, and a slide crosses the ridges. Each size sinks at its own rate. Gravel lands before sand, and sand before mud, so most of a mixed bed is finer on top.
 - What the ship, the student and the pointer do, and that rough play leaves the grains in the sea.
-- All that the page draws and says. site/src/app.tests opens it with a GPU, and looks in the picture for the water, rock, beds, cloud, grains, ship, core, replay and wildlife. That GPU is in software, so the frame rate on a real one hasn't been measured.
+- All that the page draws and says. site/src/app.tests opens it with a GPU, and looks in the picture for the water, rock, beds, cloud, grains, ship, core, replay and wildlife. page/rack_panel.tests does so for the rack, with its zoom, rulers and markers, on six screens. That GPU is in software, so the frame rate on a real one hasn't been measured.
 
 ## Limits
 
 - Where two slides mingle, the one whose current is over a column gets the credit for what either lays there. The first to arrive keeps the column until it's outnumbered about two to one near the floor. So with pokes 9 to 16 seconds apart, up to a fifth of the grains are credited to the slide that didn't lift them, and its bed can have more grains than its story counts. On autopilot it's under one grain in a thousand.
 - Only a pointer can stir, or pour and poke away from the shelf.
+- A kept core's labels need their room, so a laptop shows about three cores at once and a phone one, and the rack scrolls sideways. Only kept cores can be zoomed.
 - Pause may stop a replay's sparks.
 
 ## Liberties that it takes
@@ -109,9 +132,9 @@ It's in site/src, and each folder uses only those above it.
 
 | Folder | What it has | Start with |
 |-|-|-|
-| rules/ | Where every grain is, and how a core is read | sediment.stet |
+| rules/ | Where every grain is, how a core is read, and the rack with its ties and totals | sediment.stet |
 | sea/ | The simulation, on the CPU: the flow, the grains in it, the ship and the student | sea.stet, then flow.stet |
 | picture/ | The shaders | painter.stet |
 | page/ | The page's state and views | station.stet |
 
-The page uses Stet's look, icons and dialog. It leaves out extra/data_table, since the counts are three sums that each sit under their own slider, and the core's labels have to line up with its bands. It leaves out widgets/tooltips, since the hint follows the pointer within one canvas, and extra/zoomable, since a drag already pours or cores. Its only key is Escape, so it has no need of widgets/shortcuts.
+The page uses Stet's look, icons, dialog and tabs, extra/data_table for the rack's table, and extra/zoomable's buttons. It leaves out extra/data_table for the counts, which are three sums that each sit under their own slider, and for a core's labels, which have to line up with its bands. It leaves out widgets/tooltips, since the hint follows the pointer within one canvas. It leaves out extra/zoomable's frame, since a drag on the sea already pours or cores, and the rack has to stretch in depth alone while its labels keep their size. It leaves out extra/panes, since the sea, the story and the rack are arranged differently on each shape of screen. Its only key for the whole page is Escape, so it has no need of widgets/shortcuts.
