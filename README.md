@@ -13,20 +13,28 @@ A slice through the sea, from a shelf down to a deep basin, written in Stet and 
 - **Click the floor** to pull up a core, or drag along it to watch the beds thicken and thin. The core follows its column, so you can see a passing slide strip its top and lay a new band. It takes no grains away.
 - **Point at a band,** or click it, to light up that slide's whole bed, read its story and replay the paths of some of its grains. Escape lets go.
 - **Keep a core** in the rack, to set up to six side by side and tie their beds. See "The rack", below.
+- **Start a new sea,** with a fresh floor and a full hold. Seas are numbered from 1, and the picture's corner says which is showing.
 - **Move through the water** to stir it, which makes the plankton glow.
 - **Just watch.** On autopilot, a student loads, pokes and cores whenever you leave the sea alone. The ship's hold lasts for some forty slides.
 
 While one pointer is pressed on the sea, the sea ignores all others. On a phone, either way up, the sea and the notebook stay in view while the controls, the core and the rack scroll. A long list of bands under a story scrolls within the notebook.
 
-The buttons and sliders load, poke and core from the keyboard too, and all of the rack works from it. In a kept core, Home and End skip to the top and bottom bands. Nothing is kept after a reload.
+The buttons and sliders load, poke and core from the keyboard too, and all of the rack works from it. In a kept core, Home and End skip to the top and bottom bands. Nothing is kept after a reload, which starts at Sea 1.
 
 ## The rack
 
-- **Keeping.** "Keep this core" copies the core that's showing, even bare rock, and takes no grains. The copy gets the first free letter from A to F, and a marker on the sea, over a scale of kilometers. Its time is by the sea's clock, as a story's is. Only a person keeps or discards one, and "New sea" empties the rack.
-- **Reading.** The cores stand in order of distance, the earlier first at one place, and all to one scale. Zoom in and scroll to read any band, even one of 1 cm. Every core, today's too, has a ruler of depth below its top. Point at a kept band or choose it, and its slide lights up everywhere, and the story ends with what that core has of it. Discarding that core lets go of the band.
+- **Keeping.** "Keep this core" copies the core that's showing, even bare rock, and takes no grains. The copy gets the first free letter from A to F, and a marker on the sea, over a scale of kilometers. Its time is by the sea's clock, as a story's is. Only a person keeps or discards one. "New sea" leaves the rack as it is, and six is the limit for all seas together. Only the cores of the sea that's showing have markers.
+- **Reading.** The cores stand by sea, the oldest first, and then in order of distance, the earlier first at one place. Each is headed by its sea, and all are to one scale. Zoom in and scroll to read any band, even one of 1 cm. Every core, today's too, has a ruler of depth below its top. Point at a kept band or choose it, and its slide lights up everywhere, and the story ends with what that core has of it. Discarding that core lets go of the band.
 - **Ties.** A slide's main band in a core is its thickest, and the lowest of equals. A ribbon ties a slide's main bands in neighboring cores, and poured bands are never tied. Ties are taken in order of their thinner end, thickest first and then newest first, and one that would cross an earlier one is left out. Where a neighbor has none of the slide, the ribbon tapers out, unless that neighbor was kept before the slide broke loose.
 - **Lining up.** "Line up on" offers each slide that a kept core has, and levels the bases of its main bands. A core without it is leveled at the top of the highest main band of any older slide, or else at its own base. The tops are level again once no kept core has that slide.
-- **The table** gives each core's total for each slide, newest first, then for Poured, and then its length. With no such bands it reads "None", or "Not yet" if the core was kept before the slide broke loose.
+- **The table** gives each core's total for each slide, newest first, then for Poured, and then its length. A column is headed by its core's letter, sea and distance. With no such bands it reads "None", or "Not yet" if the core was kept before the slide broke loose.
+
+**Each sea has its own slides.** The ticket that let the rack outlast a sea doesn't say how two seas' slides relate. Every sea numbers them from 1, but Slide 2 of Sea 1 didn't lay Slide 2 of Sea 2, and a tie has to join bands of the same slide. So:
+
+- No tie or taper is drawn between cores of different seas.
+- The table and "Line up on" list each sea's slides apart, the newest sea first, and name the sea once the rack has cores from more than one. A slide's entry for a core of another sea reads "Other sea". Poured is one row for all seas.
+- When the rack is lined up on a slide, a core of another sea is leveled at its own base, since none of its slides counts as older.
+- A band lights up only its own sea's beds, even if it's Poured. One from an earlier sea tells its story as that stood when the sea was left, under a title that names the sea. It lights nothing in the sea that's showing, and has no paths to replay.
 
 The sea keeps running while the rack is open. On a wide screen it shrinks to make room, and the story moves out beside it. Closing the rack forgets its zoom, but not what it's lined up on.
 
