@@ -321,6 +321,30 @@ test "the sea outlives a lost GPU, and a new sea starts afresh" {
     == Grain.sand
 }
 
+pub fn start_new_sea(tab: BrowserTab) {
+  tab.click("New sea")
+  tab.click("Start over")
+  wait(300ms)
+}
+
+pub fn sea_showing(tab: BrowserTab) -> Text { tab.texts(css(".sea-number")).join(", ") }
+
+test "each new sea that's accepted adds one to the sea's number, until a reload" {
+  set_time_limit(12m)
+  tab = open_sea()
+  tab.set_gpu_drawing(false)
+  tab.click("New sea")
+  tab.click("Cancel")
+  expect sea_showing(tab) == "Sea 1"
+  for number in 2..=3 {
+    start_new_sea(tab)
+    expect sea_showing(tab) == "Sea {number}"
+  }
+
+  tab.reload()
+  expect sea_showing(tab) == "Sea 1"
+}
+
 test "poured gravel is drawn as it falls, and as a new bed once it has landed" {
   set_time_limit(12m)
   (tab, floor) = (open_sea(), Sea(1).terrain.floor[215])

@@ -1,6 +1,7 @@
 // What the page says about the sea, which is brought up to date several times a second.
 import ../rules/core { Core, deposits_in }
 import ../rules/grains { Grain }
+import ../rules/rack { SeaNumber }
 import ../rules/sediment { Census, SlideNumber, count_adrift, count_buried }
 import ../sea/phase { Phase, phase_of }
 import ../sea/slide { Slide }
@@ -9,6 +10,7 @@ import ../sea/survey { Survey, Touch, hauling_seconds }
 // `touch` is what a press would do where the pointer is. `foremost` is the slide that a headline
 // names. `floor` is the depth of each column's top.
 pub data Report {
+  sea: SeaNumber,
   census: Census,
   touch: Touch,
   time: F64,
@@ -20,9 +22,9 @@ pub data Report {
   floor: List<F64>,
 }
 
-pub fn Report.new(survey: Survey) -> Report {
+pub fn Report.new(sea: SeaNumber, survey: Survey) -> Report {
   spec sediment = survey.sea.sediment
-  claim result.census.aboard == sediment.hold
+  claim result.sea == sea and result.census.aboard == sediment.hold
   claim every grain: Grain {
     result.census.adrift.of(grain) == count_adrift(sediment.motes, grain)
       and result.census.buried.of(grain) == count_buried(sediment.bed, grain)
@@ -41,6 +43,7 @@ pub fn Report.new(survey: Survey) -> Report {
   claim survey.sea.slides.is_empty() or survey.sea.is_foremost(result.foremost)
 
   Report {
+    sea,
     census: survey.sea.sediment.census(),
     touch: survey.held else survey.touch_at(survey.pointer),
     time: survey.sea.time,

@@ -66,5 +66,6 @@ pub view Stage() {
       </p>
     }
     if station.has_gpu == false { <p class="alert" role="alert">"This page needs WebGPU."</p> }
+    <p class="sea-number" role="status">"Sea {station.sea}"</p>
   </div>
 }

@@ -7,7 +7,7 @@ import ../picture/core_log
 import ../picture/painter { Painter }
 import ../picture/strata { Spotlight }
 import ../rules/grains { Grain, Tally }
-import ../rules/rack { Letter, Rack }
+import ../rules/rack { Letter, Rack, SeaNumber }
 import ../rules/sediment { Column, SlideNumber }
 import ../sea/survey { Command, Survey }
 import ./report { Report }
@@ -30,6 +30,7 @@ pub var has_gpu: Bool? = none
 pub var pace = Pace.normal
 pub var mix = Tally { gravel: 3, sand: 6, mud: 6 }
 pub var is_on_autopilot = true
+pub var sea: SeaNumber = 1
 pub var report: Report? = none
 pub var report_count = 0
 pub var rack = Rack()
@@ -40,11 +41,9 @@ var screen: HTMLCanvasElement? = none
 var core_screen: HTMLCanvasElement? = none
 var commands = List<Command>()
 var gpus_lost = 0
-var seed: u16 = 1
 
 // After "New sea", the old sea's core goes on showing until the next report, and mustn't be kept.
-var is_report_of_this_sea = false
-pub live can_keep = @is_report_of_this_sea and @rack.free_letter() is not none
+pub live can_keep = @report?.sea == @sea and @rack.free_letter() is not none
 
 // The core's slider can't wait for a report, or it would jump back after each key press.
 pub var core_site: Column = 0
@@ -92,8 +91,8 @@ pub fn set_rack_open(is_open: Bool) { (@is_rack_open, @previewed) = (is_open, no
 
 pub fn start_new_sea() {
   clear_spotlight()
-  (@rack, @is_report_of_this_sea) = (Rack(), false)
-  @seed = @seed +% 1
+  @rack = Rack()
+  @sea += 1
 }
 
 // A browser may take its GPU away, as after a long sleep, and then have none for a while.
@@ -111,21 +110,22 @@ task find_gpu {
 }
 
 task play {
-  restart on @seed
+  restart on @sea
 
-  var survey = Survey(@seed)
+  number = @sea
+  var survey = Survey(u16.wrap(number))
   loop {
     _ = await Window.next_frame()
 
     // With no GPU the sea is paused, but it still has to hear that a press has ended.
     pass_on_commands(edit survey, :paused)
     if @has_gpu == true and @screen is some(canvas) {
-      await play_until_gpu_is_lost(edit survey, canvas)
+      await play_until_gpu_is_lost(number, edit survey, canvas)
     }
   }
 }
 
-fn play_until_gpu_is_lost(edit survey: Survey, canvas: HTMLCanvasElement) {
+fn play_until_gpu_is_lost(number: SeaNumber, edit survey: Survey, canvas: HTMLCanvasElement) {
   lost_before = @gpus_lost
   var painter = Painter(survey.sea)
   var last_frame = await Window.next_frame(), next_report = 0.0
@@ -138,7 +138,7 @@ fn play_until_gpu_is_lost(edit survey: Survey, canvas: HTMLCanvasElement) {
     @core_site = survey.core_site
     last_frame = now
     if now >= next_report {
-      publish(Report(survey))
+      publish(Report(number, survey))
       next_report = now + report_every_ms
     }
 
@@ -160,6 +160,6 @@ fn publish(latest: Report) {
     core_log.draw(canvas, latest.core)
   }
 
-  (@report, @is_report_of_this_sea) = (latest, true)
+  @report = latest
   @report_count += 1
 }

@@ -3,6 +3,9 @@
 import ./core { Core }
 import ./sediment { SlideNumber }
 
+// Seas are numbered from 1.
+pub type SeaNumber = Int
+
 pub table Letter | title: Str {
   a              | "A"
   b              | "B"
