@@ -89,7 +89,7 @@ pub view RackChart(rack: Rack) {
 
 view Heading(kept: Kept, left: F64, datum: SlideNumber?) {
   <header style.left="{left}px">
-    <h3>"Core {kept.letter.title}, {distance(F64(kept.core.column))} out"</h3>
+    <h3>"Core {kept.letter.title}, Sea {kept.sea}, {distance(F64(kept.core.column))} out"</h3>
     <small>
       "Kept at {clock(kept.time)} · "
       if datum is none {

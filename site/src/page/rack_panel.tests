@@ -47,11 +47,12 @@ test "kept cores stand in order of distance, and take no grains" {
   expect tab.has_text(css(".rack"), "The rack is empty.")
   keep_at(tab, [160, 120, 215])
   wait(200ms)
-  expect headings(tab) == ["Core B, 6.00 km out", "Core A, 8.00 km out", "Core C, 10.75 km out"]
+  expect headings(tab)
+    == ["Core B, Sea 1, 6.00 km out", "Core A, Sea 1, 8.00 km out", "Core C, Sea 1, 10.75 km out"]
   expect tab.texts(css(".rack header small"))[0] == "Kept at 0:00 · 3.06 m long"
   expect tab.texts(css(".sum")) == counts
   expect table_rows(tab) == [
-    "Bed B A C",
+    "Bed B Sea 1 6.00 km A Sea 1 8.00 km C Sea 1 10.75 km",
     "Slide 3 96 cm 75 cm 38 cm",
     "Slide 2 1.13 m 96 cm 49 cm",
     "Slide 1 97 cm 80 cm 41 cm",
@@ -60,7 +61,8 @@ test "kept cores stand in order of distance, and take no grains" {
 
   tab.click("Discard core A")
   keep_at(tab, [0])
-  expect headings(tab) == ["Core A, 0.00 km out", "Core B, 6.00 km out", "Core C, 10.75 km out"]
+  expect headings(tab)
+    == ["Core A, Sea 1, 0.00 km out", "Core B, Sea 1, 6.00 km out", "Core C, Sea 1, 10.75 km out"]
 
   tab.click("Close the rack")
   expect tab.count(css(".rack")) == 0
@@ -320,7 +322,7 @@ test "a kept core outlasts the scouring of its column, and shows what a later on
   tab.click("Keep this core")
   tab.click("Open the rack")
   wait(200ms)
-  expect headings(tab) == ["Core A, 4.00 km out", "Core B, 4.00 km out"]
+  expect headings(tab) == ["Core A, Sea 1, 4.00 km out", "Core B, Sea 1, 4.00 km out"]
   expect tab.texts(css(".rack header small"))
     == ["Kept at 0:00 · 33 cm long", "Kept at 1:10 · 49 cm long"]
   expect bands_of(tab, "a").map(label => Text(label.cut(',').0))
@@ -421,7 +423,7 @@ test "the rack can be filled, read, lined up and emptied from the keyboard" {
 
   go_to(tab, "Discard core A", key: "shift+tab")
   tab.press("enter")
-  expect headings(tab) == ["Core B, 8.00 km out"]
+  expect headings(tab) == ["Core B, Sea 1, 8.00 km out"]
   go_to(tab, "Cores", key: "shift+tab")
   tab.press("right")
   go_to(tab, css(".totals"))

@@ -1,2 +1,6 @@
 .totals { align-self: start; max-height: 100%; margin-inline: 12px; background: var(--panel); font-variant-numeric: tabular-nums; }
 .totals :global(:is(th, td)) { background: var(--panel); }
+
+/* A heading has its letter, its sea and its distance on lines of their own. */
+.totals :global(thead :is(th, th *)) { line-height: 1.2; white-space: pre; }
+.totals :global(thead th) { padding-block: 4px; }

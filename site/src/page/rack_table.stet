@@ -1,9 +1,9 @@
 // The rack's table, which has a column for each kept core.
 import fields
 import extra/data_table
-import ../rules/rack { Rack }
+import ../rules/rack { Kept, Rack }
 import ../rules/totals { Entry, rows_for }
-import ./reading { thickness, title_of }
+import ./reading { distance, thickness, title_of }
 
 const scrollbar_room = 20
 
@@ -24,11 +24,15 @@ fn wording(entry: Entry) -> Text {
   }
 }
 
+fn column_for(kept: Kept) -> data_table.Column {
+  heading = "{kept.letter.title}\nSea {kept.sea}\n{distance(F64(kept.core.column))}"
+  data_table.column(kept.letter.title, heading, width: 88, numeric: true, has_data: false)
+}
+
 pub view RackTable(rack: Rack) {
   live letters = rack.cores.map(kept => Text(kept.letter.title))
-  live columns = [data_table.column("title", "Bed", sortable: false, width: 88)] + @letters.map(
-    letter => data_table.column(letter, letter, width: 80, numeric: true, has_data: false)
-  )
+  live columns =
+    [data_table.column("title", "Bed", sortable: false, width: 88)] + rack.cores.map(column_for)
   live lines = lines_for(rack)
   live table = data_table.table(@lines, line => line.title, @columns, is_paged: false)
 

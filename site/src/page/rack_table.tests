@@ -2,7 +2,7 @@ import ../rules/rack { made_up }
 
 fn table_of(cores: [(List<(Int, Int)>, Int)]) -> List<Text> {
   var rack = Rack()
-  for (bands, slide_count) in cores { rack.keep(made_up(bands), 0.0, slide_count) }
+  for (bands, slide_count) in cores { rack.keep(1, made_up(bands), 0.0, slide_count) }
   lines_for(rack).map(line => "{line.title}: {line.cells.join(", ")}")
 }
 

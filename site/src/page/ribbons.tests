@@ -2,7 +2,7 @@ import ../rules/rack { made_up }
 
 fn pair(first: [(Int, Int)], second: [(Int, Int)]) -> Rack {
   var rack = Rack()
-  for bands in [first, second] { rack.keep(made_up(bands), 0.0, 9) }
+  for bands in [first, second] { rack.keep(1, made_up(bands), 0.0, 9) }
   rack
 }
 

@@ -74,7 +74,7 @@ pub fn take_core(column: Column) {
 
 pub fn keep_core() {
   if @can_keep and @report is some(showing) {
-    @rack.keep(showing.core, showing.time, showing.slides.size)
+    @rack.keep(showing.sea, showing.core, showing.time, showing.slides.size)
   }
 }
 

@@ -22,18 +22,18 @@ test "a main band is its slide's thickest, and the lowest of equals" {
 test "poured bands are never tied, and never taper" {
   heap = made_up([(0, 40)])
   expect tied(heap, heap).is_empty()
-  expect tapering(heap, Kept { letter: :a, core: made_up([]), time: 0.0, slide_count: 3 })
+  expect tapering(heap, Kept { letter: :a, sea: 1, core: made_up([]), time: 0.0, slide_count: 3 })
     .is_empty()
 }
 
 test "a bed tapers toward a neighbor that has none of it, unless that was kept too early" {
   core = made_up([(1, 5), (2, 5), (3, 5), (4, 5)])
-  neighbor = Kept { letter: :a, core: made_up([(2, 1)]), time: 0.0, slide_count: 3 }
+  neighbor = Kept { letter: :a, sea: 1, core: made_up([(2, 1)]), time: 0.0, slide_count: 3 }
   expect tapering(core, neighbor).map(bed => bed.slide) == [1, 3]
 }
 
 test "a slide whose tie is left out doesn't taper" {
-  neighbor = Kept { letter: :a, core: second_mingled(12), time: 0.0, slide_count: 6 }
+  neighbor = Kept { letter: :a, sea: 1, core: second_mingled(12), time: 0.0, slide_count: 6 }
   expect tapering(first_mingled(), neighbor).is_empty()
 }
 

@@ -15,19 +15,24 @@ pub table Letter | title: Str {
   f              | "F"
 }
 
-// `time` is when it was kept, and `slide_count` is how many slides had broken loose by then. The
+// `time` is when it was kept, and `slide_count` is how many slides its sea had had by then. The
 // time alone couldn't say that, since a paused sea can be both cored and poked.
-pub data Kept { key letter: Letter, core: Core, time: F64, slide_count: Int }
+pub data Kept { key letter: Letter, sea: SeaNumber, core: Core, time: F64, slide_count: Int }
 
 pub fn Kept.predates(self, slide: SlideNumber) -> Bool { @slide_count < slide }
+
+// It's from an earlier sea, or from the same one and no farther out.
+spec fn Kept.stands_before(self, sea: SeaNumber, core: Core) -> Bool {
+  @sea < sea or (@sea == sea and @core.column <= core.column)
+}
 
 // `datum` is the slide that the cores are lined up on, or none if their tops are level.
 pub type Rack { pub readonly cores: List<Kept> = [], pub readonly datum: SlideNumber? = none }
   claim @datum is none or @cores.any(kept => kept.core.has(@datum))
-  // The cores stand in order of distance, and no two share a letter.
+  // The cores stand by sea and then in order of distance, and no two share a letter.
   claim every right in 0..@cores.size {
     every left in 0..right {
-      @cores[left].core.column <= @cores[right].core.column
+      @cores[left].stands_before(@cores[right].sea, @cores[right].core)
         and @cores[left].letter != @cores[right].letter
     }
   }
@@ -57,18 +62,19 @@ pub fn Rack.find(self, letter: Letter) -> read Kept? {
   @cores.first_where(kept => kept.letter == letter)
 }
 
-// Where a new core stands: after every core that's no farther out, and before the others.
-fn Rack.place_for(self, core: Core) -> Int {
+// Where a new core stands: after those of earlier seas, and those of its own that are no farther
+// out.
+fn Rack.place_for(self, sea: SeaNumber, core: Core) -> Int {
   claim 0 <= result <= @cores.size
-  claim every place, kept in @cores { (place < result) == (kept.core.column <= core.column) }
+  claim every place, kept in @cores { (place < result) == kept.stands_before(sea, core) }
 
-  @cores.find_where(kept => kept.core.column > core.column) else @cores.size
+  @cores.find_where(kept => (kept.sea, kept.core.column) > (sea, core.column)) else @cores.size
 }
 
-pub fn Rack.keep(edit self, core: Core, time: F64, slide_count: Int) {
-  spec place = (old self).place_for(core)
+pub fn Rack.keep(edit self, sea: SeaNumber, core: Core, time: F64, slide_count: Int) {
+  spec place = (old self).place_for(sea, core)
   claim if (old self).free_letter() is some(letter) {
-    kept = Kept { letter, core, time, slide_count }
+    kept = Kept { letter, sea, core, time, slide_count }
     identical(@cores, (old @cores)[..place] + [kept] + (old @cores)[place..])
       and @datum == old @datum
   } else {
@@ -76,7 +82,7 @@ pub fn Rack.keep(edit self, core: Core, time: F64, slide_count: Int) {
   }
 
   letter = @free_letter() else return
-  @cores.insert(@place_for(core), Kept { letter, core, time, slide_count })
+  @cores.insert(@place_for(sea, core), Kept { letter, sea, core, time, slide_count })
 }
 
 pub fn Rack.discard(edit self, letter: Letter) {

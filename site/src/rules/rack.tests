@@ -17,7 +17,7 @@ pub fn made_up(bands: [(Int, Int)], column: Column = 5) -> Core {
 
 fn rack_at(columns: [Column]) -> Rack {
   var rack = Rack()
-  for column in columns { rack.keep(made_up([], column: column), 0.0, 3) }
+  for column in columns { rack.keep(1, made_up([], column: column), 0.0, 3) }
   rack
 }
 
@@ -28,15 +28,24 @@ test "cores stand in order of distance, and a discarded one's letter is used aga
   expect letters_of(rack) == "BAC"
   rack.discard(:a)
   expect letters_of(rack) == "BC"
-  rack.keep(made_up([], column: 230), 0.0, 3)
+  rack.keep(1, made_up([], column: 230), 0.0, 3)
   expect letters_of(rack) == "BCA"
 }
 
 test "at one place the earlier core is first, whatever its letter, and though no time has passed" {
   var rack = rack_at([80, 80])
   rack.discard(:a)
-  rack.keep(made_up([], column: 80), 0.0, 3)
+  rack.keep(1, made_up([], column: 80), 0.0, 3)
   expect letters_of(rack) == "BA"
+}
+
+test "cores stand by sea, the oldest first, and the seas share the six letters" {
+  var rack = rack_at([34, 200])
+  for (sea, column) in [(2, 20), (2, 0), (10, 0), (2, 20), (10, 5)] {
+    rack.keep(sea, made_up([], column: Column(column)), 0.0, 3)
+  }
+
+  expect letters_of(rack) == "ABDCFE" and rack.free_letter() is none
 }
 
 test "a seventh core is refused" {
@@ -48,7 +57,7 @@ test "a seventh core is refused" {
 test "the rack stays lined up on a slide for as long as any core has it" {
   var rack = Rack()
   for bands in [[(2, 1), (10, 1)], [(10, 1), (0, 1)], [(3, 1), (2, 1)]] {
-    rack.keep(made_up(bands), 0.0, 10)
+    rack.keep(1, made_up(bands), 0.0, 10)
   }
 
   expect rack.slides() == [10, 3, 2]
@@ -56,6 +65,6 @@ test "the rack stays lined up on a slide for as long as any core has it" {
   rack.discard(:a)
   expect rack.datum == 10
   rack.discard(:b)
-  rack.keep(made_up([(10, 1)]), 0.0, 10)
+  rack.keep(1, made_up([(10, 1)]), 0.0, 10)
   expect rack.datum is none
 }
