@@ -31,7 +31,7 @@ fn Side.end(self, layout: Layout, bed: Bed) -> List<Point> {
 // A taper points to where its slide would lie in the neighbor, or as near to that as it can without
 // crossing a tie. Each of `ties` has the bed on this side first.
 fn Side.tapers(self, layout: Layout, to: Side, ties: [(Bed, Bed)]) -> List<Ribbon> {
-  tapering(@kept.core, to.kept).map(bed => {
+  tapering(@kept, to.kept).map(bed => {
     var aim = level_for(to.kept.core, bed.slide)
     for (near, far) in ties {
       aim = if near.index < bed.index { max(aim, far.top) } else { min(aim, far.base) }
@@ -65,7 +65,7 @@ fn ribbons_after(rack: Rack, layout: Layout, place: Int) -> List<Ribbon> {
     edge: next_x,
   }
 
-  ties = ties_between(left.kept.core, right.kept.core)
+  ties = ties_between(left.kept, right.kept)
   ribbons = ties.map(tie => Ribbon {
     title: "Slide {tie.left.slide} ties {left.kept.letter.title} to {right.kept.letter.title}",
     shape: :tie,

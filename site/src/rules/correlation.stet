@@ -108,10 +108,14 @@ spec fn outranks(a: Tie, b: Tie) -> Bool {
   a_end > b_end or (a_end == b_end and a.left.slide >= b.left.slide)
 }
 
-pub fn ties_between(left: Core, right: Core) -> List<Tie> {
-  // A tie joins the main bands of one slide.
+pub fn ties_between(left: Kept, right: Kept) -> List<Tie> {
+  // A tie joins the main bands of one slide, so it never joins two seas, whose slides only share
+  // their numbers.
+  claim result.is_empty() or left.sea == right.sea
   claim every tie in result {
-    is_bed_of(left, tie.left) and is_bed_of(right, tie.right) and tie.left.slide == tie.right.slide
+    is_bed_of(left.core, tie.left)
+      and is_bed_of(right.core, tie.right)
+      and tie.left.slide == tie.right.slide
   }
 
   // No two ties cross.
@@ -138,18 +142,23 @@ pub fn ties_between(left: Core, right: Core) -> List<Tie> {
   ties
 }
 
-fn possible_ties(left: Core, right: Core) -> List<Tie> {
+fn possible_ties(left: Kept, right: Kept) -> List<Tie> {
+  claim result.is_empty() or left.sea == right.sea
   claim every tie in result {
-    is_bed_of(left, tie.left) and is_bed_of(right, tie.right) and tie.left.slide == tie.right.slide
+    is_bed_of(left.core, tie.left)
+      and is_bed_of(right.core, tie.right)
+      and tie.left.slide == tie.right.slide
   }
 
-  claim every bed in main_beds(left) {
-    main_beds(right).all(other => other.slide != bed.slide) or result.any(tie => tie.left == bed)
+  claim left.sea != right.sea or every bed in main_beds(left.core) {
+    main_beds(right.core).all(other => other.slide != bed.slide)
+      or result.any(tie => tie.left == bed)
   }
 
-  others = main_beds(right)
+  if left.sea != right.sea { return [] }
+  others = main_beds(right.core)
   var ties = List<Tie>()
-  for bed in main_beds(left) {
+  for bed in main_beds(left.core) {
     if others.first_where(other => other.slide == bed.slide) is some(other) {
       ties.push(Tie { left: bed, right: other })
     }
@@ -158,13 +167,17 @@ fn possible_ties(left: Core, right: Core) -> List<Tie> {
   ties
 }
 
-// The beds that end short of a neighbor. One that was kept too early can't say where a bed ends.
-pub fn tapering(core: Core, neighbor: Kept) -> List<Bed> {
-  claim result == main_beds(core).filter(bed => {
-    bed.slide <= neighbor.slide_count and neighbor.core.bands.all(band => band.slide != bed.slide)
+// The beds that end short of a neighbor. One that was kept too early, or in another sea, can't say
+// where a bed ends.
+pub fn tapering(kept: Kept, neighbor: Kept) -> List<Bed> {
+  claim result == main_beds(kept.core).filter(bed => {
+    neighbor.sea == kept.sea
+      and bed.slide <= neighbor.slide_count
+      and neighbor.core.bands.all(band => band.slide != bed.slide)
   })
 
-  main_beds(core)
+  if neighbor.sea != kept.sea { return [] }
+  main_beds(kept.core)
     .filter(bed => not neighbor.core.has(bed.slide) and not neighbor.predates(bed.slide))
 }
 

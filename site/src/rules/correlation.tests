@@ -1,7 +1,11 @@
 import ./rack { made_up }
 
+fn kept_of(core: Core, sea: Int = 1, slide_count: Int = 6) -> Kept {
+  Kept { letter: :a, sea, core, time: 0.0, slide_count }
+}
+
 fn tied(left: Core, right: Core) -> List<Int> {
-  ties_between(left, right).map(tie => tie.left.slide).sorted()
+  ties_between(kept_of(left), kept_of(right)).map(tie => tie.left.slide).sorted()
 }
 
 fn first_mingled() -> Core { made_up([(4, 30), (5, 20), (4, 2), (6, 10)]) }
@@ -22,19 +26,25 @@ test "a main band is its slide's thickest, and the lowest of equals" {
 test "poured bands are never tied, and never taper" {
   heap = made_up([(0, 40)])
   expect tied(heap, heap).is_empty()
-  expect tapering(heap, Kept { letter: :a, sea: 1, core: made_up([]), time: 0.0, slide_count: 3 })
-    .is_empty()
+  expect tapering(kept_of(heap), kept_of(made_up([]), slide_count: 3)).is_empty()
 }
 
 test "a bed tapers toward a neighbor that has none of it, unless that was kept too early" {
   core = made_up([(1, 5), (2, 5), (3, 5), (4, 5)])
-  neighbor = Kept { letter: :a, sea: 1, core: made_up([(2, 1)]), time: 0.0, slide_count: 3 }
-  expect tapering(core, neighbor).map(bed => bed.slide) == [1, 3]
+  neighbor = kept_of(made_up([(2, 1)]), slide_count: 3)
+  expect tapering(kept_of(core), neighbor).map(bed => bed.slide) == [1, 3]
 }
 
 test "a slide whose tie is left out doesn't taper" {
-  neighbor = Kept { letter: :a, sea: 1, core: second_mingled(12), time: 0.0, slide_count: 6 }
-  expect tapering(first_mingled(), neighbor).is_empty()
+  neighbor = kept_of(second_mingled(12))
+  expect tapering(kept_of(first_mingled()), neighbor).is_empty()
+}
+
+test "nothing is tied to a core of another sea, or tapers toward it" {
+  (sea, count) = each((1, 0), (2, 1), (3, 0))
+  kept = kept_of(made_up([(1, 5), (2, 5)]), sea: 2)
+  neighbor = kept_of(made_up([(2, 5)]), sea: sea)
+  expect ties_between(kept, neighbor).size == count and tapering(kept, neighbor).size == count
 }
 
 test "mingled cores are lined up on the bases of a slide's main bands" {
@@ -78,5 +88,6 @@ test "ties match a slow model of the rule" (first: List<Layer>, second: List<Lay
     }
   }
 
-  expect ties_between(left, right).map(tie => (tie.left.index, tie.right.index)) == taken
+  expect ties_between(kept_of(left), kept_of(right)).map(tie => (tie.left.index, tie.right.index))
+    == taken
 }
