@@ -5,8 +5,7 @@ import icons { Icon }
 import extra/zoomable/buttons
 import ../picture/core_log { capacity }
 import ../rules/correlation { depth_of_level }
-import ../rules/rack { Kept, Rack }
-import ../rules/sediment { SlideNumber }
+import ../rules/rack { Kept, Rack, SlideId }
 import ./band_label { BandLabel }
 import ./rack_layout { Layout, core_width, left_of, picture_width }
 import ./reading { clock, distance, labels_for, thickness }
@@ -87,7 +86,7 @@ pub view RackChart(rack: Rack) {
   </div>
 }
 
-view Heading(kept: Kept, left: F64, datum: SlideNumber?) {
+view Heading(kept: Kept, left: F64, datum: SlideId?) {
   <header style.left="{left}px">
     <h3>"Core {kept.letter.title}, Sea {kept.sea}, {distance(F64(kept.core.column))} out"</h3>
     <small>
@@ -95,7 +94,7 @@ view Heading(kept: Kept, left: F64, datum: SlideNumber?) {
       if datum is none {
         "{thickness(kept.core.length())} long"
       } else {
-        "level {thickness(depth_of_level(kept.core, datum))} down"
+        "level {thickness(depth_of_level(kept, datum))} down"
       }
     </small>
     <button

@@ -28,7 +28,7 @@ pub data Layout {
 
 // It's at the scale that's `wanted`, but no smaller than it takes for the cores to fit.
 pub fn Layout.new(rack: Rack, room: F64, wanted: F64) -> Layout {
-  depths = rack.cores.map(kept => depth_of_level(kept.core, rack.datum))
+  depths = rack.cores.map(kept => depth_of_level(kept, rack.datum))
   level = depths.max() else 0
   tops = depths.map(depth => level - depth)
   var span = 0

@@ -1,8 +1,10 @@
 // The rack of kept cores, and the buttons that fill it and open it.
 import icons { Icon }
 import widgets/tabs
+import ../rules/rack { SlideId }
 import ./rack_chart { RackChart }
 import ./rack_table { RackTable }
+import ./reading { slide_title }
 import ./station
 
 pub view RackButtons() {
@@ -71,15 +73,19 @@ pub view RackPanel() {
   </section>
 }
 
+fn option_for(slide: SlideId) -> Text { "{slide.sea}-{slide.number}" }
+
 view LineUp() {
   live slides = station.rack.slides()
-  live chosen: Text = if station.rack.datum is some(slide) { "{slide}" } else { "tops" }
+  live chosen: Text = if station.rack.datum is some(slide) { option_for(slide) } else { "tops" }
 
   <label>
     "Line up on"
-    <select value={@chosen} on.change={station.line_up_on(value.to_int())}>
+    <select value={@chosen} on.change={station.line_up_on(@slides.first_where(slide => option_for(slide) == value))}>
       <option value="tops">"Level tops"</option>
-      for slide in @slides { <option value="{slide}">"Slide {slide}"</option> }
+      for slide in @slides key option_for(slide) {
+        <option value={option_for(slide)}>{slide_title(slide, station.rack.spans_seas())}</option>
+      }
     </select>
   </label>
 }

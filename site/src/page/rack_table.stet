@@ -3,7 +3,7 @@ import fields
 import extra/data_table
 import ../rules/rack { Kept, Rack }
 import ../rules/totals { Entry, rows_for }
-import ./reading { distance, thickness, title_of }
+import ./reading { distance, slide_title, thickness }
 
 const scrollbar_room = 20
 
@@ -12,8 +12,12 @@ Line is fields.Fields
 
 fn lines_for(rack: Rack) -> List<Line> {
   lengths = rack.cores.map(kept => thickness(kept.core.length()))
-  rows_for(rack).map(row => Line { title: title_of(row.slide), cells: row.entries.map(wording) })
-    + [Line { title: "Length", cells: lengths }]
+  beds = rows_for(rack).map(row => Line {
+    title: if row.slide is some(slide) { slide_title(slide, rack.spans_seas()) } else { "Poured" },
+    cells: row.entries.map(wording),
+  })
+
+  beds + [Line { title: "Length", cells: lengths }]
 }
 
 fn wording(entry: Entry) -> Text {
@@ -21,6 +25,7 @@ fn wording(entry: Entry) -> Text {
     :grains(count) => thickness(count)
     :absent => "None"
     :not_yet => "Not yet"
+    :other_sea => "Other sea"
   }
 }
 
@@ -31,8 +36,9 @@ fn column_for(kept: Kept) -> data_table.Column {
 
 pub view RackTable(rack: Rack) {
   live letters = rack.cores.map(kept => Text(kept.letter.title))
-  live columns =
-    [data_table.column("title", "Bed", sortable: false, width: 88)] + rack.cores.map(column_for)
+  live title_width: data_table.Width = if rack.spans_seas() { 140 } else { 88 }
+  live columns = [data_table.column("title", "Bed", sortable: false, width: @title_width)]
+    + rack.cores.map(column_for)
   live lines = lines_for(rack)
   live table = data_table.table(@lines, line => line.title, @columns, is_paged: false)
 

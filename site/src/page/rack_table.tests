@@ -29,3 +29,18 @@ test "only a slide that came after a core was kept is not yet there, and Poured 
 }
 
 test "bare rock has only its length" { expect table_of([([], 3)]) == ["Length: 0 cm"] }
+
+test "each sea's slides have rows of their own, and the seas share Poured" {
+  var rack = Rack()
+  rack.keep(1, made_up([(2, 10), (4, 20), (0, 5)]), 0.0, 4)
+  rack.keep(2, made_up([(2, 30)]), 0.0, 3)
+  rack.keep(2, made_up([(5, 40), (0, 7)]), 0.0, 5)
+  expect lines_for(rack).map(line => "{line.title}: {line.cells.join(", ")}") == [
+    "Slide 5 of Sea 2: Other sea, Not yet, 40 cm",
+    "Slide 2 of Sea 2: Other sea, 30 cm, None",
+    "Slide 4 of Sea 1: 20 cm, Other sea, Other sea",
+    "Slide 2 of Sea 1: 10 cm, Other sea, Other sea",
+    "Poured: 5 cm, None, 7 cm",
+    "Length: 35 cm, 30 cm, 47 cm",
+  ]
+}

@@ -2,6 +2,7 @@
 import ../picture/core_log { capacity }
 import ../rules/core { Band, Core, level_of }
 import ../rules/grains { Grain }
+import ../rules/rack { SlideId }
 import ../rules/sediment { Deposit, SlideNumber }
 
 // `bottom` and `height` are percentages of the tube.
@@ -46,8 +47,12 @@ pub fn labels_for(core: Core) -> List<Label> {
   labels.reversed()
 }
 
-pub fn title_of(slide: SlideNumber?) -> Text {
+fn title_of(slide: SlideNumber?) -> Text {
   if slide is some(number) { "Slide {number}" } else { "Poured" }
+}
+
+pub fn slide_title(slide: SlideId, names_sea: Bool) -> Text {
+  if names_sea { "Slide {slide.number} of Sea {slide.sea}" } else { "Slide {slide.number}" }
 }
 
 // All that one slide has left in a core, in the labels' order.

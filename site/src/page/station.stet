@@ -7,7 +7,7 @@ import ../picture/core_log
 import ../picture/painter { Painter }
 import ../picture/strata { Spotlight }
 import ../rules/grains { Grain, Tally }
-import ../rules/rack { Letter, Rack, SeaNumber }
+import ../rules/rack { Letter, Rack, SeaNumber, SlideId }
 import ../rules/sediment { Column, SlideNumber }
 import ../sea/survey { Command, Survey }
 import ./report { Report }
@@ -84,7 +84,7 @@ pub fn discard(letter: Letter) {
   if @previewed is some(chosen) and chosen.letter == letter { @previewed = none }
 }
 
-pub fn line_up_on(slide: SlideNumber?) { @rack.line_up_on(slide) }
+pub fn line_up_on(slide: SlideId?) { @rack.line_up_on(slide) }
 
 // A band that goes from under the pointer never hears it leave.
 pub fn set_rack_open(is_open: Bool) { (@is_rack_open, @previewed) = (is_open, none) }

@@ -1,6 +1,6 @@
 // How the beds of neighboring cores are tied together and lined up.
 import ./core { Band, Core, level_of }
-import ./rack { Kept }
+import ./rack { Kept, SlideId }
 import ./sediment { SlideNumber }
 
 // A slide's main band in a core. `index` is its place among the core's bands, and `base` and `top`
@@ -198,7 +198,17 @@ pub fn level_for(core: Core, slide: SlideNumber) -> Int {
   mains.last_where(bed => bed.slide < slide)?.top else 0
 }
 
-// How far the level is below a core's top.
-pub fn depth_of_level(core: Core, datum: SlideNumber?) -> Int {
-  if datum is some(slide) { core.length() - level_for(core, slide) } else { 0 }
+// How far the level is below a core's top. No slide of another sea is older or newer than the
+// datum, so a core from there is leveled at its own base.
+pub fn depth_of_level(kept: Kept, datum: SlideId?) -> Int {
+  claim if datum is some(slide) {
+    kept.core.length() - result
+      == if slide.sea == kept.sea { level_for(kept.core, slide.number) } else { 0 }
+  } else {
+    result == 0
+  }
+
+  slide = datum else return 0
+  if slide.sea != kept.sea { return kept.core.length() }
+  kept.core.length() - level_for(kept.core, slide.number)
 }

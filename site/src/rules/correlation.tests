@@ -1,4 +1,4 @@
-import ./rack { made_up }
+import ./rack { made_up, slide_of }
 
 fn kept_of(core: Core, sea: Int = 1, slide_count: Int = 6) -> Kept {
   Kept { letter: :a, sea, core, time: 0.0, slide_count }
@@ -48,14 +48,20 @@ test "nothing is tied to a core of another sea, or tapers toward it" {
 }
 
 test "mingled cores are lined up on the bases of a slide's main bands" {
-  expect depth_of_level(first_mingled(), 4) == 62 and depth_of_level(second_mingled(12), 4) == 20
-  expect depth_of_level(first_mingled(), none) == 0
+  expect depth_of_level(kept_of(first_mingled()), slide_of(4)) == 62
+  expect depth_of_level(kept_of(second_mingled(12)), slide_of(4)) == 20
+  expect depth_of_level(kept_of(first_mingled()), none) == 0
+}
+
+test "a core of another sea is leveled at its own base, whatever its slides' numbers" {
+  kept = kept_of(first_mingled(), sea: 2)
+  expect [1, 2, 3].map(sea => depth_of_level(kept, slide_of(5, sea: sea))) == [62, 32, 62]
 }
 
 test "a core without the slide is leveled on the highest main band of an older one, or its base" {
   core = made_up([(0, 2), (3, 10), (2, 5), (6, 7), (3, 1), (0, 4)])
   expect [1, 4, 7].map(slide => level_for(core, slide)) == [0, 17, 24]
-  expect depth_of_level(made_up([]), 3) == 0
+  expect depth_of_level(kept_of(made_up([])), slide_of(3)) == 0
 }
 
 // Few slides and few thicknesses make for many crossings and many equals.

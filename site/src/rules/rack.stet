@@ -6,6 +6,13 @@ import ./sediment { SlideNumber }
 // Seas are numbered from 1.
 pub type SeaNumber = Int
 
+// Each sea numbers its slides from 1, so the rack needs both numbers to tell them apart.
+pub data SlideId { sea: SeaNumber, number: SlideNumber }
+
+fn SlideId.is_before(self, other: SlideId) -> Bool {
+  @sea < other.sea or (@sea == other.sea and @number < other.number)
+}
+
 pub table Letter | title: Str {
   a              | "A"
   b              | "B"
@@ -19,6 +26,12 @@ pub table Letter | title: Str {
 // time alone couldn't say that, since a paused sea can be both cored and poked.
 pub data Kept { key letter: Letter, sea: SeaNumber, core: Core, time: F64, slide_count: Int }
 
+pub fn Kept.has(self, slide: SlideId) -> Bool {
+  claim result == (@sea == slide.sea and any band in @core.bands { band.slide == slide.number })
+
+  @sea == slide.sea and @core.has(slide.number)
+}
+
 pub fn Kept.predates(self, slide: SlideNumber) -> Bool { @slide_count < slide }
 
 // It's from an earlier sea, or from the same one and no farther out.
@@ -27,8 +40,8 @@ spec fn Kept.stands_before(self, sea: SeaNumber, core: Core) -> Bool {
 }
 
 // `datum` is the slide that the cores are lined up on, or none if their tops are level.
-pub type Rack { pub readonly cores: List<Kept> = [], pub readonly datum: SlideNumber? = none }
-  claim @datum is none or @cores.any(kept => kept.core.has(@datum))
+pub type Rack { pub readonly cores: List<Kept> = [], pub readonly datum: SlideId? = none }
+  claim if @datum is some(slide) { @cores.any(kept => kept.has(slide)) }
   // The cores stand by sea and then in order of distance, and no two share a letter.
   claim every right in 0..@cores.size {
     every left in 0..right {
@@ -94,9 +107,14 @@ pub fn Rack.discard(edit self, letter: Letter) {
   @line_up_on(datum)
 }
 
-pub fn Rack.has(self, slide: SlideNumber?) -> Bool { @cores.any(kept => kept.core.has(slide)) }
+// With none, it's whether any core has a poured band, whatever its sea.
+pub fn Rack.has(self, slide: SlideId?) -> Bool {
+  @cores.any(kept => if slide is some(id) { kept.has(id) } else { kept.core.has(none) })
+}
 
-pub fn Rack.line_up_on(edit self, slide: SlideNumber?) {
+pub fn Rack.spans_seas(self) -> Bool { @cores.first()?.sea != @cores.last()?.sea }
+
+pub fn Rack.line_up_on(edit self, slide: SlideId?) {
   claim identical(@cores, old @cores)
   claim @datum == if @has(slide) { slide } else { none }
 
@@ -104,39 +122,40 @@ pub fn Rack.line_up_on(edit self, slide: SlideNumber?) {
 }
 
 // Each slide that a kept core has, newest first.
-pub fn Rack.slides(self) -> List<SlideNumber> {
-  claim every slide: SlideNumber { result.has(slide) == @has(slide) }
+pub fn Rack.slides(self) -> List<SlideId> {
+  claim every slide: SlideId { result.has(slide) == @has(slide) }
   claim is_newest_first(result)
 
-  var slides = List<SlideNumber>()
+  var slides = List<SlideId>()
   for place, kept in @cores {
     for index, band in kept.core.bands {
-      invariant every slide: SlideNumber {
+      invariant every slide: SlideId {
         slides.has(slide)
-          == (@cores[..place].any(done => done.core.has(slide))
-            or kept.core.bands[..index].any(done => done.slide == slide))
+          == (@cores[..place].any(done => done.has(slide))
+            or (kept.sea == slide.sea
+              and kept.core.bands[..index].any(done => done.slide == slide.number)))
       }
 
-      if band.slide is some(slide) { add_in_order(edit slides, slide) }
+      if band.slide is some(number) { add_in_order(edit slides, SlideId { sea: kept.sea, number }) }
     }
   }
 
   slides
 }
 
-spec fn is_newest_first(slides: [SlideNumber]) -> Bool {
+spec fn is_newest_first(slides: [SlideId]) -> Bool {
   every older in 0..slides.size {
-    every newer in 0..older { slides[newer] > slides[older] }
+    every newer in 0..older { slides[older].is_before(slides[newer]) }
   }
 }
 
-fn add_in_order(edit slides: List<SlideNumber>, added: SlideNumber) {
+fn add_in_order(edit slides: List<SlideId>, added: SlideId) {
   proved require is_newest_first(slides)
   claim is_newest_first(slides)
-  claim every slide: SlideNumber {
+  claim every slide: SlideId {
     slides.has(slide) == (slide == added or (old slides).has(slide))
   }
 
   if slides.has(added) { return }
-  slides.insert(slides.find_where(slide => slide < added) else slides.size, added)
+  slides.insert(slides.find_where(slide => slide.is_before(added)) else slides.size, added)
 }

@@ -15,6 +15,8 @@ pub fn made_up(bands: [(Int, Int)], column: Column = 5) -> Core {
   Core(sediment, column)
 }
 
+pub fn slide_of(number: Int, sea: Int = 1) -> SlideId { SlideId { sea, number } }
+
 fn rack_at(columns: [Column]) -> Rack {
   var rack = Rack()
   for column in columns { rack.keep(1, made_up([], column: column), 0.0, 3) }
@@ -60,11 +62,22 @@ test "the rack stays lined up on a slide for as long as any core has it" {
     rack.keep(1, made_up(bands), 0.0, 10)
   }
 
-  expect rack.slides() == [10, 3, 2]
-  rack.line_up_on(10)
+  expect rack.slides() == [slide_of(10), slide_of(3), slide_of(2)]
+  rack.line_up_on(slide_of(10))
   rack.discard(:a)
-  expect rack.datum == 10
+  expect rack.datum == slide_of(10)
   rack.discard(:b)
   rack.keep(1, made_up([(10, 1)]), 0.0, 10)
+  expect rack.datum is none
+}
+
+test "a slide of another sea doesn't stand in for the one that the rack is lined up on" {
+  var rack = Rack()
+  rack.keep(1, made_up([(2, 1), (9, 1)]), 0.0, 9)
+  rack.keep(2, made_up([(2, 1)]), 0.0, 3)
+  expect rack.slides() == [slide_of(2, sea: 2), slide_of(9), slide_of(2)]
+  rack.line_up_on(slide_of(2))
+  expect rack.datum == slide_of(2)
+  rack.discard(:a)
   expect rack.datum is none
 }
