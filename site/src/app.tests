@@ -321,7 +321,7 @@ test "the sea outlives a lost GPU, and a new sea starts afresh" {
     == Grain.sand
 }
 
-pub fn start_new_sea(tab: BrowserTab) {
+pub fn accept_new_sea(tab: BrowserTab) {
   tab.click("New sea")
   tab.click("Start over")
   wait(300ms)
@@ -337,7 +337,7 @@ test "each new sea that's accepted adds one to the sea's number, until a reload"
   tab.click("Cancel")
   expect sea_showing(tab) == "Sea 1"
   for number in 2..=3 {
-    start_new_sea(tab)
+    accept_new_sea(tab)
     expect sea_showing(tab) == "Sea {number}"
   }
 

@@ -42,7 +42,7 @@ action start_over() {
   skip if running
 
   detail =
-    "The ship's hold is filled again, the rack is emptied, and the beds that you've laid are lost."
+    "The ship's hold is filled again, and the beds that you've laid are lost. The kept cores stay."
   if await dialog.confirm("Start on a new sea?", detail: detail, accept: "Start over") {
     station.start_new_sea()
   }

@@ -1,8 +1,8 @@
-// What's written over the sea: a scale of kilometers, and a letter for each kept core.
+// What's written over the sea: a scale of kilometers, and a letter for each core kept from it.
 import page
 import vectors { vec2 }
 import ../picture/scene { camera_for }
-import ../rules/rack { Letter, Rack }
+import ../rules/rack { Letter, Rack, SeaNumber }
 import ../rules/sediment { column_count }
 import ../sea/units { Point, right_edge }
 import ./reading { columns_per_kilometer, distance }
@@ -14,28 +14,33 @@ const lift = 32.0
 // A line joins a letter, which is `at`, to its `place` on the floor. Both are in pixels.
 data Marker { key letter: Letter, column: Int, place: Point, at: Point }
 
-fn markers_for(rack: Rack, floor: [F64], size: Point) -> List<Marker> {
+fn markers_for(rack: Rack, sea: SeaNumber, floor: [F64], size: Point) -> List<Marker> {
   camera = camera_for(F32(size.x / size.y))
+  cores = rack.cores.filter_map(kept => if kept.sea == sea {
+    some((kept.letter, kept.core.column))
+  } else {
+    none
+  })
+
   var markers = List<Marker>(), leftmost = spacing / 2.0
-  for index, kept in rack.cores {
-    column = kept.core.column
+  for index, (letter, column) in cores {
     place =
       (vec2(F64(column), floor[column]) - camera.top_left.to_f64()) / camera.size.to_f64() * size
 
     // Each letter leaves room for those on both sides of it, and stays in the picture.
-    rightmost = size.x - (F64(rack.cores.size - index) - 0.5) * spacing
+    rightmost = size.x - (F64(cores.size - index) - 0.5) * spacing
     at = vec2(
       min(max(place.x, leftmost), rightmost),
       min(max(place.y - lift, spacing / 2.0), size.y - lift),
     )
-    markers.push(Marker { letter: kept.letter, column, place, at })
+    markers.push(Marker { letter, column, place, at })
     leftmost = at.x + spacing
   }
 
   markers
 }
 
-pub view Markers(rack: Rack, floor: List<F64>) {
+pub view Markers(rack: Rack, sea: SeaNumber, floor: List<F64>) {
   var size: Point? = none
 
   task measure {
@@ -47,7 +52,7 @@ pub view Markers(rack: Rack, floor: List<F64>) {
 
   <svg class="markers">
     if @size is some(size) {
-      for marker in markers_for(rack, floor, size) {
+      for marker in markers_for(rack, sea, floor, size) {
         (at, place) = (marker.at, marker.place)
         <g
           class="marker"

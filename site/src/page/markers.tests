@@ -11,7 +11,7 @@ test "letters stay in the picture and apart, however the cores crowd and whereve
     rack.keep(1, made_up([], column: column), 0.0, 3)
   }
 
-  markers = markers_for(rack, List.filled(column_count, depth), vec2(250.0, 210.0))
+  markers = markers_for(rack, 1, List.filled(column_count, depth), vec2(250.0, 210.0))
   expect markers.all(marker => 9.0 < marker.at.x < 241.0 and 9.0 < marker.at.y < 201.0)
   for right in 1..6 { expect markers[right].at.x - markers[right - 1].at.x > 18.0 }
 }

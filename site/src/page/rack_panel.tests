@@ -7,14 +7,14 @@ import ./reading { thickness }
 
 with test_tabs
 
-fn open_undrawn_sea() -> BrowserTab {
+pub fn open_undrawn_sea() -> BrowserTab {
   tab = open_sea()
   tab.set_gpu_drawing(false)
   tab
 }
 
 // Each column is fifty meters farther out.
-fn keep_at(tab: BrowserTab, columns: [Int]) {
+pub fn keep_at(tab: BrowserTab, columns: [Int]) {
   for column in columns {
     tab.type("Where to core", "{column}")
     wait(200ms)
@@ -22,7 +22,7 @@ fn keep_at(tab: BrowserTab, columns: [Int]) {
   }
 }
 
-fn open_rack_of(columns: [Int]) -> BrowserTab {
+pub fn open_rack_of(columns: [Int]) -> BrowserTab {
   tab = open_undrawn_sea()
   keep_at(tab, columns)
   tab.click("Open the rack")
@@ -30,9 +30,9 @@ fn open_rack_of(columns: [Int]) -> BrowserTab {
   tab
 }
 
-fn headings(tab: BrowserTab) -> List<Text> { tab.texts(css(".rack h3")) }
+pub fn headings(tab: BrowserTab) -> List<Text> { tab.texts(css(".rack h3")) }
 
-fn table_rows(tab: BrowserTab) -> List<Text> {
+pub fn table_rows(tab: BrowserTab) -> List<Text> {
   tab.click("Table")
   rows = tab.texts(css(".totals tr")).filter(row => not row.is_empty())
   tab.click("Cores")
@@ -71,7 +71,7 @@ test "kept cores stand in order of distance, and take no grains" {
   expect tab.is_visible("0 kept")
 }
 
-test "a full rack outlasts the autopilot, and only a new sea empties it" {
+test "a full rack outlasts the autopilot and a new sea" {
   set_time_limit(30m)
   tab = open_rack_of([34, 80, 110, 120, 160, 215])
   expect tab.is_disabled("The rack is full")
@@ -88,7 +88,7 @@ test "a full rack outlasts the autopilot, and only a new sea empties it" {
   expect tab.texts(css(".rack")) == before and table_rows(tab) == rows
 
   tab.click("New sea")
-  expect tab.has_text(css("dialog"), "the rack is emptied")
+  expect tab.has_text(css("dialog"), "The kept cores stay.")
   tab.click("Cancel")
   expect tab.texts(css(".rack")) == before and tab.count(css(".marker")) == 6
 
@@ -96,10 +96,10 @@ test "a full rack outlasts the autopilot, and only a new sea empties it" {
   tab.click("Start over")
   wait(300ms)
   expect tab.count(css(".marker")) == 0
-  expect headings(tab).is_empty() and tab.is_enabled("Keep this core")
+  expect tab.texts(css(".rack")) == before and table_rows(tab) == rows
 }
 
-test "the old sea's core can't be kept in the new sea's rack" {
+test "the old sea's core can't be kept as the new sea's" {
   set_time_limit(12m)
   tab = open_undrawn_sea()
   tab.lose_gpu(missing_for: 1s)
@@ -132,11 +132,11 @@ test "each kept core has a marker on the floor at its place, which the scale mea
   }
 }
 
-fn band(letter: Str, title: Str) -> Text {
+pub fn band(letter: Str, title: Str) -> Text {
   css(".core-{letter} " + `.band[aria-label^="` + title + `:"]`)
 }
 
-fn last_line(tab: BrowserTab) -> Text { tab.texts(css(".notebook p"))[1] }
+pub fn last_line(tab: BrowserTab) -> Text { tab.texts(css(".notebook p"))[1] }
 
 fn is_near(a: F64, b: F64) -> Bool { (a - b).abs() < 1.0 }
 
@@ -192,7 +192,7 @@ test "a kept band lights its slide in the sea and in every core, and the story e
   expect tab.texts(css(".notebook h2")) == ["The shelf is loaded"]
 }
 
-fn bands_of(tab: BrowserTab, letter: Str) -> List<Text> {
+pub fn bands_of(tab: BrowserTab, letter: Str) -> List<Text> {
   List.filled_by(
     tab.count(css(".core-{letter} .band")),
     place => tab.name_of(css(".core-{letter} .band:nth-of-type({place + 1})")),
@@ -243,7 +243,7 @@ test "zooming in lets a band of 1 cm be read and chosen, and scrolling draws the
 }
 
 // It checks what the headings say, and that each core is drawn that far above the level's line.
-fn expect_level_at(tab: BrowserTab, depths: [Int], first_length: Int) {
+pub fn expect_level_at(tab: BrowserTab, depths: [Int], first_length: Int) {
   (cores, line) = (tab.bounding_boxes(css(".kept-core")), tab.bounding_box(css(".level")))
   scale = cores[0].height / F64(first_length)
   for place, depth in depths {
@@ -253,7 +253,7 @@ fn expect_level_at(tab: BrowserTab, depths: [Int], first_length: Int) {
   }
 }
 
-fn expect_level_tops(tab: BrowserTab) {
+pub fn expect_level_tops(tab: BrowserTab) {
   cores = tab.bounding_boxes(css(".kept-core"))
   expect cores.all(core => core.y == cores[0].y) and tab.count(css(".level")) == 0
   expect tab.value("Line up on") == "tops"
@@ -288,7 +288,7 @@ test "cores with no older slide are lined up by their bases" {
   expect tab.count(css(".level")) == 0 and tab.value("Line up on") == "tops"
 }
 
-fn ribbons(tab: BrowserTab) -> List<Text> {
+pub fn ribbons(tab: BrowserTab) -> List<Text> {
   List
     .filled_by(
       tab.count(css(".ribbon")),
@@ -391,7 +391,7 @@ test "on any screen, all of a full rack can be reached, with the sea and the sto
 }
 
 // Presses a key until the target has the focus.
-fn go_to(tab: BrowserTab, target: Str, key: Str = "tab") {
+pub fn go_to(tab: BrowserTab, target: Str, key: Str = "tab") {
   for _ in 0..30 {
     if not tab.is_focused(target) { tab.press(key) }
   }

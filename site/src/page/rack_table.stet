@@ -36,8 +36,7 @@ fn column_for(kept: Kept) -> data_table.Column {
 
 pub view RackTable(rack: Rack) {
   live letters = rack.cores.map(kept => Text(kept.letter.title))
-  live title_width: data_table.Width = if rack.spans_seas() { 140 } else { 88 }
-  live columns = [data_table.column("title", "Bed", sortable: false, width: @title_width)]
+  live columns = [data_table.column("title", "Bed", sortable: false, width: 88)]
     + rack.cores.map(column_for)
   live lines = lines_for(rack)
   live table = data_table.table(@lines, line => line.title, @columns, is_paged: false)
@@ -54,7 +53,7 @@ pub view RackTable(rack: Rack) {
       if @letters.find(field) is some(place) {
         {line.cells.get(place) else ""}
       } else {
-        {line.title}
+        <span class="bed">{line.title}</span>
       }
     }
   </data_table.Table>

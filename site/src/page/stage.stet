@@ -53,7 +53,7 @@ pub view Stage() {
     ></canvas>
     <DistanceScale/>
     if not station.rack.cores.is_empty() and station.report is some(report) {
-      <Markers rack={station.rack} floor={report.floor}/>
+      <Markers rack={station.rack} sea={station.sea} floor={report.floor}/>
     }
     if @hovered is some(place) and station.report is some(report) {
       <p

@@ -91,7 +91,6 @@ pub fn set_rack_open(is_open: Bool) { (@is_rack_open, @previewed) = (is_open, no
 
 pub fn start_new_sea() {
   clear_spotlight()
-  @rack = Rack()
   @sea += 1
 }
 

@@ -1,0 +1,137 @@
+// What becomes of the rack when a new sea is started.
+import test_tabs { BoundingBox, BrowserTab, css, wait }
+import ../app { is_within, sea_showing, accept_new_sea }
+import ./rack_panel {
+  bands_of, expect_level_at, expect_level_tops, go_to, headings, keep_at, open_rack_of,
+  open_undrawn_sea, ribbons, table_rows,
+}
+
+with test_tabs
+
+fn markers(tab: BrowserTab) -> List<Text> { tab.texts(css(".marker text")) }
+
+fn expect_fresh_second_sea(tab: BrowserTab) {
+  expect tab.texts(css(".sum span:first-child"))
+    == ["71,402 aboard", "155,011 aboard", "133,238 aboard"]
+  expect tab.texts(css("aside h2")) == ["Core from 8.00 km out 2.35 m long"]
+}
+
+test "a new sea leaves the kept cores and their ties, and takes away their markers" {
+  set_time_limit(12m)
+  tab = open_rack_of([160, 120])
+  expect sea_showing(tab) == "Sea 1"
+  tab.click("New sea")
+  expect tab.has_text(css("dialog"), "the beds that you've laid are lost. The kept cores stay.")
+  tab.click("Cancel")
+  expect sea_showing(tab) == "Sea 1" and markers(tab) == ["B", "A"]
+
+  accept_new_sea(tab)
+  expect sea_showing(tab) == "Sea 2" and markers(tab).is_empty()
+  expect headings(tab) == ["Core B, Sea 1, 6.00 km out", "Core A, Sea 1, 8.00 km out"]
+  expect tab.texts(css(".rack header small"))
+    == ["Kept at 0:00 · 3.06 m long", "Kept at 0:00 · 2.51 m long"]
+  expect ribbons(tab) == [1, 2, 3].map(slide => "Slide {slide} ties B to A")
+  expect_fresh_second_sea(tab)
+}
+
+test "a new sea starts the same if nothing was kept" {
+  set_time_limit(12m)
+  tab = open_undrawn_sea()
+  accept_new_sea(tab)
+  expect_fresh_second_sea(tab)
+}
+
+// The first sea's heap, and then the second's heap and its bare rock.
+fn keep_from_two_seas(tab: BrowserTab) {
+  keep_at(tab, [34])
+  accept_new_sea(tab)
+  keep_at(tab, [20, 0])
+  tab.click("Open the rack")
+  wait(200ms)
+}
+
+test "cores and columns stand by sea, and only the showing sea's have markers" {
+  set_time_limit(12m)
+  tab = open_undrawn_sea()
+  keep_from_two_seas(tab)
+  expect headings(tab)
+    == ["Core A, Sea 1, 1.70 km out", "Core C, Sea 2, 0.00 km out", "Core B, Sea 2, 1.00 km out"]
+  expect markers(tab) == ["C", "B"]
+  expect table_rows(tab) == [
+    "Bed A Sea 1 1.70 km C Sea 2 0.00 km B Sea 2 1.00 km",
+    "Poured 4.71 m None 1.74 m",
+    "Length 4.71 m 0 cm 1.74 m",
+  ]
+}
+
+test "a full rack is still full in a new sea, until a core is discarded" {
+  set_time_limit(12m)
+  tab = open_rack_of(List.filled(6, 34))
+  accept_new_sea(tab)
+  expect tab.is_disabled("The rack is full")
+  tab.click("Discard core C")
+  keep_at(tab, [0])
+  expect headings(tab)
+    == ["A", "B", "D", "E", "F"].map(letter => "Core {letter}, Sea 1, 1.70 km out")
+      + ["Core C, Sea 2, 0.00 km out"]
+  expect markers(tab) == ["C"]
+}
+
+test "the rack stays lined up on its own sea's slide, and isn't tied to the new sea's" {
+  set_time_limit(12m)
+  tab = open_rack_of([160, 120])
+  tab.type("Line up on", "Slide 2")
+  accept_new_sea(tab)
+  expect_level_at(tab, [209, 171], 306)
+
+  keep_at(tab, [160])
+  expect_level_at(tab, [209, 171, 235], 306)
+  expect ribbons(tab) == [1, 2, 3].map(slide => "Slide {slide} ties B to A")
+  expect tab.texts(css(".rack option"))
+    == ["Level tops"] + [2, 1].flat_map(sea => [3, 2, 1].map(slide => "Slide {slide} of Sea {sea}"))
+
+  tab.type("Line up on", "Slide 1 of Sea 2")
+  expect_level_at(tab, [306, 251, 235], 306)
+  tab.click("Discard core C")
+  expect_level_tops(tab)
+}
+
+test "a kept core outlasts several new seas, but not a reload" {
+  set_time_limit(12m)
+  tab = open_rack_of([34])
+  for _ in 0..3 { accept_new_sea(tab) }
+  expect sea_showing(tab) == "Sea 4" and headings(tab) == ["Core A, Sea 1, 1.70 km out"]
+  expect bands_of(tab, "a").map(label => Text(label.cut(',').0)) == ["Poured: 4.71 m"]
+
+  tab.reload()
+  wait(300ms)
+  expect sea_showing(tab) == "Sea 1" and tab.is_visible("0 kept")
+}
+
+test "on a phone, the sea's number and every heading can be read, and an old core discarded" {
+  set_time_limit(12m)
+  (tab, window) = (open_undrawn_sea(), BoundingBox { x: 0.0, y: 0.0, width: 390.0, height: 800.0 })
+  tab.resize(390, 800)
+  keep_from_two_seas(tab)
+  expect sea_showing(tab) == "Sea 2" and is_within(tab.bounding_box(css(".sea-number")), window)
+  for place in 1..=3 {
+    heading = css(".rack header:nth-child({place})")
+    expect is_within(tab.bounding_box(heading), window) and not tab.overflows_horizontally(heading)
+    tab.scroll_by(css(".chart"), 292.0, 0.0)
+    wait(200ms)
+  }
+
+  expect not tab.overflows_horizontally(css("html"))
+  tab.tap("Table")
+  for place in 2..=4 {
+    heading = css(".totals thead th:nth-child({place})")
+    expect is_within(tab.bounding_box(heading), tab.bounding_box(css(".totals")))
+    expect is_within(tab.bounding_box(heading), window) and not tab.overflows_horizontally(heading)
+  }
+
+  expect not tab.overflows_horizontally(css("html"))
+  tab.press_in("Table", "left")
+  go_to(tab, "Discard core A")
+  tab.press("enter")
+  expect headings(tab) == ["Core C, Sea 2, 0.00 km out", "Core B, Sea 2, 1.00 km out"]
+}
