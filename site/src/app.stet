@@ -26,7 +26,7 @@ view Page() {
     <aside>
       <h1>"Avalanches Under the Sea"</h1>
       if station.report is some(report) {
-        <CorePanel core={report.core} is_rising={report.is_hauling}/>
+        <CorePanel sea={report.sea} core={report.core} is_rising={report.is_hauling}/>
       }
     </aside>
     if station.is_rack_open { <RackPanel/> }

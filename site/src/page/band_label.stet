@@ -1,17 +1,17 @@
 // A band of a core, with its label. Pointing at it or choosing it lights up its slide.
-import ../rules/rack { Letter }
+import ../rules/rack { Letter, SeaNumber }
 import ./reading { Label }
 import ./station { Choice }
 
 // `letter` is its core's, or none in today's core, and `place` counts from the top.
-pub view BandLabel(label: Label, letter: Letter?, place: Int) {
-  live choice = Choice { slide: label.slide, letter }
+pub view BandLabel(label: Label, sea: SeaNumber, letter: Letter?, place: Int) {
+  live choice = Choice { sea, slide: label.slide, letter }
   live label_id: HtmlName = "label-{letter.map(it => Int(it) + 1) else 0}-{place}"
 
   <button
     class="band plain"
     class.kept={letter is not none}
-    class.dimmed={station.spotlight is some(lit) and lit.slide != label.slide}
+    class.dimmed={station.is_dimmed(sea, label.slide)}
     aria-label="{label.title}: {label.detail}"
     aria-pressed={station.pinned == @choice}
     style.bottom="{label.bottom}%"

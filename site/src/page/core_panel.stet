@@ -3,6 +3,7 @@ import browser
 import page
 import ../picture/core_log { capacity }
 import ../rules/core { Core }
+import ../rules/rack { SeaNumber }
 import ../rules/sediment { column_count }
 import ./band_label { BandLabel }
 import ./rack_panel { RackButtons }
@@ -10,7 +11,7 @@ import ./reading { distance, labels_for, thickness }
 import ./ruler { Ruler }
 import ./station
 
-pub view CorePanel(core: Core, is_rising: Bool) {
+pub view CorePanel(sea: SeaNumber, core: Core, is_rising: Bool) {
   var height = 1.0
 
   task measure {
@@ -44,7 +45,7 @@ pub view CorePanel(core: Core, is_rising: Bool) {
         ></canvas>
         <Ruler length={length} scale={@height / F64(capacity(length))} from={0} to={length}/>
         for place, label in labels_for(core) key core.bands.size - place {
-          <BandLabel label={label} letter={none} place={place}/>
+          <BandLabel label={label} sea={sea} letter={none} place={place}/>
         }
         if core.bands.is_empty() { <p class="bare">"Bare rock. Nothing has stayed here."</p> }
       </div>

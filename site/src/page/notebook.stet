@@ -1,18 +1,19 @@
 // The note in the corner of the sea. It tells the story of the band that's chosen, or else says
 // what's going on.
 import ../rules/grains { Grain, Speed }
+import ../rules/rack { SlideId }
 import ../rules/sediment { SlideNumber }
 import ../sea/phase { Phase }
 import ../sea/slide { Slide }
-import ./reading { clock, distance, remains }
+import ./reading { clock, distance, remains, slide_title }
 import ./report { Report }
 import ./station
 
 pub view Notebook(report: Report) {
   <div class="notebook">
     if station.choice is some(choice) {
-      if report.slides.first_where(slide => slide.number == choice.slide) is some(slide) {
-        <h2>"Slide {slide.number}"</h2>
+      if station.record_of(choice) is some(slide) {
+        <h2>{slide_title(SlideId { sea: choice.sea, number: slide.number }, choice.sea != station.sea)}</h2>
         <p>{story(slide)}</p>
       } else {
         <h2>"Poured from the ship"</h2>

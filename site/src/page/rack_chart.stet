@@ -150,7 +150,7 @@ view KeptCore(kept: Kept, place: Int, layout: Layout, from: Int, to: Int) {
     <div class="tube" style.height="{F64(capacity(@length)) * layout.scale}px">
       <Ruler length={@length} scale={layout.scale} from={from} to={to}/>
       for index, label in @labels key index {
-        <BandLabel label={label} letter={kept.letter} place={index}/>
+        <BandLabel label={label} sea={kept.sea} letter={kept.letter} place={index}/>
       }
     </div>
     if @length == 0 { <p class="bare">"Bare rock. Nothing has stayed here."</p> }

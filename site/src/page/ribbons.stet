@@ -1,7 +1,7 @@
 // The ribbons between neighboring cores in the rack.
 import vectors { vec2 }
 import ../rules/correlation { Bed, level_for, tapering, ties_between }
-import ../rules/rack { Kept, Rack }
+import ../rules/rack { Kept, Rack, SeaNumber }
 import ../rules/sediment { SlideNumber }
 import ../sea/units { Point }
 import ./rack_layout { Layout, core_width, left_of, picture_width }
@@ -81,15 +81,15 @@ fn ribbons_after(rack: Rack, layout: Layout, place: Int) -> List<Ribbon> {
 pub view Ribbons(rack: Rack, layout: Layout) {
   <svg class="ribbons">
     for place in 0..rack.cores.size - 1 {
-      for ribbon in ribbons_after(rack, layout, place) { <RibbonShape ribbon={ribbon}/> }
+      for ribbon in ribbons_after(rack, layout, place) { <RibbonShape ribbon={ribbon} sea={rack.cores[place].sea}/> }
     }
   </svg>
 }
 
-view RibbonShape(ribbon: Ribbon) {
+view RibbonShape(ribbon: Ribbon, sea: SeaNumber) {
   <polygon
     class="ribbon {ribbon.shape.name}"
-    class.dimmed={station.spotlight is some(lit) and lit.slide != ribbon.slide}
+    class.dimmed={station.is_dimmed(sea, ribbon.slide)}
     role="img"
     aria-label={ribbon.title}
     points={ribbon.outline.map(corner => "{corner.x},{corner.y}").join(" ")}

@@ -9,6 +9,7 @@ import ../picture/strata { Spotlight }
 import ../rules/grains { Grain, Tally }
 import ../rules/rack { Letter, Rack, SeaNumber, SlideId }
 import ../rules/sediment { Column, SlideNumber }
+import ../sea/slide { Slide }
 import ../sea/survey { Command, Survey }
 import ./report { Report }
 
@@ -19,8 +20,9 @@ pub table Pace | label: Str | rate: F64 {
   fast         | "Fast"     | 3.0
 }
 
-// The slide of a band that's pointed at or chosen, and its core's letter, or none for today's core.
-pub data Choice { slide: SlideNumber?, letter: Letter? }
+// The sea and slide of a band that's pointed at or chosen, and its core's letter, or none for
+// today's core.
+pub data Choice { sea: SeaNumber, slide: SlideNumber?, letter: Letter? }
 
 // A slow machine runs the sea slowly, and a hidden tab doesn't try to catch up.
 const longest_frame_seconds = 0.1
@@ -42,6 +44,9 @@ var core_screen: HTMLCanvasElement? = none
 var commands = List<Command>()
 var gpus_lost = 0
 
+// Each earlier sea's slides as they were last reported, for the stories of its kept cores.
+var earlier_slides = Map<SeaNumber, List<Slide>>()
+
 // After "New sea", the old sea's core goes on showing until the next report, and mustn't be kept.
 pub live can_keep = @report?.sea == @sea and @rack.free_letter() is not none
 
@@ -50,7 +55,27 @@ pub var core_site: Column = 0
 
 // Pointing at a band lights up its slide for a moment, and clicking it keeps the light on.
 pub live choice = if @previewed is none { @pinned } else { @previewed }
-pub live spotlight = @choice.map(chosen => Spotlight { slide: chosen.slide })
+
+live spotlight: Spotlight? = if @choice is some(chosen) and chosen.sea == @sea {
+  Spotlight { slide: chosen.slide }
+} else {
+  none
+}
+
+pub fn is_dimmed(bed_sea: SeaNumber, slide: SlideNumber?) -> Bool {
+  @choice is some(chosen) and (chosen.sea != bed_sea or chosen.slide != slide)
+}
+
+// It's none for a band that was poured.
+pub fn record_of(chosen: Choice) -> Slide? {
+  slides = if @report is some(latest) and latest.sea == chosen.sea {
+    latest.slides
+  } else {
+    @earlier_slides.get(chosen.sea) else panic("a band's sea has been reported")
+  }
+
+  slides.first_where(slide => slide.number == chosen.slide)
+}
 
 pub fn preview(chosen: Choice?) { @previewed = chosen }
 
@@ -80,6 +105,10 @@ pub fn keep_core() {
 
 pub fn discard(letter: Letter) {
   @rack.discard(letter)
+  let_go_of_core(letter)
+}
+
+fn let_go_of_core(letter: Letter?) {
   if @pinned is some(chosen) and chosen.letter == letter { @pinned = none }
   if @previewed is some(chosen) and chosen.letter == letter { @previewed = none }
 }
@@ -148,7 +177,7 @@ fn play_until_gpu_is_lost(number: SeaNumber, edit survey: Survey, canvas: HTMLCa
 
 fn pass_on_commands(edit survey: Survey, chosen: Pace) {
   (survey.rate, survey.mix) = (chosen.rate, @mix)
-  survey.is_student_free = @is_on_autopilot and @spotlight is none
+  survey.is_student_free = @is_on_autopilot and @choice is none
   for command in replace(edit @commands, []) { survey.obey(command) }
 }
 
@@ -157,6 +186,11 @@ fn publish(latest: Report) {
   if @core_screen is some(canvas) {
     graphics.resize_to_display(canvas)
     core_log.draw(canvas, latest.core)
+  }
+
+  if @report is some(last) and last.sea != latest.sea {
+    @earlier_slides[last.sea] = last.slides
+    let_go_of_core(none)
   }
 
   @report = latest

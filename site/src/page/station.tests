@@ -1,9 +1,12 @@
 // What becomes of the rack when a new sea is started.
 import test_tabs { BoundingBox, BrowserTab, css, wait }
-import ../app { is_within, sea_showing, accept_new_sea }
+import ../app { color_at, grain_of, middle_of, run_for, is_within, sea_showing, accept_new_sea }
+import ../rules/grains { Grain }
+import ../sea/sea { Sea }
+import ../sea/units { grain_height }
 import ./rack_panel {
-  bands_of, expect_level_at, expect_level_tops, go_to, headings, keep_at, open_rack_of,
-  open_undrawn_sea, ribbons, table_rows,
+  band, last_line, bands_of, expect_level_at, expect_level_tops, go_to, headings, keep_at,
+  open_rack_of, open_undrawn_sea, ribbons, table_rows,
 }
 
 with test_tabs
@@ -134,4 +137,95 @@ test "on a phone, the sea's number and every heading can be read, and an old cor
   go_to(tab, "Discard core A")
   tab.press("enter")
   expect headings(tab) == ["Core C, Sea 2, 0.00 km out", "Core B, Sea 2, 1.00 km out"]
+}
+
+fn notebook(tab: BrowserTab) -> List<Text> { tab.texts(css(".notebook > *")) }
+
+test "an earlier sea's band tells its own slide's story, as that stood when the sea was left" {
+  set_time_limit(30m)
+  tab = open_undrawn_sea()
+  tab.click("Fast")
+  tab.click("Poke it loose")
+  wait(10s)
+  keep_at(tab, [110])
+  tab.click("Open the rack")
+  wait(1s)
+  tab.click("Pause")
+  wait(200ms)
+  stories = [2, 4].map(slide => {
+    tab.hover(band("a", "Slide {slide}"))
+    (slide, notebook(tab))
+  })
+
+  // The second sea has another Slide 2 and no Slide 4, and the third has a Slide 4 of its own.
+  for is_poked in [false, true] {
+    accept_new_sea(tab)
+    if is_poked { tab.click("Poke it loose") }
+    wait(200ms)
+    for (slide, story) in stories {
+      tab.click(band("a", "Slide {slide}"))
+      expect story[0] == "Slide {slide}" and last_line(tab).starts_with("In core A: ")
+      expect notebook(tab) == ["Slide {slide} of Sea 1"] + story[1..]
+    }
+  }
+
+  tab.click(css("aside .band:nth-of-type(2)"))
+  expect notebook(tab)[0] == "Slide 2" and notebook(tab)[1] != stories[0].1[1]
+}
+
+// How many bands are lit in the first sea's cores, the second's and today's, and how many ribbons.
+fn lit(tab: BrowserTab) -> List<Int> {
+  [
+    tab.count(css(":is(.core-a, .core-b) .band:not(.dimmed)")),
+    tab.count(css(":is(.core-c, .core-d) .band:not(.dimmed)")),
+    tab.count(css("aside .band:not(.dimmed)")),
+    tab.count(css(".ribbon:not(.dimmed)")),
+  ]
+}
+
+test "a band lights up only its own sea's beds" {
+  set_time_limit(12m)
+  (tab, second) = (open_rack_of([160, 120]), Sea(2))
+  accept_new_sea(tab)
+  keep_at(tab, [160, 120])
+  expect lit(tab) == [6, 6, 3, 6]
+  sand_depths = [1, 2].map(
+    slide => second.terrain.bedrock[170] - middle_of(second, 170, slide, :sand) * grain_height
+  )
+  for (letter, counts, older_bed) in [
+    ("a", [2, 0, 0, 1], some(Grain.sand)),
+    ("c", [0, 2, 1, 1], none),
+  ] {
+    tab.click(band(letter, "Slide 2"))
+    run_for(tab, 500ms)
+    expect lit(tab) == counts
+    expect sand_depths.map(y => grain_of(color_at(tab, 170.0, y))) == [older_bed, some(Grain.sand)]
+    tab.set_gpu_drawing(false)
+  }
+}
+
+test "the autopilot waits while an earlier sea's band is being read" {
+  set_time_limit(12m)
+  tab = open_rack_of([160])
+  accept_new_sea(tab)
+  tab.click(band("a", "Slide 2"))
+  tab.click("Autopilot")
+  tab.click("Fast")
+  wait(4s)
+  expect tab.texts(css(".sum")).all(sum => sum.contains("+ 0 adrift"))
+  tab.press("escape")
+  wait(4s)
+  expect tab.is_visible("Slide 4 is running")
+}
+
+test "a band that's chosen in the old sea's core is let go when the new sea's core shows" {
+  set_time_limit(12m)
+  tab = open_undrawn_sea()
+  tab.lose_gpu(missing_for: 1s)
+  wait(300ms)
+  accept_new_sea(tab)
+  tab.click(css("aside .band:nth-of-type(2)"))
+  expect notebook(tab)[0] == "Slide 2 of Sea 1"
+  wait(3s)
+  expect notebook(tab)[0] == "The shelf is loaded"
 }
