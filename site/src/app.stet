@@ -6,6 +6,7 @@ import ./page/notebook { Notebook }
 import ./page/rack_panel { RackPanel }
 import ./page/stage { Stage }
 import ./page/station
+import ./rules/rack { Rack }
 import ./rules/sediment { Sediment }
 import ./sea/sea { Sea }
 import ./sea/slide { Collapse }
@@ -13,6 +14,11 @@ import ./sea/slide { Collapse }
 // Nothing on the page can get around what Sea.step claims about lifting grains.
 claim never uses Sediment.lift except [Sea.step]
 claim never uses Collapse.of except [Sea.poke]
+
+// Nothing else that the page does, such as starting a new sea, keeps, discards or lines up a core.
+claim never uses Rack.keep except [station.keep_core]
+claim never uses Rack.discard except [station.discard]
+claim never uses Rack.line_up_on except [station.line_up_on, station.discard]
 
 view Page() {
   <main

@@ -13,7 +13,12 @@ pub view Notebook(report: Report) {
   <div class="notebook">
     if station.choice is some(choice) {
       if station.record_of(choice) is some(slide) {
-        <h2>{slide_title(SlideId { sea: choice.sea, number: slide.number }, choice.sea != station.sea)}</h2>
+        <h2>
+          {slide_title(
+            SlideId { sea: choice.sea, number: slide.number },
+            choice.sea != station.sea,
+          )}
+        </h2>
         <p>{story(slide)}</p>
       } else {
         <h2>"Poured from the ship"</h2>

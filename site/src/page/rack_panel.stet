@@ -81,7 +81,10 @@ view LineUp() {
 
   <label>
     "Line up on"
-    <select value={@chosen} on.change={station.line_up_on(@slides.first_where(slide => option_for(slide) == value))}>
+    <select
+      value={@chosen}
+      on.change={station.line_up_on(@slides.first_where(slide => option_for(slide) == value))}
+    >
       <option value="tops">"Level tops"</option>
       for slide in @slides key option_for(slide) {
         <option value={option_for(slide)}>{slide_title(slide, station.rack.spans_seas())}</option>

@@ -36,8 +36,8 @@ fn column_for(kept: Kept) -> data_table.Column {
 
 pub view RackTable(rack: Rack) {
   live letters = rack.cores.map(kept => Text(kept.letter.title))
-  live columns = [data_table.column("title", "Bed", sortable: false, width: 88)]
-    + rack.cores.map(column_for)
+  live columns =
+    [data_table.column("title", "Bed", sortable: false, width: 88)] + rack.cores.map(column_for)
   live lines = lines_for(rack)
   live table = data_table.table(@lines, line => line.title, @columns, is_paged: false)
 

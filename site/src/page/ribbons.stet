@@ -81,7 +81,9 @@ fn ribbons_after(rack: Rack, layout: Layout, place: Int) -> List<Ribbon> {
 pub view Ribbons(rack: Rack, layout: Layout) {
   <svg class="ribbons">
     for place in 0..rack.cores.size - 1 {
-      for ribbon in ribbons_after(rack, layout, place) { <RibbonShape ribbon={ribbon} sea={rack.cores[place].sea}/> }
+      for ribbon in ribbons_after(rack, layout, place) {
+        <RibbonShape ribbon={ribbon} sea={rack.cores[place].sea}/>
+      }
     }
   </svg>
 }

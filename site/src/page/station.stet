@@ -119,6 +119,8 @@ pub fn line_up_on(slide: SlideId?) { @rack.line_up_on(slide) }
 pub fn set_rack_open(is_open: Bool) { (@is_rack_open, @previewed) = (is_open, none) }
 
 pub fn start_new_sea() {
+  claim identical(@rack, old @rack) and @sea == old @sea + 1
+
   clear_spotlight()
   @sea += 1
 }

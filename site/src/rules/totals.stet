@@ -27,7 +27,10 @@ fn entry_for(kept: Kept, slide: SlideId?) -> Entry {
   claim (result is :grains(_)) == kept.core.bands.any(band => row_of(kept.sea, band) == slide)
   claim (result is :other_sea) == (slide is some(id) and id.sea != kept.sea)
   claim (result is :not_yet)
-    == (result is not :grains(_) and slide is some(id) and id.sea == kept.sea and kept.slide_count < id.number)
+    == (result is not :grains(_)
+      and slide is some(id)
+      and id.sea == kept.sea
+      and kept.slide_count < id.number)
 
   if slide is some(id) and id.sea != kept.sea { return :other_sea }
   number = slide?.number
@@ -78,7 +81,10 @@ fn row_slides(rack: Rack) -> List<SlideId?> {
 spec fn is_in_order(slides: [SlideId?]) -> Bool {
   every later in 0..slides.size {
     every earlier in 0..later {
-      slides[earlier] is some(newer) and if slides[later] is some(older) { newer.sea > older.sea or (newer.sea == older.sea and newer.number > older.number) }
+      slides[earlier] is some(newer)
+        and if slides[later] is some(older) {
+          newer.sea > older.sea or (newer.sea == older.sea and newer.number > older.number)
+        }
     }
   }
 }
