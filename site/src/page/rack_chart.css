@@ -4,7 +4,7 @@
 
 .headings { position: sticky; top: 0; z-index: 3; min-width: 100%; border-bottom: 1px solid var(--line); background: var(--panel); }
 header { position: absolute; inset-block: 0; display: grid; grid-template-columns: auto auto; place-content: center start; align-items: center; column-gap: 8px; white-space: nowrap; }
-h3 { margin: 0; font-size: 14px; line-height: 1.2; }
+h3 { margin: 0; font-size: 14px; line-height: 1.2; white-space: nowrap; }
 header small { grid-row: 2; font-size: 12px; line-height: 1.2; color: var(--muted-foreground); }
 header button { grid-area: 1 / 2 / 3; }
 

@@ -7,7 +7,7 @@ import ../picture/core_log { capacity }
 import ../rules/correlation { depth_of_level }
 import ../rules/rack { Kept, Rack, SlideId }
 import ./band_label { BandLabel }
-import ./rack_layout { Layout, core_width, left_of, picture_width }
+import ./rack_layout { Layout, core_width, left_of, picture_width, ruler_width }
 import ./reading { clock, distance, labels_for, thickness }
 import ./ribbons { Ribbons }
 import ./ruler { Ruler }
@@ -51,7 +51,8 @@ pub view RackChart(rack: Rack) {
     scroll_to(top)
   }
 
-  width = left_of(rack.cores.size - 1) + core_width
+  // A heading can be wider than its core, and reach to where the next one's ruler would begin.
+  width = left_of(rack.cores.size) - ruler_width
 
   <div class="frame">
     <buttons.Buttons

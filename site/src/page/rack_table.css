@@ -1,4 +1,4 @@
-.totals { align-self: start; max-height: 100%; margin-inline: 12px; background: var(--panel); font-variant-numeric: tabular-nums; }
+.totals { align-self: start; max-height: 100%; margin-inline: 12px; padding-left: 0; background: var(--panel); font-variant-numeric: tabular-nums; }
 .totals :global(:is(th, td)) { background: var(--panel); }
 
 /* A heading has its letter, its sea and its distance on lines of their own. */

@@ -139,6 +139,19 @@ test "on a phone, the sea's number and every heading can be read, and an old cor
   expect headings(tab) == ["Core C, Sea 2, 0.00 km out", "Core B, Sea 2, 1.00 km out"]
 }
 
+test "the last core's heading has room for a sea and a distance of two digits each" {
+  set_time_limit(12m)
+  tab = open_undrawn_sea()
+  tab.resize(360, 640)
+  for _ in 0..9 { accept_new_sea(tab) }
+  keep_at(tab, [215, 215])
+  tab.click("Open the rack")
+  wait(200ms)
+  expect headings(tab)[1] == "Core B, Sea 10, 10.75 km out"
+  bar = tab.bounding_box(css(".headings"))
+  expect tab.bounding_boxes(css(".rack header > *")).all(part => is_within(part, bar))
+}
+
 fn notebook(tab: BrowserTab) -> List<Text> { tab.texts(css(".notebook > *")) }
 
 test "an earlier sea's band tells its own slide's story, as that stood when the sea was left" {
