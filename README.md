@@ -24,17 +24,17 @@ The buttons and sliders load, poke and core from the keyboard too, and all of th
 ## The rack
 
 - **Keeping.** "Keep this core" copies the core that's showing, even bare rock, and takes no grains. The copy gets the first free letter from A to F, and a marker on the sea, over a scale of kilometers. Its time is by the sea's clock, as a story's is. Only a person keeps or discards one. "New sea" leaves the rack as it is, and six is the limit for all seas together. Only the cores of the sea that's showing have markers.
-- **Reading.** The cores stand by sea, the oldest first, and then in order of distance, the earlier first at one place. Each is headed by its sea, and all are to one scale. Zoom in and scroll to read any band, even one of 1 cm. Every core, today's too, has a ruler of depth below its top. Point at a kept band or choose it, and its slide lights up everywhere, and the story ends with what that core has of it. Discarding that core lets go of the band.
+- **Reading.** The cores stand by sea, the oldest first, and then in order of distance, the earlier first at one place. Each is headed by its sea, and all are to one scale. Zoom in and scroll to read any band, even one of 1 cm. Every core, today's too, has a ruler of depth below its top. Point at a kept band or choose it, and its slide lights up wherever it lies, and the story ends with what that core has of it. Discarding that core lets go of the band.
 - **Ties.** A slide's main band in a core is its thickest, and the lowest of equals. A ribbon ties a slide's main bands in neighboring cores, and poured bands are never tied. Ties are taken in order of their thinner end, thickest first and then newest first, and one that would cross an earlier one is left out. Where a neighbor has none of the slide, the ribbon tapers out, unless that neighbor was kept before the slide broke loose.
 - **Lining up.** "Line up on" offers each slide that a kept core has, and levels the bases of its main bands. A core without it is leveled at the top of the highest main band of any older slide, or else at its own base. The tops are level again once no kept core has that slide.
 - **The table** gives each core's total for each slide, newest first, then for Poured, and then its length. A column is headed by its core's letter, sea and distance. With no such bands it reads "None", or "Not yet" if the core was kept before the slide broke loose.
 
-**Each sea has its own slides.** The ticket that let the rack outlast a sea doesn't say how two seas' slides relate. Every sea numbers them from 1, but Slide 2 of Sea 1 didn't lay Slide 2 of Sea 2, and a tie has to join bands of the same slide. So:
+**Each sea has its own slides.** No ticket says how two seas' slides relate, so this is open to the owner's correction. Every sea numbers them from 1, but Slide 2 of Sea 1 didn't lay Slide 2 of Sea 2, and a tie has to join bands of the same slide. So:
 
 - No tie or taper is drawn between cores of different seas.
 - The table and "Line up on" list each sea's slides apart, the newest sea first, and name the sea once the rack has cores from more than one. A slide's entry for a core of another sea reads "Other sea". Poured is one row for all seas.
 - When the rack is lined up on a slide, a core of another sea is leveled at its own base, since none of its slides counts as older.
-- A band lights up only its own sea's beds, even if it's Poured. One from an earlier sea tells its story as that stood when the sea was left, under a title that names the sea. It lights nothing in the sea that's showing, and has no paths to replay.
+- A band lights up only its own sea's beds, even if it's Poured. One from an earlier sea tells its story as that stood when the sea was left, under a title such as "Slide 2 of Sea 1". It lights nothing in the sea that's showing, and has no paths to replay.
 
 The sea keeps running while the rack is open. On a wide screen it shrinks to make room, and the story moves out beside it. Closing the rack forgets its zoom, but not what it's lined up on.
 
@@ -82,24 +82,25 @@ These are proved. Grains can only be moved through site/src/rules/sediment.stet,
 - When a slide runs alone from start to finish, its story accounts for at least as many grains as bear its mark. That includes the poured grains that it swept up, which are its own.
 - *Where it stops:* which of two mingling slides has the current over a column is only tested, both alone and in a running sea. So are that a churned grain joins the slide whose current is under it, that it's counted no more than once, how far a grain skids as it lands, the figures for slides 1 to 3, a story's wording, and the paths that are replayed.
 
-**A kept core is exactly what its column held when it was kept** (rules/rack.stet, page/report.stet).
+**A kept core is exactly what its column held when it was kept, through any number of new seas** (rules/rack.stet, page/report.stet, page/station.stet).
 
-- Keeping adds one exact copy of a core, with the first free letter, after every core that's no farther out. It's only refused when all six letters are taken, and then nothing changes.
+- Keeping adds one exact copy of a core, with the first free letter, after the cores of earlier seas and those of its own that are no farther out. It's only refused when all six letters are taken, and then nothing changes.
 - Keeping, discarding and lining up change no other kept core, and discarding removes just the one with that letter. No other code can change a kept core, and the sea and the autopilot don't know of the rack.
-- *Where it stops:* that the button hands the rack the report's core, time and count of slides is only tested, as is that "New sea" empties it.
+- Starting a new sea adds one to the sea's number, and leaves the rack just as it was, with its letters, times and lining up.
+- *Where it stops:* that the button hands the rack the report's sea, core, time and count of slides is only tested. So is that a new sea starts the same whatever is in the rack, though it's made from its number alone. So are which cores have markers, what a band lights up, and the stories of an earlier sea's bands.
 
 **A tie joins two bands of the same slide, and no two ties cross** (rules/correlation.stet).
 
-- Every slide in a core has a main band, and a tie joins one slide's main bands. Of any two ties in a gap, one is wholly under the other at both ends.
+- Every slide in a core has a main band, and a tie joins one slide's main bands, in two cores of one sea. Of any two ties in a gap, one is wholly under the other at both ends.
 - A possible tie is only left out if it crosses one that was taken, and whose thinner end is thicker, or as thick and newer.
-- A main band tapers exactly when the neighbor has none of its slide, and wasn't kept before that broke loose.
-- A core's level is where "Lining up" says, and the rack is only ever lined up on a slide that a kept core has.
+- A main band tapers exactly when the neighbor is of the same sea, has none of its slide, and wasn't kept before that broke loose.
+- A core's level is where "Lining up" says, or at its base if the slide is another sea's, and the rack is only ever lined up on a slide that a kept core has.
 - *Where it stops:* drawing the ribbons and the cores at those levels is only tested, and so is where a taper points.
 
 **Each column of the table adds up to its core's length** (rules/totals.stet).
 
 - It has one row for each slide that a kept core has, newest first, and then one for Poured if any has that.
-- An entry is the total of its row's bands. With none, it's "Not yet" exactly if the core was kept before the slide broke loose.
+- An entry is the total of its row's bands. It's "Other sea" exactly if the slide and the core are of different seas. Otherwise, with no bands, it's "Not yet" exactly if the core was kept before the slide broke loose.
 - *Where it stops:* putting the entries into words, and the row of lengths under them, are only tested.
 
 **The headline names** the slide that's breaking loose, or else the one with the most grains adrift, and the newer on a tie (page/report.stet). That the page shows the report's choice is only tested.
@@ -116,7 +117,7 @@ These are only tested too:
 
 - Cloudy water sinks and runs downhill, and a slide crosses the ridges. Each size sinks at its own rate. Gravel lands before sand, and sand before mud, so most of a mixed bed is finer on top.
 - What the ship, the student and the pointer do, and that rough play leaves the grains in the sea.
-- All that the page draws and says. site/src/app.tests opens it with a GPU, and looks in the picture for the water, rock, beds, cloud, grains, ship, core, replay and wildlife. page/rack_panel.tests does so for the rack, with its zoom, rulers and markers, on six screens. That GPU is in software, so the frame rate on a real one hasn't been measured.
+- All that the page draws and says. site/src/app.tests opens it with a GPU, and looks in the picture for the water, rock, beds, cloud, grains, ship, core, replay and wildlife. page/rack_panel.tests does so for the rack, with its zoom, rulers and markers, on six screens, and page/station.tests for a rack of several seas. That GPU is in software, so the frame rate on a real one hasn't been measured.
 
 ## Limits
 
