@@ -40,14 +40,17 @@ The sea keeps running while the rack is open. On a wide screen it shrinks to mak
 
 ## Its rules
 
-These are proved. Grains can only be moved through site/src/rules/sediment.stet, and on the page, only a step of the sea can lift one.
+These are proved, apart from what each says under *Where it stops*. They're about the grains, the rack, and the *report*, which is the set of figures that the page is handed several times a second. Finding what's under the pointer, and getting the right figures onto the screen, are only tested.
+
+Grains can only be moved through site/src/rules/sediment.stet, and on the page, only a step of the sea can lift one.
 
 **The count of each size never changes** (rules/sediment.stet, page/report.stet).
 
 - The hold, the water and the bed always have 80,000 grains of gravel, 170,000 of sand and 150,000 of mud between them. At most 36,000 are in the water.
 - Only pouring changes the hold. A grain that's lifted goes into the water, and one that lands goes on top of a column.
-- The report that's made for the page has the true count for each place.
-- A step of a poke loosens every grain that it strikes off its bite, unless the column has only what the poke spares. That a poke and a load both come out whole after waiting for room is only tested.
+- The report has the true count for each place.
+- A poke skips none of the grains that it set out to take from a column, unless a current has taken them first.
+- *Where it stops:* that a poke and a load are both finished after waiting for room in the water is only tested.
 
 **A current scours only the exposed grain, and only when it's fast enough** (rules/sediment.stet, `Sea.step`).
 
@@ -58,10 +61,10 @@ These are proved. Grains can only be moved through site/src/rules/sediment.stet,
 
 **Beyond 3 km, a poke never takes a grain from under the load** (sea/slide.stet, `Sea.poke`, `Sea.step`).
 
-- In each column out there, the foot of the load is the lowest poured grain that has at most 40 cm of slides' grains over it, in all. A column with no such grain gives nothing. Up to 3 km out, a poke bites into any bed, so that the shelf stays clear.
+- In each column out there, a poke goes no deeper than the lowest poured grain that has at most 40 cm of slides' grains over it, in all. A column with no such grain gives nothing. Up to 3 km out, a poke bites into any bed, so that the shelf stays clear.
 - That level is fixed when the poke is made. Until the poke is over, only scouring can take what's under it, so the current that it starts can still wear the old beds.
 - A click where the hint offers a poke starts a slide, unless one is breaking loose already.
-- *Where it stops:* that a poke does take the whole load, within its reach and depth, is only tested. So is just where the hint offers one.
+- *Where it stops:* that a poke does take the whole load, within its reach and depth, is only tested. So is just where the hint offers one. It doesn't on a heap that's under 40 cm thick, such as one click pours.
 
 **A core has just the grains that survive in its column, in the order that they landed** (rules/core.stet, page/report.stet, page/reading.stet).
 
@@ -69,25 +72,25 @@ These are proved. Grains can only be moved through site/src/rules/sediment.stet,
 - The report's core is the whole of the chosen column, as it is then.
 - Each band has one label, and they run from the top down. A label names its band's slide, gives a centimeter for each of its grains, and is placed by how many grains lie under it.
 - "In this core" lists all of the chosen slide's bands and no others, from the top down.
-- *Where it stops:* the sizes that a label names, as in "gravel up to mud", are only tested. So are the tube's scale, finding the column under the pointer, and getting each report onto the screen.
+- *Where it stops:* the sizes that a label names, as in "gravel up to mud", are only tested. So is the scale that a core is drawn to.
 
-**Each band is linked to the slide that laid it** (rules/core.stet, sea/water.stet, sea/sea.stet).
+**Each band is linked to the slide that laid it** (rules/core.stet, sea/water.stet, sea/sea.stet). What's proved is how grains get a slide's mark. Where slides mingle, that may not be the slide that carried them (see "Limits").
 
 - A band's grains are all marked with the slide that it names, or all as poured, and neighboring bands differ.
 - A grain that's shaken loose travels with the poke's slide, and one that's scoured with the slide whose current is over its column. As a slide's grain lands, it's marked with the slide whose current is there, or if there's none, with its own.
-- A poured grain that no slide has moved is shown as Poured. It only becomes a slide's if it's churned up at over 0.6 m/s, or is later scoured or shaken loose. One that just sinks through the cloud lands as poured.
+- A poured grain that no slide has moved should be shown as Poured. It's proved to stay so unless it's churned at over 0.6 m/s, scoured or shaken loose. It isn't proved that a slide did the churning, and today the pouring or the pointer can do it. So a load that's poured through a slide's last wisps can be labeled as that slide's (bug 1 in REVIEWS.md).
 - Scouring never marks a grain as poured, and nor does landing, if a slide brought it.
-- A slide's bed never grows once it has finished breaking loose, its grains have all landed and its current has faded.
-- Every slide that a band names has one story in the report. Each grain that a new slide shakes loose or scours is counted once, in that slide's record.
-- When a slide runs alone from start to finish, its story accounts for at least as many grains as bear its mark. That includes the poured grains that it swept up, which are its own.
-- *Where it stops:* which of two mingling slides has the current over a column is only tested, both alone and in a running sea. So are that a churned grain joins the slide whose current is under it, that it's counted no more than once, how far a grain skids as it lands, the figures for slides 1 to 3, a story's wording, and the paths that are replayed.
+- A slide's bed never grows once it has finished breaking loose, its last grain has landed and its current has faded. That can be over half a minute after the page says that the water has cleared.
+- Every slide that a band names has one story in the report. A new slide's story counts one grain each time that it shakes one loose or scours one, even if it has lifted that grain before.
+- If a slide never shares the water with another, the counts in its story add up to at least the grains that bear its mark. They include the poured grains that it swept up.
+- *Where it stops:* which of two mingling slides has the current over a column is only tested. So are which slide a churned grain joins, and that it's counted no more than once. So are how far a grain skids as it lands, the figures for slides 1 to 3, a story's wording, and the paths that are replayed.
 
 **A kept core is exactly what its column held when it was kept, through any number of new seas** (rules/rack.stet, page/report.stet, page/station.stet).
 
 - Keeping adds one exact copy of a core, with the first free letter, after the cores of earlier seas and those of its own that are no farther out. It's only refused when all six letters are taken, and then nothing changes.
-- Keeping, discarding and lining up change no other kept core, and discarding removes just the one with that letter. No other code can change a kept core, and the sea and the autopilot don't know of the rack.
-- Starting a new sea adds one to the sea's number, and leaves the rack just as it was, with its letters, times and lining up.
-- *Where it stops:* that the button hands the rack the report's sea, core, time and count of slides is only tested. So is that a new sea starts the same whatever is in the rack, though it's made from its number alone. So are which cores have markers, what a band lights up, and the stories of an earlier sea's bands.
+- Keeping, discarding and lining up change no other kept core, and discarding removes just the one with that letter. No other code can edit a kept core.
+- Accepting "New sea" adds one to the sea's number, and that step leaves the rack just as it was, with its letters, times and lining up.
+- *Where it stops:* that the cores then stay in the rack, while the new sea is made and run, is only tested. So is that "Keep this core" keeps the one that's showing, with the right sea, time and count of slides. So is that a new sea starts the same whatever is in the rack. So are which cores have markers, what a band lights up, and the stories of an earlier sea's bands.
 
 **A tie joins two bands of the same slide, and no two ties cross** (rules/correlation.stet).
 
@@ -103,13 +106,13 @@ These are proved. Grains can only be moved through site/src/rules/sediment.stet,
 - An entry is the total of its row's bands. It's "Other sea" exactly if the slide and the core are of different seas. Otherwise, with no bands, it's "Not yet" exactly if the core was kept before the slide broke loose.
 - *Where it stops:* putting the entries into words, and the row of lengths under them, are only tested.
 
-**The headline names** the slide that's breaking loose, or else the one with the most grains adrift, and the newer on a tie (page/report.stet). That the page shows the report's choice is only tested.
+**The headline names** the slide that's breaking loose, or else the one with the most grains adrift, and the newer on a tie (page/report.stet).
 
 **The hold counts as empty** exactly when it has no grains, no slide is breaking loose or rushing, and no load is on the shelf (sea/phase.stet).
 
 - The water only counts as clear with at most 1,400 grains adrift, and as full with over 34,000.
 - The ship only counts as pouring if the water has room, and its mix has a size that's aboard.
-- *Where it stops:* that each of those does get announced is only tested, as is just when a slide counts as rushing. So is that the page says the hold is empty, by pouring every grain.
+- *Where it stops:* that clear water, full water and pouring do get announced is only tested, as is just when a slide counts as rushing. So is finding a load on the shelf, which is looked for only at 1.70 km.
 
 The proofs say nothing of a call that panics. Any index or sum that the compiler can't show to be safe is checked at run time.
 
