@@ -20,3 +20,26 @@
 - **The heap from one click can't be poked.** One click in the water at 8 km lays about 600 grains, up to 39 cm thick, and the hint offers only a core anywhere on them. Holding for a second makes a heap that can be poked. README.md gave only the limit of 100 grains.
 - **Discarding a core takes one press, with no warning and no undo.** That matters more now, since a core from an earlier sea can't be taken again.
 - **Two seas' cores can't be lined up on a slide of each.** It works as README.md says under "Each sea has its own slides". But lined up on the sandy run's Slide 4, the muddy run's core is leveled at its bedrock, and the two Slide 4s are in different rows of the table. Comparing those runs is what the ticket set out to allow.
+
+## 2027-01-08, second review, at 160abb2
+
+The code is the same as above, so bug 1 is still open, and the numbering goes on from it.
+
+**Tried on the page,** in Chromium with a software GPU: cores of up to 247 bands, and a full rack of such cores on a touch screen; 28 minutes of autopilot, with cores of up to 27.82 m and a table of 35 rows; windows from 320 by 568 to 1440 by 2400, that last at double density and fully zoomed; "Line up on" by keyboard, and as its choices come and go; a band that's scoured away under the pointer; a second mouse button during a pour; stirring; and a mix with nothing in it. Nothing panicked, and I found nothing wrong in the rack.
+
+**Tried in the simulation alone:** slides of mud, sand or gravel alone; poking a heap at each of ten places in the basins and on the ridges; pouring for 200 s at either end of the sea and in its middle; and dragging the corer to and fro under a slide's last mud, which scoured nothing. I didn't try a real GPU, another browser or a screen reader.
+
+### Bugs
+
+2. **On a laptop, a chosen band's title and story go off the top of the window if its slide has many bands in the core.**
+   - *Input:* Use a window of 1366 by 650, with the rack closed. Load the page, turn the autopilot off, core at 5.50 km and press "Poke it loose". After 20 s, hold still at 5.50 km, a little over the floor, for 10 s, and wait 40 s. Choose any band of Slide 4. In a page test, that's `open_sea()`, the point (110, 62) and Enter on `.band:nth-last-of-type(4)`, and the core has 193 bands.
+   - *Right answer:* "Slide 4" and its story can be read. SPEC.md links each band to its slide, and README.md says to click a band to "read its story". It allows for cores of over two hundred bands, and says that "a long list of bands under a story scrolls within the notebook", as it does on a phone.
+   - *What it did:* All that shows is the end of the list, "1 cm, mud, over 1 cm, mud, over…", down the whole left third of the sea and over the shelf. The title is 253 px above the top of the window, and all of the story is above it too. Scrolling doesn't bring them back. The title is 550 px above the top at 1100 by 640, 540 px at 1024 by 768, and 113 px at 1440 by 790. At 1920 by 950 this core's just fits, but one of 247 bands didn't.
+   - *Also:* Pouring 14 s after the poke did the same. Opening the rack brings the story back. Two pokes, or "Load the shelf" during a slide, gave no slide more than 30 bands in a core in the simulation.
+
+### For the owner to decide
+
+- **Stirring alone can make a spent slide run and scour again.** Poke the shelf, and wait 45 s for "The water has cleared". With no button down, circle the pointer just over the floor at 5.50 km for 10 s, in circles 1.4 km wide that take 0.7 s each. The headline goes back to "Slide 4 is running", and its story's count of scoured grains goes from 1,159 to 2,009. Slower circles scoured little or nothing. It's akin to bug 1, but needs no pouring, so try it when that's mended.
+- **A click in the water pours short of the place.** On a fresh page, one click at 8.00 km lays a heap whose top is near 7.50 km. The core at 8.00 km gets 9 cm, and the one at 7.60 km gets 32.
+- **A click in the water cancels the rest of "Load the shelf", and nothing says so.** With a click 1 s after the button, 1,160 grains leave the ship in all, where the two would have poured 10,600. With all three sliders at 0, the button does nothing, and nothing says why.
+- **A label can leave out the gravel at a band's base.** The first heap's core, at 1.70 km, starts with gravel and is three rounds of gravel, sand and mud, but reads "4.71 m, sand up to mud". Sea 2's Slide 3 at 8.00 km has a plain layer of gravel at its base, and reads "80 cm, sand up to mud". A label names the commonest size in the lowest fifth, which README.md doesn't say.
