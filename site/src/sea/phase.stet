@@ -1,6 +1,6 @@
 // What's going on in the sea, in a word.
 import ../rules/grains { Grain, Speed }
-import ../rules/sediment { column_count }
+import ../rules/sediment { SlideNumber, column_count }
 import ./sea { Sea }
 import ./water { has_room, most_motes }
 
@@ -26,6 +26,11 @@ pub fn phase_of(sea: Sea) -> Phase {
       and not sea.is_collapsing())
   claim if sea.is_collapsing() { result is :rushing(_) | :full }
   claim if result is :rushing(_) { sea.is_collapsing() or not sea.sediment.motes.is_empty() }
+
+  // The slide that a headline says is running is never a spent one.
+  claim if result is :rushing(_) {
+    every number: SlideNumber { not (sea.is_foremost(number) and sea.is_spent(number)) }
+  }
 
   // Nobody is told of clear water that's cloudy, or of a ship or a slide that can't be moving.
   claim if result is :full { sea.sediment.motes.size > 34_000 }

@@ -90,6 +90,11 @@ spec fn Sea.adrift_of(self, number: SlideNumber) -> Int {
   @sediment.motes.count(mote => mote.drift.slide == number)
 }
 
+// It has finished breaking loose, and has at most 700 grains adrift.
+pub spec fn Sea.is_spent(self, number: SlideNumber) -> Bool {
+  1 <= number <= @slides.size and not @is_breaking_loose(number) and @adrift_of(number) <= 700
+}
+
 // The slide that's breaking loose, or else the one with the most grains adrift, and the newer on a
 // tie.
 pub spec fn Sea.is_foremost(self, number: SlideNumber) -> Bool {
@@ -138,6 +143,7 @@ pub fn Sea.poke(edit self, x: F64) {
   }
 
   claim if old @invites_poke_at(x) { @is_collapsing() }
+  claim every number: SlideNumber { @is_spent(number) == old @is_spent(number) }
 
   // Beyond 3 km, it sets out to spare all that's under the load.
   claim if @collapse is some(collapse) and not old @is_collapsing() {
@@ -227,6 +233,11 @@ pub fn Sea.step(edit self) {
     if old @runs_no_slide_but(slide.number) {
       keeps_up((old @slides)[index], old @sediment, slide, @sediment)
     }
+  }
+
+  // A slide that's spent stays spent, and its story never changes.
+  claim every index, slide in old @slides {
+    if old @is_spent(slide.number) { @is_spent(slide.number) and identical(@slides[index], slide) }
   }
 
   // Every grain that lands or changes hands is marked by the rules that Water's methods claim.

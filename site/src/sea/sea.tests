@@ -1,5 +1,6 @@
 import ../rules/core { Core }
 import ../rules/sediment { Drift }
+import ./phase { phase_of }
 import ./survey { Survey, survey_of }
 
 fn run_for(edit sea: Sea, seconds: F64) {
@@ -383,4 +384,31 @@ test "the foremost slide is the one that's breaking loose, or else the thickest,
   expect sea.foremost() == foremost
   sea.poke(loading_spot)
   expect sea.foremost() == 4
+}
+
+test "in fast water, a slide only runs and scours if it has over 700 grains adrift of its own" {
+  set_time_limit(3m)
+  (second, third, is_running) =
+    each((0, 700, false), (700, 700, false), (0, 701, true), (701, 700, true))
+  var sea = Sea(1)
+  for _ in 0..30 {
+    for column, floor in sea.terrain.floor {
+      sea.water.flow.shear(vec2(F64(column), floor - 4.0), 1.5)
+    }
+
+    sea.step()
+  }
+
+  // They're too churned to land.
+  for (slide, count, from) in [(2, second, 110), (3, third, 150)] {
+    for k in 0..count {
+      x = F64(from + k % 20)
+      at = vec2(x, sea.terrain.floor_at(x) - 2.0)
+      expect sea.sediment.pour(:mud, Drift { at, churn: 20.0, slide })
+    }
+  }
+
+  expect (phase_of(sea) is :rushing(_)) == is_running
+  sea.step()
+  expect (sea.slides[1].scoured > 0, sea.slides[2].scoured > 0) == (second > 700, third > 700)
 }
