@@ -21,6 +21,12 @@ While one pointer is pressed on the sea, the sea ignores all others. On a phone,
 
 The buttons and sliders load, poke and core from the keyboard too, and all of the rack works from it. In a kept core, Home and End skip to the top and bottom bands. Nothing is kept after a reload, which starts at Sea 1.
 
+## When a slide is spent
+
+A slide is *spent* once it has finished breaking loose and has at most 700 grains adrift. That's judged between the sea's steps, and the first slide gets there about 37 s after its poke. A spent slide never again sweeps up or scours a grain, and no headline says that it's running. Its last grains still land.
+
+Until then, it can take from a pour. It sweeps up any poured grain that's churned at over 0.6 m/s where its current is over the floor, even if the pouring or the pointer did the churning. It can also scour those that have landed. Both kinds then count as its own grains adrift, so a pour can keep a fading slide going, and most of the load can end up with that slide's name.
+
 ## The rack
 
 - **Keeping.** "Keep this core" copies the core that's showing, even bare rock, and takes no grains. The copy gets the first free letter from A to F, and a marker on the sea, over a scale of kilometers. Its time is by the sea's clock, as a story's is. Only a person keeps or discards one. "New sea" leaves the rack as it is, and six is the limit for all seas together. Only the cores of the sea that's showing have markers.
@@ -57,7 +63,7 @@ Grains can only be moved through site/src/rules/sediment.stet, and on the page, 
 - That takes 1.1 m/s for sand, 1.4 for mud, which is sticky, and 1.9 for gravel. Nothing under the grain or beside it changes.
 - With no poke under way, a step lifts grains only by scouring. Each column keeps all that it had, or all but a top grain that the water over it is fast enough for.
 - A poke also takes grains from the top, but needs no speed. A step never starts one by itself.
-- *Where it stops:* working out the water's speed is only tested, as are a poke's reach, its depth of 7.2 m and its coming to an end. So is that a fast current does scour, since only a slide's water tries, and only now and then, and it spares hollows.
+- *Where it stops:* working out the water's speed is only tested, as are a poke's reach, its depth of 7.2 m and its coming to an end. So is that a fast current does scour, since only the water of a slide that isn't spent tries, and only now and then, and it spares hollows.
 
 **Beyond 3 km, a poke never takes a grain from under the load** (sea/slide.stet, `Sea.poke`, `Sea.step`).
 
@@ -78,12 +84,18 @@ Grains can only be moved through site/src/rules/sediment.stet, and on the page, 
 
 - A band's grains are all marked with the slide that it names, or all as poured, and neighboring bands differ.
 - A grain that's shaken loose travels with the poke's slide, and one that's scoured with the slide whose current is over its column. As a slide's grain lands, it's marked with the slide whose current is there, or if there's none, with its own.
-- A poured grain that no slide has moved should be shown as Poured. It's proved to stay so unless it's churned at over 0.6 m/s, scoured or shaken loose. It isn't proved that a slide did the churning, and today the pouring or the pointer can do it. So a load that's poured through a slide's last wisps can be labeled as that slide's (bug 1 in REVIEWS.md).
+- A poured grain that no slide has moved should be shown as Poured. It's proved to stay so unless it's shaken loose, or a slide that isn't spent scours it or sweeps it up at a churn of over 0.6 m/s. That slide needn't have done the churning (see "When a slide is spent").
 - Scouring never marks a grain as poured, and nor does landing, if a slide brought it.
 - A slide's bed never grows once it has finished breaking loose, its last grain has landed and its current has faded. That can be over half a minute after the page says that the water has cleared.
 - Every slide that a band names has one story in the report. A new slide's story counts one grain each time that it shakes one loose or scours one, even if it has lifted that grain before.
 - If a slide never shares the water with another, the counts in its story add up to at least the grains that bear its mark. They include the poured grains that it swept up.
 - *Where it stops:* which of two mingling slides has the current over a column is only tested. So are which slide a churned grain joins, and that it's counted no more than once. So are how far a grain skids as it lands, the figures for slides 1 to 3, a story's wording, and the paths that are replayed.
+
+**Once a slide is spent, it stays spent, and its story never changes** (`Sea.step`, `Sea.poke`, sea/phase.stet).
+
+- No step of the sea and no poke revives it or changes its figures, whatever is poured and however the water is stirred. So it sweeps up nothing and scours nothing.
+- The slide that a headline says is running is never a spent one.
+- *Where it stops:* that a slide does come to be spent is only tested, and so is that it still sweeps and scours until then. Its bed can still grow, by its own last grains and by any of another slide's that land under its current.
 
 **A kept core is exactly what its column held when it was kept, through any number of new seas** (rules/rack.stet, page/report.stet, page/station.stet).
 

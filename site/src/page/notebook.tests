@@ -78,7 +78,11 @@ fn after_poke(seconds: F64) -> Survey {
 
 test "the first slide, left alone, has the same story and leaves the same old beds as ever" {
   set_time_limit(5m)
-  survey = after_poke(80.0)
+  var survey = after_poke(36.0)
+  expect survey.sea.spent_slides().keys() == [1, 2, 3]
+  survey.advance(2.0)
+  expect survey.sea.spent_slides().keys() == [1, 2, 3, 4]
+  survey.advance(42.0)
   expect story(survey.sea.slides[3]) == first_story
   expect [1, 2, 3].map(
     slide => List.filled_by(240, column => count_in(survey, column, slide)).sum()

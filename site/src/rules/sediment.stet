@@ -63,6 +63,18 @@ pub spec fn count_laid(stack: [Deposit], number: SlideNumber) -> Int {
   stack.count(deposit => deposit.slide == number)
 }
 
+pub spec fn count_carried(motes: [Mote], number: SlideNumber) -> Int {
+  motes.count(mote => mote.drift.slide == number)
+}
+
+// None of these slides has more grains adrift than it had.
+pub spec fn feeds_none_of(slides: Set<SlideNumber>, before: Sediment, after: Sediment) -> Bool {
+  every number: SlideNumber {
+    not slides.has(number)
+      or count_carried(after.motes, number) <= count_carried(before.motes, number)
+  }
+}
+
 // How many grains bear a slide's mark, in the water and in the bed.
 pub spec fn count_marked(sediment: Sediment, number: SlideNumber) -> Int {
   sediment.motes.count(mote => mote.drift.slide == number)

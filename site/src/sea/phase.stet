@@ -1,15 +1,13 @@
 // What's going on in the sea, in a word.
 import ../rules/grains { Grain, Speed }
 import ../rules/sediment { SlideNumber, column_count }
-import ./sea { Sea }
+import ./sea { Sea, last_wisps }
 import ./water { has_room, most_motes }
 
 // A slide that's rushing has the speed of its fastest water at the floor. In water that's `full`, a
 // poke or the ship is waiting for room. A slide's grains settle, and poured ones sink.
 pub type Phase = rushing(Speed) | full | pouring | loaded | settling | sinking | quiet | spent
 
-// A slide is over once it has fewer grains adrift than this.
-const last_wisps = 700
 const least_rush: Speed = 90
 
 // This is a little short of where the waiting starts, so that the phase doesn't flicker each time
@@ -47,7 +45,9 @@ pub fn phase_of(sea: Sea) -> Phase {
 
   is_cloudy = sea.sediment.motes.count(mote => mote.drift.slide is not none) > last_wisps
   speed = top_speed(sea)
-  if is_cloudy and speed >= least_rush { return :rushing(speed) }
+  if is_cloudy and speed >= least_rush and not sea.spent_slides().has(sea.foremost()) {
+    return :rushing(speed)
+  }
 
   adrift = sea.sediment.motes.size
   if adrift > nearly_full and (sea.is_collapsing() or has_grains_to_pour(sea)) { return :full }

@@ -2,8 +2,8 @@
 import vectors { vec2 }
 import ../rules/grains { Grain, Speed, Tally }
 import ../rules/sediment {
-  Column, Deposit, Sediment, SlideNumber, adds_motes_of, column_count, count_laid, count_marked,
-  lays_nothing,
+  Column, Deposit, Sediment, SlideNumber, adds_motes_of, column_count, count_carried, count_laid,
+  count_marked, feeds_none_of, lays_nothing,
 }
 import ./dice { Dice }
 import ./history
@@ -19,6 +19,9 @@ const subsiding_seconds = 20.0
 
 // The share of a slide's grains whose paths are recorded.
 const tagged_share = 0.005
+
+// A slide that has broken loose is spent once it's down to this many grains adrift.
+pub const last_wisps = 700
 
 pub type Sea {
   pub readonly sediment: Sediment,
@@ -86,13 +89,42 @@ spec fn Sea.runs_no_slide_but(self, number: SlideNumber) -> Bool {
   every other: SlideNumber { other == number or not @is_running(other) }
 }
 
-spec fn Sea.adrift_of(self, number: SlideNumber) -> Int {
-  @sediment.motes.count(mote => mote.drift.slide == number)
-}
+spec fn Sea.adrift_of(self, number: SlideNumber) -> Int { count_carried(@sediment.motes, number) }
 
 // It has finished breaking loose, and has at most 700 grains adrift.
 pub spec fn Sea.is_spent(self, number: SlideNumber) -> Bool {
   1 <= number <= @slides.size and not @is_breaking_loose(number) and @adrift_of(number) <= 700
+}
+
+// These are by slide number, so the first is unused.
+fn Sea.adrift_counts(self) -> List<Int> {
+  claim result.size == @slides.size + 1
+  claim every number, count in result { count == @adrift_of(number) }
+
+  var adrift = List.filled(@slides.size + 1, 0)
+  for index, mote in @sediment.motes {
+    invariant every number, count in adrift {
+      count == @sediment.motes[..index].count(counted => counted.drift.slide == number)
+    }
+
+    if mote.drift.slide is some(number) { adrift[number] += 1 }
+  }
+
+  adrift
+}
+
+pub fn Sea.spent_slides(self) -> Set<SlideNumber> {
+  claim every number: SlideNumber { result.has(number) == @is_spent(number) }
+
+  adrift = @adrift_counts()
+  var spent = Set<SlideNumber>()
+  for number in 1..=@slides.size {
+    invariant every other: SlideNumber { spent.has(other) == (other < number and @is_spent(other)) }
+
+    if @collapse?.slide != number and adrift[number] <= last_wisps { spent.add(number) }
+  }
+
+  spent
 }
 
 // The slide that's breaking loose, or else the one with the most grains adrift, and the newer on a
@@ -110,16 +142,7 @@ pub fn Sea.foremost(self) -> SlideNumber {
 
   if @collapse is some(collapse) { return collapse.slide }
 
-  // These are by slide number, so the first is unused.
-  var adrift = List.filled(@slides.size + 1, 0)
-  for index, mote in @sediment.motes {
-    invariant every number, count in adrift {
-      count == @sediment.motes[..index].count(counted => counted.drift.slide == number)
-    }
-
-    if mote.drift.slide is some(number) { adrift[number] += 1 }
-  }
-
+  adrift = @adrift_counts()
   var thickest = 0
   for number in 1..=@slides.size {
     invariant 0 <= thickest < number and (thickest > 0 or number == 1)
@@ -188,6 +211,15 @@ spec fn keeps_up(was: Slide, before: Sediment, slide: Slide, after: Sediment) ->
     <= slide.accounted() - was.accounted()
 }
 
+// No spent slide has gained a grain in the water, and each has the same story.
+spec fn leaves_alone(spent: Set<SlideNumber>, before: Sea, after: Sea) -> Bool {
+  feeds_none_of(spent, before.sediment, after.sediment)
+    and after.slides.size == before.slides.size
+    and every index, slide in before.slides {
+      not spent.has(slide.number) or identical(after.slides[index], slide)
+    }
+}
+
 pub fn Sea.step(edit self) {
   // With no poke under way, it lifts grains only by scouring.
   claim never uses Sediment.lift except [Sediment.scour, Sediment.loosen]
@@ -253,15 +285,18 @@ pub fn Sea.step(edit self) {
     }
   }
 
+  spent = @spent_slides()
   @time += step_seconds
   if has_room(@sediment) and @collapse.take() is some(collapse) { @crumble(collapse) }
   @ship.step(edit @sediment, @terrain, edit @dice)
 
   // Saying this halfway keeps the proof quick.
   prove every number: SlideNumber { old @is_running(number) or not @is_running(number) }
+  prove leaves_alone(spent, old self, self)
 
-  @move_water()
-  @scour_floor()
+  @move_water(spent)
+  @scour_floor(spent)
+  prove leaves_alone(spent, old self, self) and @sediment.motes.size <= most_motes
   @terrain.subside(@sediment, step_seconds / subsiding_seconds)
   @tracks.follow(@sediment.motes, @time)
 }
@@ -271,6 +306,10 @@ fn Sea.crumble(edit self, take collapse: Collapse) {
   claim adds_motes_of(old collapse.slide, old @sediment, @sediment)
   claim lays_nothing(old @sediment, @sediment)
   claim (old collapse).spares(old @sediment, @sediment)
+  claim every index, slide in old @slides {
+    slide.number == old collapse.slide or identical(@slides[index], slide)
+  }
+
   claim every index, slide in @slides {
     keeps_up((old @slides)[index], old @sediment, slide, @sediment)
   }
@@ -288,7 +327,8 @@ fn Sea.crumble(edit self, take collapse: Collapse) {
   if not collapse.is_over() { @collapse = collapse }
 }
 
-fn Sea.move_water(edit self) {
+fn Sea.move_water(edit self, spent: Set<SlideNumber>) {
+  claim leaves_alone(spent, old self, self)
   claim @slides.size == old @slides.size
   claim every index, slide in @slides {
     identical(slide, Slide { ..(old @slides)[index], swept: slide.swept })
@@ -300,13 +340,14 @@ fn Sea.move_water(edit self) {
     }
   }
 
-  sweepers = @water.step(edit @sediment, @terrain)
+  sweepers = @water.step(edit @sediment, @terrain, spent)
   for edit slide in @slides {
     slide.swept += sweepers.count(number => number == slide.number)
   }
 }
 
-fn Sea.scour_floor(edit self) {
+fn Sea.scour_floor(edit self, spent: Set<SlideNumber>) {
+  claim leaves_alone(spent, old self, self)
   claim every index, slide in @slides {
     keeps_up((old @slides)[index], old @sediment, slide, @sediment)
   }
@@ -334,6 +375,7 @@ fn Sea.scour_floor(edit self) {
     }
 
     invariant credits_no_stranger(old @water, old @sediment, @water, @sediment)
+    invariant leaves_alone(spent, old self, self)
     invariant identical(@water.flow, old @water.flow)
     invariant every ahead in column..column_count {
       @sediment.bed[ahead] == (old @sediment).bed[ahead]
@@ -344,7 +386,7 @@ fn Sea.scour_floor(edit self) {
       is_only_scoured((old @sediment).bed[done], @sediment.bed[done], speed)
     }
 
-    number = @water.scour(edit @sediment, column, @terrain) else continue
+    number = @water.scour(edit @sediment, column, @terrain, spent) else continue
     @slides[number - 1].scoured += 1
   }
 }

@@ -2,7 +2,8 @@
 import vectors { vec2 }
 import ../rules/grains { Grain, Speed }
 import ../rules/sediment {
-  Column, Drift, Mote, Sediment, SlideNumber, column_count, count_laid, count_marked, marks_at_most,
+  Column, Drift, Mote, Sediment, SlideNumber, column_count, count_laid, count_marked, feeds_none_of,
+  marks_at_most,
 }
 import ./currents { Currents }
 import ./dice { Dice }
@@ -72,8 +73,15 @@ pub spec fn credits_no_stranger(
   }
 }
 
-// For each poured grain that's swept up, this lists the slide that it has joined.
-pub fn Water.step(edit self, edit sediment: Sediment, terrain: Terrain) -> List<SlideNumber> {
+// For each poured grain that's swept up, this lists the slide that it has joined. A slide that's
+// `spent` sweeps up none.
+pub fn Water.step(
+  edit self,
+  edit sediment: Sediment,
+  terrain: Terrain,
+  spent: Set<SlideNumber>,
+) -> List<SlideNumber> {
+  claim feeds_none_of(spent, old sediment, sediment) and result.all(number => not spent.has(number))
   claim lifts_nothing(old sediment, sediment)
   claim credits_no_stranger(old self, old sediment, self, sediment)
   claim sediment.motes.size <= old sediment.motes.size
@@ -94,7 +102,7 @@ pub fn Water.step(edit self, edit sediment: Sediment, terrain: Terrain) -> List<
 
   // Settling moves the last mote into the gap, so going backward visits each one once.
   for index in reverse 0..sediment.motes.size {
-    if @carry(edit sediment, index, terrain) is some(number) { sweepers.push(number) }
+    if @carry(edit sediment, index, terrain, spent) is some(number) { sweepers.push(number) }
   }
 
   sweepers
@@ -128,7 +136,15 @@ fn Water.shed_eddies(edit self, motes: [Mote]) {
 }
 
 // If the grain was a poured one, and a slide has just swept it up, this returns that slide.
-fn Water.carry(edit self, edit sediment: Sediment, index: Size, terrain: Terrain) -> SlideNumber? {
+fn Water.carry(
+  edit self,
+  edit sediment: Sediment,
+  index: Size,
+  terrain: Terrain,
+  spent: Set<SlideNumber>,
+) -> SlideNumber? {
+  claim feeds_none_of(spent, old sediment, sediment)
+  claim if result is some(number) { not spent.has(number) }
   claim credits_no_stranger(old self, old sediment, self, sediment)
   claim lifts_nothing(old sediment, sediment)
 
@@ -159,9 +175,10 @@ fn Water.carry(edit self, edit sediment: Sediment, index: Size, terrain: Terrain
   column = column_at(drift.at.x)
   prove if drift.slide is some(own) { not @is_clear_of(sediment, own) }
 
-  is_churned =
-    drift.slide is none and drift.churn > joining_churn and @currents.over(column).lead > 0
-  sweeper = if is_churned { @currents.over(column).slide } else { none }
+  current = @currents.over(column)
+  is_churned = drift.slide is none and drift.churn > joining_churn and current.lead > 0
+  is_swept = is_churned and current.slide is some(number) and not spent.has(number)
+  sweeper = if is_swept { current.slide } else { none }
   if sweeper is not none {
     // It's the slide's even if it lands in this very step.
     drift.slide = sweeper
@@ -250,13 +267,15 @@ fn Water.land(edit self, edit sediment: Sediment, index: Size, column: Column, t
   sediment.settle(index, hollow_near(sediment, stop))
 }
 
-// A slide's current tries to lift a grain now and then, except from a hollow, which is sheltered.
-// Whether it's fast enough is for the Sediment to say. This returns the slide if it lifted one.
+// A slide's current tries to lift a grain now and then, except from a hollow, which is sheltered,
+// and until it's `spent`. Whether it's fast enough is for the Sediment to say. This returns the
+// slide if it lifted one.
 pub fn Water.scour(
   edit self,
   edit sediment: Sediment,
   column: Column,
   terrain: Terrain,
+  spent: Set<SlideNumber>,
 ) -> SlideNumber? {
   spec before = old sediment.bed[column]
   claim if result is none { identical(sediment, old sediment) }
@@ -270,6 +289,7 @@ pub fn Water.scour(
   claim if result is some(lifter) {
     @currents.over(column).slide == lifter
       and @currents.over(column).lead > 0
+      and not spent.has(lifter)
       and sediment.motes.last() is some(mote)
       and mote.drift.slide == lifter
       and identical(sediment.motes, old sediment.motes + [mote])
@@ -283,6 +303,7 @@ pub fn Water.scour(
   }
 
   claim identical(@flow, old @flow)
+  claim feeds_none_of(spent, old sediment, sediment)
   claim marks_at_most(1, result, old sediment, sediment)
 
   current = @currents.over(column)
@@ -291,6 +312,9 @@ pub fn Water.scour(
   if @dice.roll() > 0.35 or prominence(sediment, column) < -2 { return none }
 
   at = vec2(F64(column), terrain.floor[column] - @dice.between(0.2, 2.0))
+
+  // The dice are rolled first, so that being spent doesn't change where a slide's last grains land.
+  if spent.has(slide) { return none }
   lifted = sediment.scour(column, @speed_over(column, terrain), Drift { at, slide })
   if lifted is none { none } else { slide }
 }

@@ -8,7 +8,7 @@ test "grains that are let go together land coarsest first" {
   terrain = new_terrain()
   at = vec2(225.0, terrain.floor[225] - 2.0)
   for grain in [Grain.mud, :gravel, :sand] { expect sediment.pour(grain, Drift { at, slide: 4 }) }
-  while not sediment.motes.is_empty() { _ = water.step(edit sediment, terrain) }
+  while not sediment.motes.is_empty() { _ = water.step(edit sediment, terrain, Set()) }
 
   landed = sediment.bed.flat_map(stack => stack).sorted_by(deposit => deposit.landing)
   expect landed.map(deposit => deposit.grain) == [:gravel, :sand, :mud]
@@ -23,7 +23,7 @@ test "each size sinks through still water at its own rate" {
     expect sediment.pour(grain, Drift { at: vec2(F64(x), 20.0) })
   }
 
-  for _ in 0..30 { _ = water.step(edit sediment, terrain) }
+  for _ in 0..30 { _ = water.step(edit sediment, terrain, Set()) }
 
   var fallen = 0.0
   for mote in sediment.motes { fallen += (mote.drift.at.y - 20.0) * centimeters_per_unit }
@@ -45,9 +45,9 @@ test "the speed that the water has over a column decides whether it scours there
   // A current along the floor speeds up, until it has taken the grain.
   while not sediment.bed[160].is_empty() {
     for column, floor in terrain.floor { water.flow.shear(vec2(F64(column), floor - 4.0), 0.7) }
-    _ = water.step(edit sediment, terrain)
+    _ = water.step(edit sediment, terrain, Set())
     water.currents.count(160, 4)
-    for _ in 0..50 { _ = water.scour(edit sediment, 160, terrain) }
+    for _ in 0..50 { _ = water.scour(edit sediment, 160, terrain, Set()) }
 
     speed = water.flow.velocity_at(vec2(160.0, terrain.floor[160] - 0.5)).length()
     expect sediment.bed[160].is_empty() == (speed >= threshold)
@@ -63,11 +63,11 @@ test "a poured grain joins the slide that churns it, and stays as it was in gent
   at = vec2(225.0, terrain.floor[225] - 2.0)
   expect sediment.pour(:mud, Drift { at, slide: 5 })
   expect sediment.pour(:mud, Drift { at: at - vec2(0.0, 10.0), churn })
-  expect water.step(edit sediment, terrain) == [slide].filter_map(number => number)
+  expect water.step(edit sediment, terrain, Set()) == [slide].filter_map(number => number)
   expect sediment.motes[1].drift.slide == slide
 
   // It's only swept up once.
-  expect water.step(edit sediment, terrain).is_empty()
+  expect water.step(edit sediment, terrain, Set()).is_empty()
 }
 
 test "a poured grain that lands in the very step that a slide churns it up is the slide's" {
@@ -84,7 +84,7 @@ test "a poured grain that lands in the very step that a slide churns it up is th
     expect sediment.pour(:gravel, Drift { at: vec2(160.0, floor), churn: 6.5 })
   }
 
-  expect water.step(edit sediment, terrain) == List.filled(20, 4)
+  expect water.step(edit sediment, terrain, Set()) == List.filled(20, 4)
   landed = sediment.bed.flat_map(stack => stack)
   expect landed.size > 5 and landed.all(deposit => deposit.slide == 4)
 }
@@ -103,7 +103,7 @@ test "a poured grain that sinks through any calm cloud lands as poured" (
     expect sediment.pour(:mud, Drift { at: vec2(F64(160 + k % 3 - 1), floor - 3.5), slide: 4 })
   }
 
-  while sediment.landings == 0 { _ = water.step(edit sediment, terrain) }
+  while sediment.landings == 0 { _ = water.step(edit sediment, terrain, Set()) }
   expect sediment.bed.sum(stack => stack.count(deposit => deposit.slide is none)) == 1
 }
 
@@ -116,7 +116,7 @@ test "a cloud that passes high overhead takes no credit for what lands under it"
   }
 
   expect sediment.pour(:gravel, Drift { at: vec2(225.0, floor), slide: 5 })
-  _ = water.step(edit sediment, terrain)
+  _ = water.step(edit sediment, terrain, Set())
   expect sediment.bed.flat_map(stack => stack).map(deposit => deposit.slide) == [some(5)]
 }
 
