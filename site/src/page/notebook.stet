@@ -56,7 +56,7 @@ fn headline(phase: Phase, foremost: SlideNumber) -> Text {
     :pouring => "The ship is pouring"
     :sinking => "The load is sinking"
     :full => "The water is full"
-    :spent => "The hold is empty"
+    :emptied => "The hold is empty"
   }
 }
 
@@ -71,7 +71,8 @@ fn commentary(phase: Phase) -> Text {
       "Sand and gravel give a slide its weight. Mud hangs in the water, and drapes everything."
     :sinking => "Each size falls at its own rate, so the gravel lands first and the mud last."
     :full => "It can carry no more grains, so a poke or a load has to wait for some to land."
-    :spent => "Every grain is in the sea now. Read the beds that they made, or start on a new sea."
+    :emptied =>
+      "Every grain is in the sea now. Read the beds that they made, or start on a new sea."
   }
 }
 

@@ -35,7 +35,7 @@ test "each phase has its own headline and commentary" {
     (Phase.pouring, "The ship is pouring", "Sand and gravel give"),
     (Phase.sinking, "The load is sinking", "Each size falls"),
     (Phase.full, "The water is full", "It can carry no more"),
-    (Phase.spent, "The hold is empty", "Every grain is in the sea"),
+    (Phase.emptied, "The hold is empty", "Every grain is in the sea"),
   )
   expect headline(phase, 7) == title
   expect commentary(phase).starts_with(opening)

@@ -6,7 +6,7 @@ import ./water { has_room, most_motes }
 
 // A slide that's rushing has the speed of its fastest water at the floor. In water that's `full`, a
 // poke or the ship is waiting for room. A slide's grains settle, and poured ones sink.
-pub type Phase = rushing(Speed) | full | pouring | loaded | settling | sinking | quiet | spent
+pub type Phase = rushing(Speed) | full | pouring | loaded | settling | sinking | quiet | emptied
 
 const least_rush: Speed = 90
 
@@ -17,7 +17,7 @@ const nearly_full = most_motes - 2000
 pub fn phase_of(sea: Sea) -> Phase {
   // An empty hold is announced as soon as there's no slide to watch or load to poke, and no sooner.
   spec is_hold_empty = every grain: Grain { sea.sediment.hold.of(grain) == 0 }
-  claim (result is :spent)
+  claim (result is :emptied)
     == (is_hold_empty
       and not sea.is_shelf_loaded()
       and result is not :rushing(_)
@@ -52,7 +52,7 @@ pub fn phase_of(sea: Sea) -> Phase {
   adrift = sea.sediment.motes.size
   if adrift > nearly_full and (sea.is_collapsing() or has_grains_to_pour(sea)) { return :full }
   if sea.is_collapsing() { return :rushing(speed) }
-  if sea.sediment.hold.total() == 0 and not sea.is_shelf_loaded() { return :spent }
+  if sea.sediment.hold.total() == 0 and not sea.is_shelf_loaded() { return :emptied }
   if has_grains_to_pour(sea) { return :pouring }
   if sea.is_shelf_loaded() { return :loaded }
   if is_cloudy { return :settling }

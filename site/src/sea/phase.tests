@@ -11,7 +11,7 @@ fn name_of(phase: Phase) -> Text {
     :sinking => "sinking"
     :full => "full"
     :quiet => "quiet"
-    :spent => "spent"
+    :emptied => "emptied"
   }
 }
 
