@@ -1,5 +1,7 @@
 import test_tabs { BoundingBox, BrowserTab, css, wait }
-import ../app { are_apart, color_at, grain_of, is_within, middle_of, on_canvas, open_sea, run_for }
+import ../app {
+  accept_new_sea, are_apart, color_at, grain_of, is_within, middle_of, on_canvas, open_sea, run_for,
+}
 import ../rules/grains { Grain }
 import ../sea/sea { Sea }
 import ../sea/units { grain_height }
@@ -339,6 +341,36 @@ test "a kept core outlasts the scouring of its column, and shows what a later on
   expect_level_at(tab, [12, 35], 33)
   tab.click("Discard core A")
   expect_level_tops(tab)
+}
+
+test "a core that was kept before a slide was spent doesn't say where that slide's bed ends" {
+  set_time_limit(30m)
+  tab = open_undrawn_sea()
+  tab.click("Poke it loose")
+  wait(4800ms)
+  keep_at(tab, [215])
+  tab.click("Fast")
+  wait(13_200ms)
+  keep_at(tab, [0])
+  wait(8100ms)
+  keep_at(tab, [160, 215])
+  tab.click("Open the rack")
+  wait(200ms)
+  expect tab.texts(css(".rack header small")).map(line => Text(line.cut_text(" ·").0))
+    == ["Kept at 0:45", "Kept at 1:10", "Kept at 0:05", "Kept at 1:10"]
+
+  for is_new_sea in [false, true] {
+    if is_new_sea { accept_new_sea(tab) }
+    expect table_rows(tab)[..5] == [
+      "Bed B Sea 1 0.00 km C Sea 1 8.00 km A Sea 1 10.75 km D Sea 1 10.75 km",
+      "Slide 4 None 24 cm Not yet 43 cm",
+      "Slide 3 None 75 cm 38 cm 38 cm",
+      "Slide 2 None 96 cm 49 cm 49 cm",
+      "Slide 1 None 80 cm 41 cm 41 cm",
+    ]
+    expect ribbons(tab).filter(title => title.contains("tapers"))
+      == [1, 2, 3, 4].map(slide => "Slide {slide} tapers from C toward B")
+  }
 }
 
 // The label, the whole story and the sea are in the window, and none covers another.
