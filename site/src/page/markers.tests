@@ -1,4 +1,4 @@
-import ../rules/rack { made_up }
+import ../rules/rack { made_up, up_to }
 import ../rules/sediment { Column }
 
 test "letters stay in the picture and apart, however the cores crowd and wherever the floor is" (
@@ -8,7 +8,7 @@ test "letters stay in the picture and apart, however the cores crowd and whereve
   depth = each(-20.0, 60.0, 140.0)
   var rack = Rack()
   for column in columns + List.filled(6, Column(crowd)) {
-    rack.keep(1, made_up([], column: column), 0.0, 3)
+    rack.keep(1, made_up([], column: column), 0.0, up_to(3))
   }
 
   markers = markers_for(rack, 1, List.filled(column_count, depth), vec2(250.0, 210.0))

@@ -1,9 +1,9 @@
-import ../rules/rack { made_up, slide_of }
+import ../rules/rack { made_up, slide_of, up_to }
 
 // This is about the longest core that the deepest water could hold.
 fn longest_rack() -> Rack {
   var rack = Rack()
-  rack.keep(1, made_up([(1, 8000), (2, 1)]), 0.0, 3)
+  rack.keep(1, made_up([(1, 8000), (2, 1)]), 0.0, up_to(3))
   rack
 }
 
@@ -17,7 +17,7 @@ test "the longest core fits at first, and zooming ends with room for a 1 cm band
 
 test "all that's in view is drawn, and little else, however far the chart is scrolled" {
   var rack = longest_rack()
-  rack.keep(1, made_up([(2, 3000)]), 0.0, 3)
+  rack.keep(1, made_up([(2, 3000)]), 0.0, up_to(3))
   rack.line_up_on(each(none, some(slide_of(2))))
   layout = Layout(rack, 300.0, each(0.0, 1.0, 32.0))
   top = layout.tops[0]
@@ -38,7 +38,7 @@ test "zooming keeps the band that's in the middle of the view there" {
 
 test "cores that are lined up all fit, and zooming keeps the level where it is" {
   var rack = longest_rack()
-  rack.keep(1, made_up([(2, 3000)]), 0.0, 3)
+  rack.keep(1, made_up([(2, 3000)]), 0.0, up_to(3))
   rack.line_up_on(slide_of(2))
   (far, near) = (Layout(rack, 300.0, 0.0), Layout(rack, 300.0, 4.0))
   expect far.tops == [2999, 0] and far.level == 3000 and far.span == 11_000

@@ -17,6 +17,7 @@ pub data Report {
   core: Core,
   is_hauling: Bool,
   slides: List<Slide>,
+  spent: Set<SlideNumber>,
   phase: Phase,
   foremost: SlideNumber,
   floor: List<F64>,
@@ -40,6 +41,7 @@ pub fn Report.new(sea: SeaNumber, survey: Survey) -> Report {
     if band.slide is some(number) { result.slides.get(number - 1)?.number == number }
   }
 
+  claim every number: SlideNumber { result.spent.has(number) == survey.sea.is_spent(number) }
   claim survey.sea.slides.is_empty() or survey.sea.is_foremost(result.foremost)
 
   Report {
@@ -50,6 +52,7 @@ pub fn Report.new(sea: SeaNumber, survey: Survey) -> Report {
     core: Core(survey.sea.sediment, survey.core_site),
     is_hauling: survey.since_coring < hauling_seconds,
     slides: survey.sea.slides,
+    spent: survey.sea.spent_slides(),
     phase: phase_of(survey.sea),
     foremost: survey.sea.foremost(),
     floor: survey.sea.terrain.floor,

@@ -1,8 +1,8 @@
-import ../rules/rack { made_up, slide_of }
+import ../rules/rack { made_up, slide_of, up_to }
 
 fn pair(first: [(Int, Int)], second: [(Int, Int)]) -> Rack {
   var rack = Rack()
-  for bands in [first, second] { rack.keep(1, made_up(bands), 0.0, 9) }
+  for bands in [first, second] { rack.keep(1, made_up(bands), 0.0, up_to(9)) }
   rack
 }
 

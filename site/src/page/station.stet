@@ -98,8 +98,21 @@ pub fn take_core(column: Column) {
 }
 
 pub fn keep_core() {
+  // A core is kept with the slides that were spent in the very report that it came from.
+  claim before Rack.keep(_, kept_sea, core, _, spent) {
+    old @report is some(showing)
+      and kept_sea == showing.sea
+      and identical(core, showing.core)
+      and identical(spent, showing.spent)
+  }
+
   if @can_keep and @report is some(showing) {
-    @rack.keep(showing.sea, showing.core, showing.time, showing.slides.size)
+    @rack.keep(
+      showing.sea,
+      showing.core,
+      showing.time,
+      Set.of(showing.slides.map(slide => slide.number)),
+    )
   }
 }
 

@@ -167,18 +167,18 @@ fn possible_ties(left: Kept, right: Kept) -> List<Tie> {
   ties
 }
 
-// The beds that end short of a neighbor. One that was kept too early, or in another sea, can't say
-// where a bed ends.
+// The beds that end short of a neighbor. One that was kept before the slide was spent, or in
+// another sea, can't say where a bed ends.
 pub fn tapering(kept: Kept, neighbor: Kept) -> List<Bed> {
   claim result == main_beds(kept.core).filter(bed => {
     neighbor.sea == kept.sea
-      and bed.slide <= neighbor.slide_count
+      and neighbor.spent.has(bed.slide)
       and neighbor.core.bands.all(band => band.slide != bed.slide)
   })
 
   if neighbor.sea != kept.sea { return [] }
   main_beds(kept.core)
-    .filter(bed => not neighbor.core.has(bed.slide) and not neighbor.predates(bed.slide))
+    .filter(bed => not neighbor.core.has(bed.slide) and neighbor.spent.has(bed.slide))
 }
 
 // Where a core is leveled when the rack is lined up on a slide, in grains above the bedrock.

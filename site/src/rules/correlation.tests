@@ -1,7 +1,7 @@
-import ./rack { made_up, slide_of }
+import ./rack { made_up, slide_of, up_to }
 
-fn kept_of(core: Core, sea: Int = 1, slide_count: Int = 6) -> Kept {
-  Kept { letter: :a, sea, core, time: 0.0, slide_count }
+fn kept_of(core: Core, sea: Int = 1, spent: Set<SlideNumber> = up_to(6)) -> Kept {
+  Kept { letter: :a, sea, core, time: 0.0, spent }
 }
 
 fn tied(left: Core, right: Core) -> List<Int> {
@@ -26,13 +26,18 @@ test "a main band is its slide's thickest, and the lowest of equals" {
 test "poured bands are never tied, and never taper" {
   heap = made_up([(0, 40)])
   expect tied(heap, heap).is_empty()
-  expect tapering(kept_of(heap), kept_of(made_up([]), slide_count: 3)).is_empty()
+  expect tapering(kept_of(heap), kept_of(made_up([]), spent: up_to(3))).is_empty()
 }
 
 test "a bed tapers toward a neighbor that has none of it, unless that was kept too early" {
   core = made_up([(1, 5), (2, 5), (3, 5), (4, 5)])
-  neighbor = kept_of(made_up([(2, 1)]), slide_count: 3)
+  neighbor = kept_of(made_up([(2, 1)]), spent: up_to(3))
   expect tapering(kept_of(core), neighbor).map(bed => bed.slide) == [1, 3]
+}
+
+test "a later slide that's spent tapers, though an earlier one that isn't doesn't" {
+  neighbor = kept_of(made_up([]), spent: Set.of([1, 2, 3, 5]))
+  expect tapering(kept_of(made_up([(4, 5), (5, 5)])), neighbor).map(bed => bed.slide) == [5]
 }
 
 test "a slide whose tie is left out doesn't taper" {

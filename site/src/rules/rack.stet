@@ -22,17 +22,15 @@ pub table Letter | title: Str {
   f              | "F"
 }
 
-// `time` is when it was kept, and `slide_count` is how many slides its sea had had by then. The
-// time alone couldn't say that, since a paused sea can be both cored and poked.
-pub data Kept { key letter: Letter, sea: SeaNumber, core: Core, time: F64, slide_count: Int }
+// `time` is when it was kept, and `spent` has the slides of its sea that were spent by then. Any
+// other might still have been on its way.
+pub data Kept { key letter: Letter, sea: SeaNumber, core: Core, time: F64, spent: Set<SlideNumber> }
 
 pub fn Kept.has(self, slide: SlideId) -> Bool {
   claim result == (@sea == slide.sea and any band in @core.bands { band.slide == slide.number })
 
   @sea == slide.sea and @core.has(slide.number)
 }
-
-pub fn Kept.predates(self, slide: SlideNumber) -> Bool { @slide_count < slide }
 
 // It's from an earlier sea, or from the same one and no farther out.
 spec fn Kept.stands_before(self, sea: SeaNumber, core: Core) -> Bool {
@@ -84,10 +82,10 @@ fn Rack.place_for(self, sea: SeaNumber, core: Core) -> Int {
   @cores.find_where(kept => (kept.sea, kept.core.column) > (sea, core.column)) else @cores.size
 }
 
-pub fn Rack.keep(edit self, sea: SeaNumber, core: Core, time: F64, slide_count: Int) {
+pub fn Rack.keep(edit self, sea: SeaNumber, core: Core, time: F64, spent: Set<SlideNumber>) {
   spec place = (old self).place_for(sea, core)
   claim if (old self).free_letter() is some(letter) {
-    kept = Kept { letter, sea, core, time, slide_count }
+    kept = Kept { letter, sea, core, time, spent }
     identical(@cores, (old @cores)[..place] + [kept] + (old @cores)[place..])
       and @datum == old @datum
   } else {
@@ -95,7 +93,7 @@ pub fn Rack.keep(edit self, sea: SeaNumber, core: Core, time: F64, slide_count: 
   }
 
   letter = @free_letter() else return
-  @cores.insert(@place_for(sea, core), Kept { letter, sea, core, time, slide_count })
+  @cores.insert(@place_for(sea, core), Kept { letter, sea, core, time, spent })
 }
 
 pub fn Rack.discard(edit self, letter: Letter) {

@@ -2,7 +2,7 @@
 import ./core { Band }
 import ./rack { Kept, Rack, SeaNumber, SlideId }
 
-// An entry is `not_yet` if its core was kept before the slide broke loose, and `other_sea` if the
+// An entry is `not_yet` if its core was kept before the slide was spent, and `other_sea` if the
 // slide didn't run in its core's sea at all.
 pub type Entry = grains(Int) | absent | not_yet | other_sea
 
@@ -30,7 +30,12 @@ fn entry_for(kept: Kept, slide: SlideId?) -> Entry {
     == (result is not :grains(_)
       and slide is some(id)
       and id.sea == kept.sea
-      and kept.slide_count < id.number)
+      and not kept.spent.has(id.number))
+
+  // Nobody is told that a slide missed a place while it could still have been on its way there.
+  claim if result is :absent and slide is some(id) {
+    id.sea == kept.sea and kept.spent.has(id.number)
+  }
 
   if slide is some(id) and id.sea != kept.sea { return :other_sea }
   number = slide?.number
@@ -42,7 +47,7 @@ fn entry_for(kept: Kept, slide: SlideId?) -> Entry {
     }))
   }
 
-  if slide is some(id) and kept.predates(id.number) { :not_yet } else { :absent }
+  if slide is some(id) and not kept.spent.has(id.number) { :not_yet } else { :absent }
 }
 
 pub fn rows_for(rack: Rack) -> List<Row> {
