@@ -31,9 +31,9 @@ Until then, it can take from a pour. It sweeps up any poured grain that's churne
 
 - **Keeping.** "Keep this core" copies the core that's showing, even bare rock, and takes no grains. The copy gets the first free letter from A to F, and a marker on the sea, over a scale of kilometers. Its time is by the sea's clock, as a story's is. Only a person keeps or discards one. "New sea" leaves the rack as it is, and six is the limit for all seas together. Only the cores of the sea that's showing have markers.
 - **Reading.** The cores stand by sea, the oldest first, and then in order of distance, the earlier first at one place. Each is headed by its sea, and all are to one scale. Zoom in and scroll to read any band, even one of 1 cm. Every core, today's too, has a ruler of depth below its top. Point at a kept band or choose it, and its slide lights up wherever it lies, and the story ends with what that core has of it. Discarding that core lets go of the band.
-- **Ties.** A slide's main band in a core is its thickest, and the lowest of equals. A ribbon ties a slide's main bands in neighboring cores, and poured bands are never tied. Ties are taken in order of their thinner end, thickest first and then newest first, and one that would cross an earlier one is left out. Where a neighbor has none of the slide, the ribbon tapers out, unless that neighbor was kept before the slide broke loose.
+- **Ties.** A slide's main band in a core is its thickest, and the lowest of equals. A ribbon ties a slide's main bands in neighboring cores, and poured bands are never tied. Ties are taken in order of their thinner end, thickest first and then newest first, and one that would cross an earlier one is left out. Where a neighbor has none of the slide, the ribbon tapers out, unless that neighbor was kept before the slide was spent.
 - **Lining up.** "Line up on" offers each slide that a kept core has, and levels the bases of its main bands. A core without it is leveled at the top of the highest main band of any older slide, or else at its own base. The tops are level again once no kept core has that slide.
-- **The table** gives each core's total for each slide, newest first, then for Poured, and then its length. A column is headed by its core's letter, sea and distance. With no such bands it reads "None", or "Not yet" if the core was kept before the slide broke loose.
+- **The table** gives each core's total for each slide, newest first, then for Poured, and then its length. A column is headed by its core's letter, sea and distance. With no such bands it reads "None", or "Not yet" if the core was kept before the slide was spent. A spent slide's last mud can still reach a place that read "None".
 
 **Each sea has its own slides.** No ticket says how two seas' slides relate, so this is open to the owner's correction. Every sea numbers them from 1, but Slide 2 of Sea 1 didn't lay Slide 2 of Sea 2, and a tie has to join bands of the same slide. So:
 
@@ -100,22 +100,23 @@ Grains can only be moved through site/src/rules/sediment.stet, and on the page, 
 **A kept core is exactly what its column held when it was kept, through any number of new seas** (rules/rack.stet, page/report.stet, page/station.stet).
 
 - Keeping adds one exact copy of a core, with the first free letter, after the cores of earlier seas and those of its own that are no farther out. It's only refused when all six letters are taken, and then nothing changes.
+- "Keep this core" keeps the latest report's core, with that report's sea and spent slides. Those are just the slides that were spent when the report's core was taken.
 - Keeping, discarding and lining up change no other kept core, and discarding removes just the one with that letter. No other code can edit a kept core.
 - Accepting "New sea" adds one to the sea's number, and that step leaves the rack just as it was, with its letters, times and lining up.
-- *Where it stops:* that the cores then stay in the rack, while the new sea is made and run, is only tested. So is that "Keep this core" keeps the one that's showing, with the right sea, time and count of slides. So is that a new sea starts the same whatever is in the rack. So are which cores have markers, what a band lights up, and the stories of an earlier sea's bands.
+- *Where it stops:* that the cores then stay in the rack, while the new sea is made and run, is only tested. So is the time that a core is given. So is that a new sea starts the same whatever is in the rack. So are which cores have markers, what a band lights up, and the stories of an earlier sea's bands.
 
 **A tie joins two bands of the same slide, and no two ties cross** (rules/correlation.stet).
 
 - Every slide in a core has a main band, and a tie joins one slide's main bands, in two cores of one sea. Of any two ties in a gap, one is wholly under the other at both ends.
 - A possible tie is only left out if it crosses one that was taken, and whose thinner end is thicker, or as thick and newer.
-- A main band tapers exactly when the neighbor is of the same sea, has none of its slide, and wasn't kept before that broke loose.
+- A main band tapers exactly when the neighbor is of the same sea, has none of its slide, and was kept once that was spent.
 - A core's level is where "Lining up" says, or at its base if the slide is another sea's, and the rack is only ever lined up on a slide that a kept core has.
 - *Where it stops:* drawing the ribbons and the cores at those levels is only tested, and so is where a taper points.
 
 **Each column of the table adds up to its core's length** (rules/totals.stet).
 
 - It has one row for each slide that a kept core has, newest first, and then one for Poured if any has that.
-- An entry is the total of its row's bands. It's "Other sea" exactly if the slide and the core are of different seas. Otherwise, with no bands, it's "Not yet" exactly if the core was kept before the slide broke loose.
+- An entry is the total of its row's bands. It's "Other sea" exactly if the slide and the core are of different seas. Otherwise, with no bands, it's "Not yet" exactly if the core was kept before the slide was spent. So a slide only reads "None" if it was spent.
 - *Where it stops:* putting the entries into words, and the row of lengths under them, are only tested.
 
 **The headline names** the slide that's breaking loose, or else the one with the most grains adrift, and the newer on a tie (page/report.stet).

@@ -107,12 +107,7 @@ pub fn keep_core() {
   }
 
   if @can_keep and @report is some(showing) {
-    @rack.keep(
-      showing.sea,
-      showing.core,
-      showing.time,
-      Set.of(showing.slides.map(slide => slide.number)),
-    )
+    @rack.keep(showing.sea, showing.core, showing.time, showing.spent)
   }
 }
 
