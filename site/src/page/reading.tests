@@ -1,5 +1,6 @@
 import vectors { Vec2 }
 import ../rules/sediment { Drift, Sediment }
+import ../sea/sea { Sea }
 
 fn lay(edit sediment: Sediment, slide: SlideNumber?, grain: Grain, count: Int) {
   for _ in 0..count {
@@ -57,6 +58,19 @@ test "a band is graded by its ends, whatever is in its middle, and despite a str
   lay(edit sediment, 5, :mud, 1)
   expect labels_for(Core(sediment, 5)).map(label => label.detail)
     == ["1 cm, mud", "20 cm, gravel up to mud"]
+}
+
+test "a label starts with the gravel at its band's base, unless that's only a trace" {
+  sediment = Sea(1).sediment
+  details = [34, 80, 165, 170, 175].map(
+    column => labels_for(Core(sediment, column)).map(label => label.detail)
+  )
+  expect details[0] == ["4.71 m, gravel up to mud"]
+  expect details[1][2] == "10 cm, gravel up to mud"
+  expect details[2]
+    == ["75 cm, gravel up to mud", "94 cm, gravel up to mud", "80 cm, gravel up to mud"]
+  expect details[3][0] == "72 cm, gravel up to mud"
+  expect details[4][1] == "64 cm, sand up to mud"
 }
 
 test thickness {
