@@ -69,7 +69,7 @@ pub fn remains(core: Core, slide: SlideNumber?) -> Text {
 }
 
 fn describe(band: Band) -> Text {
-  claim result.starts_with("{thickness(band.deposits.size)}, ")
+  claim result.starts_with("{thickness(band.deposits.size)}, ") and result.ends_with(grading(band))
 
   "{thickness(band.deposits.size)}, {grading(band)}"
 }
@@ -97,14 +97,40 @@ pub fn clock(time: F64) -> Text {
 
 expect clock(65.9) == "1:05"
 
-// Names the commonest size in a band's lowest fifth, and in its highest.
+// No size has more of these grains, and no coarser one has as many.
+spec fn is_commonest(grain: Grain, deposits: [Deposit]) -> Bool {
+  own = deposits.count(deposit => deposit.grain == grain)
+  every other: Grain {
+    count = deposits.count(deposit => deposit.grain == other)
+    count < own or (count == own and Int(other) >= Int(grain))
+  }
+}
+
 fn grading(band: Band) -> Text {
+  // It names the commonest size in the band's lowest 5 cm, or its lowest fifth if that's less, and
+  // then in its highest fifth.
+  spec grains = band.deposits
+  spec part = (grains.size + 4) / 5
+  claim any low: Grain {
+    is_commonest(low, grains[..min(part, 5)]) and any high: Grain {
+      is_commonest(high, grains[grains.size - part..])
+        and result == if low == high { low.name } else { "{low.name} up to {high.name}" }
+    }
+  }
+
+  // However thick a band is, a base of 3 cm of gravel is never left out.
+  claim if grains.size >= 3 and grains[..3].all(deposit => deposit.grain == :gravel) {
+    result.starts_with("gravel")
+  }
+
   (size, fifth) = (band.deposits.size, band.deposits.size.ceil_div(5))
   (base, top) = (commonest(band.deposits[..fifth]), commonest(band.deposits[size - fifth..]))
   if base == top { base.name } else { "{base.name} up to {top.name}" }
 }
 
 fn commonest(deposits: [Deposit]) -> Grain {
+  claim is_commonest(result, deposits)
+
   Grain.all.max_by(grain => deposits.count(deposit => deposit.grain == grain))
     else panic("there are three sizes")
 }
