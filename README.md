@@ -11,6 +11,7 @@ A slice through the sea, from a shelf down to a deep basin, written in Stet and 
 - **Click a heap** that was poured, to poke it loose. Where fewer than 100 grains could come loose, the hint offers a core, and a click cores.
 - **Hold in the water** to have the ship pour there. The three sliders set the mix.
 - **Click the floor** to pull up a core, or drag along it to watch the beds thicken and thin. The core follows its column, so you can see a passing slide strip its top and lay a new band. It takes no grains away.
+- **Read a band's label,** such as "94 cm, gravel up to mud". Its first size is the commonest in the band's lowest 5 cm, or in its lowest fifth, rounded up, if that's less. Its last is the commonest in the highest fifth, rounded up. The coarser wins a tie at either end, and a size that's at both is named once.
 - **Point at a band,** or click it, to light up that slide's whole bed, read its story and replay the paths of some of its grains. Escape lets go.
 - **Keep a core** in the rack, to set up to six side by side and tie their beds. See "The rack", below.
 - **Start a new sea,** with a fresh floor and a full hold. Seas are numbered from 1, and the picture's corner says which is showing.
@@ -77,8 +78,9 @@ Grains can only be moved through site/src/rules/sediment.stet, and on the page, 
 - No grain lies under one that landed before it, and taking a core moves none.
 - The report's core is the whole of the chosen column, as it is then.
 - Each band has one label, and they run from the top down. A label names its band's slide, gives a centimeter for each of its grains, and is placed by how many grains lie under it.
+- A label's sizes are those that "Read a band's label" gives. So a band that begins with 3 cm of gravel always reads "gravel" first.
 - "In this core" lists all of the chosen slide's bands and no others, from the top down.
-- *Where it stops:* the sizes that a label names, as in "gravel up to mud", are only tested. So is the scale that a core is drawn to.
+- *Where it stops:* the scale that a core is drawn to is only tested.
 
 **Each band is linked to the slide that laid it** (rules/core.stet, sea/water.stet, sea/sea.stet). What's proved is how grains get a slide's mark. Where slides mingle, that may not be the slide that carried them (see "Limits").
 

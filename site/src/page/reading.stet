@@ -106,6 +106,9 @@ spec fn is_commonest(grain: Grain, deposits: [Deposit]) -> Bool {
   }
 }
 
+// A graded bed's coarse base is thin, so a label looks for it in no more than this many grains.
+const thickest_base = 5
+
 fn grading(band: Band) -> Text {
   // It names the commonest size in the band's lowest 5 cm, or its lowest fifth if that's less, and
   // then in its highest fifth.
@@ -124,7 +127,8 @@ fn grading(band: Band) -> Text {
   }
 
   (size, fifth) = (band.deposits.size, band.deposits.size.ceil_div(5))
-  (base, top) = (commonest(band.deposits[..fifth]), commonest(band.deposits[size - fifth..]))
+  base = commonest(band.deposits[..min(fifth, thickest_base)])
+  top = commonest(band.deposits[size - fifth..])
   if base == top { base.name } else { "{base.name} up to {top.name}" }
 }
 
