@@ -22,6 +22,30 @@ test "a click in the water pours one scoop there, and holding pours more" {
   expect survey.sea.sediment.hold.gravel < before - 4 * scoop
 }
 
+// The columns that have most of what has been poured since the sea was made.
+fn thickest_poured(survey: Survey) -> List<Int> {
+  first = Sea(1).sediment.bed
+  gains =
+    List.filled_by(first.size, column => survey.sea.sediment.bed[column].size - first[column].size)
+  most = gains.max()
+  List.filled_by(gains.size, column => column).filter(column => gains[column] == most)
+}
+
+test "a click's heap is thickest within 0.15 km of it, whichever side the ship comes from" {
+  set_time_limit(3m)
+  var survey = first_survey()
+  if each(false, true) {
+    survey.obey(:core(230))
+    survey.advance(3.0)
+  }
+
+  survey.obey(:press(vec2(160.0, survey.sea.terrain.floor[160] * 0.75)))
+  survey.obey(:release)
+  survey.advance(40.0)
+  expect thickest_poured(survey).all(column => 157 <= column <= 163)
+  expect Sea(1).sediment.hold.total() - survey.sea.sediment.hold.total() == 600
+}
+
 test "a press pokes a load, and cores any other floor" {
   var survey = Survey(1)
   survey.obey(:press(vec2(120.0, 95.0)))
