@@ -46,6 +46,40 @@ test "a click's heap is thickest within 0.15 km of it, whichever side the ship c
   expect Sea(1).sediment.hold.total() - survey.sea.sediment.hold.total() == 600
 }
 
+test "a click pours only over its place, wherever the ship was or was going" {
+  set_time_limit(5m)
+  var survey = first_survey(), dice = Dice(each(1, 2, 3))
+  for _ in 0..15 {
+    // The ship may be near or far, and still under way, and the click may be a slow one.
+    aim = dice.between(60.0, right_edge)
+    survey.obey(:core(column_at(aim + dice.jitter(1.0).powi(3) * 200.0)))
+    survey.advance(dice.between(0.0, 2.0))
+
+    (start, held) = (survey.sea.sediment.hold.total(), dice.below(15))
+    survey.obey(:press(vec2(aim, 20.0)))
+    for step in 0..held + 90 {
+      if step == held { survey.obey(:release) }
+      aboard = survey.sea.sediment.hold
+      survey.advance(step_seconds)
+      expect survey.sea.sediment.hold == aboard or (survey.sea.ship.x - aim).abs() < 1.0
+    }
+
+    expect start - survey.sea.sediment.hold.total() >= 600
+  }
+}
+
+test "a press that's held and dragged through the water pours as it goes" {
+  var survey = first_survey()
+  survey.obey(:press(vec2(96.0, 20.0)))
+  survey.advance(0.5)
+  for step in 1..=60 {
+    aboard = survey.sea.sediment.hold.total()
+    survey.obey(:move(vec2(96.0 + F64(step) * 0.8, 20.0)))
+    survey.advance(step_seconds)
+    expect survey.sea.sediment.hold.total() == aboard - 70
+  }
+}
+
 test "a press pokes a load, and cores any other floor" {
   var survey = Survey(1)
   survey.obey(:press(vec2(120.0, 95.0)))
