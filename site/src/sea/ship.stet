@@ -14,8 +14,9 @@ const grains_per_step = 70
 const least_depth = 7.0
 
 // `mix` gives the proportions of the three sizes, and `amount` is how many grains are left to pour.
-// The ship sails `sweep` units to each side as it pours, to spread the load.
-pub data Order { at: Point, mix: Tally, amount: Int, sweep: F64 = 0.0 }
+// The ship sails `sweep` units to each side as it pours, to spread the load. It starts as it draws
+// near, unless the order `is_aimed`, and then it waits until it's right over the place.
+pub data Order { at: Point, mix: Tally, amount: Int, sweep: F64 = 0.0, is_aimed: Bool = false }
 
 // `pipe` is the depth of the pipe's mouth.
 pub type Ship {
@@ -45,7 +46,8 @@ pub fn Ship.step(edit self, edit sediment: Sediment, terrain: Terrain, edit dice
   @speed += ((@bound_for - @x) * 16.0 - @speed * 8.0) * step_seconds
   @x += @speed * step_seconds
 
-  is_there = (@bound_for - @x).abs() < 16.0
+  leeway = if @order is some(order) and order.is_aimed { 1.0 } else { 16.0 }
+  is_there = (@bound_for - @x).abs() < leeway
   wanted_pipe = if @order is some(order) and is_there { max(order.at.y, 3.0) } else { 0.0 }
   clearance = max(terrain.floor_at(@x) - 5.0, 0.0)
   @pipe += (min(wanted_pipe, clearance) - @pipe) * 8.0 * step_seconds

@@ -19,6 +19,10 @@ pub table Touch | hint: Str {
 // Even the briefest press in the water pours this many grains.
 const scoop = 600
 
+// A press is a click until it has lasted this long. A click's scoop is aimed, but a hold can't wait
+// for the ship, which always trails a moving pointer.
+const click_seconds = 0.5
+
 pub const hauling_seconds = 1.8
 
 // `rate` is how fast the sea's time runs, and `mix` gives the proportions of each load. `held` is
@@ -33,6 +37,7 @@ pub type Survey {
   pub readonly since_coring: F64 = hauling_seconds,
   pub readonly unspent: F64 = 0.0,
   pub is_student_free: Bool = false,
+  since_press: F64 = 0.0,
   student: Student,
 }
 
@@ -74,7 +79,7 @@ pub fn Survey.obey(edit self, command: Command) {
 }
 
 fn Survey.press(edit self, point: Point) {
-  (@pointer, @held) = (point, @touch_at(point))
+  (@pointer, @held, @since_press) = (point, @touch_at(point), 0.0)
   if @held == Touch.poke { @sea.poke(point.x) }
   if @held == Touch.core { @take_core(column_at(point.x)) }
 }
@@ -92,7 +97,8 @@ fn Survey.take_core(edit self, column: Column) {
 
 fn Survey.follow_pointer(edit self) {
   if @held == Touch.pour {
-    @sea.ship.pour(Order { at: @pointer, mix: @mix, amount: scoop })
+    is_aimed = @since_press < click_seconds
+    @sea.ship.pour(Order { at: @pointer, mix: @mix, amount: scoop, is_aimed })
   }
 
   if @held == Touch.core and column_at(@pointer.x) != @core_site {
@@ -104,6 +110,7 @@ fn Survey.follow_pointer(edit self) {
 // Only the sea goes at `rate`, so a core still comes up while it's paused.
 pub fn Survey.advance(edit self, seconds: F64) {
   @since_coring += seconds
+  @since_press += seconds
   @unspent += seconds * @rate
   while @unspent >= step_seconds {
     @unspent -= step_seconds

@@ -13,9 +13,9 @@ test "a click in the water pours one scoop there, and holding pours more" {
   before = survey.sea.sediment.hold.gravel
   survey.obey(:press(vec2(200.0, 30.0)))
   survey.obey(:release)
-  survey.advance(2.0)
+  survey.advance(2.5)
   expect survey.sea.sediment.hold.gravel == before - scoop
-  expect survey.sea.sediment.motes.all(mote => (mote.drift.at.x - 200.0).abs() < 32.0)
+  expect survey.sea.sediment.motes.all(mote => (mote.drift.at.x - 200.0).abs() < 16.0)
 
   survey.obey(:press(vec2(200.0, 30.0)))
   survey.advance(1.0)
@@ -44,6 +44,9 @@ test "a click's heap is thickest within 0.15 km of it, whichever side the ship c
   survey.advance(40.0)
   expect thickest_poured(survey).all(column => 157 <= column <= 163)
   expect Sea(1).sediment.hold.total() - survey.sea.sediment.hold.total() == 600
+
+  // It's too thin to be poked.
+  expect thickest_poured(survey).all(column => not survey.sea.invites_poke_at(F64(column)))
 }
 
 test "a click pours only over its place, wherever the ship was or was going" {
@@ -220,9 +223,12 @@ test "gravel that only sinks through a slide's last mud lands as poured" {
   set_time_limit(3m)
   var survey = first_survey()
   survey.obey(:poke_shelf)
-  survey.advance(25.0)
+
+  // Near the floor, the slide's water is fast enough to churn a grain up for a little longer.
+  (seconds, depth) = each((25.0, 40.0), (25.0, 65.0), (27.0, 80.0))
+  survey.advance(seconds)
   survey.mix = Tally { gravel: 1 }
-  survey.obey(:press(vec2(215.0, each(80.0, 40.0))))
+  survey.obey(:press(vec2(215.0, depth)))
   survey.obey(:release)
   survey.advance(45.0)
   expect survey.sea.sediment.hold.gravel == Sea(1).sediment.hold.gravel - 600
