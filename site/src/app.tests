@@ -1,4 +1,6 @@
-import test_tabs { BoundingBox, BrowserTab, TestColor, css, open_blank_tab, open_tab, wait }
+import test_tabs {
+  BoundingBox, BrowserTab, TestColor, becomes_true, css, open_blank_tab, open_tab, wait,
+}
 import ./picture/fish
 import ./picture/plankton
 import ./picture/scene { camera_for }
@@ -621,6 +623,89 @@ test "on any phone, either way up, every band's story is in view, however long i
 
     expect tab.has_text(css(".notebook"), "It also swept up")
     expect not tab.overflows_horizontally(css("html"))
+  }
+}
+
+// A heap that's poured under a settling slide is striped with it. Just where it's most striped is
+// down to chance, so this cores along it until the slide has over sixty bands.
+fn open_striped_core() -> BrowserTab {
+  tab = open_sea()
+  tab.set_gpu_drawing(false)
+  tab.click("Poke it loose")
+  tab.click("Fast")
+  wait(4700ms)
+  point_at(tab, 110.0, 68.0)
+  tab.pointer_down()
+  wait(5s)
+  tab.pointer_up()
+  wait(10s)
+  tab.click("Pause")
+  for column in 100..120 {
+    tab.type("Where to core", "{column}")
+    wait(200ms)
+    if tab.count(css(`.band[aria-label^="Slide 4"]`)) > 60 { return tab }
+  }
+
+  panic("no core has over sixty bands of Slide 4")
+}
+
+const band_list = css(".notebook > :last-child")
+
+// The title and the whole story are in view, and the notebook is clear of the sea, or under the
+// floor of its first 3 km. It returns whether the end of the list is in view too.
+fn is_list_end_in_view(tab: BrowserTab, width: Int, height: Int) -> Bool {
+  window = BoundingBox { x: 0.0, y: 0.0, width: F64(width), height: F64(height) }
+  (sea, notebook) = (tab.bounding_box(sea_canvas), tab.bounding_box(css(".notebook")))
+  [title, story, list] = tab.bounding_boxes(css(".notebook :is(h2, p)")) else panic("no story")
+  expect is_within(notebook, window) and is_within(title, notebook) and is_within(story, notebook)
+  expect are_apart(sea, notebook) or notebook.y > sea.y + on_canvas(tab, 60.0, 44.0).1
+
+  last_line = BoundingBox { ..list, y: list.y + list.height - 16.0, height: 16.0 }
+  is_within(last_line, tab.bounding_box(band_list)) and is_within(last_line, notebook)
+}
+
+fn expect_long_list_readable(tab: BrowserTab, width: Int, height: Int) {
+  expect not is_list_end_in_view(tab, width, height)
+  tab.scroll_by(band_list, 0.0, 5000.0)
+  wait(500ms)
+  expect is_list_end_in_view(tab, width, height)
+
+  tab.press_in("Load the shelf", "shift+tab")
+  for (key, is_at_end) in [("home", false), ("end", true), ("home", false)] {
+    tab.press(key)
+    expect becomes_true(5s, () => is_list_end_in_view(tab, width, height) == is_at_end)
+  }
+}
+
+test "a long list of bands scrolls under its story, and leaves the shelf uncovered" {
+  set_time_limit(30m)
+  tab = open_striped_core()
+  place = if tab.name_of(band_at(0)).starts_with("Slide 4") { 0 } else { 1 }
+  tab.press_in(band_at(place), "enter")
+  expect tab.texts(css(".notebook h2")) == ["Slide 4"]
+  expect tab.has_text(css(".notebook"), "It also swept up")
+  for (width, height) in [(1366, 650), (1100, 640), (1024, 768), (390, 800)] {
+    tab.resize(width, height)
+    wait(200ms)
+    expect_long_list_readable(tab, width, height)
+  }
+}
+
+test "a click through a story or a short list of bands still cores the floor behind it" {
+  set_time_limit(12m)
+  tab = open_sea()
+  tab.set_gpu_drawing(false)
+  for line in 0..3 {
+    tab.type("Where to core", "160")
+    wait(200ms)
+    tab.press_in(band_at(1), "enter")
+    box = tab.bounding_boxes(css(".notebook :is(h2, p)"))[line]
+    tab.point_at(sea_canvas, on_canvas(tab, 70.0, 0.0).0, box.y + box.height / 2.0)
+    tab.pointer_down()
+    tab.pointer_up()
+    wait(200ms)
+    expect tab.has_text(css("aside h2"), "Core from 3.50 km out")
+    expect tab.texts(css(".notebook h2")) == ["The shelf is loaded"]
   }
 }
 
