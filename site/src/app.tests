@@ -627,8 +627,8 @@ test "on any phone, either way up, every band's story is in view, however long i
 }
 
 // A heap that's poured under a settling slide is striped with it. Just where it's most striped is
-// down to chance, so this cores along it until the slide has over sixty bands.
-fn open_striped_core() -> BrowserTab {
+// down to chance, so this cores along it until the slide has over sixty bands, and chooses one.
+fn choose_striped_slide() -> BrowserTab {
   tab = open_sea()
   tab.set_gpu_drawing(false)
   tab.click("Poke it loose")
@@ -643,10 +643,14 @@ fn open_striped_core() -> BrowserTab {
   for column in 100..120 {
     tab.type("Where to core", "{column}")
     wait(200ms)
-    if tab.count(css(`.band[aria-label^="Slide 4"]`)) > 60 { return tab }
+    if tab.count(css(`.band[aria-label^="Slide 4"]`)) > 60 { break }
   }
 
-  panic("no core has over sixty bands of Slide 4")
+  expect tab.count(css(`.band[aria-label^="Slide 4"]`)) > 60
+  tab.press_in(band_at(if tab.name_of(band_at(0)).starts_with("Slide 4") { 0 } else { 1 }), "enter")
+  expect tab.texts(css(".notebook h2")) == ["Slide 4"]
+  expect tab.has_text(css(".notebook"), "It also swept up")
+  tab
 }
 
 const band_list = css(".notebook > :last-child")
@@ -679,15 +683,31 @@ fn expect_long_list_readable(tab: BrowserTab, width: Int, height: Int) {
 
 test "a long list of bands scrolls under its story, and leaves the shelf uncovered" {
   set_time_limit(30m)
-  tab = open_striped_core()
-  place = if tab.name_of(band_at(0)).starts_with("Slide 4") { 0 } else { 1 }
-  tab.press_in(band_at(place), "enter")
-  expect tab.texts(css(".notebook h2")) == ["Slide 4"]
-  expect tab.has_text(css(".notebook"), "It also swept up")
+  tab = choose_striped_slide()
   for (width, height) in [(1366, 650), (1100, 640), (1024, 768), (390, 800)] {
     tab.resize(width, height)
     wait(200ms)
     expect_long_list_readable(tab, width, height)
+  }
+}
+
+// The sizes include those on each side of where the layout changes.
+test "in any window, with the rack open or closed, all of a long list can be read with its story" {
+  set_time_limit(60m)
+  tab = choose_striped_slide()
+  for has_rack in [false, true] {
+    if has_rack { tab.press_in("Open the rack", "enter") }
+    for width in [320, 568, 667, 860, 861, 940, 1000, 1001, 1280, 2560] {
+      for height in [320, 480, 481, 568, 720, 721, 1400] {
+        if width == 320 and height < 568 { continue }
+        tab.resize(width, height)
+        wait(200ms)
+
+        // A tall window may have room for all of it.
+        if height == 1400 and is_list_end_in_view(tab, width, height) { continue }
+        expect_long_list_readable(tab, width, height)
+      }
+    }
   }
 }
 
