@@ -10,7 +10,7 @@ A slice through the sea, from a shelf down to a deep basin, written in Stet and 
 
 - **Click a heap** that was poured, to poke it loose. Where fewer than 100 grains could come loose, the hint offers a core, and a click cores.
 - **Hold in the water** to have the ship pour there. It starts as it draws near, and follows the pointer. The three sliders set the mix.
-- **Click in the water,** for under half a second, to pour one scoop of 600 grains. The ship waits until it's over the place, so in calm water the heap is thickest within 0.15 km of the click, unless the grains roll off a slope or a ridge. A click in the water replaces a load that's still pouring.
+- **Click in the water,** for under half a second, to pour a scoop of 600 grains, or a few more if the ship is there before you let go. The ship waits until it's over the place, so in calm water the heap is thickest within 0.15 km of the click, unless the grains roll off a slope or a ridge. A click in the water replaces a load that's still pouring.
 - **Click the floor** to pull up a core, or drag along it to watch the beds thicken and thin. The core follows its column, so you can see a passing slide strip its top and lay a new band. It takes no grains away.
 - **Read a band's label,** such as "94 cm, gravel up to mud". Its first size is the commonest in the band's lowest 5 cm, or in its lowest fifth, rounded up, if that's less. Its last is the commonest in the highest fifth, rounded up. The coarser wins a tie at either end, and a size that's at both is named once.
 - **Point at a band,** or click it, to light up that slide's whole bed, read its story and replay the paths of some of its grains. Escape lets go.
@@ -19,7 +19,9 @@ A slice through the sea, from a shelf down to a deep basin, written in Stet and 
 - **Move through the water** to stir it, which makes the plankton glow.
 - **Just watch.** On autopilot, a student loads, pokes and cores whenever you leave the sea alone. The ship's hold lasts for some forty slides.
 
-While one pointer is pressed on the sea, the sea ignores all others. On a phone, either way up, the sea and the notebook stay in view while the controls, the core and the rack scroll. A long list of bands under a story scrolls within the notebook.
+While one pointer is pressed on the sea, the sea ignores all others. On a phone, either way up, the sea and the notebook stay in view while the controls, the core and the rack scroll.
+
+A chosen band's title and story stay in view, and clear of the shelf. If the list of bands under them is too long for its room, it scrolls by itself, by pointer or keyboard, and Tab reaches it just before "Load the shelf". Only such a list takes a click that would otherwise go through to the sea.
 
 The buttons and sliders load, poke and core from the keyboard too, and all of the rack works from it. In a kept core, Home and End skip to the top and bottom bands. Nothing is kept after a reload, which starts at Sea 1.
 
@@ -135,14 +137,15 @@ The proofs say nothing of a call that panics. Any index or sum that the compiler
 These are only tested too:
 
 - Cloudy water sinks and runs downhill, and a slide crosses the ridges. Each size sinks at its own rate. Gravel lands before sand, and sand before mud, so most of a mixed bed is finer on top.
-- What the ship, the student and the pointer do, and that rough play leaves the grains in the sea.
-- All that the page draws and says. site/src/app.tests opens it with a GPU, and looks in the picture for the water, rock, beds, cloud, grains, ship, core, replay and wildlife. page/rack_panel.tests does so for the rack, with its zoom, rulers and markers, on six screens, and page/station.tests for a rack of several seas. That GPU is in software, so the frame rate on a real one hasn't been measured.
+- What the ship, the student and the pointer do, including where a click's heap lands, and that rough play leaves the grains in the sea.
+- All that the page draws and says. site/src/app.tests opens it with a GPU, and looks in the picture for the water, rock, beds, cloud, grains, ship, core, replay and wildlife. It reads a long list of bands, with its story, in over sixty sizes of window. page/rack_panel.tests does so for the rack, with its zoom, rulers and markers, on six screens, and page/station.tests for a rack of several seas. That GPU is in software, so the frame rate on a real one hasn't been measured.
 
 ## Limits
 
 - Where two slides mingle, the one whose current is over a column gets the credit for what either lays there. The first to arrive keeps the column until it's outnumbered about two to one near the floor. So with pokes 9 to 16 seconds apart, up to a fifth of the grains are credited to the slide that didn't lift them, and its bed can have more grains than its story counts. On autopilot it's under one grain in a thousand.
 - Only a pointer can stir, or pour and poke away from the shelf.
 - A kept core's labels need their room, so a laptop shows about three cores at once and a phone one, and the rack scrolls sideways. Only kept cores can be zoomed.
+- In a window that's over 1,000 pixels wide and under 480 high, the page may have to be scrolled to show all of the sea, and the story with it.
 - Pause may stop a replay's sparks.
 
 ## Liberties that it takes

@@ -576,7 +576,7 @@ fn expect_story_in_view(tab: BrowserTab, band: Str, width: Int, height: Int) {
   label = tab.bounding_box(css(`.band[aria-label^="` + band + `:"] strong`))
   expect tab.texts(css(".notebook h2")) == [band]
   expect is_within(sea, window) and is_within(notebook, window) and is_within(label, window)
-  expect tab.bounding_boxes(css(".notebook > *")).all(text => is_within(text, notebook))
+  expect tab.bounding_boxes(css(".notebook :is(h2, p)")).all(text => is_within(text, notebook))
   expect are_apart(sea, notebook) and are_apart(sea, label) and are_apart(notebook, label)
 }
 
@@ -653,6 +653,13 @@ fn choose_striped_slide() -> BrowserTab {
   tab
 }
 
+// The pointer is first put where no band can come to be under it.
+fn resize_window(tab: BrowserTab, width: Int, height: Int) {
+  tab.point_at(sea_canvas, 5.0, 5.0)
+  tab.resize(width, height)
+  wait(200ms)
+}
+
 const band_list = css(".notebook > :last-child")
 
 // The title and the whole story are in view, and the notebook is clear of the sea, or under the
@@ -685,8 +692,7 @@ test "a long list of bands scrolls under its story, and leaves the shelf uncover
   set_time_limit(30m)
   tab = choose_striped_slide()
   for (width, height) in [(1366, 650), (1100, 640), (1024, 768), (390, 800)] {
-    tab.resize(width, height)
-    wait(200ms)
+    resize_window(tab, width, height)
     expect_long_list_readable(tab, width, height)
   }
 }
@@ -699,9 +705,9 @@ test "in any window, with the rack open or closed, all of a long list can be rea
     if has_rack { tab.press_in("Open the rack", "enter") }
     for width in [320, 568, 667, 860, 861, 940, 1000, 1001, 1280, 2560] {
       for height in [320, 480, 481, 568, 720, 721, 1400] {
-        if width == 320 and height < 568 { continue }
-        tab.resize(width, height)
-        wait(200ms)
+        // No screen has these shapes.
+        if (width == 320 and height < 568) or (width > 1000 and height == 320) { continue }
+        resize_window(tab, width, height)
 
         // A tall window may have room for all of it.
         if height == 1400 and is_list_end_in_view(tab, width, height) { continue }

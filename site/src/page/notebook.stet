@@ -1,5 +1,6 @@
 // The note in the corner of the sea. It tells the story of the band that's chosen, or else says
 // what's going on.
+import browser
 import ../rules/grains { Grain, Speed }
 import ../rules/rack { SlideId }
 import ../rules/sediment { SlideNumber }
@@ -25,14 +26,40 @@ pub view Notebook(report: Report) {
         <p>"These grains weren't laid by any slide."</p>
       }
       if choice.letter is some(letter) and station.rack.find(letter) is some(kept) {
-        <p>"In core {letter.title}: {remains(kept.core, choice.slide)}."</p>
+        <BandList key={choice} text="In core {letter.title}: {remains(kept.core, choice.slide)}."/>
       } else {
-        <p>"In this core: {remains(report.core, choice.slide)}."</p>
+        <BandList key={choice} text="In this core: {remains(report.core, choice.slide)}."/>
       }
     } else {
       <h2 aria-live="polite">{headline(report.phase, report.foremost)}</h2>
       <p>{commentary(report.phase)}</p>
     }
+  </div>
+}
+
+// A list that's too long for its room scrolls. Only then does it take the pointer, which would
+// otherwise go through to the sea, or the focus.
+view BandList(text: Str) {
+  var frame: HTMLElement? = none
+  var is_long = false
+
+  // Either the room or the list can change size.
+  fn watch(part: HTMLElement) {
+    ResizeObserver(_ => @is_long = @frame is some(box) and box.scroll_height > box.client_height).observe(part)
+  }
+
+  <div
+    class="bands"
+    class.long={@is_long}
+    role="group"
+    aria-label="List of bands"
+    tabindex={if @is_long { some(0) } else { none }}
+    on.mount={
+      @frame = element
+      watch(element)
+    }
+  >
+    <p on.mount={watch(element)}>{text}</p>
   </div>
 }
 

@@ -379,7 +379,7 @@ fn expect_kept_story_in_view(tab: BrowserTab, letter: Str, window: BoundingBox) 
   label = tab.bounding_box(css(".core-{letter} " + `.band[aria-pressed="true"] span`))
   expect last_line(tab).starts_with("In core {letter.upper_ascii()}: ")
   expect [sea, notebook, label].all(box => is_within(box, window)) and label.height > 25.0
-  expect tab.bounding_boxes(css(".notebook > *")).all(text => is_within(text, notebook))
+  expect tab.bounding_boxes(css(".notebook :is(h2, p)")).all(text => is_within(text, notebook))
   expect are_apart(sea, notebook) and are_apart(sea, label) and are_apart(notebook, label)
   expect is_within(label, tab.bounding_box(css(".chart")))
   expect are_apart(label, tab.bounding_box(css(".headings")))
