@@ -33,13 +33,13 @@ Until then, it can take from a pour. It sweeps up any poured grain that's churne
 
 ## The rack
 
-- **Keeping.** "Keep this core" copies the core that's showing, even bare rock, and takes no grains. The copy gets the first free letter from A to F, and a marker on the sea, over a scale of kilometers. Its time is by the sea's clock, as a story's is. Only a person keeps or discards one. "New sea" leaves the rack as it is, and six is the limit for all seas together. Only the cores of the sea that's showing have markers.
+- **Keeping.** "Keep this core" copies the core that's showing, even bare rock, and takes no grains. The copy gets the first free letter from A to F, and a marker on the sea, over a scale of kilometers. Its time is by the sea's clock, as a story's is. Only a person keeps or discards one, and a discard can't be undone. "New sea" leaves the rack as it is, and six is the limit for all seas together. Only the cores of the sea that's showing have markers.
 - **Reading.** The cores stand by sea, the oldest first, and then in order of distance, the earlier first at one place. Each is headed by its sea, and all are to one scale. Zoom in and scroll to read any band, even one of 1 cm. Every core, today's too, has a ruler of depth below its top. Point at a kept band or choose it, and its slide lights up wherever it lies, and the story ends with what that core has of it. Discarding that core lets go of the band.
 - **Ties.** A slide's main band in a core is its thickest, and the lowest of equals. A ribbon ties a slide's main bands in neighboring cores, and poured bands are never tied. Ties are taken in order of their thinner end, thickest first and then newest first, and one that would cross an earlier one is left out. Where a neighbor has none of the slide, the ribbon tapers out, unless that neighbor was kept before the slide was spent.
 - **Lining up.** "Line up on" offers each slide that a kept core has, and levels the bases of its main bands. A core without it is leveled at the top of the highest main band of any older slide, or else at its own base. The tops are level again once no kept core has that slide.
 - **The table** gives each core's total for each slide, newest first, then for Poured, and then its length. A column is headed by its core's letter, sea and distance. With no such bands it reads "None", or "Not yet" if the core was kept before the slide was spent. A spent slide's last mud can still reach a place that read "None".
 
-**Each sea has its own slides.** No ticket says how two seas' slides relate, so this is open to the owner's correction. Every sea numbers them from 1, but Slide 2 of Sea 1 didn't lay Slide 2 of Sea 2, and a tie has to join bands of the same slide. So:
+**Each sea has its own slides.** Every sea numbers them from 1, but Slide 2 of Sea 1 didn't lay Slide 2 of Sea 2, and a tie has to join bands of the same slide. So:
 
 - No tie or taper is drawn between cores of different seas.
 - The table and "Line up on" list each sea's slides apart, the newest sea first, and name the sea once the rack has cores from more than one. A slide's entry for a core of another sea reads "Other sea". Poured is one row for all seas.
@@ -142,7 +142,7 @@ These are only tested too:
 
 ## Limits
 
-- Where two slides mingle, the one whose current is over a column gets the credit for what either lays there. The first to arrive keeps the column until it's outnumbered about two to one near the floor. So with pokes 9 to 16 seconds apart, up to a fifth of the grains are credited to the slide that didn't lift them, and its bed can have more grains than its story counts. On autopilot it's under one grain in a thousand.
+- Where two slides mingle, the one whose current is over a column gets the credit for what either lays there. The first to arrive keeps the column until it's outnumbered about two to one near the floor. So with pokes 9 to 16 seconds apart, up to a fifth of the grains are credited to the slide that didn't lift them, and its bed can have more grains than its story counts. A quick second slide, such as one that's poked 4 s after the first, can lose nearly all of its bed to the first. On autopilot it's under one grain in a thousand.
 - Only a pointer can stir, or pour and poke away from the shelf.
 - A kept core's labels need their room, so a laptop shows about three cores at once and a phone one, and the rack scrolls sideways. Only kept cores can be zoomed.
 - In a window that's over 1,000 pixels wide and under 480 high, the page may have to be scrolled to show all of the sea, and the story with it.

@@ -1,5 +1,7 @@
 # Reviews
 
+Bugs 1 and 2 have been mended since, and the owner has settled the questions under both reviews. README.md says what holds today.
+
 ## 2027-01-08, at 41e5248
 
 **Tried on the page,** in Chromium with a software GPU: racks of up to six seas, as far as Sea 15, on four sizes of screen; keeping, discarding, zooming and lining up across new seas; keeping with the table open, and while paused just after a poke; double clicks on "Discard" and "Start over"; Escape after a discard; letting go of a pour outside the sea; and 120 random steps. The rack's orders, levels, totals and counts of grains were right wherever I read them, and nothing panicked.
