@@ -43,10 +43,12 @@ view BandList(text: Str) {
   var frame: HTMLElement? = none
   var is_long = false
 
-  // Either the room or the list can change size.
-  fn watch(part: HTMLElement) {
-    ResizeObserver(_ => @is_long = @frame is some(box) and box.scroll_height > box.client_height).observe(part)
+  fn measure() {
+    @is_long = @frame is some(box) and box.scroll_height > box.client_height
   }
+
+  // Either the room or the list can change size.
+  fn watch(part: HTMLElement) { ResizeObserver(_ => measure()).observe(part) }
 
   <div
     class="bands"
