@@ -96,9 +96,9 @@ Grains can only be moved through site/src/rules/sediment.stet, and on the page, 
 - If a slide never shares the water with another, the counts in its story add up to at least the grains that bear its mark. They include the poured grains that it swept up.
 - *Where it stops:* which of two mingling slides has the current over a column is only tested. So are which slide a churned grain joins, and that it's counted no more than once. So are how far a grain skids as it lands, the figures for slides 1 to 3, a story's wording, and the paths that are replayed.
 
-**Once a slide is spent, it stays spent, and its story never changes** (`Sea.step`, `Sea.poke`, sea/phase.stet).
+**Once a slide is spent, it stays spent, and its story never changes** (`Sea.step`, sea/survey.stet, sea/phase.stet).
 
-- No step of the sea and no poke revives it or changes its figures, whatever is poured and however the water is stirred. So it sweeps up nothing and scours nothing.
+- No step of the sea revives it or changes its figures, and nor does anything that a person or the autopilot does, such as pouring, stirring or poking. So it sweeps up nothing and scours nothing.
 - The slide that a headline says is running is never a spent one.
 - *Where it stops:* that a slide does come to be spent is only tested, and so is that it still sweeps and scours until then. Its bed can still grow, by its own last grains and by any of another slide's that land under its current.
 

@@ -96,6 +96,14 @@ pub spec fn Sea.is_spent(self, number: SlideNumber) -> Bool {
   1 <= number <= @slides.size and not @is_breaking_loose(number) and @adrift_of(number) <= 700
 }
 
+// Each slide that was spent still is, and has the same story.
+pub spec fn Sea.keeps_spent_slides_of(self, before: Sea) -> Bool {
+  every index, slide in before.slides {
+    not before.is_spent(slide.number)
+      or (@is_spent(slide.number) and identical(@slides[index], slide))
+  }
+}
+
 // These are by slide number, so the first is unused.
 fn Sea.adrift_counts(self) -> List<Int> {
   claim result.size == @slides.size + 1
@@ -268,9 +276,7 @@ pub fn Sea.step(edit self) {
   }
 
   // A slide that's spent stays spent, and its story never changes.
-  claim every index, slide in old @slides {
-    if old @is_spent(slide.number) { @is_spent(slide.number) and identical(@slides[index], slide) }
-  }
+  claim @keeps_spent_slides_of(old self)
 
   // Every grain that lands or changes hands is marked by the rules that Water's methods claim.
   claim never uses Sediment.settle except [Water.land]
@@ -290,11 +296,15 @@ pub fn Sea.step(edit self) {
   if has_room(@sediment) and @collapse.take() is some(collapse) { @crumble(collapse) }
   @ship.step(edit @sediment, @terrain, edit @dice)
 
-  // Saying this halfway keeps the proof quick.
+  // Saying these halfway keeps the proof quick.
   prove every number: SlideNumber { old @is_running(number) or not @is_running(number) }
   prove leaves_alone(spent, old self, self)
 
   @move_water(spent)
+  prove old @is_collapsing() or every column in 0..column_count {
+    @sediment.bed[column].starts_with((old @sediment).bed[column])
+  }
+
   @scour_floor(spent)
   prove leaves_alone(spent, old self, self) and @sediment.motes.size <= most_motes
   @terrain.subside(@sediment, step_seconds / subsiding_seconds)

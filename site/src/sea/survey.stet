@@ -51,6 +51,7 @@ pub fn Survey.touch_at(self, point: Point) -> Touch {
 pub fn Survey.obey(edit self, command: Command) {
   // No command moves a grain by itself, so a core takes none away.
   claim identical(@sea.sediment, old @sea.sediment)
+  claim @sea.keeps_spent_slides_of(old @sea)
 
   claim if command is :core(column) and old @held != Touch.core { @core_site == column }
   claim if command is :press(point) and (old self).touch_at(point) == :core {
@@ -109,10 +110,14 @@ fn Survey.follow_pointer(edit self) {
 // The sea's steps are all the same length, so time that's left over is kept for the next call.
 // Only the sea goes at `rate`, so a core still comes up while it's paused.
 pub fn Survey.advance(edit self, seconds: F64) {
+  claim @sea.keeps_spent_slides_of(old @sea)
+
   @since_coring += seconds
   @since_press += seconds
   @unspent += seconds * @rate
   while @unspent >= step_seconds {
+    invariant @sea.keeps_spent_slides_of(old @sea)
+
     @unspent -= step_seconds
     @follow_pointer()
     @let_student_work()
@@ -121,6 +126,8 @@ pub fn Survey.advance(edit self, seconds: F64) {
 }
 
 fn Survey.let_student_work(edit self) {
+  claim @sea.keeps_spent_slides_of(old @sea)
+
   if not @is_student_free or @held is not none { return }
   if @student.work(edit @sea) is some(column) { @take_core(column) }
 }

@@ -2,8 +2,8 @@
 import vectors { vec2 }
 import ../rules/grains { Grain, Speed }
 import ../rules/sediment {
-  Column, Drift, Mote, Sediment, SlideNumber, column_count, count_laid, count_marked, feeds_none_of,
-  marks_at_most,
+  Column, Drift, Mote, Sediment, SlideNumber, column_count, count_carried, count_laid, count_marked,
+  feeds_none_of, marks_at_most,
 }
 import ./currents { Currents }
 import ./dice { Dice }
@@ -250,6 +250,11 @@ fn Water.land(edit self, edit sediment: Sediment, index: Size, column: Column, t
     if own is none or own == number {
       count_marked(sediment, number) <= count_marked(old sediment, number)
     }
+  }
+
+  // And it only gains that grain in the bed, so taking the credit can't revive a spent slide.
+  claim every number: SlideNumber {
+    count_carried(sediment.motes, number) <= count_carried(old sediment.motes, number)
   }
 
   Mote { grain, drift } = sediment.motes[index]
