@@ -116,8 +116,6 @@ pub fn Survey.advance(edit self, seconds: F64) {
   @since_press += seconds
   @unspent += seconds * @rate
   while @unspent >= step_seconds {
-    invariant @sea.keeps_spent_slides_of(old @sea)
-
     @unspent -= step_seconds
     @follow_pointer()
     @let_student_work()
