@@ -10,7 +10,7 @@ A slice through the sea, from a shelf down to a deep basin, written in Stet and 
 
 - **Click a heap** that was poured, to poke it loose. Where fewer than 100 grains could come loose, the hint offers a core, and a click cores.
 - **Hold in the water** to have the ship pour there. It starts as it draws near, and follows the pointer. The three sliders set the mix.
-- **Click in the water,** for under half a second, to pour a scoop of 600 grains, or a few more if the ship is there before you let go. The ship waits until it's over the place, so in calm water the heap is thickest within 0.15 km of the click, unless the grains roll off a slope or a ridge. A click in the water replaces a load that's still pouring.
+- **Click in the water,** for under half a second, to pour a scoop of 600 grains, or more if the ship is there before you let go. The ship waits until it's over the place, so in calm water the heap is thickest within 0.15 km of the click, unless the grains roll off a slope or a ridge. A click in the water replaces a load that's still pouring.
 - **Click the floor** to pull up a core, or drag along it to watch the beds thicken and thin. The core follows its column, so you can see a passing slide strip its top and lay a new band. It takes no grains away.
 - **Read a band's label,** such as "94 cm, gravel up to mud". Its first size is the commonest in the band's lowest 5 cm, or in its lowest fifth, rounded up, if that's less. Its last is the commonest in the highest fifth, rounded up. The coarser wins a tie at either end, and a size that's at both is named once.
 - **Point at a band,** or click it, to light up that slide's whole bed, read its story and replay the paths of some of its grains. Escape lets go.

@@ -170,6 +170,12 @@ fn Water.carry(
       or (last Water.drifted returned moved and moved.churn > 6.0)
   }
 
+  // And it never becomes a spent slide's.
+  claim before Sediment.steer(_, _, steered) {
+    (old sediment).motes[index].drift.slide is not none
+      or if steered.slide is some(number) { not spent.has(number) }
+  }
+
   grain = sediment.motes[index].grain
   var drift = @drifted(sediment.motes[index], terrain)
   column = column_at(drift.at.x)
