@@ -387,6 +387,9 @@ test "once every grain has been poured, the page says that the hold is empty" {
   }
 
   tab.pointer_up()
+
+  // A slide that's poured into before it's spent can be kept going for as long as the pour lasts.
+  expect becomes_true(10s, () => not tab.is_visible("Slide 4 is running"))
   expect tab.texts(css(".notebook h2")) == ["The hold is empty"]
   expect tab.has_text(css(".notebook"), "Every grain is in the sea now.")
 }
