@@ -1,4 +1,4 @@
-import ../rules/rack { made_up, up_to }
+import ../rules/helpers { made_up, up_to }
 import ../rules/sediment { Column }
 
 test "letters stay in the picture and apart, however the cores crowd and wherever the floor is" (

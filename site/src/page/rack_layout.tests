@@ -1,4 +1,4 @@
-import ../rules/rack { made_up, slide_of, up_to }
+import ../rules/helpers { made_up, slide_of, up_to }
 
 // This is about the longest core that the deepest water could hold.
 fn longest_rack() -> Rack {

@@ -1,4 +1,4 @@
-import ../rules/rack { made_up, up_to }
+import ../rules/helpers { made_up, up_to }
 
 fn table_of(cores: [(List<(Int, Int)>, Int)]) -> List<Text> {
   var rack = Rack()

@@ -1,19 +1,12 @@
-import vectors { Vec2 }
-import ../rules/sediment { Drift, Sediment }
+import ../rules/helpers { lay }
+import ../rules/sediment { Sediment }
 import ../sea/sea { Sea }
-
-fn lay(edit sediment: Sediment, slide: SlideNumber?, grain: Grain, count: Int) {
-  for _ in 0..count {
-    expect sediment.pour(grain, Drift { at: Vec2.zero(), slide })
-    sediment.settle(0, 5)
-  }
-}
 
 test "labels run from the top down, and each is beside its own band" {
   var sediment = Sediment()
-  lay(edit sediment, 7, :gravel, 100)
-  lay(edit sediment, 7, :mud, 260)
-  lay(edit sediment, none, :sand, 40)
+  lay(edit sediment, 5, 7, :gravel, 100)
+  lay(edit sediment, 5, 7, :mud, 260)
+  lay(edit sediment, 5, none, :sand, 40)
   expect labels_for(Core(sediment, 5)) == [
     Label { slide: none, title: "Poured", detail: "40 cm, sand", bottom: 90.0, height: 10.0 },
     Label {
@@ -28,10 +21,10 @@ test "labels run from the top down, and each is beside its own band" {
 
 test "a slide's remains are listed from the top down, without the bands between them" {
   var sediment = Sediment()
-  lay(edit sediment, 4, :gravel, 105)
-  lay(edit sediment, 5, :sand, 30)
-  lay(edit sediment, none, :gravel, 2)
-  lay(edit sediment, 4, :mud, 8)
+  lay(edit sediment, 5, 4, :gravel, 105)
+  lay(edit sediment, 5, 5, :sand, 30)
+  lay(edit sediment, 5, none, :gravel, 2)
+  lay(edit sediment, 5, 4, :mud, 8)
   core = Core(sediment, 5)
   expect remains(core, 4) == "8 cm, mud, over 1.05 m, gravel"
   expect remains(core, 5) == "30 cm, sand"
@@ -41,21 +34,21 @@ test "a slide's remains are listed from the top down, without the bands between 
 
 test "a short core leaves the top of its tube empty" {
   var sediment = Sediment()
-  lay(edit sediment, 1, :sand, 30)
-  lay(edit sediment, 2, :sand, 60)
-  lay(edit sediment, 3, :sand, 15)
+  lay(edit sediment, 5, 1, :sand, 30)
+  lay(edit sediment, 5, 2, :sand, 60)
+  lay(edit sediment, 5, 3, :sand, 15)
   expect labels_for(Core(sediment, 5)).map(label => (label.bottom, label.height))
     == [(30.0, 5.0), (10.0, 20.0), (0.0, 10.0)]
 }
 
 test "a band is graded by its ends, whatever is in its middle, and despite a stray grain" {
   var sediment = Sediment()
-  lay(edit sediment, 4, :mud, 1)
-  lay(edit sediment, 4, :gravel, 3)
-  lay(edit sediment, 4, :sand, 12)
-  lay(edit sediment, 4, :mud, 3)
-  lay(edit sediment, 4, :gravel, 1)
-  lay(edit sediment, 5, :mud, 1)
+  lay(edit sediment, 5, 4, :mud, 1)
+  lay(edit sediment, 5, 4, :gravel, 3)
+  lay(edit sediment, 5, 4, :sand, 12)
+  lay(edit sediment, 5, 4, :mud, 3)
+  lay(edit sediment, 5, 4, :gravel, 1)
+  lay(edit sediment, 5, 5, :mud, 1)
   expect labels_for(Core(sediment, 5)).map(label => label.detail)
     == ["1 cm, mud", "20 cm, gravel up to mud"]
 }

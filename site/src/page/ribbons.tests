@@ -1,4 +1,4 @@
-import ../rules/rack { made_up, slide_of, up_to }
+import ../rules/helpers { made_up, slide_of, up_to }
 
 fn pair(first: [(Int, Int)], second: [(Int, Int)]) -> Rack {
   var rack = Rack()

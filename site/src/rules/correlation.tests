@@ -1,4 +1,4 @@
-import ./rack { made_up, slide_of, up_to }
+import ./helpers { made_up, slide_of, up_to }
 
 fn kept_of(core: Core, sea: Int = 1, spent: Set<SlideNumber> = up_to(6)) -> Kept {
   Kept { letter: :a, sea, core, time: 0.0, spent }

@@ -1,26 +1,5 @@
-import vectors { Vec2 }
-import ./sediment { Column, Drift, Sediment }
-
-// A core with these bands from the bottom up. Each is a slide, or 0 for poured, and a thickness.
-pub fn made_up(bands: [(Int, Int)], column: Column = 5) -> Core {
-  var sediment = Sediment()
-  for (number, count) in bands {
-    slide = if number == 0 { none } else { some(number) }
-    for _ in 0..count {
-      expect sediment.pour(:sand, Drift { at: Vec2.zero(), slide })
-      sediment.settle(0, column)
-    }
-  }
-
-  Core(sediment, column)
-}
-
-pub fn slide_of(number: Int, sea: Int = 1) -> SlideId { SlideId { sea, number } }
-
-// The slides from 1 to this one.
-pub fn up_to(last: SlideNumber) -> Set<SlideNumber> {
-  Set.of(List.filled_by(last, index => index + 1))
-}
+import ./helpers { made_up, slide_of, up_to }
+import ./sediment { Column }
 
 fn rack_at(columns: [Column]) -> Rack {
   var rack = Rack()

@@ -1,17 +1,11 @@
+import ./helpers { lay }
+
 const adrift = Drift { at: Vec2.zero() }
 
-fn with_stack(column: Column, stack: [Grain]) -> Sediment {
-  var sediment = Sediment()
-  for grain in stack {
-    expect sediment.pour(grain, adrift)
-    sediment.settle(0, column)
-  }
-
-  sediment
-}
-
 test "gravel shields the sand beneath it from a current that would lift sand" {
-  var sediment = with_stack(7, [:sand, :gravel])
+  var sediment = Sediment()
+  lay(edit sediment, 7, none, :sand, 1)
+  lay(edit sediment, 7, none, :gravel, 1)
   expect sediment.scour(7, 189, adrift) is none
   expect sediment.scour(7, 190, adrift) == Grain.gravel
   expect sediment.scour(7, 109, adrift) is none
@@ -20,7 +14,8 @@ test "gravel shields the sand beneath it from a current that would lift sand" {
 }
 
 test "a grain that's scoured and dropped belongs to the slide that moved it" {
-  var sediment = with_stack(7, [:mud])
+  var sediment = Sediment()
+  lay(edit sediment, 7, none, :mud, 1)
   expect sediment.scour(7, 140, Drift { ..adrift, slide: 3 }) == Grain.mud
   sediment.settle(0, 90)
   expect sediment.bed[7].is_empty()

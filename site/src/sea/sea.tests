@@ -1,4 +1,5 @@
 import ../rules/core { Core }
+import ../rules/helpers { lay }
 import ../rules/sediment { Drift }
 import ./phase { phase_of }
 import ./survey { Survey, survey_of }
@@ -26,13 +27,9 @@ fn click_floor(edit survey: Survey, x: F64) {
   survey.obey(:release)
 }
 
-// Lays sand on a column, with a slide's mark or as poured.
-fn lay_on(edit sea: Sea, column: Column, slide: SlideNumber?, count: Int) {
-  for _ in 0..count {
-    expect sea.sediment.pour(:sand, Drift { at: vec2(0.0, 0.0), slide })
-    sea.sediment.settle(sea.sediment.motes.size - 1, column)
-  }
-
+// The floor rises with the sand that's laid.
+fn raise_floor(edit sea: Sea, column: Column, slide: SlideNumber?, count: Int) {
+  lay(edit sea.sediment, column, slide, :sand, count)
   sea.terrain.subside(sea.sediment, 1.0)
 }
 
@@ -220,7 +217,7 @@ test "where two slides mingle, the much thicker one gets the credit, and cores s
 // A poke is the one way to lift grains without a current, so it has to be local and brief.
 test "a poke loosens only the grains near it, and is over within five seconds" {
   var sea = Sea(1)
-  for column in 100..220 { lay_on(edit sea, column, none, 100) }
+  for column in 100..220 { raise_floor(edit sea, column, none, 100) }
   before = sea.sediment.bed
   sea.poke(160.0)
   crumble_for(edit sea, 150)
@@ -231,7 +228,7 @@ test "a poke loosens only the grains near it, and is over within five seconds" {
 test "a poke bites 7.2 m deep, however much more there is" {
   column = each(34, 160)
   var sea = Sea(1)
-  lay_on(edit sea, column, none, 1000)
+  raise_floor(edit sea, column, none, 1000)
   before = sea.sediment.bed[column]
   sea.poke(F64(column))
   crumble_for(edit sea, 150)
@@ -253,11 +250,7 @@ test "a poke at a shelf that's bare starts no slide" {
 test "a load can be poked through a thin drape of mud, but not once it's buried" {
   (drape, is_load) = each((40, true), (41, false))
   var sea = Sea(1)
-  for _ in 0..drape {
-    expect sea.sediment.pour(:mud, Drift { at: vec2(0.0, 0.0), slide: 3 })
-    sea.sediment.settle(0, column_at(loading_spot))
-  }
-
+  lay(edit sea.sediment, column_at(loading_spot), 3, :mud, drape)
   expect sea.is_shelf_loaded() == is_load
 }
 
@@ -320,11 +313,11 @@ test "a click on a small heap in the basin spares the old beds" {
 test "a poke in the basin takes a load with 40 cm over it, and leaves one with 41" {
   (drape, taken) = each((40, 100), (41, 0))
   var sea = Sea(1)
-  lay_on(edit sea, 160, none, 60)
-  lay_on(edit sea, 160, 3, drape)
+  raise_floor(edit sea, 160, none, 60)
+  raise_floor(edit sea, 160, 3, drape)
 
   // This heap makes sure that there's a slide.
-  lay_on(edit sea, 165, none, 100)
+  raise_floor(edit sea, 165, none, 100)
   before = sea.sediment.bed[160]
   sea.poke(160.0)
   crumble_for(edit sea, 150)
@@ -339,7 +332,7 @@ test "a click cores a heap that's too small to make a slide" {
     (100, "Click to poke it loose", 4, 120),
   )
   var sea = Sea(1)
-  lay_on(edit sea, 160, none, poured)
+  raise_floor(edit sea, 160, none, poured)
   var survey = survey_of(sea)
   survey.obey(:core(120))
   expect survey.touch_at(vec2(160.0, sea.terrain.floor[160])).hint == hint

@@ -1,16 +1,8 @@
-import ../rules/sediment { Column }
+import ../rules/helpers { lay }
 
 type Thickness = Int where 0 <= it <= 60
 data Layer { is_poured: Bool, thickness: Thickness }
 type Layers = List<Layer> where it.size <= 8
-
-fn lay(edit sediment: Sediment, column: Column, layer: Layer) {
-  drift = Drift { at: vec2(0.0, 0.0), slide: if layer.is_poured { none } else { 1 } }
-  for _ in 0..layer.thickness {
-    expect sediment.pour(:sand, drift)
-    sediment.settle(0, column)
-  }
-}
 
 // How many of a column's grains a poke has to leave, in the ticket's words.
 fn kept_by_rule(column: Column, stack: [Deposit]) -> Int {
@@ -31,12 +23,12 @@ test "a poke takes just the load beyond 3 km, and all of a nearer bed, whatever 
   (column, x) = each((60, 64.0), (61, 57.0), (160, 160.0))
   var dice = Dice(1), sediment = Sediment(), slide = Slide { number: 4, x, began: 0.0 }
   terrain = Terrain(edit dice)
-  for layer in layers { lay(edit sediment, column, layer) }
+  for layer in layers {
+    lay(edit sediment, column, if layer.is_poured { none } else { 1 }, :sand, layer.thickness)
+  }
 
   // The heap beside it makes sure that there's a slide.
-  for _ in 0..2 {
-    lay(edit sediment, column + 2, Layer { is_poured: true, thickness: 50 })
-  }
+  lay(edit sediment, column + 2, none, :sand, 100)
 
   before = sediment.bed[column]
   var collapse = Collapse.of(sediment, terrain, slide) else panic("no slide")

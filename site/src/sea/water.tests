@@ -1,3 +1,5 @@
+import ../rules/helpers { lay }
+
 fn new_terrain() -> Terrain {
   var dice = Dice(1)
   Terrain(edit dice)
@@ -39,8 +41,7 @@ test "the speed that the water has over a column decides whether it scours there
   (grain, threshold) = each((Grain.sand, 11.0), (Grain.mud, 14.0), (Grain.gravel, 19.0))
   var water = Water(1), sediment = Sediment()
   terrain = new_terrain()
-  expect sediment.pour(grain, Drift { at: vec2(0.0, 0.0) })
-  sediment.settle(0, 160)
+  lay(edit sediment, 160, none, grain, 1)
 
   // A current along the floor speeds up, until it has taken the grain.
   while not sediment.bed[160].is_empty() {
