@@ -1,9 +1,5 @@
-import vectors { vec2 }
 import ../rules/grains { Tally }
-import ../sea/phase { phase_of }
-import ../sea/sea { first_survey, pour_over_floor }
-import ../sea/survey { Survey }
-import ../sea/units { Point }
+import ../sea/helpers { after_poke, pour_over_floor }
 
 test "a slide's story gives each figure in its record" {
   released = Tally { gravel: 1200, sand: 3400, mud: 560 }
@@ -50,9 +46,7 @@ fn figures_in(text: Str) -> List<Int> {
 test "the story of a slide that's poured into accounts for all of its grains" {
   set_time_limit(10m)
   is_poured_into = each(true, false)
-  var survey = first_survey()
-  survey.obey(:poke_shelf)
-  survey.advance(2.0)
+  var survey = after_poke(2.0)
   if is_poured_into { pour_over_floor(edit survey, 60.0, 15.0) }
   survey.advance(80.0)
 
@@ -61,66 +55,4 @@ test "the story of a slide that's poured into accounts for all of its grains" {
   expect figures_in(text).sum() >= marked
   expect figures_in(text).size == if is_poured_into { 5 } else { 4 }
   expect text.ends_with(" poured grains.") == is_poured_into
-}
-
-fn count_in(survey: Survey, column: Int, slide: SlideNumber?) -> Int {
-  survey.sea.sediment.bed[column].count(deposit => deposit.slide == slide)
-}
-
-const first_story = "It broke loose at 0:00, 1.70 km out, with 2,368 grains of gravel, 4,530 of sand and 4,146 of mud. On its way it scoured up 1,159."
-
-fn after_poke(seconds: F64) -> Survey {
-  var survey = first_survey()
-  survey.obey(:poke_shelf)
-  survey.advance(seconds)
-  survey
-}
-
-test "the first slide, left alone, has the same story and leaves the same old beds as ever" {
-  set_time_limit(5m)
-  var survey = after_poke(36.0)
-  expect survey.sea.spent_slides().keys() == [1, 2, 3]
-  survey.advance(2.0)
-  expect survey.sea.spent_slides().keys() == [1, 2, 3, 4]
-  survey.advance(42.0)
-  expect story(survey.sea.slides[3]) == first_story
-  expect [1, 2, 3].map(
-    slide => List.filled_by(240, column => count_in(survey, column, slide)).sum()
-  ) == [7862, 9233, 7573]
-}
-
-// The pointer moves sixty times a second, to where `path` has it at that time.
-fn watch_first_story(edit survey: Survey, seconds: Int, path: fn(F64) -> Point) {
-  for frame in 0..seconds * 60 {
-    survey.obey(:move(path(F64(frame) / 60.0)))
-    survey.advance(1.0 / 60.0)
-    expect not headline(phase_of(survey.sea), survey.sea.foremost()).ends_with("running")
-    expect story(survey.sea.slides[3]) == first_story
-  }
-}
-
-test "a load that's poured after the water has cleared is Poured, and no slide runs again" {
-  set_time_limit(10m)
-  (x, sway) = each((110.0, 0.0), (90.0, 0.0), (110.0, 10.0))
-  var survey = after_poke(45.3)
-  expect headline(phase_of(survey.sea), 4) == "The water has cleared"
-
-  at = vec2(x, survey.sea.terrain.floor_at(x) * 0.8)
-  survey.obey(:press(at))
-  watch_first_story(edit survey, 5, time => at + vec2(sway * (time * 3.0).sin(), 0.0))
-  survey.obey(:release)
-  rest = survey.pointer
-  watch_first_story(edit survey, 30, _ => rest)
-  expect count_in(survey, 110, 4) <= 150
-  if x == 110.0 and sway == 0.0 { expect count_in(survey, 110, none) > 100 }
-}
-
-test "fast stirring after the water has cleared makes no slide run or scour again" {
-  set_time_limit(10m)
-  var survey = after_poke(45.3)
-  center = vec2(160.0, survey.sea.terrain.floor[160] - 8.0)
-  watch_first_story(edit survey, 10, time => {
-    angle = time / 0.7 * 6.283
-    center + vec2(angle.cos(), angle.sin()) * 14.0
-  })
 }

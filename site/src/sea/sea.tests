@@ -1,34 +1,17 @@
 import ../rules/core { Core }
-import ../rules/helpers { lay }
+import ../rules/helpers as rule_helpers { lay }
 import ../rules/sediment { Drift }
+import ./helpers { click_floor, first_survey, pour_over_floor }
 import ./phase { phase_of }
-import ./survey { Survey, survey_of }
 
 fn run_for(edit sea: Sea, seconds: F64) {
   end = sea.time + seconds
   while sea.time < end { sea.step() }
 }
 
-// The first sea, with the page's starting mix.
-pub fn first_survey() -> Survey {
-  var survey = Survey(1)
-  survey.mix = Tally { gravel: 3, sand: 6, mud: 6 }
-  survey
-}
-
-pub fn pour_over_floor(edit survey: Survey, x: F64, seconds: F64) {
-  survey.obey(:press(vec2(x, survey.sea.terrain.floor_at(x) - 4.0)))
-  survey.advance(seconds)
-  survey.obey(:release)
-}
-
-fn click_floor(edit survey: Survey, x: F64) {
-  survey.obey(:press(vec2(x, survey.sea.terrain.floor_at(x))))
-  survey.obey(:release)
-}
-
-// The floor rises with the sand that's laid.
-fn raise_floor(edit sea: Sea, column: Column, slide: SlideNumber?, count: Int) {
+// The floor rises with the sand that's laid. This can't go in helpers.tests, since only a Sea's own
+// tests may edit its bed.
+pub fn raise_floor(edit sea: Sea, column: Column, slide: SlideNumber?, count: Int) {
   lay(edit sea.sediment, column, slide, :sand, count)
   sea.terrain.subside(sea.sediment, 1.0)
 }
@@ -323,21 +306,6 @@ test "a poke in the basin takes a load with 40 cm over it, and leaves one with 4
   crumble_for(edit sea, 150)
   expect sea.slides[3].released.total() == 100 + taken
   expect sea.sediment.bed[160] == before[..before.size - taken]
-}
-
-test "a click cores a heap that's too small to make a slide" {
-  (poured, hint, slides, site) = each(
-    (45, "Click or drag to core", 3, 160),
-    (99, "Click or drag to core", 3, 160),
-    (100, "Click to poke it loose", 4, 120),
-  )
-  var sea = Sea(1)
-  raise_floor(edit sea, 160, none, poured)
-  var survey = survey_of(sea)
-  survey.obey(:core(120))
-  expect survey.touch_at(vec2(160.0, sea.terrain.floor[160])).hint == hint
-  click_floor(edit survey, 160.0)
-  expect survey.sea.slides.size == slides and survey.core_site == site
 }
 
 fn count_poured(sea: Sea) -> Int {

@@ -1,11 +1,10 @@
 import vectors { vec2 }
 import ../rules/grains { Grain }
 import ./dice { Dice }
-import ./sea { first_survey }
+import ./helpers { click_floor, first_survey }
+import ./sea { raise_floor }
 import ./units { right_edge }
 import ./water { most_motes }
-
-pub fn survey_of(sea: Sea) -> Survey { Survey { ..Survey(1), sea } }
 
 test "a click in the water pours one scoop there, and holding pours more" {
   var survey = Survey(1)
@@ -92,6 +91,21 @@ test "a press pokes a load, and cores any other floor" {
 
   survey.obey(:press(vec2(30.0, 25.0)))
   expect survey.core_site == 34 and survey.sea.slides.size == 4
+}
+
+test "a click cores a heap that's too small to make a slide" {
+  (poured, hint, slides, site) = each(
+    (45, "Click or drag to core", 3, 160),
+    (99, "Click or drag to core", 3, 160),
+    (100, "Click to poke it loose", 4, 120),
+  )
+  var sea = Sea(1)
+  raise_floor(edit sea, 160, none, poured)
+  var survey = Survey { ..Survey(1), sea }
+  survey.obey(:core(120))
+  expect survey.touch_at(vec2(160.0, sea.terrain.floor[160])).hint == hint
+  click_floor(edit survey, 160.0)
+  expect survey.sea.slides.size == slides and survey.core_site == site
 }
 
 test "left alone, the student pokes, cores, loads and pokes again" {
