@@ -1,68 +1,18 @@
-import test_tabs {
-  BoundingBox, BrowserTab, TestColor, becomes_true, css, open_blank_tab, open_tab, wait,
+import test_tabs { BoundingBox, BrowserTab, TestColor, becomes_true, css, open_tab, wait }
+import ./page/helpers {
+  accept_new_sea, are_apart, band_at, click_at, color_at, grain_of, holds, is_hull, is_rock,
+  is_water, is_within, middle_of, on_canvas, open_sea, open_undrawn_sea, point_at, run_for,
+  sea_canvas, sea_showing,
 }
 import ./picture/fish
 import ./picture/plankton
-import ./picture/scene { camera_for }
 import ./picture/whale
 import ./rules/grains { Grain }
-import ./sea/sea { Sea }
 import ./sea/units { grain_height }
 
 with test_tabs
 
-const sea_canvas = css("canvas.sea")
 const core_canvas = css("canvas.core")
-
-pub fn open_sea(has_autopilot: Bool = false) -> BrowserTab {
-  tab = open_blank_tab()
-  tab.add_gpu()
-  tab.resize(1100, 640)
-  tab.set_reduced_motion(true)
-  tab.set_frame_rate(10)
-  tab.visit("/")
-  if not has_autopilot { tab.click("Autopilot") }
-  wait(300ms)
-  tab
-}
-
-// Where a point in the sea is on its canvas.
-pub fn on_canvas(tab: BrowserTab, x: F64, y: F64) -> (F64, F64) {
-  box = tab.bounding_box(sea_canvas)
-  camera = camera_for(F32(box.width / box.height))
-  (
-    x / F64(camera.size.x) * box.width,
-    (y - F64(camera.top_left.y)) / F64(camera.size.y) * box.height,
-  )
-}
-
-pub fn color_at(tab: BrowserTab, x: F64, y: F64) -> TestColor {
-  (across, down) = on_canvas(tab, x, y)
-  tab.color_at(sea_canvas, across, down)
-}
-
-fn is_water(color: TestColor) -> Bool { color.b > color.r * 2 }
-
-fn is_rock(color: TestColor) -> Bool { color.r < color.b < min(color.r * 2, 110) }
-
-fn point_at(tab: BrowserTab, x: F64, y: F64) {
-  (across, down) = on_canvas(tab, x, y)
-  tab.point_at(sea_canvas, across, down)
-}
-
-fn click_at(tab: BrowserTab, x: F64, y: F64) {
-  point_at(tab, x, y)
-  tab.pointer_down()
-  tab.pointer_up()
-}
-
-// Drawing is slow in a test, so only the last few frames are drawn.
-pub fn run_for(tab: BrowserTab, time: Duration) {
-  tab.set_gpu_drawing(false)
-  wait(time - 500ms)
-  tab.set_gpu_drawing(true)
-  wait(500ms)
-}
 
 // How many of some points that are a little above the slope have something other than water.
 fn cloudy_points(tab: BrowserTab) -> Int {
@@ -70,14 +20,6 @@ fn cloudy_points(tab: BrowserTab) -> Int {
   [64.0, 70.0, 76.0, 82.0, 88.0].count(
     x => not is_water(color_at(tab, x, terrain.floor_at(x) - 3.0))
   )
-}
-
-// The size of grain that a color stands for, if any.
-pub fn grain_of(color: TestColor) -> Grain? {
-  if color.r > 150 and color.r > color.g * 3 / 2 { return :gravel }
-  if color.r > 180 and color.g > color.b * 3 / 2 { return :sand }
-  if color.r > 85 and color.r > color.g and color.b > color.g { return :mud }
-  none
 }
 
 test "the sky is over the water, which darkens toward a floor that's deepest on the right" {
@@ -139,8 +81,6 @@ test "a load of sand alone leaves the ship, and every grain is still counted" {
   expect after[1].ends_with("= 170,000 grains")
 }
 
-fn is_hull(color: TestColor) -> Bool { color.r > 180 and color.g < 90 }
-
 test "the ship sails to a press in the water, and pours there" {
   set_time_limit(12m)
   tab = open_sea()
@@ -152,14 +92,6 @@ test "the ship sails to a press in the water, and pours there" {
   expect is_hull(color_at(tab, 160.0, -0.8)) and not is_hull(color_at(tab, 92.0, -0.8))
   expect color_at(tab, 160.0, 30.0).r > color_at(tab, 163.0, 30.0).r + 20
   expect color_at(tab, 160.0, 43.0).r > 100
-}
-
-// How many grains above the bedrock the middle of a layer in one of the old beds is.
-pub fn middle_of(sea: Sea, column: Int, slide: Int, grain: Grain) -> F64 {
-  is_in_layer =
-    sea.sediment.bed[column].map(deposit => deposit.slide == slide and deposit.grain == grain)
-  F64(is_in_layer.find(true) else panic("no such layer"))
-    + F64(is_in_layer.count(is_in => is_in)) / 2.0
 }
 
 fn is_white(color: TestColor) -> Bool { min(color.r, color.b) > 230 }
@@ -237,8 +169,7 @@ fn red_over_slope(tab: BrowserTab) -> Int {
 
 test "a new slide's band tops the core, and choosing it shows the paths that its grains took" {
   set_time_limit(12m)
-  tab = open_sea()
-  tab.set_gpu_drawing(false)
+  tab = open_undrawn_sea()
   tab.click("Poke it loose")
   tab.click("Fast")
   wait(9s)
@@ -257,8 +188,7 @@ test "a new slide's band tops the core, and choosing it shows the paths that its
 test "the load is poked after a few seconds, unless the autopilot is off" {
   set_time_limit(12m)
   has_autopilot = each(true, false)
-  tab = open_sea(has_autopilot: has_autopilot)
-  tab.set_gpu_drawing(false)
+  tab = open_undrawn_sea(has_autopilot: has_autopilot)
   tab.click("Fast")
   wait(2s)
   expect tab.is_visible("Slide 4 is running") == has_autopilot
@@ -315,26 +245,16 @@ test "the sea outlives a lost GPU, and a new sea starts afresh" {
   depth = Sea(1).terrain.bedrock[170] - middle_of(Sea(1), 170, 2, :sand) * grain_height
   expect grain_of(color_at(tab, 170.0, depth)) == Grain.sand
 
-  tab.click("New sea")
-  tab.click("Start over")
-  wait(500ms)
+  accept_new_sea(tab)
+  wait(200ms)
   expect tab.is_visible("The shelf is loaded")
   expect grain_of(color_at(tab, 34.0, Sea(2).terrain.bedrock[34] - 67.0 * grain_height))
     == Grain.sand
 }
 
-pub fn accept_new_sea(tab: BrowserTab) {
-  tab.click("New sea")
-  tab.click("Start over")
-  wait(300ms)
-}
-
-pub fn sea_showing(tab: BrowserTab) -> Text { tab.texts(css(".sea-number")).join(", ") }
-
 test "each new sea that's accepted adds one to the sea's number, until a reload" {
   set_time_limit(12m)
-  tab = open_sea()
-  tab.set_gpu_drawing(false)
+  tab = open_undrawn_sea()
   tab.click("New sea")
   tab.click("Cancel")
   expect sea_showing(tab) == "Sea 1"
@@ -349,8 +269,7 @@ test "each new sea that's accepted adds one to the sea's number, until a reload"
 
 test "poured gravel is drawn as it falls, and as a new bed once it has landed" {
   set_time_limit(12m)
-  (tab, floor) = (open_sea(), Sea(1).terrain.floor[215])
-  tab.set_gpu_drawing(false)
+  (tab, floor) = (open_undrawn_sea(), Sea(1).terrain.floor[215])
   tab.type(css(".grain-sand input"), "0")
   tab.type(css(".grain-mud input"), "0")
   point_at(tab, 215.0, floor - 12.0)
@@ -371,8 +290,7 @@ test "poured gravel is drawn as it falls, and as a new bed once it has landed" {
 
 test "once every grain has been poured, the page says that the hold is empty" {
   set_time_limit(80m)
-  tab = open_sea()
-  tab.set_gpu_drawing(false)
+  tab = open_undrawn_sea()
   tab.click("Poke it loose")
   tab.click("Fast")
 
@@ -396,8 +314,7 @@ test "once every grain has been poured, the page says that the hold is empty" {
 
 test "after two slides have mingled, each band leads to its own slide, and lists all that it left" {
   set_time_limit(12m)
-  tab = open_sea()
-  tab.set_gpu_drawing(false)
+  tab = open_undrawn_sea()
   tab.click("Fast")
   for button in ["Poke it loose", "Load the shelf", "Poke it loose"] {
     tab.click(button)
@@ -428,16 +345,9 @@ test "after two slides have mingled, each band leads to its own slide, and lists
   }
 }
 
-// Places count from 0 at the top of the core.
-fn band_at(place: Int) -> Text { css(".band:nth-of-type({place + 1})") }
-
-// What's aboard of each size.
-fn holds(tab: BrowserTab) -> List<Text> { tab.texts(css(".sum > span:first-child")) }
-
 test "the ship stops pouring if the pointer is let go while the GPU is away" {
   set_time_limit(12m)
-  tab = open_sea()
-  tab.set_gpu_drawing(false)
+  tab = open_undrawn_sea()
   full = holds(tab)
   point_at(tab, 160.0, 40.0)
   tab.pointer_down()
@@ -454,8 +364,7 @@ test "the ship stops pouring if the pointer is let go while the GPU is away" {
 
 test "whatever is asked for while the GPU is away is done once it's back" {
   set_time_limit(12m)
-  tab = open_sea()
-  tab.set_gpu_drawing(false)
+  tab = open_undrawn_sea()
   full = holds(tab)
   tab.lose_gpu(missing_for: 1s)
   wait(500ms)
@@ -479,9 +388,8 @@ test "a new sea doesn't show the last one's cloud" {
   tab = open_sea()
   pause_on_a_slide(tab)
   expect cloudy_points(tab) >= 4
-  tab.click("New sea")
-  tab.click("Start over")
-  wait(500ms)
+  accept_new_sea(tab)
+  wait(200ms)
   expect cloudy_points(tab) == 0
 }
 
@@ -504,6 +412,7 @@ test "however a paused picture is started afresh, it's cloudy just if there's mu
     wait(1900ms)
     tab.set_gpu_drawing(true)
   } else {
+    // Drawing starts at the last moment, so that the first picture is the new sea's.
     tab.click("New sea")
     tab.set_gpu_drawing(true)
     tab.click("Start over")
@@ -515,8 +424,7 @@ test "however a paused picture is started afresh, it's cloudy just if there's mu
 
 test "holding an arrow key moves the core one column for each repeat" {
   set_time_limit(12m)
-  tab = open_sea()
-  tab.set_gpu_drawing(false)
+  tab = open_undrawn_sea()
   tab.set_frame_rate(60)
   for _ in 0..20 {
     tab.press_in("Where to core", "right")
@@ -530,8 +438,7 @@ test "holding an arrow key moves the core one column for each repeat" {
 
 test "every slider takes each key press at once, without waiting for a frame" {
   set_time_limit(12m)
-  tab = open_sea()
-  tab.set_gpu_drawing(false)
+  tab = open_undrawn_sea()
   click_at(tab, 110.0, 95.0)
   wait(200ms)
 
@@ -547,8 +454,7 @@ test "every slider takes each key press at once, without waiting for a frame" {
 
 test "the headline names a slide as it breaks loose, and then the one with most of the cloud" {
   set_time_limit(12m)
-  tab = open_sea()
-  tab.set_gpu_drawing(false)
+  tab = open_undrawn_sea()
   tab.click("Poke it loose")
   wait(5s)
   tab.click("Poke it loose")
@@ -556,20 +462,6 @@ test "the headline names a slide as it breaks loose, and then the one with most 
   expect tab.texts(css(".notebook h2")) == ["Slide 5 is running"]
   wait(15_700ms)
   expect tab.texts(css(".notebook h2"))[0].starts_with("Slide 4 is ")
-}
-
-pub fn are_apart(a: BoundingBox, b: BoundingBox) -> Bool {
-  a.x + a.width <= b.x + 0.5
-    or b.x + b.width <= a.x + 0.5
-    or a.y + a.height <= b.y + 0.5
-    or b.y + b.height <= a.y + 0.5
-}
-
-pub fn is_within(box: BoundingBox, frame: BoundingBox) -> Bool {
-  frame.x - 0.5 <= box.x
-    and frame.y - 0.5 <= box.y
-    and box.x + box.width <= frame.x + frame.width + 0.5
-    and box.y + box.height <= frame.y + frame.height + 0.5
 }
 
 // The notebook's whole text, the sea and the band's label are in the window, and none is covered.
@@ -595,8 +487,7 @@ fn scroll_to_core(tab: BrowserTab) {
 
 test "on a phone, a band's story is in view with the sea and the band" {
   set_time_limit(12m)
-  tab = open_sea()
-  tab.set_gpu_drawing(false)
+  tab = open_undrawn_sea()
   tab.resize(390, 800)
   scroll_to_core(tab)
   for band in ["Slide 2", "Slide 1"] {
@@ -607,8 +498,7 @@ test "on a phone, a band's story is in view with the sea and the band" {
 
 test "on any phone, either way up, every band's story is in view, however long it is" {
   set_time_limit(12m)
-  tab = open_sea()
-  tab.set_gpu_drawing(false)
+  tab = open_undrawn_sea()
 
   // A slide that's poured into has the longest story.
   tab.click("Fast")
@@ -632,8 +522,7 @@ test "on any phone, either way up, every band's story is in view, however long i
 // A heap that's poured under a settling slide is striped with it. Just where it's most striped is
 // down to chance, so this cores along it until the slide has over sixty bands, and chooses one.
 fn choose_striped_slide() -> BrowserTab {
-  tab = open_sea()
-  tab.set_gpu_drawing(false)
+  tab = open_undrawn_sea()
   tab.click("Poke it loose")
   tab.click("Fast")
   wait(4700ms)
@@ -722,8 +611,7 @@ test "in any window, with the rack open or closed, all of a long list can be rea
 
 test "a click through a story or a short list of bands still cores the floor behind it" {
   set_time_limit(12m)
-  tab = open_sea()
-  tab.set_gpu_drawing(false)
+  tab = open_undrawn_sea()
   for line in 0..3 {
     tab.type("Where to core", "160")
     wait(200ms)
@@ -752,8 +640,7 @@ fn is_pouring(tab: BrowserTab) -> Bool {
 
 test "a second finger doesn't take over the first one's press" {
   set_time_limit(12m)
-  tab = open_sea()
-  tab.set_gpu_drawing(false)
+  tab = open_undrawn_sea()
   tab.resize(390, 800)
   finger_at(tab, 1, 120.0, 40.0)
   wait(500ms)
@@ -794,8 +681,7 @@ test "nothing that another pointer does shows until the press is over, however t
     (Hand.thumb, Hand.mouse, false),
     (Hand.mouse, Hand.finger, false),
   )
-  tab = open_sea()
-  tab.set_gpu_drawing(false)
+  tab = open_undrawn_sea()
   put_down(tab, first, 100.0, 95.0)
   slide_to(tab, first, 110.0, 95.0)
   tab.press_in(band_at(1), "enter")

@@ -1,45 +1,14 @@
 import test_tabs { BoundingBox, BrowserTab, css, wait }
-import ../app {
-  accept_new_sea, are_apart, color_at, grain_of, is_within, middle_of, on_canvas, open_sea, run_for,
-}
 import ../rules/grains { Grain }
 import ../sea/sea { Sea }
 import ../sea/units { grain_height }
-import ./reading { thickness }
+import ./helpers {
+  accept_new_sea, are_apart, bands_of, color_at, expect_level_at, expect_level_tops, go_to,
+  grain_of, headings, is_near, is_within, keep_at, kept_band, last_line, middle_of, on_canvas,
+  open_rack_of, open_undrawn_sea, ribbons, run_for, table_rows,
+}
 
 with test_tabs
-
-pub fn open_undrawn_sea() -> BrowserTab {
-  tab = open_sea()
-  tab.set_gpu_drawing(false)
-  tab
-}
-
-// Each column is fifty meters farther out.
-pub fn keep_at(tab: BrowserTab, columns: [Int]) {
-  for column in columns {
-    tab.type("Where to core", "{column}")
-    wait(200ms)
-    tab.click("Keep this core")
-  }
-}
-
-pub fn open_rack_of(columns: [Int]) -> BrowserTab {
-  tab = open_undrawn_sea()
-  keep_at(tab, columns)
-  tab.click("Open the rack")
-  wait(200ms)
-  tab
-}
-
-pub fn headings(tab: BrowserTab) -> List<Text> { tab.texts(css(".rack h3")) }
-
-pub fn table_rows(tab: BrowserTab) -> List<Text> {
-  tab.click("Table")
-  rows = tab.texts(css(".totals tr")).filter(row => not row.is_empty())
-  tab.click("Cores")
-  rows
-}
 
 test "kept cores stand in order of distance, and take no grains" {
   set_time_limit(12m)
@@ -94,9 +63,7 @@ test "a full rack outlasts the autopilot and a new sea" {
   tab.click("Cancel")
   expect tab.texts(css(".rack")) == before and tab.count(css(".marker")) == 6
 
-  tab.click("New sea")
-  tab.click("Start over")
-  wait(300ms)
+  accept_new_sea(tab)
   expect tab.count(css(".marker")) == 0
   expect tab.texts(css(".rack")) == before and table_rows(tab) == rows
 }
@@ -106,9 +73,7 @@ test "the old sea's core can't be kept as the new sea's" {
   tab = open_undrawn_sea()
   tab.lose_gpu(missing_for: 1s)
   wait(300ms)
-  tab.click("New sea")
-  tab.click("Start over")
-  wait(300ms)
+  accept_new_sea(tab)
   expect tab.is_disabled("Keep this core")
   wait(3s)
   expect tab.is_enabled("Keep this core")
@@ -134,14 +99,6 @@ test "each kept core has a marker on the floor at its place, which the scale mea
   }
 }
 
-pub fn band(letter: Str, title: Str) -> Text {
-  css(".core-{letter} " + `.band[aria-label^="` + title + `:"]`)
-}
-
-pub fn last_line(tab: BrowserTab) -> Text { tab.texts(css(".notebook p"))[1] }
-
-fn is_near(a: F64, b: F64) -> Bool { (a - b).abs() < 1.0 }
-
 test "kept cores are drawn to one scale with their tops level, even after the GPU has been lost" {
   set_time_limit(12m)
   (tab, sea) = (open_rack_of([160, 120, 215]), Sea(1))
@@ -156,7 +113,7 @@ test "kept cores are drawn to one scale with their tops level, even after the GP
   mark = tab.bounding_box(css(".core-a .ruler span", text: "2.00 m"))
   expect is_near(mark.y + mark.height / 2.0, tubes[1].y + 200.0 * scale)
   for slide in 1..=3 {
-    label = tab.bounding_box(band("a", "Slide {slide}"))
+    label = tab.bounding_box(kept_band("a", "Slide {slide}"))
     for grain in [Grain.sand, Grain.mud] {
       down = (251.0 - middle_of(sea, 160, slide, grain)) * scale
       expect label.y < tubes[1].y + down < label.y + label.height
@@ -170,9 +127,9 @@ test "kept cores are drawn to one scale with their tops level, even after the GP
 test "a kept band lights its slide in the sea and in every core, and the story ends with its core" {
   set_time_limit(12m)
   (tab, sea) = (open_rack_of([120, 215, 160]), Sea(1))
-  tab.hover(band("a", "Slide 3"))
+  tab.hover(kept_band("a", "Slide 3"))
   expect last_line(tab) == "In core A: 96 cm, gravel up to mud."
-  tab.press_in(band("b", "Slide 2"), "enter")
+  tab.press_in(kept_band("b", "Slide 2"), "enter")
   tab.hover("Play")
   run_for(tab, 500ms)
   expect tab.texts(css(".notebook h2")) == ["Slide 2"]
@@ -186,19 +143,12 @@ test "a kept band lights its slide in the sea and in every core, and the story e
   tab.set_gpu_drawing(false)
   tab.click(css("aside .band:nth-of-type(2)"))
   expect last_line(tab) == "In this core: 96 cm, gravel up to mud."
-  tab.click(band("a", "Slide 2"))
+  tab.click(kept_band("a", "Slide 2"))
   tab.click("Discard core B")
   expect last_line(tab) == "In core A: 1.13 m, gravel up to mud."
   tab.click("Discard core A")
   keep_at(tab, [100])
   expect tab.texts(css(".notebook h2")) == ["The shelf is loaded"]
-}
-
-pub fn bands_of(tab: BrowserTab, letter: Str) -> List<Text> {
-  List.filled_by(
-    tab.count(css(".core-{letter} .band")),
-    place => tab.name_of(css(".core-{letter} .band:nth-of-type({place + 1})")),
-  )
 }
 
 fn zoom_all_the_way(tab: BrowserTab) {
@@ -209,7 +159,7 @@ fn zoom_all_the_way(tab: BrowserTab) {
 
 test "zooming in lets a band of 1 cm be read and chosen, and scrolling draws the rest" {
   set_time_limit(12m)
-  (tab, thin) = (open_rack_of([0, 34, 60]), band("c", "Slide 3"))
+  (tab, thin) = (open_rack_of([0, 34, 60]), kept_band("c", "Slide 3"))
   expect bands_of(tab, "a").is_empty() and tab.has_text(css(".core-a"), "Bare rock.")
   expect bands_of(tab, "b")[0].starts_with("Poured: 4.71 m") and bands_of(tab, "b").size == 1
   expect bands_of(tab, "c") == ["Slide 3: 1 cm, mud"]
@@ -244,23 +194,6 @@ test "zooming in lets a band of 1 cm be read and chosen, and scrolling draws the
   expect tab.texts(css(".core-b .ruler span")).last() == "4.71 m"
 }
 
-// It checks what the headings say, and that each core is drawn that far above the level's line.
-pub fn expect_level_at(tab: BrowserTab, depths: [Int], first_length: Int) {
-  (cores, line) = (tab.bounding_boxes(css(".kept-core")), tab.bounding_box(css(".level")))
-  scale = cores[0].height / F64(first_length)
-  for place, depth in depths {
-    expect tab.texts(css(".rack header small"))[place].ends_with("level {thickness(depth)} down")
-    expect is_near(cores[place].y + F64(depth) * scale, line.y)
-    expect is_within(cores[place], BoundingBox { ..tab.bounding_box(css(".chart")), width: 2000.0 })
-  }
-}
-
-pub fn expect_level_tops(tab: BrowserTab) {
-  cores = tab.bounding_boxes(css(".kept-core"))
-  expect cores.all(core => core.y == cores[0].y) and tab.count(css(".level")) == 0
-  expect tab.value("Line up on") == "tops"
-}
-
 test "the rack lines up on a slide, and goes back to level tops" {
   set_time_limit(12m)
   tab = open_rack_of([160, 120, 215])
@@ -290,15 +223,6 @@ test "cores with no older slide are lined up by their bases" {
   expect tab.count(css(".level")) == 0 and tab.value("Line up on") == "tops"
 }
 
-pub fn ribbons(tab: BrowserTab) -> List<Text> {
-  List
-    .filled_by(
-      tab.count(css(".ribbon")),
-      place => tab.name_of(css(".ribbon:nth-child({place + 1})")),
-    )
-    .sorted()
-}
-
 test "each slide is tied across each gap, and a discarded core's neighbors are tied straight" {
   set_time_limit(12m)
   tab = open_rack_of([160, 120, 215])
@@ -309,7 +233,8 @@ test "each slide is tied across each gap, and a discarded core's neighbors are t
 
   // Slide 2's ribbon reaches from the top of its band in C to the base of its band in B.
   ribbon = tab.bounding_box(css(`.ribbon[aria-label^="Slide 2"]`))
-  (left, right) = (tab.bounding_box(band("b", "Slide 2")), tab.bounding_box(band("c", "Slide 2")))
+  (left, right) =
+    (tab.bounding_box(kept_band("b", "Slide 2")), tab.bounding_box(kept_band("c", "Slide 2")))
   expect (ribbon.y - right.y).abs() < 3.0 and (ribbon.x + ribbon.width - right.x).abs() < 3.0
   expect (ribbon.y + ribbon.height - left.y - left.height).abs() < 3.0
 }
@@ -335,7 +260,7 @@ test "a kept core outlasts the scouring of its column, and shows what a later on
     == ["Slide 1 ties A to B", "Slide 2 ties A to B", "Slide 3 tapers from A toward B"]
   expect table_rows(tab)[1..3] == ["Slide 4 Not yet 35 cm", "Slide 3 12 cm None"]
 
-  tab.click(band("a", "Slide 3"))
+  tab.click(kept_band("a", "Slide 3"))
   expect last_line(tab) == "In core A: 12 cm, gravel up to mud."
   tab.type("Line up on", "Slide 3")
   expect_level_at(tab, [12, 35], 33)
@@ -405,7 +330,7 @@ test "on any screen, all of a full rack can be reached, with the sea and the sto
     for letter in ["a", "b", "c", "d", "e", "f"] {
       // Two taps at one place with no time between them would count as a double press.
       wait(1s)
-      tab.tap(band(letter, "Slide 4"))
+      tab.tap(kept_band(letter, "Slide 4"))
       expect_kept_story_in_view(tab, letter, window)
     }
 
@@ -422,15 +347,6 @@ test "on any screen, all of a full rack can be reached, with the sea and the sto
   }
 }
 
-// Presses a key until the target has the focus.
-pub fn go_to(tab: BrowserTab, target: Str, key: Str = "tab") {
-  for _ in 0..30 {
-    if not tab.is_focused(target) { tab.press(key) }
-  }
-
-  expect tab.is_focused(target)
-}
-
 test "the rack can be filled, read, lined up and emptied from the keyboard" {
   set_time_limit(12m)
   tab = open_undrawn_sea()
@@ -444,14 +360,14 @@ test "the rack can be filled, read, lined up and emptied from the keyboard" {
   go_to(tab, "Line up on")
   tab.press("down")
   expect_level_at(tab, [75, 75], 251)
-  go_to(tab, band("b", "Slide 1"))
+  go_to(tab, kept_band("b", "Slide 1"))
   tab.press("enter")
   expect last_line(tab) == "In core B: 80 cm, gravel up to mud."
 
   tab.press("home")
-  expect tab.is_focused(band("b", "Slide 3"))
+  expect tab.is_focused(kept_band("b", "Slide 3"))
   tab.press("end")
-  expect tab.is_focused(band("b", "Slide 1"))
+  expect tab.is_focused(kept_band("b", "Slide 1"))
 
   go_to(tab, "Discard core A", key: "shift+tab")
   tab.press("enter")

@@ -1,12 +1,11 @@
 // What becomes of the rack when a new sea is started.
 import test_tabs { BoundingBox, BrowserTab, css, wait }
-import ../app { color_at, grain_of, middle_of, run_for, is_within, sea_showing, accept_new_sea }
-import ../rules/grains { Grain }
 import ../sea/sea { Sea }
 import ../sea/units { grain_height }
-import ./rack_panel {
-  band, last_line, bands_of, expect_level_at, expect_level_tops, go_to, headings, keep_at,
-  open_rack_of, open_undrawn_sea, ribbons, table_rows,
+import ./helpers {
+  accept_new_sea, bands_of, color_at, expect_level_at, expect_level_tops, go_to, grain_of, headings,
+  is_within, keep_at, kept_band, last_line, middle_of, open_rack_of, open_undrawn_sea, ribbons,
+  run_for, sea_showing, table_rows,
 }
 
 with test_tabs
@@ -166,7 +165,7 @@ test "an earlier sea's band tells its own slide's story, as that stood when the 
   tab.click("Pause")
   wait(200ms)
   stories = [2, 4].map(slide => {
-    tab.hover(band("a", "Slide {slide}"))
+    tab.hover(kept_band("a", "Slide {slide}"))
     (slide, notebook(tab))
   })
 
@@ -176,7 +175,7 @@ test "an earlier sea's band tells its own slide's story, as that stood when the 
     if is_poked { tab.click("Poke it loose") }
     wait(200ms)
     for (slide, story) in stories {
-      tab.click(band("a", "Slide {slide}"))
+      tab.click(kept_band("a", "Slide {slide}"))
       expect story[0] == "Slide {slide}" and last_line(tab).starts_with("In core A: ")
       expect notebook(tab) == ["Slide {slide} of Sea 1"] + story[1..]
     }
@@ -209,7 +208,7 @@ test "a band lights up only its own sea's beds" {
     ("a", [2, 0, 0, 1], some(Grain.sand)),
     ("c", [0, 2, 1, 1], none),
   ] {
-    tab.click(band(letter, "Slide 2"))
+    tab.click(kept_band(letter, "Slide 2"))
     run_for(tab, 500ms)
     expect lit(tab) == counts
     expect sand_depths.map(y => grain_of(color_at(tab, 170.0, y))) == [older_bed, some(Grain.sand)]
@@ -221,7 +220,7 @@ test "the autopilot waits while an earlier sea's band is being read" {
   set_time_limit(12m)
   tab = open_rack_of([160])
   accept_new_sea(tab)
-  tab.click(band("a", "Slide 2"))
+  tab.click(kept_band("a", "Slide 2"))
   tab.click("Autopilot")
   tab.click("Fast")
   wait(4s)
