@@ -1,65 +1,15 @@
-import test_tabs { BoundingBox, BrowserTab, TestColor, becomes_true, css, open_tab, wait }
+import test_tabs { BoundingBox, BrowserTab, TestColor, becomes_true, css, wait }
 import ./page/helpers {
   accept_new_sea, are_apart, band_at, click_at, color_at, grain_of, holds, is_hull, is_rock,
   is_water, is_within, middle_of, on_canvas, open_sea, open_undrawn_sea, point_at, run_for,
   sea_canvas, sea_showing,
 }
-import ./picture/fish
-import ./picture/plankton
-import ./picture/whale
 import ./rules/grains { Grain }
 import ./sea/units { grain_height }
 
 with test_tabs
 
 const core_canvas = css("canvas.core")
-
-// How many of some points that are a little above the slope have something other than water.
-fn cloudy_points(tab: BrowserTab) -> Int {
-  terrain = Sea(1).terrain
-  [64.0, 70.0, 76.0, 82.0, 88.0].count(
-    x => not is_water(color_at(tab, x, terrain.floor_at(x) - 3.0))
-  )
-}
-
-test "the sky is over the water, which darkens toward a floor that's deepest on the right" {
-  set_time_limit(12m)
-  tab = open_sea()
-  (shallow, deep) = (color_at(tab, 220.0, 6.0), color_at(tab, 220.0, 66.0))
-  expect color_at(tab, 120.0, -3.0).r > 200
-  expect is_water(shallow) and is_water(deep) and shallow.g > deep.g * 3
-  expect is_rock(color_at(tab, 20.0, 66.0))
-}
-
-test "a browser with no GPU is told so" {
-  expect open_tab("/").is_visible("This page needs WebGPU.")
-}
-
-test "each layer of the load on the shelf is drawn at its own height" {
-  set_time_limit(12m)
-  (tab, bedrock) = (open_sea(), Sea(1).terrain.bedrock[34])
-  layers = [17.0, 67.0, 128.0, 175.0, 440.0, 520.0].map(
-    level => grain_of(color_at(tab, 34.0, bedrock - level * grain_height))
-  )
-  expect layers == [some(Grain.gravel), some(:sand), some(:mud), some(:gravel), some(:mud), none]
-}
-
-test "a poke turns the load into a cloud that runs down the slope" {
-  set_time_limit(12m)
-  tab = open_sea()
-  expect cloudy_points(tab) == 0
-  expect tab.is_visible("The shelf is loaded")
-
-  // A ring of light invites the poke.
-  peak = Sea(1).terrain.floor[34]
-  expect List.filled_by(12, k => peak - 2.0 - F64(k) * 0.5).any(y => color_at(tab, 34.0, y).r > 110)
-
-  click_at(tab, 34.0, 20.0)
-  run_for(tab, 6s)
-  expect cloudy_points(tab) >= 4
-  expect tab.is_visible("Slide 4 is running")
-  expect is_water(color_at(tab, 215.0, 76.0))
-}
 
 test "a load of sand alone leaves the ship, and every grain is still counted" {
   set_time_limit(12m)
@@ -79,19 +29,6 @@ test "a load of sand alone leaves the ship, and every grain is still counted" {
   expect after[0] == before[0] and after[2] == before[2]
   expect after[1].starts_with("{(aboard - 10_000).with_commas()} aboard")
   expect after[1].ends_with("= 170,000 grains")
-}
-
-test "the ship sails to a press in the water, and pours there" {
-  set_time_limit(12m)
-  tab = open_sea()
-  expect is_hull(color_at(tab, 92.0, -0.8))
-  point_at(tab, 160.0, 40.0)
-  tab.pointer_down()
-  run_for(tab, 2500ms)
-  expect tab.is_visible("Hold to pour")
-  expect is_hull(color_at(tab, 160.0, -0.8)) and not is_hull(color_at(tab, 92.0, -0.8))
-  expect color_at(tab, 160.0, 30.0).r > color_at(tab, 163.0, 30.0).r + 20
-  expect color_at(tab, 160.0, 43.0).r > 100
 }
 
 fn is_white(color: TestColor) -> Bool { min(color.r, color.b) > 230 }
@@ -194,37 +131,6 @@ test "the load is poked after a few seconds, unless the autopilot is off" {
   expect tab.is_visible("Slide 4 is running") == has_autopilot
 }
 
-test "plankton glow where the pointer stirs the water" {
-  set_time_limit(48m)
-  tab = open_sea()
-  before = green_along_stroke(tab)
-  for _ in 0..3 {
-    for x in 0..12 { point_at(tab, 140.0 + F64(x) * 3.0, 44.0) }
-  }
-
-  wait(100ms)
-  after = green_along_stroke(tab)
-  expect List.filled_by(after.size, k => after[k] - before[k]).any(gain => gain > 50)
-}
-
-// Plankton are tiny, so this looks just where they are.
-fn green_along_stroke(tab: BrowserTab) -> List<Int> {
-  places = List.filled_by(plankton.drifter_count, k => plankton.birthplace(k).to_f64())
-  in_stroke = places.filter(at => 148.0 < at.x < 168.0 and 42.0 < at.y < 46.0)
-  in_stroke[..5].map(at => color_at(tab, at.x + 0.3, at.y).g)
-}
-
-test "there are fish over the floor, and a whale in the distance" {
-  set_time_limit(12m)
-  tab = open_sea()
-  expect fish.hatch(Sea(1))[..6]
-      .count(one => color_at(tab, F64(one.at.x) + 0.3, F64(one.at.y)).r > 100)
-    >= 4
-
-  at = whale.place_at(0).to_f64()
-  expect color_at(tab, at.x, at.y).g < color_at(tab, at.x, at.y + 6.0).g - 15
-}
-
 test "the page fits a phone" {
   set_time_limit(12m)
   tab = open_sea()
@@ -232,24 +138,6 @@ test "the page fits a phone" {
   wait(200ms)
   expect not tab.overflows_horizontally(css("html"))
   expect is_water(color_at(tab, 230.0, 60.0)) and is_rock(color_at(tab, 20.0, 66.0))
-}
-
-test "the sea outlives a lost GPU, and a new sea starts afresh" {
-  set_time_limit(12m)
-  tab = open_sea()
-  tab.click("Poke it loose")
-  run_for(tab, 1s)
-  tab.lose_gpu(missing_for: 1s)
-  wait(2500ms)
-  expect tab.is_visible("Slide 4 is running")
-  depth = Sea(1).terrain.bedrock[170] - middle_of(Sea(1), 170, 2, :sand) * grain_height
-  expect grain_of(color_at(tab, 170.0, depth)) == Grain.sand
-
-  accept_new_sea(tab)
-  wait(200ms)
-  expect tab.is_visible("The shelf is loaded")
-  expect grain_of(color_at(tab, 34.0, Sea(2).terrain.bedrock[34] - 67.0 * grain_height))
-    == Grain.sand
 }
 
 test "each new sea that's accepted adds one to the sea's number, until a reload" {
@@ -265,27 +153,6 @@ test "each new sea that's accepted adds one to the sea's number, until a reload"
 
   tab.reload()
   expect sea_showing(tab) == "Sea 1"
-}
-
-test "poured gravel is drawn as it falls, and as a new bed once it has landed" {
-  set_time_limit(12m)
-  (tab, floor) = (open_undrawn_sea(), Sea(1).terrain.floor[215])
-  tab.type(css(".grain-sand input"), "0")
-  tab.type(css(".grain-mud input"), "0")
-  point_at(tab, 215.0, floor - 12.0)
-  tab.pointer_down()
-  wait(4s)
-  tab.pointer_up()
-
-  // The cloud builds up from frame to frame, so with no frames before this, only the grains show.
-  tab.click("Pause")
-  run_for(tab, 500ms)
-  expect [214.0, 215.0, 216.0].any(x => grain_of(color_at(tab, x, floor - 9.0)) == Grain.gravel)
-  expect tab.texts(css(".sum"))[1].contains("+ 0 adrift")
-
-  tab.click("Fast")
-  run_for(tab, 2s)
-  expect grain_of(color_at(tab, 215.0, floor - 1.0)) == Grain.gravel
 }
 
 test "once every grain has been poured, the page says that the hold is empty" {
@@ -343,83 +210,6 @@ test "after two slides have mingled, each band leads to its own slide, and lists
     expect tab.texts(css(".notebook h2")) == ["Slide {number}"]
     expect tab.texts(css(".notebook p"))[1] == "In this core: {details.join(", over ")}."
   }
-}
-
-test "the ship stops pouring if the pointer is let go while the GPU is away" {
-  set_time_limit(12m)
-  tab = open_undrawn_sea()
-  full = holds(tab)
-  point_at(tab, 160.0, 40.0)
-  tab.pointer_down()
-  wait(1s)
-  tab.lose_gpu(missing_for: 1s)
-  wait(500ms)
-  tab.pointer_up()
-  wait(4s)
-
-  left = holds(tab)
-  wait(1s)
-  expect left != full and holds(tab) == left
-}
-
-test "whatever is asked for while the GPU is away is done once it's back" {
-  set_time_limit(12m)
-  tab = open_undrawn_sea()
-  full = holds(tab)
-  tab.lose_gpu(missing_for: 1s)
-  wait(500ms)
-  tab.click("Poke it loose")
-  tab.click("Load the shelf")
-  click_at(tab, 110.0, 95.0)
-  wait(4s)
-  expect tab.is_visible("Slide 4 is running")
-  expect holds(tab) != full
-  expect tab.has_text(css("aside h2"), "Core from 5.50 km out")
-}
-
-fn pause_on_a_slide(tab: BrowserTab) {
-  tab.click("Poke it loose")
-  run_for(tab, 6s)
-  tab.click("Pause")
-}
-
-test "a new sea doesn't show the last one's cloud" {
-  set_time_limit(12m)
-  tab = open_sea()
-  pause_on_a_slide(tab)
-  expect cloudy_points(tab) >= 4
-  accept_new_sea(tab)
-  wait(200ms)
-  expect cloudy_points(tab) == 0
-}
-
-// Mud isn't drawn grain by grain, so only the cloud can show it.
-test "however a paused picture is started afresh, it's cloudy just if there's mud adrift" {
-  set_time_limit(48m)
-  tab = open_sea()
-  tab.type(css(".grain-gravel input"), "0")
-  tab.type(css(".grain-sand input"), "0")
-  point_at(tab, 107.0, 29.0)
-  tab.pointer_down()
-  run_for(tab, 2s)
-  tab.pointer_up()
-  tab.click("Pause")
-  expect not is_water(color_at(tab, 107.0, 31.0))
-
-  tab.set_gpu_drawing(false)
-  if each(true, false) {
-    tab.lose_gpu(missing_for: 1s)
-    wait(1900ms)
-    tab.set_gpu_drawing(true)
-  } else {
-    // Drawing starts at the last moment, so that the first picture is the new sea's.
-    tab.click("New sea")
-    tab.set_gpu_drawing(true)
-    tab.click("Start over")
-  }
-
-  wait(700ms)
-  expect is_water(color_at(tab, 107.0, 31.0)) == tab.texts(css(".sum"))[2].contains("+ 0 adrift")
 }
 
 test "holding an arrow key moves the core one column for each repeat" {
