@@ -1,5 +1,7 @@
+import test_tabs { becomes_true, css, wait }
 import ../rules/grains { Tally }
-import ../sea/helpers { after_poke, pour_over_floor }
+import ../sea/helpers as sea_helpers { after_poke, pour_over_floor }
+import ./helpers { open_undrawn_sea, point_at }
 
 test "a slide's story gives each figure in its record" {
   released = Tally { gravel: 1200, sand: 3400, mud: 560 }
@@ -55,4 +57,41 @@ test "the story of a slide that's poured into accounts for all of its grains" {
   expect figures_in(text).sum() >= marked
   expect figures_in(text).size == if is_poured_into { 5 } else { 4 }
   expect text.ends_with(" poured grains.") == is_poured_into
+}
+
+test "the headline names a slide as it breaks loose, and then the one with most of the cloud"
+    with test_tabs {
+  set_time_limit(12m)
+  tab = open_undrawn_sea()
+  tab.click("Poke it loose")
+  wait(5s)
+  tab.click("Poke it loose")
+  wait(300ms)
+  expect tab.texts(css(".notebook h2")) == ["Slide 5 is running"]
+  wait(15_700ms)
+  expect tab.texts(css(".notebook h2"))[0].starts_with("Slide 4 is ")
+}
+
+test "once every grain has been poured, the page says that the hold is empty" with test_tabs {
+  set_time_limit(80m)
+  tab = open_undrawn_sea()
+  tab.click("Poke it loose")
+  tab.click("Fast")
+
+  // The pipe moves along the basin, since one heap of all the grains would reach the waves.
+  point_at(tab, 100.0, 30.0)
+  tab.pointer_down()
+  for second in 0..90 {
+    if tab.texts(css(".sum")).all(sum => sum.starts_with("0 aboard")) { break }
+    expect not tab.is_visible("The hold is empty")
+    point_at(tab, 100.0 + F64(second % 14) * 10.0, 90.0)
+    wait(1s)
+  }
+
+  tab.pointer_up()
+
+  // A slide that's poured into before it's spent can be kept going for as long as the pour lasts.
+  expect becomes_true(10s, () => not tab.is_visible("Slide 4 is running"))
+  expect tab.texts(css(".notebook h2")) == ["The hold is empty"]
+  expect tab.has_text(css(".notebook"), "Every grain is in the sea now.")
 }

@@ -1,0 +1,83 @@
+// What pointing at a band, or choosing it, lights up and tells.
+import test_tabs { BrowserTab, css, wait }
+import ../rules/grains { Grain }
+import ../sea/sea { Sea }
+import ../sea/units { grain_height }
+import ./helpers { band_at, color_at, grain_of, middle_of, open_sea, open_undrawn_sea, run_for }
+
+with test_tabs
+
+test "choosing a band lights up its slide's bed far from the core, and dims the others" {
+  set_time_limit(12m)
+  (tab, sea) = (open_sea(), Sea(1))
+  sand_depths =
+    [1, 2].map(slide => sea.terrain.bedrock[170] - middle_of(sea, 170, slide, :sand) * grain_height)
+  tab.click(css(".band:nth-of-type(2)"))
+  tab.hover("Play")
+  wait(500ms)
+  expect sand_depths.map(y => grain_of(color_at(tab, 170.0, y))) == [none, some(Grain.sand)]
+  left = sea.sediment.bed[160].count(deposit => deposit.slide == 2)
+  expect tab.texts(css(".notebook h2")) == ["Slide 2"]
+  expect tab.has_text(css(".notebook"), "{sea.slides[1].released.sand.with_commas()} of sand")
+  expect tab.has_text(css(".notebook"), "In this core: {left} cm")
+
+  tab.press("escape")
+  wait(500ms)
+  expect sand_depths.all(y => grain_of(color_at(tab, 170.0, y)) == Grain.sand)
+}
+
+fn red_over_slope(tab: BrowserTab) -> Int {
+  floor = Sea(1).terrain.floor[62]
+  List.filled_by(8, k => color_at(tab, 62.0, floor - 1.5 - F64(k) * 0.5).r).sum()
+}
+
+test "a new slide's band tops the core, and choosing it shows the paths that its grains took" {
+  set_time_limit(12m)
+  tab = open_undrawn_sea()
+  tab.click("Poke it loose")
+  tab.click("Fast")
+  wait(9s)
+  tab.click("Pause")
+  run_for(tab, 500ms)
+  expect tab.texts(css(".band strong"))[..2] == ["Slide 4", "Slide 3"]
+
+  (before, counts) = (red_over_slope(tab), tab.texts(css(".sum")))
+  tab.hover(css(".band:nth-of-type(1)"))
+  wait(200ms)
+  expect red_over_slope(tab) > before + 200
+  expect tab.has_text(css(".notebook"), "It broke loose at 0:00, 1.70 km out")
+  expect tab.texts(css(".sum")) == counts
+}
+
+test "after two slides have mingled, each band leads to its own slide, and lists all that it left" {
+  set_time_limit(12m)
+  tab = open_undrawn_sea()
+  tab.click("Fast")
+  for button in ["Poke it loose", "Load the shelf", "Poke it loose"] {
+    tab.click(button)
+    wait(3s)
+  }
+
+  wait(4s)
+  tab.click("Pause")
+
+  // Somewhere in the first basin, slide 4's late mud has landed on slide 5's bed.
+  for column in 100..140 {
+    tab.type("Where to core", "{column}")
+    wait(200ms)
+    if tab.count(css(`.band[aria-label^="Slide 4"]`)) > 1 { break }
+  }
+
+  labels = List.filled_by(tab.count(css(".band")), place => tab.name_of(band_at(place)))
+  expect labels.count(label => label.starts_with("Slide 4: ")) > 1
+  for number in 1..=5 {
+    prefix = "Slide {number}: "
+    details = labels.filter_map(label => label.strip_prefix(prefix))
+    tab.press_in(
+      band_at(labels.find_where(label => label.starts_with(prefix)) else panic("no band")),
+      "enter",
+    )
+    expect tab.texts(css(".notebook h2")) == ["Slide {number}"]
+    expect tab.texts(css(".notebook p"))[1] == "In this core: {details.join(", over ")}."
+  }
+}
