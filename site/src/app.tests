@@ -1,7 +1,7 @@
 import test_tabs { BoundingBox, BrowserTab, becomes_true, css, wait }
 import ./page/helpers {
-  accept_new_sea, are_apart, band_at, color_at, is_rock, is_water, is_within, on_canvas, open_sea,
-  open_undrawn_sea, point_at, sea_canvas, sea_showing,
+  are_apart, band_at, color_at, is_rock, is_water, is_within, on_canvas, open_sea, open_undrawn_sea,
+  point_at, sea_canvas,
 }
 
 with test_tabs
@@ -13,21 +13,6 @@ test "the page fits a phone" {
   wait(200ms)
   expect not tab.overflows_horizontally(css("html"))
   expect is_water(color_at(tab, 230.0, 60.0)) and is_rock(color_at(tab, 20.0, 66.0))
-}
-
-test "each new sea that's accepted adds one to the sea's number, until a reload" {
-  set_time_limit(12m)
-  tab = open_undrawn_sea()
-  tab.click("New sea")
-  tab.click("Cancel")
-  expect sea_showing(tab) == "Sea 1"
-  for number in 2..=3 {
-    accept_new_sea(tab)
-    expect sea_showing(tab) == "Sea {number}"
-  }
-
-  tab.reload()
-  expect sea_showing(tab) == "Sea 1"
 }
 
 // The notebook's whole text, the sea and the band's label are in the window, and none is covered.

@@ -2,20 +2,20 @@
 import test_tabs { BrowserTab, css, wait }
 import ../rules/grains { Grain }
 import ../sea/sea { Sea }
-import ../sea/units { grain_height }
-import ./helpers { band_at, color_at, grain_of, middle_of, open_sea, open_undrawn_sea, run_for }
+import ./helpers {
+  band_at, color_at, keep_at, kept_band, last_line, old_sands_shown, open_rack_of, open_sea,
+  open_undrawn_sea, run_for,
+}
 
 with test_tabs
 
 test "choosing a band lights up its slide's bed far from the core, and dims the others" {
   set_time_limit(12m)
   (tab, sea) = (open_sea(), Sea(1))
-  sand_depths =
-    [1, 2].map(slide => sea.terrain.bedrock[170] - middle_of(sea, 170, slide, :sand) * grain_height)
   tab.click(css(".band:nth-of-type(2)"))
   tab.hover("Play")
   wait(500ms)
-  expect sand_depths.map(y => grain_of(color_at(tab, 170.0, y))) == [none, some(Grain.sand)]
+  expect old_sands_shown(tab, sea) == [none, some(Grain.sand)]
   left = sea.sediment.bed[160].count(deposit => deposit.slide == 2)
   expect tab.texts(css(".notebook h2")) == ["Slide 2"]
   expect tab.has_text(css(".notebook"), "{sea.slides[1].released.sand.with_commas()} of sand")
@@ -23,7 +23,7 @@ test "choosing a band lights up its slide's bed far from the core, and dims the 
 
   tab.press("escape")
   wait(500ms)
-  expect sand_depths.all(y => grain_of(color_at(tab, 170.0, y)) == Grain.sand)
+  expect old_sands_shown(tab, sea).all(shown => shown == Grain.sand)
 }
 
 fn red_over_slope(tab: BrowserTab) -> Int {
@@ -80,4 +80,29 @@ test "after two slides have mingled, each band leads to its own slide, and lists
     expect tab.texts(css(".notebook h2")) == ["Slide {number}"]
     expect tab.texts(css(".notebook p"))[1] == "In this core: {details.join(", over ")}."
   }
+}
+
+test "a kept band lights its slide in the sea and in every core, and the story ends with its core" {
+  set_time_limit(12m)
+  (tab, sea) = (open_rack_of([120, 215, 160]), Sea(1))
+  tab.hover(kept_band("a", "Slide 3"))
+  expect last_line(tab) == "In core A: 96 cm, gravel up to mud."
+  tab.press_in(kept_band("b", "Slide 2"), "enter")
+  tab.hover("Play")
+  run_for(tab, 500ms)
+  expect tab.texts(css(".notebook h2")) == ["Slide 2"]
+  expect last_line(tab).starts_with("In core B: 49 cm, ")
+  expect tab.texts(css(".band:not(.dimmed) strong")) == List.filled(4, Text("Slide 2"))
+  expect old_sands_shown(tab, sea) == [none, some(Grain.sand)]
+
+  // The same slide in another core takes the story there, and discarding that core lets go.
+  tab.set_gpu_drawing(false)
+  tab.click(css("aside .band:nth-of-type(2)"))
+  expect last_line(tab) == "In this core: 96 cm, gravel up to mud."
+  tab.click(kept_band("a", "Slide 2"))
+  tab.click("Discard core B")
+  expect last_line(tab) == "In core A: 1.13 m, gravel up to mud."
+  tab.click("Discard core A")
+  keep_at(tab, [100])
+  expect tab.texts(css(".notebook h2")) == ["The shelf is loaded"]
 }

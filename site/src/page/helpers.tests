@@ -3,6 +3,7 @@ import test_tabs { BoundingBox, BrowserTab, TestColor, css, open_blank_tab, wait
 import ../picture/scene { camera_for }
 import ../rules/grains { Grain }
 import ../sea/sea { Sea }
+import ../sea/units { grain_height }
 import ./reading { thickness }
 
 // Opening the page, and letting it run.
@@ -99,6 +100,14 @@ pub fn middle_of(sea: Sea, column: Int, slide: Int, grain: Grain) -> F64 {
     sea.sediment.bed[column].map(deposit => deposit.slide == slide and deposit.grain == grain)
   F64(is_in_layer.find(true) else panic("no such layer"))
     + F64(is_in_layer.count(is_in => is_in)) / 2.0
+}
+
+// The size that's drawn at 8.50 km, where the sand of Slides 1 and 2 lies. A dimmed bed has none.
+pub fn old_sands_shown(tab: BrowserTab, sea: Sea) -> List<Grain?> {
+  [1, 2].map(slide => {
+    depth = sea.terrain.bedrock[170] - middle_of(sea, 170, slide, :sand) * grain_height
+    grain_of(color_at(tab, 170.0, depth))
+  })
 }
 
 // The counts, the notebook and the bands.

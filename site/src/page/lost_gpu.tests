@@ -4,7 +4,7 @@ import ../rules/grains { Grain }
 import ../sea/sea { Sea }
 import ../sea/units { grain_height }
 import ./helpers {
-  accept_new_sea, click_at, color_at, grain_of, holds, middle_of, open_sea, open_undrawn_sea,
+  accept_new_sea, click_at, color_at, grain_of, holds, old_sands_shown, open_sea, open_undrawn_sea,
   point_at, run_for,
 }
 
@@ -22,8 +22,7 @@ test "the sea outlives a lost GPU, and a new sea starts afresh" {
   tab.lose_gpu(missing_for: 1s)
   wait(2500ms)
   expect tab.is_visible("Slide 4 is running")
-  depth = Sea(1).terrain.bedrock[170] - middle_of(Sea(1), 170, 2, :sand) * grain_height
-  expect grain_of(color_at(tab, 170.0, depth)) == Grain.sand
+  expect old_sands_shown(tab, Sea(1))[1] == Grain.sand
 
   accept_new_sea(tab)
   wait(200ms)

@@ -1,11 +1,11 @@
-// What becomes of the rack when a new sea is started.
+// Starting a new sea, and what becomes of the rack and a chosen band.
 import test_tabs { BoundingBox, BrowserTab, css, wait }
+import ../rules/grains { Grain }
 import ../sea/sea { Sea }
-import ../sea/units { grain_height }
 import ./helpers {
-  accept_new_sea, bands_of, color_at, expect_level_at, expect_level_tops, go_to, grain_of, headings,
-  is_within, keep_at, kept_band, last_line, middle_of, open_rack_of, open_undrawn_sea, ribbons,
-  run_for, sea_showing, table_rows,
+  accept_new_sea, bands_of, expect_level_at, expect_level_tops, go_to, headings, is_within, keep_at,
+  kept_band, last_line, old_sands_shown, open_rack_of, open_undrawn_sea, ribbons, run_for,
+  sea_showing, table_rows,
 }
 
 with test_tabs
@@ -16,6 +16,21 @@ fn expect_fresh_second_sea(tab: BrowserTab) {
   expect tab.texts(css(".sum span:first-child"))
     == ["71,402 aboard", "155,011 aboard", "133,238 aboard"]
   expect tab.texts(css("aside h2")) == ["Core from 8.00 km out 2.35 m long"]
+}
+
+test "each new sea that's accepted adds one to the sea's number, until a reload" {
+  set_time_limit(12m)
+  tab = open_undrawn_sea()
+  tab.click("New sea")
+  tab.click("Cancel")
+  expect sea_showing(tab) == "Sea 1"
+  for number in 2..=3 {
+    accept_new_sea(tab)
+    expect sea_showing(tab) == "Sea {number}"
+  }
+
+  tab.reload()
+  expect sea_showing(tab) == "Sea 1"
 }
 
 test "a new sea leaves the kept cores and their ties, and takes away their markers" {
@@ -201,9 +216,6 @@ test "a band lights up only its own sea's beds" {
   accept_new_sea(tab)
   keep_at(tab, [160, 120])
   expect lit(tab) == [6, 6, 3, 6]
-  sand_depths = [1, 2].map(
-    slide => second.terrain.bedrock[170] - middle_of(second, 170, slide, :sand) * grain_height
-  )
   for (letter, counts, older_bed) in [
     ("a", [2, 0, 0, 1], some(Grain.sand)),
     ("c", [0, 2, 1, 1], none),
@@ -211,7 +223,7 @@ test "a band lights up only its own sea's beds" {
     tab.click(kept_band(letter, "Slide 2"))
     run_for(tab, 500ms)
     expect lit(tab) == counts
-    expect sand_depths.map(y => grain_of(color_at(tab, 170.0, y))) == [older_bed, some(Grain.sand)]
+    expect old_sands_shown(tab, second) == [older_bed, some(Grain.sand)]
     tab.set_gpu_drawing(false)
   }
 }
@@ -240,4 +252,15 @@ test "a band that's chosen in the old sea's core is let go when the new sea's co
   expect notebook(tab)[0] == "Slide 2 of Sea 1"
   wait(3s)
   expect notebook(tab)[0] == "The shelf is loaded"
+}
+
+test "the old sea's core can't be kept as the new sea's" {
+  set_time_limit(12m)
+  tab = open_undrawn_sea()
+  tab.lose_gpu(missing_for: 1s)
+  wait(300ms)
+  accept_new_sea(tab)
+  expect tab.is_disabled("Keep this core")
+  wait(3s)
+  expect tab.is_enabled("Keep this core")
 }
