@@ -27,6 +27,17 @@ pub fn open_undrawn_sea(has_autopilot: Bool = false) -> BrowserTab {
   tab
 }
 
+// Slide 4 is poured into, which gives it the longest story.
+pub fn open_with_longest_story() -> BrowserTab {
+  tab = open_undrawn_sea()
+  tab.click("Fast")
+  tab.click("Poke it loose")
+  tab.click("Load the shelf")
+  wait(10s)
+  tab.click("Pause")
+  tab
+}
+
 // Drawing is slow in a test, so only the last few frames are drawn.
 pub fn run_for(tab: BrowserTab, time: Duration) {
   tab.set_gpu_drawing(false)
@@ -203,4 +214,26 @@ pub fn is_within(box: BoundingBox, frame: BoundingBox) -> Bool {
     and frame.y - 0.5 <= box.y
     and box.x + box.width <= frame.x + frame.width + 0.5
     and box.y + box.height <= frame.y + frame.height + 0.5
+}
+
+pub fn window_of(width: Int, height: Int) -> BoundingBox {
+  BoundingBox { x: 0.0, y: 0.0, width: F64(width), height: F64(height) }
+}
+
+// `list` is the whole list of bands, including any of it that's scrolled out of sight.
+pub data StoryLayout { sea: BoundingBox, notebook: BoundingBox, list: BoundingBox }
+
+// The notebook is in the window, and has room for its title and all of its story.
+pub fn expect_story_in_view(tab: BrowserTab, window: BoundingBox) -> StoryLayout {
+  notebook = tab.bounding_box(css(".notebook"))
+  [title, story, list] = tab.bounding_boxes(css(".notebook :is(h2, p)")) else panic("no story")
+  expect is_within(notebook, window) and is_within(title, notebook) and is_within(story, notebook)
+  StoryLayout { sea: tab.bounding_box(sea_canvas), notebook, list }
+}
+
+// The story, its whole list, the sea and a band's label are in view, and none covers another.
+pub fn expect_label_beside_story(tab: BrowserTab, label: BoundingBox, window: BoundingBox) {
+  StoryLayout { sea, notebook, list } = expect_story_in_view(tab, window)
+  expect is_within(list, notebook) and is_within(sea, window) and is_within(label, window)
+  expect are_apart(sea, notebook) and are_apart(sea, label) and are_apart(notebook, label)
 }

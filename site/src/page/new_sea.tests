@@ -1,11 +1,11 @@
 // Starting a new sea, and what becomes of the rack and a chosen band.
-import test_tabs { BoundingBox, BrowserTab, css, wait }
+import test_tabs { BrowserTab, css, wait }
 import ../rules/grains { Grain }
 import ../sea/sea { Sea }
 import ./helpers {
   accept_new_sea, bands_of, expect_level_at, expect_level_tops, go_to, headings, is_within, keep_at,
   kept_band, last_line, old_sands_shown, open_rack_of, open_undrawn_sea, ribbons, run_for,
-  sea_showing, table_rows,
+  sea_showing, table_rows, window_of,
 }
 
 with test_tabs
@@ -127,7 +127,7 @@ test "a kept core outlasts several new seas, but not a reload" {
 
 test "on a phone, the sea's number and every heading can be read, and an old core discarded" {
   set_time_limit(12m)
-  (tab, window) = (open_undrawn_sea(), BoundingBox { x: 0.0, y: 0.0, width: 390.0, height: 800.0 })
+  (tab, window) = (open_undrawn_sea(), window_of(390, 800))
   tab.resize(390, 800)
   keep_from_two_seas(tab)
   expect sea_showing(tab) == "Sea 2" and is_within(tab.bounding_box(css(".sea-number")), window)

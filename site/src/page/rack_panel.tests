@@ -1,8 +1,9 @@
 // Filling, reading and emptying the rack.
 import test_tabs { BoundingBox, BrowserTab, css, wait }
 import ./helpers {
-  accept_new_sea, are_apart, bands_of, expect_level_at, expect_level_tops, go_to, headings,
-  is_within, keep_at, kept_band, last_line, open_rack_of, open_undrawn_sea, ribbons, table_rows,
+  accept_new_sea, are_apart, bands_of, expect_label_beside_story, expect_level_at,
+  expect_level_tops, go_to, headings, is_within, keep_at, kept_band, last_line, open_rack_of,
+  open_undrawn_sea, open_with_longest_story, ribbons, table_rows, window_of,
 }
 
 with test_tabs
@@ -124,31 +125,22 @@ test "a core that was kept before a slide was spent doesn't say where that slide
   }
 }
 
-// The label, the whole story and the sea are in the window, and none covers another.
-fn expect_kept_story_in_view(tab: BrowserTab, letter: Str, window: BoundingBox) {
-  (sea, notebook) = (tab.bounding_box(css("canvas.sea")), tab.bounding_box(css(".notebook")))
-  label = tab.bounding_box(css(".core-{letter} " + `.band[aria-pressed="true"] span`))
+fn read_kept_band(tab: BrowserTab, letter: Str, window: BoundingBox) {
+  tab.tap(kept_band(letter, "Slide 4"))
   expect last_line(tab).starts_with("In core {letter.upper_ascii()}: ")
-  expect [sea, notebook, label].all(box => is_within(box, window)) and label.height > 25.0
-  expect tab.bounding_boxes(css(".notebook :is(h2, p)")).all(text => is_within(text, notebook))
-  expect are_apart(sea, notebook) and are_apart(sea, label) and are_apart(notebook, label)
-  expect is_within(label, tab.bounding_box(css(".chart")))
+
+  label = tab.bounding_box(css(".core-{letter} " + `.band[aria-pressed="true"] span`))
+  expect_label_beside_story(tab, label, window)
+  expect label.height > 25.0 and is_within(label, tab.bounding_box(css(".chart")))
   expect are_apart(label, tab.bounding_box(css(".headings")))
 }
 
 test "on any screen, all of a full rack can be reached, with the sea and the story in view" {
   set_time_limit(30m)
-  tab = open_undrawn_sea()
-
-  // A slide that's poured into has the longest story.
-  tab.click("Fast")
-  tab.click("Poke it loose")
-  tab.click("Load the shelf")
-  wait(10s)
-  tab.click("Pause")
+  tab = open_with_longest_story()
   keep_at(tab, [80, 100, 110, 120, 160, 215])
   for (width, height) in [(390, 800), (360, 640), (667, 375), (932, 430), (870, 560), (1440, 900)] {
-    window = BoundingBox { x: 0.0, y: 0.0, width: F64(width), height: F64(height) }
+    window = window_of(width, height)
     tab.resize(width, height)
     tab.tap("Open the rack")
     wait(200ms)
@@ -156,8 +148,7 @@ test "on any screen, all of a full rack can be reached, with the sea and the sto
     for letter in ["a", "b", "c", "d", "e", "f"] {
       // Two taps at one place with no time between them would count as a double press.
       wait(1s)
-      tab.tap(kept_band(letter, "Slide 4"))
-      expect_kept_story_in_view(tab, letter, window)
+      read_kept_band(tab, letter, window)
     }
 
     expect tab.has_text(css(".notebook"), "It also swept up")
