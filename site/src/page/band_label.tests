@@ -3,8 +3,8 @@ import test_tabs { BrowserTab, css, wait }
 import ../rules/grains { Grain }
 import ../sea/sea { Sea }
 import ./helpers {
-  band_at, color_at, keep_at, kept_band, last_line, old_sands_shown, open_rack_of, open_sea,
-  open_undrawn_sea, run_for,
+  band_at, color_at, core_at, keep_at, kept_band, last_line, notebook_lines, old_sands_shown,
+  open_rack_of, open_sea, open_undrawn_sea, run_for,
 }
 
 with test_tabs
@@ -63,8 +63,7 @@ test "after two slides have mingled, each band leads to its own slide, and lists
 
   // Somewhere in the first basin, slide 4's late mud has landed on slide 5's bed.
   for column in 100..140 {
-    tab.type("Where to core", "{column}")
-    wait(200ms)
+    core_at(tab, column)
     if tab.count(css(`.band[aria-label^="Slide 4"]`)) > 1 { break }
   }
 
@@ -105,4 +104,32 @@ test "a kept band lights its slide in the sea and in every core, and the story e
   tab.click("Discard core A")
   keep_at(tab, [100])
   expect tab.texts(css(".notebook h2")) == ["The shelf is loaded"]
+}
+
+test "a chosen Poured band says that no slide laid it, and dims every slide's band" {
+  set_time_limit(12m)
+  tab = open_undrawn_sea()
+  core_at(tab, 34)
+  tab.press_in(band_at(0), "enter")
+  expect notebook_lines(tab) == [
+    "Poured from the ship",
+    "These grains weren't laid by any slide.",
+    "In this core: 4.71 m, gravel up to mud.",
+  ]
+
+  core_at(tab, 160)
+  expect last_line(tab) == "In this core: nothing."
+  expect tab.count(css(".band")) == 3 and tab.count(css(".band.dimmed")) == 3
+}
+
+test "a slide stays chosen as the core moves, and choosing its band elsewhere lets go" {
+  set_time_limit(12m)
+  tab = open_undrawn_sea()
+  tab.press_in(band_at(1), "enter")
+  core_at(tab, 0)
+  expect notebook_lines(tab)[0] == "Slide 2" and last_line(tab) == "In this core: nothing."
+  core_at(tab, 120)
+  expect last_line(tab) == "In this core: 1.13 m, gravel up to mud."
+  tab.press_in(band_at(1), "enter")
+  expect notebook_lines(tab)[0] == "The shelf is loaded"
 }

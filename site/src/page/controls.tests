@@ -1,7 +1,7 @@
 // The buttons, sliders and counts under the sea.
 import test_tabs { css, wait }
 import ../sea/sea { Sea }
-import ./helpers { click_at, open_sea, open_undrawn_sea, run_for }
+import ./helpers { click_at, keep_at, open_sea, open_undrawn_sea, run_for }
 
 with test_tabs
 
@@ -48,4 +48,18 @@ test "every slider takes each key press at once, without waiting for a frame" {
       expect tab.value(name) == "{start - presses}"
     }
   }
+}
+
+test "the sea's clock, by which a core is kept, runs at the pace that's chosen" {
+  set_time_limit(12m)
+  tab = open_undrawn_sea()
+  tab.click("Slow")
+  wait(30s)
+  tab.click("Keep this core")
+  tab.click("Pause")
+  wait(10s)
+  keep_at(tab, [215])
+  tab.click("Open the rack")
+  expect tab.texts(css(".rack header small"))
+    == ["Kept at 0:10 · 2.51 m long", "Kept at 0:10 · 1.28 m long"]
 }

@@ -2,7 +2,7 @@
 import test_tabs { TestColor, css, wait }
 import ../rules/grains { Grain }
 import ../sea/sea { Sea }
-import ./helpers { click_at, color_at, grain_of, middle_of, open_sea, open_undrawn_sea }
+import ./helpers { click_at, color_at, core_at, grain_of, middle_of, open_sea, open_undrawn_sea }
 
 with test_tabs
 
@@ -39,8 +39,7 @@ test "a click on the floor marks it, and pulls up its layers in order" {
     }
   }
 
-  tab.type("Where to core", "2")
-  wait(200ms)
+  core_at(tab, 2)
   expect tab.is_visible("Bare rock. Nothing has stayed here.")
 }
 

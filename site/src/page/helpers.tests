@@ -128,7 +128,15 @@ pub fn sea_showing(tab: BrowserTab) -> Text { tab.texts(css(".sea-number")).join
 // What's aboard of each size.
 pub fn holds(tab: BrowserTab) -> List<Text> { tab.texts(css(".sum > span:first-child")) }
 
+pub fn notebook_lines(tab: BrowserTab) -> List<Text> { tab.texts(css(".notebook > *")) }
+
 pub fn last_line(tab: BrowserTab) -> Text { tab.texts(css(".notebook p"))[1] }
+
+// Each column is fifty meters farther out.
+pub fn core_at(tab: BrowserTab, column: Int) {
+  tab.type("Where to core", "{column}")
+  wait(200ms)
+}
 
 // Places count from 0 at the top of the core.
 pub fn band_at(place: Int) -> Text { css(".band:nth-of-type({place + 1})") }
@@ -146,11 +154,9 @@ pub fn bands_of(tab: BrowserTab, letter: Str) -> List<Text> {
 
 // The rack.
 
-// Each column is fifty meters farther out.
 pub fn keep_at(tab: BrowserTab, columns: [Int]) {
   for column in columns {
-    tab.type("Where to core", "{column}")
-    wait(200ms)
+    core_at(tab, column)
     tab.click("Keep this core")
   }
 }

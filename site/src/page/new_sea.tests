@@ -4,8 +4,8 @@ import ../rules/grains { Grain }
 import ../sea/sea { Sea }
 import ./helpers {
   accept_new_sea, bands_of, expect_level_at, expect_level_tops, go_to, headings, is_within, keep_at,
-  kept_band, last_line, old_sands_shown, open_rack_of, open_undrawn_sea, ribbons, run_for,
-  sea_showing, table_rows, window_of,
+  kept_band, last_line, notebook_lines, old_sands_shown, open_rack_of, open_undrawn_sea, ribbons,
+  run_for, sea_showing, table_rows, window_of,
 }
 
 with test_tabs
@@ -166,8 +166,6 @@ test "the last core's heading has room for a sea and a distance of two digits ea
   expect tab.bounding_boxes(css(".rack header > *")).all(part => is_within(part, bar))
 }
 
-fn notebook(tab: BrowserTab) -> List<Text> { tab.texts(css(".notebook > *")) }
-
 test "an earlier sea's band tells its own slide's story, as that stood when the sea was left" {
   set_time_limit(30m)
   tab = open_undrawn_sea()
@@ -181,7 +179,7 @@ test "an earlier sea's band tells its own slide's story, as that stood when the 
   wait(200ms)
   stories = [2, 4].map(slide => {
     tab.hover(kept_band("a", "Slide {slide}"))
-    (slide, notebook(tab))
+    (slide, notebook_lines(tab))
   })
 
   // The second sea has another Slide 2 and no Slide 4, and the third has a Slide 4 of its own.
@@ -192,12 +190,12 @@ test "an earlier sea's band tells its own slide's story, as that stood when the 
     for (slide, story) in stories {
       tab.click(kept_band("a", "Slide {slide}"))
       expect story[0] == "Slide {slide}" and last_line(tab).starts_with("In core A: ")
-      expect notebook(tab) == ["Slide {slide} of Sea 1"] + story[1..]
+      expect notebook_lines(tab) == ["Slide {slide} of Sea 1"] + story[1..]
     }
   }
 
   tab.click(css("aside .band:nth-of-type(2)"))
-  expect notebook(tab)[0] == "Slide 2" and notebook(tab)[1] != stories[0].1[1]
+  expect notebook_lines(tab)[0] == "Slide 2" and notebook_lines(tab)[1] != stories[0].1[1]
 }
 
 // How many bands are lit in the first sea's cores, the second's and today's, and how many ribbons.
@@ -228,6 +226,19 @@ test "a band lights up only its own sea's beds" {
   }
 }
 
+test "even a Poured band lights up only its own sea's" {
+  set_time_limit(12m)
+  tab = open_rack_of([34])
+  accept_new_sea(tab)
+  keep_at(tab, [34])
+  expect tab.texts(css("aside .band strong")) == ["Poured"]
+  for (letter, counts) in [("a", [1, 0, 0]), ("b", [0, 1, 1])] {
+    tab.click(kept_band(letter, "Poured"))
+    expect [".core-a", ".core-b", "aside"].map(core => tab.count(css("{core} .band:not(.dimmed)")))
+      == counts
+  }
+}
+
 test "the autopilot waits while an earlier sea's band is being read" {
   set_time_limit(12m)
   tab = open_rack_of([160])
@@ -249,9 +260,9 @@ test "a band that's chosen in the old sea's core is let go when the new sea's co
   wait(300ms)
   accept_new_sea(tab)
   tab.click(css("aside .band:nth-of-type(2)"))
-  expect notebook(tab)[0] == "Slide 2 of Sea 1"
+  expect notebook_lines(tab)[0] == "Slide 2 of Sea 1"
   wait(3s)
-  expect notebook(tab)[0] == "The shelf is loaded"
+  expect notebook_lines(tab)[0] == "The shelf is loaded"
 }
 
 test "the old sea's core can't be kept as the new sea's" {

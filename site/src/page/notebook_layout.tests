@@ -1,8 +1,8 @@
 // That a story and its list of bands can be read, in any window.
 import test_tabs { BoundingBox, BrowserTab, becomes_true, css, wait }
 import ./helpers {
-  StoryLayout, are_apart, band_at, expect_label_beside_story, expect_story_in_view, is_within,
-  on_canvas, open_undrawn_sea, open_with_longest_story, point_at, sea_canvas, window_of,
+  StoryLayout, are_apart, band_at, core_at, expect_label_beside_story, expect_story_in_view,
+  is_within, on_canvas, open_undrawn_sea, open_with_longest_story, point_at, sea_canvas, window_of,
 }
 
 with test_tabs
@@ -57,8 +57,7 @@ fn choose_striped_slide() -> BrowserTab {
   wait(10s)
   tab.click("Pause")
   for column in 100..120 {
-    tab.type("Where to core", "{column}")
-    wait(200ms)
+    core_at(tab, column)
     if tab.count(css(`.band[aria-label^="Slide 4"]`)) > 60 { break }
   }
 
@@ -134,8 +133,7 @@ test "a click through a story or a short list of bands still cores the floor beh
   set_time_limit(12m)
   tab = open_undrawn_sea()
   for line in 0..3 {
-    tab.type("Where to core", "160")
-    wait(200ms)
+    core_at(tab, 160)
     tab.press_in(band_at(1), "enter")
     box = tab.bounding_boxes(css(".notebook :is(h2, p)"))[line]
     tab.point_at(sea_canvas, on_canvas(tab, 70.0, 0.0).0, box.y + box.height / 2.0)

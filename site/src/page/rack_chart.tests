@@ -1,5 +1,5 @@
 // How the kept cores are drawn, zoomed, lined up and tied.
-import test_tabs { BrowserTab, css }
+import test_tabs { BrowserTab, css, wait }
 import ../rules/grains { Grain }
 import ../sea/sea { Sea }
 import ./helpers {
@@ -120,4 +120,28 @@ test "each slide is tied across each gap, and a discarded core's neighbors are t
     (tab.bounding_box(kept_band("b", "Slide 2")), tab.bounding_box(kept_band("c", "Slide 2")))
   expect (ribbon.y - right.y).abs() < 3.0 and (ribbon.x + ribbon.width - right.x).abs() < 3.0
   expect (ribbon.y + ribbon.height - left.y - left.height).abs() < 3.0
+}
+
+fn heights(tab: BrowserTab) -> List<F64> {
+  tab.bounding_boxes(css(".kept-core")).map(core => core.height)
+}
+
+test "a zoom outlasts a visit to the table, and only the lining up outlasts closing the rack" {
+  set_time_limit(12m)
+  tab = open_rack_of([160, 120])
+  tab.type("Line up on", "Slide 2")
+  first = heights(tab)
+  for _ in 0..2 { tab.press_in("Zoom in", "enter") }
+  zoomed = heights(tab)
+  expect is_near(zoomed[0], first[0] * 4.0) and is_near(zoomed[1], first[1] * 4.0)
+
+  tab.click("Table")
+  tab.click("Cores")
+  expect heights(tab) == zoomed
+
+  tab.click("Close the rack")
+  tab.click("Open the rack")
+  wait(200ms)
+  expect heights(tab) == first
+  expect_level_at(tab, [209, 171], 306)
 }

@@ -70,6 +70,17 @@ test "a click pours only over its place, wherever the ship was or was going" {
   }
 }
 
+test "a click in the water replaces a load that's still pouring" {
+  set_time_limit(3m)
+  var survey = first_survey()
+  survey.obey(:load_shelf)
+  survey.advance(1.0)
+  survey.obey(:press(vec2(160.0, 40.0)))
+  survey.obey(:release)
+  survey.advance(30.0)
+  expect Sea(1).sediment.hold.total() - survey.sea.sediment.hold.total() == 1160
+}
+
 test "a press that's held and dragged through the water pours as it goes" {
   var survey = first_survey()
   survey.obey(:press(vec2(96.0, 20.0)))
