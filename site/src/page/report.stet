@@ -3,7 +3,7 @@ import ../rules/core { Core, deposits_in }
 import ../rules/grains { Grain }
 import ../rules/rack { SeaNumber }
 import ../rules/sediment { Census, SlideNumber, count_adrift, count_buried }
-import ../sea/phase { Phase, phase_of }
+import ../sea/phase { Phase, phase_by }
 import ../sea/slide { Slide }
 import ../sea/survey { Survey, Touch, hauling_seconds }
 
@@ -42,8 +42,9 @@ pub fn Report.new(sea: SeaNumber, survey: Survey) -> Report {
   }
 
   claim every number: SlideNumber { result.spent.has(number) == survey.sea.is_spent(number) }
-  claim survey.sea.slides.is_empty() or survey.sea.is_foremost(result.foremost)
+  claim survey.sea.is_foremost(result.foremost)
 
+  standings = survey.sea.standings()
   Report {
     sea,
     census: survey.sea.sediment.census(),
@@ -52,9 +53,9 @@ pub fn Report.new(sea: SeaNumber, survey: Survey) -> Report {
     core: Core(survey.sea.sediment, survey.core_site),
     is_hauling: survey.since_coring < hauling_seconds,
     slides: survey.sea.slides,
-    spent: survey.sea.spent_slides(),
-    phase: phase_of(survey.sea),
-    foremost: survey.sea.foremost(),
+    spent: standings.spent,
+    phase: phase_by(survey.sea, standings),
+    foremost: standings.foremost,
     floor: survey.sea.terrain.floor,
   }
 }

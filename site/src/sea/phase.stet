@@ -1,7 +1,7 @@
 // What's going on in the sea, in a word.
 import ../rules/grains { Grain, Speed }
 import ../rules/sediment { SlideNumber, column_count }
-import ./sea { Sea, last_wisps }
+import ./sea { Sea, Standings }
 import ./water { has_room, most_motes }
 
 // A slide that's rushing has the speed of its fastest water at the floor. In water that's `full`, a
@@ -14,7 +14,17 @@ const least_rush: Speed = 90
 // that a few grains land.
 const nearly_full = most_motes - 2000
 
-pub fn phase_of(sea: Sea) -> Phase {
+// More of the slides' grains than this make a cloud, even if each of those slides is spent.
+const most_adrift_without_cloud = 700
+
+// With more grains than this, of any kind, the water hasn't cleared.
+const most_adrift_when_clear = 1400
+
+pub fn phase_of(sea: Sea) -> Phase { phase_by(sea, sea.standings()) }
+
+pub fn phase_by(sea: Sea, standings: Standings) -> Phase {
+  proved require standings.are_true_of(sea)
+
   // An empty hold is announced as soon as there's no slide to watch or load to poke, and no sooner.
   spec is_hold_empty = every grain: Grain { sea.sediment.hold.of(grain) == 0 }
   claim (result is :emptied)
@@ -43,21 +53,30 @@ pub fn phase_of(sea: Sea) -> Phase {
     speed >= 90 or (sea.is_collapsing() and has_room(sea.sediment))
   }
 
-  is_cloudy = sea.sediment.motes.count(mote => mote.drift.slide is not none) > last_wisps
   speed = top_speed(sea)
-  if is_cloudy and speed >= least_rush and not sea.spent_slides().has(sea.foremost()) {
-    return :rushing(speed)
-  }
-
-  adrift = sea.sediment.motes.size
-  if adrift > nearly_full and (sea.is_collapsing() or has_grains_to_pour(sea)) { return :full }
-  if sea.is_collapsing() { return :rushing(speed) }
+  if is_foremost_rushing(sea, standings, speed) { return :rushing(speed) }
+  if is_nearly_full(sea) and (sea.is_collapsing() or has_grains_to_pour(sea)) { return :full }
   if sea.sediment.hold.total() == 0 and not sea.is_shelf_loaded() { return :emptied }
   if has_grains_to_pour(sea) { return :pouring }
   if sea.is_shelf_loaded() { return :loaded }
-  if is_cloudy { return :settling }
-  if adrift > 2 * last_wisps { :sinking } else { :quiet }
+  if is_cloudy(standings) { return :settling }
+  if sea.sediment.motes.size > most_adrift_when_clear { :sinking } else { :quiet }
 }
+
+fn is_foremost_rushing(sea: Sea, standings: Standings, speed: Speed) -> Bool {
+  is_fast = speed >= least_rush
+  if not sea.is_collapsing() {
+    return is_fast and not standings.spent.has(standings.foremost)
+  }
+
+  // A slide that's breaking loose counts at once, before it has any speed. But in full water it may
+  // be waiting for room, so there it only counts if there's a fast cloud to see.
+  not is_nearly_full(sea) or (is_fast and is_cloudy(standings))
+}
+
+fn is_cloudy(standings: Standings) -> Bool { standings.carried > most_adrift_without_cloud }
+
+fn is_nearly_full(sea: Sea) -> Bool { sea.sediment.motes.size > nearly_full }
 
 fn has_grains_to_pour(sea: Sea) -> Bool {
   order = sea.ship.order else return false

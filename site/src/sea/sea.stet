@@ -14,14 +14,13 @@ import ./tracks { Tracks }
 import ./units { Point, column_at, step_seconds }
 import ./water { Water, credits_no_stranger, has_room, most_motes }
 
+part spent
+
 // About how long the crust takes to sink under a new bed.
 const subsiding_seconds = 20.0
 
 // The share of a slide's grains whose paths are recorded.
 const tagged_share = 0.005
-
-// A slide that has broken loose is spent once it's down to this many grains adrift.
-pub const last_wisps = 700
 
 pub type Sea {
   pub readonly sediment: Sediment,
@@ -35,6 +34,8 @@ pub type Sea {
   dice: Dice,
 }
   claim @sediment.motes.size <= most_motes
+  // A sea starts with its old slides, so there's always one to be foremost.
+  claim not @slides.is_empty()
   // No two slides share a number, so a band can only be linked to one story.
   claim every index, slide in @slides { slide.number == index + 1 }
   // No grain is marked with a slide that has no story.
@@ -87,81 +88,6 @@ pub spec fn Sea.is_running(self, number: SlideNumber) -> Bool {
 
 spec fn Sea.runs_no_slide_but(self, number: SlideNumber) -> Bool {
   every other: SlideNumber { other == number or not @is_running(other) }
-}
-
-spec fn Sea.adrift_of(self, number: SlideNumber) -> Int { count_carried(@sediment.motes, number) }
-
-// It has finished breaking loose, and has at most 700 grains adrift.
-pub spec fn Sea.is_spent(self, number: SlideNumber) -> Bool {
-  1 <= number <= @slides.size and not @is_breaking_loose(number) and @adrift_of(number) <= 700
-}
-
-// Each slide that was spent still is, and has the same story.
-pub spec fn Sea.keeps_spent_slides_of(self, before: Sea) -> Bool {
-  every index, slide in before.slides {
-    not before.is_spent(slide.number)
-      or (@is_spent(slide.number) and identical(@slides[index], slide))
-  }
-}
-
-// These are by slide number, so the first is unused.
-fn Sea.adrift_counts(self) -> List<Int> {
-  claim result.size == @slides.size + 1
-  claim every number, count in result { count == @adrift_of(number) }
-
-  var adrift = List.filled(@slides.size + 1, 0)
-  for index, mote in @sediment.motes {
-    invariant every number, count in adrift {
-      count == @sediment.motes[..index].count(counted => counted.drift.slide == number)
-    }
-
-    if mote.drift.slide is some(number) { adrift[number] += 1 }
-  }
-
-  adrift
-}
-
-pub fn Sea.spent_slides(self) -> Set<SlideNumber> {
-  claim every number: SlideNumber { result.has(number) == @is_spent(number) }
-
-  adrift = @adrift_counts()
-  var spent = Set<SlideNumber>()
-  for number in 1..=@slides.size {
-    invariant every other: SlideNumber { spent.has(other) == (other < number and @is_spent(other)) }
-
-    if @collapse?.slide != number and adrift[number] <= last_wisps { spent.add(number) }
-  }
-
-  spent
-}
-
-// The slide that's breaking loose, or else the one with the most grains adrift, and the newer on a
-// tie.
-pub spec fn Sea.is_foremost(self, number: SlideNumber) -> Bool {
-  if @is_collapsing() { return @is_breaking_loose(number) }
-  1 <= number <= @slides.size and every other in 1..=@slides.size {
-    @adrift_of(other) < @adrift_of(number)
-      or (@adrift_of(other) == @adrift_of(number) and other <= number)
-  }
-}
-
-pub fn Sea.foremost(self) -> SlideNumber {
-  claim @slides.is_empty() or @is_foremost(result)
-
-  if @collapse is some(collapse) { return collapse.slide }
-
-  adrift = @adrift_counts()
-  var thickest = 0
-  for number in 1..=@slides.size {
-    invariant 0 <= thickest < number and (thickest > 0 or number == 1)
-    invariant every other in 0..number {
-      adrift[other] < adrift[thickest] or (adrift[other] == adrift[thickest] and other <= thickest)
-    }
-
-    if adrift[number] >= adrift[thickest] { thickest = number }
-  }
-
-  thickest
 }
 
 // Starts a slide, unless too little could come loose there or the last one is still breaking loose.
@@ -291,7 +217,7 @@ pub fn Sea.step(edit self) {
     }
   }
 
-  spent = @spent_slides()
+  spent = @standings().spent
   @time += step_seconds
   if has_room(@sediment) and @collapse.take() is some(collapse) { @crumble(collapse) }
   @ship.step(edit @sediment, @terrain, edit @dice)

@@ -2,7 +2,6 @@ import ../rules/core { Core }
 import ../rules/helpers as rule_helpers { lay }
 import ../rules/sediment { Drift }
 import ./helpers { click_floor, first_survey, pour_over_floor }
-import ./phase { phase_of }
 
 fn run_for(edit sea: Sea, seconds: F64) {
   end = sea.time + seconds
@@ -331,45 +330,4 @@ test "a slide counts each poured grain that it sweeps up once, and none that it 
   }
 
   expect sea.slides[3].swept > 1000
-}
-
-test "the foremost slide is the one that's breaking loose, or else the thickest, or else the newer" {
-  (second, third, foremost) = each((0, 0, 3), (5, 4, 2), (5, 5, 3), (4, 5, 3))
-  var sea = Sea(1)
-  for (slide, count) in [(some(2), second), (some(3), third), (none, 9)] {
-    for _ in 0..count {
-      expect sea.sediment.pour(:mud, Drift { at: vec2(0.0, 0.0), slide })
-    }
-  }
-
-  expect sea.foremost() == foremost
-  sea.poke(loading_spot)
-  expect sea.foremost() == 4
-}
-
-test "in fast water, a slide only runs and scours if it has over 700 grains adrift of its own" {
-  set_time_limit(3m)
-  (second, third, is_running) =
-    each((0, 700, false), (700, 700, false), (0, 701, true), (701, 700, true))
-  var sea = Sea(1)
-  for _ in 0..30 {
-    for column, floor in sea.terrain.floor {
-      sea.water.flow.shear(vec2(F64(column), floor - 4.0), 1.5)
-    }
-
-    sea.step()
-  }
-
-  // They're too churned to land.
-  for (slide, count, from) in [(2, second, 110), (3, third, 150)] {
-    for k in 0..count {
-      x = F64(from + k % 20)
-      at = vec2(x, sea.terrain.floor_at(x) - 2.0)
-      expect sea.sediment.pour(:mud, Drift { at, churn: 20.0, slide })
-    }
-  }
-
-  expect (phase_of(sea) is :rushing(_)) == is_running
-  sea.step()
-  expect (sea.slides[1].scoured > 0, sea.slides[2].scoured > 0) == (second > 700, third > 700)
 }

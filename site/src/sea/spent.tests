@@ -1,12 +1,8 @@
 // When a slide is spent, and what it can't do after that.
-import vectors { vec2 }
-import ../rules/grains { Tally }
-import ../rules/sediment { SlideNumber }
+import ../rules/sediment { Drift }
 import ./helpers { after_poke }
 import ./phase { phase_of }
-import ./slide { Slide }
 import ./survey { Survey }
-import ./units { Point }
 
 // The figures in the first slide's story, once it's spent.
 const first_slide = Slide {
@@ -24,9 +20,9 @@ fn count_in(survey: Survey, column: Int, slide: SlideNumber?) -> Int {
 test "the first slide, left alone, has the same story and leaves the same old beds as ever" {
   set_time_limit(5m)
   var survey = after_poke(36.0)
-  expect survey.sea.spent_slides().keys() == [1, 2, 3]
+  expect survey.sea.standings().spent.keys() == [1, 2, 3]
   survey.advance(2.0)
-  expect survey.sea.spent_slides().keys() == [1, 2, 3, 4]
+  expect survey.sea.standings().spent.keys() == [1, 2, 3, 4]
   survey.advance(42.0)
   expect survey.sea.slides[3] == first_slide
   expect [1, 2, 3].map(
@@ -68,4 +64,67 @@ test "fast stirring after the water has cleared makes no slide run or scour agai
     angle = time / 0.7 * 6.283
     center + vec2(angle.cos(), angle.sin()) * 14.0
   })
+}
+
+test "the foremost slide is the one that's breaking loose, or else the thickest, or else the newer" {
+  (second, third, foremost) = each((0, 0, 3), (5, 4, 2), (5, 5, 3), (4, 5, 3))
+  var sea = Sea(1)
+  for (slide, count) in [(some(2), second), (some(3), third), (none, 9)] {
+    for _ in 0..count {
+      expect sea.sediment.pour(:mud, Drift { at: vec2(0.0, 0.0), slide })
+    }
+  }
+
+  expect sea.standings().foremost == foremost
+  sea.poke(loading_spot)
+  expect sea.standings().foremost == 4
+}
+
+fn sea_with_fast_water() -> Sea {
+  var sea = Sea(1)
+  for _ in 0..30 {
+    for column, floor in sea.terrain.floor {
+      sea.water.flow.shear(vec2(F64(column), floor - 4.0), 1.5)
+    }
+
+    sea.step()
+  }
+
+  sea
+}
+
+test "in fast water, a slide only runs and scours if it has over 700 grains adrift of its own" {
+  set_time_limit(3m)
+  (second, third, is_running) =
+    each((0, 700, false), (700, 700, false), (0, 701, true), (701, 700, true))
+  var sea = sea_with_fast_water()
+
+  // They're too churned to land.
+  for (slide, count, from) in [(2, second, 110), (3, third, 150)] {
+    for k in 0..count {
+      x = F64(from + k % 20)
+      at = vec2(x, sea.terrain.floor_at(x) - 2.0)
+      expect sea.sediment.pour(:mud, Drift { at, churn: 20.0, slide })
+    }
+  }
+
+  expect (phase_of(sea) is :rushing(_)) == is_running
+  sea.step()
+  expect (sea.slides[1].scoured > 0, sea.slides[2].scoured > 0) == (second > 700, third > 700)
+}
+
+test "in full water, a slide that's breaking loose only runs if there's a fast cloud" {
+  set_time_limit(3m)
+  (is_fast, second, third, is_running) =
+    each((true, 350, 350, false), (true, 350, 351, true), (false, 350, 351, false))
+  var sea = if is_fast { sea_with_fast_water() } else { Sea(1) }
+  for (slide, count) in [(some(2), second), (some(3), third)] {
+    for _ in 0..count {
+      expect sea.sediment.pour(:mud, Drift { at: vec2(0.0, 0.0), slide })
+    }
+  }
+
+  crowd_water(edit sea, 34_000)
+  sea.poke(loading_spot)
+  expect if is_running { phase_of(sea) is :rushing(_) } else { phase_of(sea) == :full }
 }
