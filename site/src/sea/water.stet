@@ -135,7 +135,7 @@ fn Water.shed_eddies(edit self, motes: [Mote]) {
   }
 }
 
-// If the grain was a poured one, and a slide has just swept it up, this returns that slide.
+// Takes a grain through one step. If a slide has just swept it up, this returns that slide.
 fn Water.carry(
   edit self,
   edit sediment: Sediment,
@@ -176,33 +176,49 @@ fn Water.carry(
       or if steered.slide is some(number) { not spent.has(number) }
   }
 
-  grain = sediment.motes[index].grain
+  (grain, start) = (sediment.motes[index].grain, sediment.motes[index].drift.at.x)
   var drift = @drifted(sediment.motes[index], terrain)
   column = column_at(drift.at.x)
   prove if drift.slide is some(own) { not @is_clear_of(sediment, own) }
 
-  current = @currents.over(column)
-  is_churned = drift.slide is none and drift.churn > joining_churn and current.lead > 0
-  is_swept = is_churned and current.slide is some(number) and not spent.has(number)
-  sweeper = if is_swept { current.slide } else { none }
-  if sweeper is not none {
-    // It's the slide's even if it lands in this very step.
-    drift.slide = sweeper
-    sediment.steer(index, Drift { ..sediment.motes[index].drift, slide: sweeper })
-  }
+  sweeper = @sweeper_of(drift, column, spent)
+  if sweeper is not none { drift.slide = sweeper }
 
-  if drift.at.y >= terrain.floor_at(drift.at.x) and @lets_rest(grain, drift) {
-    way = way_to_roll(grain, column, terrain) else {
-      @land(edit sediment, index, column, terrain)
-      return sweeper
-    }
-
-    drift.at.x += way * @dice.between(0.2, 0.6)
-    drift.at.y = terrain.floor_at(drift.at.x)
-  }
-
+  is_landing = @meet_floor(grain, edit drift, column, terrain)
   sediment.steer(index, drift)
+  if is_landing { @land(edit sediment, index, column, start, terrain) }
   sweeper
+}
+
+// A poured grain that's churned fast enough joins the slide whose current is over its column,
+// unless that's spent.
+inline fn Water.sweeper_of(
+  self,
+  drift: Drift,
+  column: Column,
+  spent: Set<SlideNumber>,
+) -> SlideNumber? {
+  if not (drift.slide is none and drift.churn > joining_churn) { return none }
+  current = @currents.over(column)
+  slide = try current.slide
+  if current.lead > 0 and not spent.has(slide) { slide } else { none }
+}
+
+// Returns whether the grain lands. Where the floor won't hold it, it rolls a little way instead.
+inline fn Water.meet_floor(
+  edit self,
+  grain: Grain,
+  edit drift: Drift,
+  column: Column,
+  terrain: Terrain,
+) -> Bool {
+  is_down = drift.at.y >= terrain.floor_at(drift.at.x) and @lets_rest(grain, drift)
+  if not is_down { return false }
+
+  way = way_to_roll(grain, column, terrain) else return true
+  drift.at.x += way * @dice.between(0.2, 0.6)
+  drift.at.y = terrain.floor_at(drift.at.x)
+  false
 }
 
 // The slower a grain sinks, the gentler the eddies that can keep it off the floor.
@@ -231,7 +247,15 @@ fn Water.drifted(edit self, mote: Mote, terrain: Terrain) -> Drift {
 }
 
 // A grain skids a little way under its current and stops in a hollow, which keeps the beds smooth.
-fn Water.land(edit self, edit sediment: Sediment, index: Size, column: Column, terrain: Terrain) {
+// The skid is measured from `start`, which is how far out it was before this step.
+fn Water.land(
+  edit self,
+  edit sediment: Sediment,
+  index: Size,
+  column: Column,
+  start: F64,
+  terrain: Terrain,
+) {
   // A slide's grain is marked with the slide whose current is over the column, or if none is, with
   // its own.
   spec current = old @currents.over(column)
@@ -266,7 +290,7 @@ fn Water.land(edit self, edit sediment: Sediment, index: Size, column: Column, t
   Mote { grain, drift } = sediment.motes[index]
   @currents.count(column, drift.slide)
   leader = @currents.over(column).slide
-  skidded = column_at(off_walls(drift.at.x + @dice.jitter(5.0) + @dice.jitter(5.0)))
+  skidded = column_at(off_walls(start + @dice.jitter(5.0) + @dice.jitter(5.0)))
   can_stop =
     @currents.over(skidded).slide == leader and way_to_roll(grain, skidded, terrain) is none
   stop = if can_stop { skidded } else { column }

@@ -126,7 +126,7 @@ test "a grain comes to rest near where it touched down" {
   terrain = new_terrain()
   for _ in 0..200 {
     expect sediment.pour(:sand, Drift { at: vec2(160.0, terrain.floor[160]) })
-    water.land(edit sediment, 0, 160, terrain)
+    water.land(edit sediment, 0, 160, 160.0, terrain)
   }
 
   expect sediment.bed[149..172].sum(stack => stack.size) == 200
