@@ -79,7 +79,7 @@ fn story(slide: Slide) -> Text {
 fn headline(phase: Phase, foremost: SlideNumber) -> Text {
   match phase {
     :loaded => "The shelf is loaded"
-    :rushing(_) => "Slide {foremost} is running"
+    :running(_) => "Slide {foremost} is running"
     :settling => "Slide {foremost} is settling"
     :quiet => "The water has cleared"
     :pouring => "The ship is pouring"
@@ -92,7 +92,7 @@ fn headline(phase: Phase, foremost: SlideNumber) -> Text {
 fn commentary(phase: Phase) -> Text {
   match phase {
     :loaded => "Click the heap to poke it loose. Cloudy water is heavier than the sea, so it will run downhill."
-    :rushing(speed) => "It's doing {(F64(speed / 10) / 10.0).to_fixed(1)} m/s along the floor, which is {strength(speed)}."
+    :running(speed) => "It's doing {(F64(speed / 10) / 10.0).to_fixed(1)} m/s along the floor, which is {strength(speed)}."
     :settling =>
       "Gravel sinks fastest and mud slowest, so a bed is coarse at its base and fine on top."
     :quiet => "Click the floor to pull up a core, or hold in the water to pour another load."

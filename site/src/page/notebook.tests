@@ -19,12 +19,12 @@ test "each phase has its own headline and commentary" {
   (phase, title, opening) = each(
     (Phase.loaded, "The shelf is loaded", "Click the heap"),
     (
-      Phase.rushing(139),
+      Phase.running(139),
       "Slide 7 is running",
       "It's doing 1.3 m/s along the floor, which is fast enough to scour sand.",
     ),
     (
-      Phase.rushing(190),
+      Phase.running(190),
       "Slide 7 is running",
       "It's doing 1.9 m/s along the floor, which is fast enough to scour even gravel.",
     ),

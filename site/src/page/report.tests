@@ -9,7 +9,7 @@ test "five minutes of autopilot lay the same beds as ever" {
   survey.is_student_free = true
   survey.advance(300.0)
   report = Report(1, survey)
-  expect report.phase is :rushing(_) and report.foremost == 9
+  expect report.phase is :running(_) and report.foremost == 9
   expect report.census.aboard == Tally { gravel: 66_948, sand: 137_737, mud: 113_794 }
 
   bands = Core(survey.sea.sediment, 160).bands.reversed()

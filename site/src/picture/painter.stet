@@ -49,12 +49,12 @@ fn Painter.catch_up(edit self, sea: Sea, time: F64) -> F32 {
 
 pub fn Painter.draw(edit self, canvas: HTMLCanvasElement, survey: Survey, spotlight: Spotlight?) {
   sea = survey.sea
-  seconds = @catch_up(sea, sea.time + survey.unspent)
+  seconds = @catch_up(sea, sea.time + survey.leftover_seconds)
   @ground.light(spotlight)
 
   var frame = Frame.new(canvas)
   scene = Scene(frame.width, frame.height, @time)
-  specks = cloud.specks_of(sea, survey.unspent)
+  specks = cloud.specks_of(sea, survey.leftover_seconds)
   billows = cloud.billow(edit frame, scene, specks, @velocities, seconds, @is_first_picture)
   @is_first_picture = false
   frame.render_to_screen(black, (edit pass) => {

@@ -43,7 +43,7 @@ fn legs_of(tracks: Tracks, spotlight: Spotlight) -> List<Leg> {
   legs
 }
 
-// Averages away the jitter of the small eddies, which leaves the sweep of the billows.
+// Averages away the jitter of the small eddies, which leaves the curl of the billows.
 fn smoothed(path: [Vec2], fix: Size) -> Vec2 {
   var sum = Vec2.zero()
   for offset in -3..=3 {

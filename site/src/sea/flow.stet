@@ -19,8 +19,8 @@ const roughness = 0.012
 // This keeps the sums stable, whatever is dropped into the sea.
 const most_spin = 22.0
 
-// Each step improves on the last step's stream function, so a few sweeps are enough.
-const sweeps = 8
+// Each step improves on the last step's stream function, so a few passes are enough.
+const passes = 8
 const overshoot = 1.85
 
 // Water runs along the contours of `stream`, which is 0 all round its edge, so none can leak out.
@@ -46,7 +46,7 @@ pub fn Flow.step(edit self, floor: [F64], cloud: Field) {
   @add_spin(floor, cloud)
   @drag_on(floor)
   @fit_to(floor)
-  for _ in 0..sweeps {
+  for _ in 0..passes {
     @relax(floor, 0)
     @relax(floor, 1)
   }
@@ -102,7 +102,7 @@ fn Flow.drag_on(edit self, floor: [F64]) {
 }
 
 // Sets a small eddy turning, clockwise if `spin` is positive.
-pub fn Flow.stir(edit self, center: Point, spin: F64) {
+pub fn Flow.add_eddy(edit self, center: Point, spin: F64) {
   for across in -3..=3 {
     for down in -3..=3 {
       offset = vec2(F64(across), F64(down))

@@ -4,11 +4,11 @@ import ../rules/sediment { SlideNumber, column_count }
 import ./sea { Sea, Standings }
 import ./water { has_room, most_motes }
 
-// A slide that's rushing has the speed of its fastest water at the floor. In water that's `full`, a
+// A slide that's running has the speed of its fastest water at the floor. In water that's `full`, a
 // poke or the ship is waiting for room. A slide's grains settle, and poured ones sink.
-pub type Phase = rushing(Speed) | full | pouring | loaded | settling | sinking | quiet | emptied
+pub type Phase = running(Speed) | full | pouring | loaded | settling | sinking | quiet | emptied
 
-const least_rush: Speed = 90
+const least_running_speed: Speed = 90
 
 // This is a little short of where the waiting starts, so that the phase doesn't flicker each time
 // that a few grains land.
@@ -30,13 +30,13 @@ pub fn phase_by(sea: Sea, standings: Standings) -> Phase {
   claim (result is :emptied)
     == (is_hold_empty
       and not sea.is_shelf_loaded()
-      and result is not :rushing(_)
+      and result is not :running(_)
       and not sea.is_collapsing())
-  claim if sea.is_collapsing() { result is :rushing(_) | :full }
-  claim if result is :rushing(_) { sea.is_collapsing() or not sea.sediment.motes.is_empty() }
+  claim if sea.is_collapsing() { result is :running(_) | :full }
+  claim if result is :running(_) { sea.is_collapsing() or not sea.sediment.motes.is_empty() }
 
   // The slide that a headline says is running is never a spent one.
-  claim if result is :rushing(_) {
+  claim if result is :running(_) {
     every number: SlideNumber { not (sea.is_foremost(number) and sea.is_spent(number)) }
   }
 
@@ -49,12 +49,12 @@ pub fn phase_by(sea: Sea, standings: Standings) -> Phase {
       and any grain: Grain { order.mix.of(grain) > 0 and sea.sediment.hold.of(grain) > 0 }
   }
 
-  claim if result is :rushing(speed) {
+  claim if result is :running(speed) {
     speed >= 90 or (sea.is_collapsing() and has_room(sea.sediment))
   }
 
   speed = top_speed(sea)
-  if is_foremost_rushing(sea, standings, speed) { return :rushing(speed) }
+  if is_foremost_running(sea, standings, speed) { return :running(speed) }
   if is_nearly_full(sea) and (sea.is_collapsing() or has_grains_to_pour(sea)) { return :full }
   if sea.sediment.hold.total() == 0 and not sea.is_shelf_loaded() { return :emptied }
   if has_grains_to_pour(sea) { return :pouring }
@@ -63,8 +63,8 @@ pub fn phase_by(sea: Sea, standings: Standings) -> Phase {
   if sea.sediment.motes.size > most_adrift_when_clear { :sinking } else { :quiet }
 }
 
-fn is_foremost_rushing(sea: Sea, standings: Standings, speed: Speed) -> Bool {
-  is_fast = speed >= least_rush
+fn is_foremost_running(sea: Sea, standings: Standings, speed: Speed) -> Bool {
+  is_fast = speed >= least_running_speed
   if not sea.is_collapsing() {
     return is_fast and not standings.spent.has(standings.foremost)
   }

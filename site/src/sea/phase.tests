@@ -4,7 +4,7 @@ import ./survey { Survey }
 
 fn name_of(phase: Phase) -> Text {
   match phase {
-    :rushing(_) => "rushing"
+    :running(_) => "running"
     :pouring => "pouring"
     :loaded => "loaded"
     :settling => "settling"
@@ -26,7 +26,7 @@ test "the student's round goes through each phase in turn" {
     survey.advance(1.0)
   }
 
-  expect seen == ["loaded", "rushing", "settling", "quiet", "pouring"]
+  expect seen == ["loaded", "running", "settling", "quiet", "pouring"]
 }
 
 // The first load has slid, and the water has cleared.

@@ -3,7 +3,7 @@ import ../rules/grains { Grain }
 import ../rules/sediment { Column, Sediment, column_count }
 import ./terrain { Terrain }
 
-// Waves sweep grains off any floor that's shallower than this, so no heap breaks the surface.
+// Waves wash grains off any floor that's shallower than this, so no heap breaks the surface.
 const wave_depth = 6.0
 
 table steepest_rest(grain: Grain) -> F64 {

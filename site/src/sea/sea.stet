@@ -61,7 +61,7 @@ pub fn Sea.load_shelf(edit self, mix: Tally, amount: Int = full_load) {
     at: vec2(loading_spot - 9.0, @terrain.floor_at(loading_spot)),
     mix,
     amount,
-    sweep: 12.0,
+    weave: 12.0,
   })
 }
 
@@ -82,12 +82,14 @@ pub fn Sea.is_collapsing(self) -> Bool { @collapse is not none }
 
 pub spec fn Sea.is_breaking_loose(self, number: SlideNumber) -> Bool { @collapse?.slide == number }
 
-pub spec fn Sea.is_running(self, number: SlideNumber) -> Bool {
+// It's breaking loose, or has a grain adrift, or a current that hasn't faded. So a slide is still
+// in the water for a while after it's spent.
+pub spec fn Sea.is_in_water(self, number: SlideNumber) -> Bool {
   @is_breaking_loose(number) or not @water.is_clear_of(@sediment, number)
 }
 
-spec fn Sea.runs_no_slide_but(self, number: SlideNumber) -> Bool {
-  every other: SlideNumber { other == number or not @is_running(other) }
+spec fn Sea.has_no_slide_but(self, number: SlideNumber) -> Bool {
+  every other: SlideNumber { other == number or not @is_in_water(other) }
 }
 
 // Starts a slide, unless too little could come loose there or the last one is still breaking loose.
@@ -117,13 +119,13 @@ pub fn Sea.poke(edit self, x: F64) {
 
 // Drags the water along, as a paddle does, which leaves an eddy on each side. A long jump is a
 // pointer that has come back from elsewhere, and hasn't been through the water.
-pub fn Sea.sweep(edit self, from: Point, to: Point) {
+pub fn Sea.stir(edit self, from: Point, to: Point) {
   length = (to - from).length()
   if length > 12.0 { return }
 
   side = (to - from).normalize_or_zero().perpendicular() * 3.0
-  @water.flow.stir(to + side, min(length, 3.0) * 0.4)
-  @water.flow.stir(to - side, min(length, 3.0) * -0.4)
+  @water.flow.add_eddy(to + side, min(length, 3.0) * 0.4)
+  @water.flow.add_eddy(to - side, min(length, 3.0) * -0.4)
 }
 
 // A stack still has all that it had, or all but an exposed grain that this speed is enough to lift.
@@ -194,9 +196,10 @@ pub fn Sea.step(edit self) {
     }
   }
 
-  // While a slide runs alone, its story accounts for each grain that comes to bear its mark.
+  // While a slide has the water to itself, its story accounts for each grain that comes to bear its
+  // mark.
   claim every index, slide in @slides {
-    if old @runs_no_slide_but(slide.number) {
+    if old @has_no_slide_but(slide.number) {
       keeps_up((old @slides)[index], old @sediment, slide, @sediment)
     }
   }
@@ -208,10 +211,10 @@ pub fn Sea.step(edit self) {
   claim never uses Sediment.settle except [Water.land]
   claim never uses Sediment.steer except [Water.carry, Tracks.tag]
 
-  // A slide that's over, or hasn't begun, is never credited with a grain.
+  // A slide that has left the water, or hasn't begun, is never credited with a grain.
   claim every number: SlideNumber {
-    if not old @is_running(number) {
-      not @is_running(number) and every column: Column {
+    if not old @is_in_water(number) {
+      not @is_in_water(number) and every column: Column {
         count_laid(@sediment.bed[column], number) <= count_laid((old @sediment).bed[column], number)
       }
     }
@@ -223,7 +226,7 @@ pub fn Sea.step(edit self) {
   @ship.step(edit @sediment, @terrain, edit @dice)
 
   // Saying these halfway keeps the proof quick.
-  prove every number: SlideNumber { old @is_running(number) or not @is_running(number) }
+  prove every number: SlideNumber { old @is_in_water(number) or not @is_in_water(number) }
   prove leaves_alone(spent, old self, self)
 
   @move_water(spent)

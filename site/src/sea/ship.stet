@@ -14,9 +14,9 @@ const grains_per_step = 70
 const least_depth = 7.0
 
 // `mix` gives the proportions of the three sizes, and `amount` is how many grains are left to pour.
-// The ship sails `sweep` units to each side as it pours, to spread the load. It starts as it draws
+// The ship sails `weave` units to each side as it pours, to spread the load. It starts as it draws
 // near, unless the order `is_aimed`, and then it waits until it's right over the place.
-pub data Order { at: Point, mix: Tally, amount: Int, sweep: F64 = 0.0, is_aimed: Bool = false }
+pub data Order { at: Point, mix: Tally, amount: Int, weave: F64 = 0.0, is_aimed: Bool = false }
 
 // `pipe` is the depth of the pipe's mouth.
 pub type Ship {
@@ -40,7 +40,7 @@ pub fn Ship.step(edit self, edit sediment: Sediment, terrain: Terrain, edit dice
   claim marks_at_most(0, none, old sediment, sediment)
 
   if @order is some(order) {
-    @bound_for = order.at.x + order.sweep * (F64(order.amount) / 900.0).sin()
+    @bound_for = order.at.x + order.weave * (F64(order.amount) / 900.0).sin()
   }
 
   @speed += ((@bound_for - @x) * 16.0 - @speed * 8.0) * step_seconds

@@ -35,7 +35,7 @@ fn watch_spent_slide(edit survey: Survey, seconds: Int, path: fn(F64) -> Point) 
   for frame in 0..seconds * 60 {
     survey.obey(:move(path(F64(frame) / 60.0)))
     survey.advance(1.0 / 60.0)
-    expect phase_of(survey.sea) is not :rushing(_)
+    expect phase_of(survey.sea) is not :running(_)
     expect survey.sea.slides[3] == first_slide
   }
 }
@@ -108,7 +108,7 @@ test "in fast water, a slide only runs and scours if it has over 700 grains adri
     }
   }
 
-  expect (phase_of(sea) is :rushing(_)) == is_running
+  expect (phase_of(sea) is :running(_)) == is_running
   sea.step()
   expect (sea.slides[1].scoured > 0, sea.slides[2].scoured > 0) == (second > 700, third > 700)
 }
@@ -126,5 +126,5 @@ test "in full water, a slide that's breaking loose only runs if there's a fast c
 
   crowd_water(edit sea, 34_000)
   sea.poke(loading_spot)
-  expect if is_running { phase_of(sea) is :rushing(_) } else { phase_of(sea) == :full }
+  expect if is_running { phase_of(sea) is :running(_) } else { phase_of(sea) == :full }
 }

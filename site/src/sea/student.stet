@@ -26,7 +26,7 @@ pub fn Student.work(edit self, edit sea: Sea) -> Column? {
   if @patience > 0.0 { return none }
 
   match phase_of(sea) {
-    :rushing(_) | :full | :settling | :emptied => @patience = 1.0
+    :running(_) | :full | :settling | :emptied => @patience = 1.0
     :pouring => @patience = 5.0
     :loaded => return @do_chore(:poke, edit sea)
     :sinking | :quiet => return @do_chore(@chore, edit sea)

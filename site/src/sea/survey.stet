@@ -26,7 +26,8 @@ const click_seconds = 0.5
 pub const hauling_seconds = 1.8
 
 // `rate` is how fast the sea's time runs, and `mix` gives the proportions of each load. `held` is
-// what a press that's still down is doing.
+// what a press that's still down is doing. `leftover_seconds` is the sea's time since its last
+// step.
 pub type Survey {
   pub readonly sea: Sea,
   pub rate: F64 = 1.0,
@@ -35,7 +36,7 @@ pub type Survey {
   pub readonly held: Touch? = none,
   pub readonly core_site: Column = 160,
   pub readonly since_coring: F64 = hauling_seconds,
-  pub readonly unspent: F64 = 0.0,
+  pub readonly leftover_seconds: F64 = 0.0,
   pub is_student_free: Bool = false,
   since_press: F64 = 0.0,
   student: Student,
@@ -87,7 +88,7 @@ fn Survey.press(edit self, point: Point) {
 
 // Stirring a paused sea would store up a whirlpool for when it goes on.
 fn Survey.move_pointer(edit self, point: Point) {
-  if @rate > 0.0 { @sea.sweep(@pointer, point) }
+  if @rate > 0.0 { @sea.stir(@pointer, point) }
   @pointer = point
 }
 
@@ -114,9 +115,9 @@ pub fn Survey.advance(edit self, seconds: F64) {
 
   @since_coring += seconds
   @since_press += seconds
-  @unspent += seconds * @rate
-  while @unspent >= step_seconds {
-    @unspent -= step_seconds
+  @leftover_seconds += seconds * @rate
+  while @leftover_seconds >= step_seconds {
+    @leftover_seconds -= step_seconds
     @follow_pointer()
     @let_student_work()
     @sea.step()

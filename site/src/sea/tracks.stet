@@ -11,7 +11,7 @@ pub data Track { slide: SlideNumber?, grain: Grain, delay: F64, path: List<Vec2<
 
 pub type Tracks { pub readonly all: List<Track> = [], next_fix: F64 = 0.0 }
 
-// A grain that's kept stirred up is only followed for a minute.
+// A grain that's kept churned up is only followed for a minute.
 const longest_path = 600
 
 pub fn Tracks.new() -> Tracks { Tracks {} }

@@ -131,7 +131,7 @@ fn Water.shed_eddies(edit self, motes: [Mote]) {
 
     // In the shallows, eddies would scatter a slide before it had left the shelf.
     strength = min(drift.churn, 14.0) * 0.24 * ease(26.0, 44.0, drift.at.y)
-    @flow.stir(drift.at, @dice.jitter(strength))
+    @flow.add_eddy(drift.at, @dice.jitter(strength))
   }
 }
 
