@@ -35,7 +35,7 @@ pub view CorePanel(sea: SeaNumber, core: Core, is_rising: Bool) {
     <RackButtons/>
     <p class="end-note">"Youngest · choose a band to trace it"</p>
     // A band may be scoured away under the pointer, and then it never hears the pointer leave.
-    <div class="well" on.pointerleave={station.preview(none)}>
+    <div class="well" on.pointerleave={station.end_preview()}>
       <div class="tube" class.rising={is_rising}>
         <canvas
           class="core"
@@ -45,7 +45,7 @@ pub view CorePanel(sea: SeaNumber, core: Core, is_rising: Bool) {
         ></canvas>
         <Ruler length={length} scale={@height / F64(capacity(length))} from={0} to={length}/>
         for place, label in labels_for(core) key core.bands.size - place {
-          <BandLabel label={label} sea={sea} letter={none} place={place}/>
+          <BandLabel label={label} sea={sea} source={:today} place={place}/>
         }
         if core.bands.is_empty() { <p class="bare">"Bare rock. Nothing has stayed here."</p> }
       </div>

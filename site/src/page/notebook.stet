@@ -25,7 +25,7 @@ pub view Notebook(report: Report) {
         <h2>"Poured from the ship"</h2>
         <p>"These grains weren't laid by any slide."</p>
       }
-      if choice.letter is some(letter) and station.rack.find(letter) is some(kept) {
+      if choice.source is :kept(letter) and station.rack.find(letter) is some(kept) {
         <BandList key={choice} text="In core {letter.title}: {remains(kept.core, choice.slide)}."/>
       } else {
         <BandList key={choice} text="In this core: {remains(report.core, choice.slide)}."/>

@@ -5,7 +5,7 @@ import icons { Icon }
 import extra/zoomable/buttons
 import ../picture/core_log { capacity }
 import ../rules/correlation { depth_of_level }
-import ../rules/rack { Kept, Rack, SlideId }
+import ../rules/rack { Datum, Kept, Rack }
 import ./band_label { BandLabel }
 import ./rack_layout { Layout, core_width, left_of, picture_width, ruler_width }
 import ./reading { clock, distance, labels_for, thickness }
@@ -87,12 +87,12 @@ pub view RackChart(rack: Rack) {
   </div>
 }
 
-view Heading(kept: Kept, left: F64, datum: SlideId?) {
+view Heading(kept: Kept, left: F64, datum: Datum) {
   <header style.left="{left}px">
     <h3>"Core {kept.letter.title}, Sea {kept.sea}, {distance(F64(kept.core.column))} out"</h3>
     <small>
       "Kept at {clock(kept.time)} · "
-      if datum is none {
+      if datum == :tops {
         "{thickness(kept.core.length())} long"
       } else {
         "level {thickness(depth_of_level(kept, datum))} down"
@@ -151,7 +151,7 @@ view KeptCore(kept: Kept, place: Int, layout: Layout, from: Int, to: Int) {
     <div class="tube" style.height="{F64(capacity(@length)) * layout.scale}px">
       <Ruler length={@length} scale={layout.scale} from={from} to={to}/>
       for index, label in @labels key index {
-        <BandLabel label={label} sea={kept.sea} letter={kept.letter} place={index}/>
+        <BandLabel label={label} sea={kept.sea} source={:kept(kept.letter)} place={index}/>
       }
     </div>
     if @length == 0 { <p class="bare">"Bare rock. Nothing has stayed here."</p> }

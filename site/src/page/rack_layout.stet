@@ -35,7 +35,8 @@ pub fn Layout.new(rack: Rack, room: F64, wanted: F64) -> Layout {
   for place, kept in rack.cores { span = max(span, tops[place] + kept.core.length()) }
   fit = max(room - margin_above - margin_below, 1.0) / F64(max(span, 1))
   scale = min(max(wanted, fit), closest_scale)
-  Layout { scale, span, room, can_zoom_out: scale > fit, tops, level: rack.datum.map(_ => level) }
+  line = if rack.datum is :slide(_) { some(level) } else { none }
+  Layout { scale, span, room, can_zoom_out: scale > fit, tops, level: line }
 }
 
 pub fn Layout.can_zoom_in(self) -> Bool { @scale < closest_scale }

@@ -1,4 +1,5 @@
 import ../rules/helpers { made_up, slide_of, up_to }
+import ../rules/rack { Datum }
 
 // This is about the longest core that the deepest water could hold.
 fn longest_rack() -> Rack {
@@ -18,7 +19,7 @@ test "the longest core fits at first, and zooming ends with room for a 1 cm band
 test "all that's in view is drawn, and little else, however far the chart is scrolled" {
   var rack = longest_rack()
   rack.keep(1, made_up([(2, 3000)]), 0.0, up_to(3))
-  rack.line_up_on(each(none, some(slide_of(2))))
+  rack.line_up_on(each(Datum.tops, Datum.slide(slide_of(2))))
   layout = Layout(rack, 300.0, each(0.0, 1.0, 32.0))
   top = layout.tops[0]
   for step in 0..=200 {
@@ -39,7 +40,7 @@ test "zooming keeps the band that's in the middle of the view there" {
 test "cores that are lined up all fit, and zooming keeps the level where it is" {
   var rack = longest_rack()
   rack.keep(1, made_up([(2, 3000)]), 0.0, up_to(3))
-  rack.line_up_on(slide_of(2))
+  rack.line_up_on(:slide(slide_of(2)))
   (far, near) = (Layout(rack, 300.0, 0.0), Layout(rack, 300.0, 4.0))
   expect far.tops == [2999, 0] and far.level == 3000 and far.span == 11_000
   expect (near.y_of(3000) - far.scroll_for(near, 0.0) - far.y_of(3000)).abs() < 0.001

@@ -1,7 +1,7 @@
 // The rack of kept cores, and the buttons that fill it and open it.
 import icons { Icon }
 import widgets/tabs
-import ../rules/rack { SlideId }
+import ../rules/rack { Datum }
 import ./rack_chart { RackChart }
 import ./rack_table { RackTable }
 import ./reading { slide_title }
@@ -73,21 +73,28 @@ pub view RackPanel() {
   </section>
 }
 
-fn option_for(slide: SlideId) -> Text { "{slide.sea}-{slide.number}" }
+fn option_for(datum: Datum) -> Text {
+  if datum is :slide(slide) { "{slide.sea}-{slide.number}" } else { "tops" }
+}
 
 view LineUp() {
-  live slides = station.rack.slides()
-  live chosen: Text = if station.rack.datum is some(slide) { option_for(slide) } else { "tops" }
+  live choices = [Datum.tops] + station.rack.slides().map(slide => Datum.slide(slide))
 
   <label>
     "Line up on"
     <select
-      value={@chosen}
-      on.change={station.line_up_on(@slides.first_where(slide => option_for(slide) == value))}
+      value={option_for(station.rack.datum)}
+      on.change={station.line_up_on(
+        @choices.first_where(datum => option_for(datum) == value) else :tops
+      )}
     >
-      <option value="tops">"Level tops"</option>
-      for slide in @slides key option_for(slide) {
-        <option value={option_for(slide)}>{slide_title(slide, station.rack.spans_seas())}</option>
+      for datum in @choices key option_for(datum) {
+        <option value={option_for(datum)}>
+          match datum {
+            :tops => "Level tops"
+            :slide(slide) => "{slide_title(slide, station.rack.spans_seas())}"
+          }
+        </option>
       }
     </select>
   </label>

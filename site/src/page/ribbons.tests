@@ -8,7 +8,7 @@ fn pair(first: [(Int, Int)], second: [(Int, Int)]) -> Rack {
 
 test "a tie's ribbon runs from one main band to the other, wherever the cores are leveled" {
   var rack = pair([(4, 30), (5, 20), (4, 2), (6, 10)], [(4, 3), (5, 25), (4, 12), (6, 8)])
-  rack.line_up_on(slide_of(4))
+  rack.line_up_on(:slide(slide_of(4)))
   layout = Layout(rack, 300.0, 0.0)
   ribbons = ribbons_after(rack, layout, 0)
   expect ribbons.map(ribbon => ribbon.title) == ["Slide 5 ties A to B", "Slide 6 ties A to B"]

@@ -7,7 +7,7 @@ import ../picture/core_log
 import ../picture/painter { Painter }
 import ../picture/strata { Spotlight }
 import ../rules/grains { Grain, Tally }
-import ../rules/rack { Letter, Rack, SeaNumber, SlideId }
+import ../rules/rack { Datum, Letter, Rack, SeaNumber }
 import ../rules/sediment { Column, SlideNumber }
 import ../sea/slide { Slide }
 import ../sea/survey { Command, Survey }
@@ -20,9 +20,11 @@ pub table Pace | label: Str | rate: F64 {
   fast         | "Fast"     | 3.0
 }
 
-// The sea and slide of a band that's pointed at or chosen, and its core's letter, or none for
-// today's core.
-pub data Choice { sea: SeaNumber, slide: SlideNumber?, letter: Letter? }
+// The core that a band is in: today's, which follows its column, or one in the rack.
+pub type Source = today | kept(Letter)
+
+// A band that's pointed at or chosen.
+pub data Choice { sea: SeaNumber, slide: SlideNumber?, source: Source }
 
 // A slow machine runs the sea slowly, and a hidden tab doesn't try to catch up.
 const longest_frame_seconds = 0.1
@@ -77,7 +79,8 @@ pub fn record_of(chosen: Choice) -> Slide? {
   slides.first_where(slide => slide.number == chosen.slide)
 }
 
-pub fn preview(chosen: Choice?) { @previewed = chosen }
+pub fn preview(chosen: Choice) { @previewed = chosen }
+pub fn end_preview() { @previewed = none }
 
 pub fn toggle_pin(chosen: Choice) {
   (@pinned, @previewed) = (if @pinned == chosen { none } else { some(chosen) }, none)
@@ -113,15 +116,15 @@ pub fn keep_core() {
 
 pub fn discard(letter: Letter) {
   @rack.discard(letter)
-  let_go_of_core(letter)
+  let_go_of_core(:kept(letter))
 }
 
-fn let_go_of_core(letter: Letter?) {
-  if @pinned is some(chosen) and chosen.letter == letter { @pinned = none }
-  if @previewed is some(chosen) and chosen.letter == letter { @previewed = none }
+fn let_go_of_core(source: Source) {
+  if @pinned is some(chosen) and chosen.source == source { @pinned = none }
+  if @previewed is some(chosen) and chosen.source == source { @previewed = none }
 }
 
-pub fn line_up_on(slide: SlideId?) { @rack.line_up_on(slide) }
+pub fn line_up_on(datum: Datum) { @rack.line_up_on(datum) }
 
 // A band that goes from under the pointer never hears it leave.
 pub fn set_rack_open(is_open: Bool) { (@is_rack_open, @previewed) = (is_open, none) }
@@ -200,7 +203,7 @@ fn publish(latest: Report) {
 
   if @report is some(last) and last.sea != latest.sea {
     @earlier_slides[last.sea] = last.slides
-    let_go_of_core(none)
+    let_go_of_core(:today)
   }
 
   @report = latest

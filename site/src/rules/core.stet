@@ -55,6 +55,8 @@ pub fn Core.has(self, slide: SlideNumber?) -> Bool {
   @bands.any(band => band.slide == slide)
 }
 
+pub fn Core.has_poured(self) -> Bool { @has(none) }
+
 // The size of each grain, from the bottom up.
 pub fn Core.grains(self) -> List<Grain> {
   claim result == deposits_in(@bands).map(deposit => deposit.grain)

@@ -1,6 +1,6 @@
 // How the beds of neighboring cores are tied together and lined up.
 import ./core { Band, Core, level_of }
-import ./rack { Kept, SlideId }
+import ./rack { Datum, Kept }
 import ./sediment { SlideNumber }
 
 // A slide's main band in a core. `index` is its place among the core's bands, and `base` and `top`
@@ -200,15 +200,15 @@ pub fn level_for(core: Core, slide: SlideNumber) -> Int {
 
 // How far the level is below a core's top. No slide of another sea is older or newer than the
 // datum, so a core from there is leveled at its own base.
-pub fn depth_of_level(kept: Kept, datum: SlideId?) -> Int {
-  claim if datum is some(slide) {
+pub fn depth_of_level(kept: Kept, datum: Datum) -> Int {
+  claim if datum is :slide(slide) {
     kept.core.length() - result
       == if slide.sea == kept.sea { level_for(kept.core, slide.number) } else { 0 }
   } else {
     result == 0
   }
 
-  slide = datum else return 0
+  :slide(slide) = datum else return 0
   if slide.sea != kept.sea { return kept.core.length() }
   kept.core.length() - level_for(kept.core, slide.number)
 }

@@ -53,20 +53,20 @@ test "nothing is tied to a core of another sea, or tapers toward it" {
 }
 
 test "mingled cores are lined up on the bases of a slide's main bands" {
-  expect depth_of_level(kept_of(first_mingled()), slide_of(4)) == 62
-  expect depth_of_level(kept_of(second_mingled(12)), slide_of(4)) == 20
-  expect depth_of_level(kept_of(first_mingled()), none) == 0
+  expect depth_of_level(kept_of(first_mingled()), :slide(slide_of(4))) == 62
+  expect depth_of_level(kept_of(second_mingled(12)), :slide(slide_of(4))) == 20
+  expect depth_of_level(kept_of(first_mingled()), :tops) == 0
 }
 
 test "a core of another sea is leveled at its own base, whatever its slides' numbers" {
   kept = kept_of(first_mingled(), sea: 2)
-  expect [1, 2, 3].map(sea => depth_of_level(kept, slide_of(5, sea: sea))) == [62, 32, 62]
+  expect [1, 2, 3].map(sea => depth_of_level(kept, :slide(slide_of(5, sea: sea)))) == [62, 32, 62]
 }
 
 test "a core without the slide is leveled on the highest main band of an older one, or its base" {
   core = made_up([(0, 2), (3, 10), (2, 5), (6, 7), (3, 1), (0, 4)])
   expect [1, 4, 7].map(slide => level_for(core, slide)) == [0, 17, 24]
-  expect depth_of_level(kept_of(made_up([])), slide_of(3)) == 0
+  expect depth_of_level(kept_of(made_up([])), :slide(slide_of(3))) == 0
 }
 
 // Few slides and few thicknesses make for many crossings and many equals.

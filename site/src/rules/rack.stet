@@ -37,9 +37,11 @@ spec fn Kept.stands_before(self, sea: SeaNumber, core: Core) -> Bool {
   @sea < sea or (@sea == sea and @core.column <= core.column)
 }
 
-// `datum` is the slide that the cores are lined up on, or none if their tops are level.
-pub type Rack { pub readonly cores: List<Kept> = [], pub readonly datum: SlideId? = none }
-  claim if @datum is some(slide) { @cores.any(kept => kept.has(slide)) }
+// What the cores are lined up on.
+pub type Datum = tops | slide(SlideId)
+
+pub type Rack { pub readonly cores: List<Kept> = [], pub readonly datum: Datum = :tops }
+  claim if @datum is :slide(slide) { @cores.any(kept => kept.has(slide)) }
   // The cores stand by sea and then in order of distance, and no two share a letter.
   claim every right in 0..@cores.size {
     every left in 0..right {
@@ -98,25 +100,25 @@ pub fn Rack.keep(edit self, sea: SeaNumber, core: Core, time: F64, spent: Set<Sl
 
 pub fn Rack.discard(edit self, letter: Letter) {
   claim identical(@cores, (old @cores).filter(kept => kept.letter != letter))
-  claim @datum == if @has(old @datum) { old @datum } else { none }
+  claim @datum == if old @datum is :slide(slide) and @has(slide) { old @datum } else { :tops }
 
-  datum = @datum.take()
+  datum = replace(edit @datum, :tops)
   @cores.retain(kept => kept.letter != letter)
   @line_up_on(datum)
 }
 
-// With none, it's whether any core has a poured band, whatever its sea.
-pub fn Rack.has(self, slide: SlideId?) -> Bool {
-  @cores.any(kept => if slide is some(id) { kept.has(id) } else { kept.core.has(none) })
-}
+pub fn Rack.has(self, slide: SlideId) -> Bool { @cores.any(kept => kept.has(slide)) }
+
+pub fn Rack.has_poured(self) -> Bool { @cores.any(kept => kept.core.has_poured()) }
 
 pub fn Rack.spans_seas(self) -> Bool { @cores.first()?.sea != @cores.last()?.sea }
 
-pub fn Rack.line_up_on(edit self, slide: SlideId?) {
+// A slide that no kept core has can't be lined up on, and leaves the tops level.
+pub fn Rack.line_up_on(edit self, datum: Datum) {
   claim identical(@cores, old @cores)
-  claim @datum == if @has(slide) { slide } else { none }
+  claim @datum == if datum is :slide(slide) and @has(slide) { datum } else { :tops }
 
-  @datum = if @has(slide) { slide } else { none }
+  @datum = if datum is :slide(slide) and @has(slide) { datum } else { :tops }
 }
 
 // Each slide that a kept core has, newest first.

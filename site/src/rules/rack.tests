@@ -47,12 +47,12 @@ test "the rack stays lined up on a slide for as long as any core has it" {
   }
 
   expect rack.slides() == [slide_of(10), slide_of(3), slide_of(2)]
-  rack.line_up_on(slide_of(10))
+  rack.line_up_on(:slide(slide_of(10)))
   rack.discard(:a)
-  expect rack.datum == slide_of(10)
+  expect rack.datum == :slide(slide_of(10))
   rack.discard(:b)
   rack.keep(1, made_up([(10, 1)]), 0.0, up_to(10))
-  expect rack.datum is none
+  expect rack.datum == :tops
 }
 
 test "a slide of another sea doesn't stand in for the one that the rack is lined up on" {
@@ -60,8 +60,8 @@ test "a slide of another sea doesn't stand in for the one that the rack is lined
   rack.keep(1, made_up([(2, 1), (9, 1)]), 0.0, up_to(9))
   rack.keep(2, made_up([(2, 1)]), 0.0, up_to(3))
   expect rack.slides() == [slide_of(2, sea: 2), slide_of(9), slide_of(2)]
-  rack.line_up_on(slide_of(2))
-  expect rack.datum == slide_of(2)
+  rack.line_up_on(:slide(slide_of(2)))
+  expect rack.datum == :slide(slide_of(2))
   rack.discard(:a)
-  expect rack.datum is none
+  expect rack.datum == :tops
 }

@@ -7,7 +7,8 @@ import ./grains { Grain, Speed, Tally }
 pub const column_count = 240
 pub type Column = Int where 0 <= it < column_count
 
-// Slides are numbered from 1, in the order that they broke loose.
+// Slides are numbered from 1, in the order that they broke loose. Where a grain, a band or a row of
+// the table has none in place of a slide, it was poured.
 pub type SlideNumber = Int
 
 // How a grain is traveling. `slide` is the one that carries it, or none if it was only poured.

@@ -53,7 +53,7 @@ fn entry_for(kept: Kept, slide: SlideId?) -> Entry {
 pub fn rows_for(rack: Rack) -> List<Row> {
   // There's a row for each slide that a core has, newest first, and then for what was poured.
   spec titles = result.map(row => row.slide)
-  claim is_in_order(titles) and every slide: SlideId? { titles.has(slide) == rack.has(slide) }
+  claim is_in_order(titles) and names_just_beds_of(rack, titles)
   claim every row in result {
     row.entries == rack.cores.map(kept => entry_for(kept, row.slide))
   }
@@ -76,11 +76,16 @@ pub fn rows_for(rack: Rack) -> List<Row> {
 
 fn row_slides(rack: Rack) -> List<SlideId?> {
   claim is_in_order(result)
-  claim every slide: SlideId? { result.has(slide) == rack.has(slide) }
+  claim names_just_beds_of(rack, result)
 
   var slides = rack.slides().map(slide => some(slide))
-  if rack.has(none) { slides.push(none) }
+  if rack.has_poured() { slides.push(none) }
   slides
+}
+
+spec fn names_just_beds_of(rack: Rack, slides: [SlideId?]) -> Bool {
+  slides.has(none) == rack.has_poured()
+    and every slide: SlideId { slides.has(slide) == rack.has(slide) }
 }
 
 spec fn is_in_order(slides: [SlideId?]) -> Bool {
