@@ -6,7 +6,7 @@ import ../rules/rack { SlideId }
 import ../rules/sediment { SlideNumber }
 import ../sea/phase { Phase }
 import ../sea/slide { Slide }
-import ./reading { clock, distance, remains, slide_title }
+import ./reading { clock, distance, remains, title_among_seas, title_of }
 import ./report { Report }
 import ./station
 
@@ -15,7 +15,7 @@ pub view Notebook(report: Report) {
     if station.choice is some(choice) {
       if station.record_of(choice) is some(slide) {
         <h2>
-          {slide_title(
+          {title_among_seas(
             SlideId { sea: choice.sea, number: slide.number },
             choice.sea != station.sea,
           )}
@@ -79,8 +79,8 @@ fn story(slide: Slide) -> Text {
 fn headline(phase: Phase, foremost: SlideNumber) -> Text {
   match phase {
     :loaded => "The shelf is loaded"
-    :running(_) => "Slide {foremost} is running"
-    :settling => "Slide {foremost} is settling"
+    :running(_) => "{title_of(foremost)} is running"
+    :settling => "{title_of(foremost)} is settling"
     :quiet => "The water has cleared"
     :pouring => "The ship is pouring"
     :sinking => "The load is sinking"

@@ -4,7 +4,7 @@ import widgets/tabs
 import ../rules/rack { Datum }
 import ./rack_chart { RackChart }
 import ./rack_table { RackTable }
-import ./reading { slide_title }
+import ./reading { title_among_seas }
 import ./station
 
 pub view RackButtons() {
@@ -92,7 +92,7 @@ view LineUp() {
         <option value={option_for(datum)}>
           match datum {
             :tops => "Level tops"
-            :slide(slide) => "{slide_title(slide, station.rack.spans_seas())}"
+            :slide(slide) => "{title_among_seas(slide, station.rack.spans_seas())}"
           }
         </option>
       }

@@ -3,7 +3,7 @@ import fields
 import extra/data_table
 import ../rules/rack { Kept, Rack }
 import ../rules/totals { Entry, rows_for }
-import ./reading { distance, slide_title, thickness }
+import ./reading { distance, thickness, title_among_seas }
 
 const scrollbar_room = 20
 
@@ -13,7 +13,7 @@ Line is fields.Fields
 fn lines_for(rack: Rack) -> List<Line> {
   lengths = rack.cores.map(kept => thickness(kept.core.length()))
   beds = rows_for(rack).map(row => Line {
-    title: if row.slide is some(slide) { slide_title(slide, rack.spans_seas()) } else { "Poured" },
+    title: title_among_seas(row.slide, rack.spans_seas()),
     cells: row.entries.map(wording),
   })
 

@@ -47,12 +47,15 @@ pub fn labels_for(core: Core) -> List<Label> {
   labels.reversed()
 }
 
-fn title_of(slide: SlideNumber?) -> Text {
+// All that the page says of a bed or a slide gets its name from here.
+pub fn title_of(slide: SlideNumber?) -> Text {
   if slide is some(number) { "Slide {number}" } else { "Poured" }
 }
 
-pub fn slide_title(slide: SlideId, names_sea: Bool) -> Text {
-  if names_sea { "Slide {slide.number} of Sea {slide.sea}" } else { "Slide {slide.number}" }
+// Poured has no sea to name, since it's one row for all of them.
+pub fn title_among_seas(slide: SlideId?, names_sea: Bool) -> Text {
+  title = title_of(slide?.number)
+  if names_sea and slide is some(id) { "{title} of Sea {id.sea}" } else { title }
 }
 
 // All that one slide has left in a core, in the labels' order.

@@ -5,6 +5,7 @@ import ../rules/rack { Kept, Rack, SeaNumber }
 import ../rules/sediment { SlideNumber }
 import ../sea/units { Point }
 import ./rack_layout { Layout, core_width, left_of, picture_width }
+import ./reading { title_of }
 import ./station
 
 // A taper goes this far across its gap, so those from the two sides never meet.
@@ -40,7 +41,7 @@ fn Side.tapers(self, layout: Layout, to: Side, ties: [(Bed, Bed)]) -> List<Ribbo
     middle = vec2(@edge, (@y_of(layout, bed.top) + @y_of(layout, bed.base)) / 2.0)
     point = middle + (vec2(to.edge, to.y_of(layout, aim)) - middle) * taper_reach
     Ribbon {
-      title: "Slide {bed.slide} tapers from {@kept.letter.title} toward {to.kept.letter.title}",
+      title: "{title_of(bed.slide)} tapers from {@kept.letter.title} toward {to.kept.letter.title}",
       shape: :taper,
       slide: bed.slide,
       outline: @end(layout, bed) + [point],
@@ -67,7 +68,7 @@ fn ribbons_after(rack: Rack, layout: Layout, place: Int) -> List<Ribbon> {
 
   ties = ties_between(left.kept, right.kept)
   ribbons = ties.map(tie => Ribbon {
-    title: "Slide {tie.left.slide} ties {left.kept.letter.title} to {right.kept.letter.title}",
+    title: "{title_of(tie.left.slide)} ties {left.kept.letter.title} to {right.kept.letter.title}",
     shape: :tie,
     slide: tie.left.slide,
     outline: left.end(layout, tie.left) + right.end(layout, tie.right).reversed(),
