@@ -90,8 +90,9 @@ pub fn thickness(grains: Int) -> Text {
 
 // Each column stands for fifty meters of floor.
 pub const columns_per_kilometer = 20
+const kilometers_per_column = 1.0 / F64(columns_per_kilometer)
 
-pub fn distance(x: F64) -> Text { "{(x * 0.05).to_fixed(2)} km" }
+pub fn distance(x: F64) -> Text { "{(x * kilometers_per_column).to_fixed(2)} km" }
 
 pub fn clock(time: F64) -> Text {
   seconds = time.to_int_clamped()
@@ -109,7 +110,8 @@ spec fn is_commonest(grain: Grain, deposits: [Deposit]) -> Bool {
   }
 }
 
-// A graded bed's coarse base is thin, so a label looks for it in no more than this many grains.
+// A graded bed's coarse base is thin, so a label looks for it in no more than this many grains. The
+// claim says 5 instead of using this, so that a slip in either fails a proof.
 const thickest_base = 5
 
 fn grading(band: Band) -> Text {

@@ -8,6 +8,10 @@ import ./water { has_room, most_motes }
 // poke or the ship is waiting for room. A slide's grains settle, and poured ones sink.
 pub type Phase = running(Speed) | full | pouring | loaded | settling | sinking | quiet | emptied
 
+// The claims on `phase_by` say 90, 34,000 and 1,400 instead of using the constants here, so that
+// loosening one by a slip fails a proof.
+
+// A slide that has broken loose only runs while the water is this fast somewhere along the floor.
 const least_running_speed: Speed = 90
 
 // This is a little short of where the waiting starts, so that the phase doesn't flicker each time

@@ -8,7 +8,7 @@ import ../rules/sediment {
 import ./dice { Dice }
 import ./history
 import ./ship { Order, Ship, full_load }
-import ./slide { Collapse, Slide, can_slide, is_foot_of_load, loosened, under }
+import ./slide { Collapse, Slide, can_slide, has_heap, is_foot_of_load, loosened, under }
 import ./terrain { Terrain, loading_spot }
 import ./tracks { Tracks }
 import ./units { Point, column_at, step_seconds }
@@ -65,18 +65,12 @@ pub fn Sea.load_shelf(edit self, mix: Tally, amount: Int = full_load) {
   })
 }
 
-// Whether a heap of poured grains lies here. It still counts under a thin drape of mud.
-fn Sea.has_load_at(self, column: Column) -> Bool {
-  stack = @sediment.bed[column]
-  stack[max(stack.size - 80, 0)..].count(deposit => deposit.slide is none) >= 40
-}
-
 // Whether there's a heap here, with enough around it that could come loose to make a slide.
 pub fn Sea.invites_poke_at(self, x: F64) -> Bool {
-  @has_load_at(column_at(x)) and can_slide(@sediment, @terrain, x)
+  has_heap(@sediment.bed[column_at(x)]) and can_slide(@sediment, @terrain, x)
 }
 
-pub fn Sea.is_shelf_loaded(self) -> Bool { @has_load_at(column_at(loading_spot)) }
+pub fn Sea.is_shelf_loaded(self) -> Bool { has_heap(@sediment.bed[column_at(loading_spot)]) }
 
 pub fn Sea.is_collapsing(self) -> Bool { @collapse is not none }
 

@@ -13,6 +13,11 @@ const grains_per_step = 70
 // The ship won't pour where the water is shallower than this.
 const least_depth = 7.0
 
+// It starts to pour once it's this near to where it's bound. An aimed scoop has to land on its
+// place, but any other order may be for a place that keeps moving, which the ship always trails.
+const aimed_leeway = 1.0
+const trailing_leeway = 16.0
+
 // `mix` gives the proportions of the three sizes, and `amount` is how many grains are left to pour.
 // The ship sails `weave` units to each side as it pours, to spread the load. It starts as it draws
 // near, unless the order `is_aimed`, and then it waits until it's right over the place.
@@ -46,7 +51,7 @@ pub fn Ship.step(edit self, edit sediment: Sediment, terrain: Terrain, edit dice
   @speed += ((@bound_for - @x) * 16.0 - @speed * 8.0) * step_seconds
   @x += @speed * step_seconds
 
-  leeway = if @order is some(order) and order.is_aimed { 1.0 } else { 16.0 }
+  leeway = if @order is some(order) and order.is_aimed { aimed_leeway } else { trailing_leeway }
   is_there = (@bound_for - @x).abs() < leeway
   wanted_pipe = if @order is some(order) and is_there { max(order.at.y, 3.0) } else { 0.0 }
   clearance = max(terrain.floor_at(@x) - 5.0, 0.0)

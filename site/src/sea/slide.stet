@@ -38,9 +38,15 @@ const crumbs_per_step = 5
 const shove = 7.0
 
 // Out to this column, at 3 km, a poke bites into any bed, so that the shelf stays clear. Beyond it,
-// a poke takes only the load, and a drape of at most this many slides' grains.
+// a poke takes only the load, and a drape of at most this many slides' grains. The claims here and
+// on `Sea.poke` say 60, 61 and 40 instead of using these, so that a slip in either fails a proof.
 const last_cleared_column = 60
 const thickest_drape = 40
+
+// A heap is at least this many poured grains, among this many at the top of a column. The rest of
+// those leave room for a thin drape of mud.
+const thinnest_heap = 40
+const heap_search_depth = 80
 
 // A bite of fewer grains than this makes no slide.
 const least_bite = 100
@@ -54,7 +60,14 @@ pub type Collapse {
   pub readonly age: F64 = 0.0,
 } where owed.size == column_count and spared.size == column_count
 
-// A poured grain with at most 40 cm of slides' grains over it, in all.
+// A heap is a load that's thick enough to point out, by the hint, the headline and the ring of
+// light. This never decides what a poke takes, which is `is_load`, and may be a single grain.
+pub fn has_heap(stack: [Deposit]) -> Bool {
+  top = stack[max(stack.size - heap_search_depth, 0)..]
+  top.count(deposit => deposit.slide is none) >= thinnest_heap
+}
+
+// The load goes down to the last poured grain with at most 40 cm of slides' grains over it, in all.
 spec fn is_load(stack: [Deposit], level: Int) -> Bool {
   stack[level].slide is none and stack[level..].count(deposit => deposit.slide is not none) <= 40
 }

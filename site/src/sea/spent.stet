@@ -2,6 +2,7 @@
 // spent slide sweeps up and scours nothing (water.stet), and is never said to run (phase.stet).
 part of sea
 
+// `is_spent` says 700 instead of using this, so that a slip in either fails a proof.
 const most_adrift_when_spent = 700
 
 // `carried` is how many grains all the slides have adrift between them.

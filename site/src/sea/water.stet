@@ -19,9 +19,14 @@ pub const most_motes = 36_000
 // The other claims read the limit from here, so this holds it to the one in README.md.
 claim most_motes == 36_000
 
-// Whether the water can take all that a poke or the ship might add in one step, which is at most
-// five grains for each column. They wait until it can.
-pub fn has_room(sediment: Sediment) -> Bool { sediment.motes.size <= most_motes - 1200 }
+// In one step, a poke shakes up to five grains from each of the 240 columns, and the ship pours far
+// fewer. `Collapse.step` and `Ship.step` are proved to fit in this much room.
+const most_added_at_once = 1200
+
+// A poke and the ship each wait until the water can take all that they might add.
+pub fn has_room(sediment: Sediment) -> Bool {
+  sediment.motes.size <= most_motes - most_added_at_once
+}
 
 // A grain within this height of the floor is part of the current that runs over it.
 const current_height = 4.0
@@ -30,9 +35,17 @@ const current_height = 4.0
 const calming = 0.4
 
 // Poured grains drag little water with them, or no load would stay on the shelf. But one becomes
-// part of a slide once that has churned it this fast.
+// part of a slide once that has churned it this fast, which is 0.6 m/s. A claim on `Water.carry`
+// says 6.0 instead of using this, so that lowering it by a slip fails a proof.
 const poured_weight = 0.006
 const joining_churn = 6.0
+
+// The chance that a current tries to scour a column in a step, which sets how fast beds wear away.
+const scouring_chance = 0.35
+
+// A column whose `prominence` is less than this is a hollow, and is sheltered from scouring. It's
+// over a grain lower than its neighbors, on average, so a current can't dig a pit there.
+const least_exposed_prominence = -2
 
 // `cloud` is the weight of the grains around each point.
 pub type Water {
@@ -344,7 +357,9 @@ pub fn Water.scour(
   current = @currents.over(column)
   slide = try current.slide
   if current.lead == 0 or sediment.motes.size >= most_motes { return none }
-  if @dice.roll() > 0.35 or prominence(sediment, column) < -2 { return none }
+  if @dice.roll() > scouring_chance or prominence(sediment, column) < least_exposed_prominence {
+    return none
+  }
 
   at = vec2(F64(column), terrain.floor[column] - @dice.between(0.2, 2.0))
 
