@@ -20,7 +20,8 @@ h1 { margin: 0; font: italic 500 21px/1.2 Georgia, serif; color: var(--sand); }
 }
 
 /* On a phone, the sea and the notebook stay in view, and the rest scrolls under or beside them.
-   src/page/stage.css and notebook.css have the same two queries. */
+   src/page/stage.css and rack_panel.css have the same two queries. notebook.css has the second, and
+   one of its own that covers a phone either way up. */
 @media (max-width: 860px) and (orientation: portrait) {
   :root { --sea-height: min(60vw, 40dvh); --notebook-height: 176px; scroll-padding-top: calc(var(--sea-height) + var(--notebook-height)); }
   main { display: block; height: auto; }

@@ -1,6 +1,7 @@
-// Which slide's current is running over each column. It's credited with a grain that's scoured or
-// churned up there, and with any slide's grain that lands there. Where two slides mingle, the
-// thicker one gets the credit, since a core with a band for every other grain would be unreadable.
+// Which slide's current is running over each column. It's credited with any slide's grain that
+// lands there, since a core with a band for every other grain would be unreadable. Unless it's
+// spent, it also gets each grain that's scoured or swept up there. Where two slides mingle, the
+// first to arrive keeps the column until it's outnumbered about two to one.
 import ../rules/sediment { Column, SlideNumber, column_count }
 
 // `lead` is how far this slide is ahead of the others, and is 0 where the water is clear. Poured

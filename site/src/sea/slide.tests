@@ -4,7 +4,7 @@ type Thickness = Int where 0 <= it <= 60
 data Layer { is_poured: Bool, thickness: Thickness }
 type Layers = List<Layer> where it.size <= 8
 
-// How many of a column's grains a poke has to leave, in the ticket's words.
+// How many of a column's grains a poke has to leave, worked out plainly from README.md's rule.
 fn kept_by_rule(column: Column, stack: [Deposit]) -> Int {
   if column * 50 <= 3000 { return 0 }
   for level, deposit in stack {
