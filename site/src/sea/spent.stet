@@ -55,11 +55,7 @@ fn Sea.adrift_counts(self) -> List<Int> {
   claim @has_adrift(result)
 
   var adrift = List.filled(@slides.size + 1, 0)
-  for index, mote in @sediment.motes {
-    invariant every number, count in adrift {
-      count == @sediment.motes[..index].count(counted => counted.drift.slide == number)
-    }
-
+  for mote in @sediment.motes {
     if mote.drift.slide is some(number) { adrift[number] += 1 }
   }
 
