@@ -11,10 +11,10 @@ You need Stet, and a browser that has WebGPU. Run this in the project's folder, 
     stet run
 
 1. Switch off **Autopilot**, under the sea. It pokes the heap by itself after five seconds, so if it beats you to it, reload the page.
-2. Press **Poke it loose**. The note in the sea's corner says "Slide 4 is running", since three slides ran before you came.
-3. Wait about 40 seconds, until the note says "The water has cleared".
+2. Press **Poke it loose**. The notebook, in the sea's corner, says "Slide 4 is running", since three slides ran before you came.
+3. Wait about 40 seconds, until the notebook says "The water has cleared".
 4. Look at the core on the right. It's a narrow column of the floor, from 8.00 km out, with one *band* for each slide. Its new top band is Slide 4, and reads "24 cm, gravel up to mud". Red gravel landed first, then yellow sand, and purple mud came last.
-5. Click that band. Slide 4's whole bed lights up in the sea, and the note tells its story, which ends "In this core: 24 cm, gravel up to mud."
+5. Click that band. Slide 4's whole bed lights up in the sea, and the notebook tells its story, which ends "In this core: 24 cm, gravel up to mud."
 
 Moving the pointer through the sea stirs the water, so your figures may differ a little. Next, click the floor somewhere else to see how the bed changes, or press **Load the shelf** and poke again.
 
